@@ -1,0 +1,76 @@
+// One ticket: which answers count toward it, and when it's cleared.
+import ./ground { Boundary }
+import ./messages { Answer, Notice, OwnerName, TicketId }
+
+// A ticket with no owners would clear with nobody having looked.
+pub type Owners = List<OwnerName> where it.size > 0
+
+pub type Ticket {
+  pub readonly notice: Notice,  // The current revision.
+  pub readonly owners: Owners,
+  pub readonly answers: List<Answer>,
+}
+  // A ticket only ever holds answers to its current revision, from the owners that it lists.
+  claim every answer in @answers { answer.notice == @notice and @owners.has(answer.owner) }
+
+Ticket is Equal
+
+// Why an answer doesn't count.
+pub type Refusal = not_current | not_listed | repeated
+
+pub fn Ticket.open(id: TicketId, boundary: Boundary, owners: Owners) -> Ticket {
+  claim result.notice == Notice { ticket: id, revision: 1, boundary } and result.owners == owners
+  claim result.answers.is_empty() and not result.is_cleared()
+
+  Ticket { notice: Notice { ticket: id, revision: 1, boundary }, owners, answers: [] }
+}
+
+// Returns the next revision, which everyone has to answer afresh.
+pub fn Ticket.redrawn(self, boundary: Boundary, owners: Owners) -> Ticket {
+  claim result.notice.ticket == @notice.ticket and result.notice.revision == @notice.revision + 1
+  claim result.notice.boundary == boundary and result.owners == owners
+  claim result.answers.is_empty() and not result.is_cleared()
+
+  notice = Notice { ticket: @notice.ticket, revision: @notice.revision + 1, boundary }
+  Ticket { notice, owners, answers: [] }
+}
+
+pub fn Ticket.has_heard(self, owner: OwnerName) -> Bool {
+  @answers.any(answer => answer.owner == owner)
+}
+
+// Returns the listed owners who have yet to answer the current revision.
+pub fn Ticket.awaited(self) -> List<OwnerName> {
+  claim every owner in @owners { result.has(owner) or @has_heard(owner) }
+  claim every owner in result { @owners.has(owner) and not @has_heard(owner) }
+
+  @owners.filter(owner => not @has_heard(owner))
+}
+
+pub fn Ticket.is_cleared(self) -> Bool {
+  claim result == every owner in @owners {
+    any answer in @answers { answer.owner == owner and answer.notice == @notice }
+  }
+
+  @owners.all(owner => @has_heard(owner))
+}
+
+// Counts the answer, or returns why it doesn't count.
+pub fn Ticket.record(edit self, answer: Answer) -> Refusal? {
+  // A listed owner's first answer to the current revision counts, and no other does.
+  claim (result is none)
+    == (answer.notice == @notice
+      and @owners.has(answer.owner)
+      and not (old self).has_heard(answer.owner))
+  claim @answers == if result is none { old @answers + [answer] } else { old @answers }
+  claim @notice == old @notice and @owners == old @owners
+
+  // A late answer changes nothing at all.
+  claim if answer.notice.revision < @notice.revision { self == old self }
+
+  if answer.notice != @notice { return :not_current }
+  if not @owners.has(answer.owner) { return :not_listed }
+  if @has_heard(answer.owner) { return :repeated }
+  @answers.push(answer)
+  none
+}
