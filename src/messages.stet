@@ -14,3 +14,6 @@ pub type Finding = free | marked
 
 // An answer repeats the whole notice, so that it can't be taken for an answer to another one.
 pub data Answer { owner: OwnerName, notice: Notice, finding: Finding }
+
+// How long it has been since the run began. Each node only compares times with its own timers.
+pub type Time = Duration

@@ -1,0 +1,118 @@
+// The collector's rules. It keeps the tickets, and asks their owners until they have all answered.
+//
+// A step that changes a ticket returns that ticket, which has to be saved before anything is sent.
+// Nothing else survives a crash.
+import ./ground { Boundary }
+import ./messages { Answer, Notice, OwnerName, TicketId, Time }
+import ./ticket { Owners, Refusal, Ticket }
+
+// The wait before asking again doubles from the first of these to the second, and never stops.
+const first_wait = 1s
+pub const longest_wait = 30s
+
+// The excavator's request to open a ticket, or to redraw it if it's already open.
+pub data Filing { ticket: TicketId, boundary: Boundary, owners: Owners }
+
+// When a ticket is next sent out, and how long to wait after that.
+pub data Retry { due: Time, wait: Duration }
+
+// A notice to send to each of these owners, and when to call `remind` again.
+pub data Mailing { notice: Notice, owners: List<OwnerName>, again_at: Time }
+
+pub type Receipt = counted(Ticket) | refused(Refusal)
+
+pub type Collector {
+  pub readonly tickets: Map<TicketId, Ticket>,
+  pub readonly retries: Map<TicketId, Retry>,
+}
+  // No ticket is forgotten: until it clears, it's always due to be sent out again.
+  claim every id, ticket in @tickets { ticket.is_cleared() or @retries.has(id) }
+  claim every _, retry in @retries { retry.wait <= longest_wait }
+
+// Starts from the saved tickets. Those that haven't cleared are due to be sent out at once.
+pub fn Collector.start(saved: Map<TicketId, Ticket>, now: Time) -> Collector {
+  claim identical(result.tickets, saved)
+  claim every _, retry in result.retries { retry.due == now }
+
+  var retries = Map<TicketId, Retry>()
+  for id, ticket in saved {
+    if not ticket.is_cleared() { retries[id] = Retry { due: now, wait: first_wait } }
+  }
+
+  Collector { tickets: saved, retries }
+}
+
+// Opens or redraws a ticket, which is then due to be sent out at once.
+pub fn Collector.file(edit self, filing: Filing, now: Time) -> Ticket {
+  claim result == match (old @tickets).get(filing.ticket) {
+    some(earlier) => earlier.redrawn(filing.boundary, filing.owners)
+    none => Ticket.open(filing.ticket, filing.boundary, filing.owners)
+  }
+
+  claim @tickets.get(filing.ticket) == result
+  claim every other: TicketId {
+    other == filing.ticket or @tickets.get(other) == (old @tickets).get(other)
+  }
+
+  claim @retries.get(filing.ticket) is some(retry) and retry.due == now
+
+  filed = match @tickets.get(filing.ticket) {
+    some(earlier) => earlier.redrawn(filing.boundary, filing.owners)
+    none => Ticket.open(filing.ticket, filing.boundary, filing.owners)
+  }
+
+  @tickets[filing.ticket] = filed
+  @retries[filing.ticket] = Retry { due: now, wait: first_wait }
+  filed
+}
+
+pub fn Collector.receive(edit self, answer: Answer) -> Receipt {
+  spec id = answer.notice.ticket
+
+  // An answer that the ticket is waiting for is counted, and no other is.
+  claim (result is :counted(_))
+    == ((old @tickets).get(id) is some(before)
+      and answer.notice == before.notice
+      and before.owners.has(answer.owner)
+      and not before.has_heard(answer.owner))
+  claim if result is :counted(after) {
+    before = (old @tickets)[id]
+    @tickets.get(id) == after
+      and after.notice == before.notice
+      and after.owners == before.owners
+      and after.answers == before.answers + [answer]
+  }
+
+  claim every other: TicketId {
+    (other == id and result is :counted(_)) or @tickets.get(other) == (old @tickets).get(other)
+  }
+
+  edit ticket = @tickets.get(answer.notice.ticket) else return :refused(:not_current)
+  if ticket.record(answer) is some(refusal) { return :refused(refusal) }
+  if ticket.is_cleared() { _ = @retries.swap_remove(answer.notice.ticket) }
+  :counted(ticket)
+}
+
+// Returns what to send if the ticket is due, so a timer that's out of date does no harm.
+pub fn Collector.remind(edit self, id: TicketId, now: Time) -> Mailing? {
+  claim identical(@tickets, old @tickets)
+
+  // A ticket that's due goes to every owner who has yet to answer, and is soon due again.
+  claim (result is not none)
+    == (@tickets.has(id) and (old @retries).get(id) is some(retry) and retry.due <= now)
+  claim if result is some(mailing) {
+    ticket = @tickets[id]
+    mailing.notice == ticket.notice
+      and every owner in ticket.owners { mailing.owners.has(owner) or ticket.has_heard(owner) }
+  }
+
+  claim if result is some(mailing) {
+    mailing.again_at == @retries[id].due and mailing.again_at <= now + longest_wait
+  }
+
+  ticket = try @tickets.get(id)
+  edit retry = try @retries.get(id)
+  if now < retry.due { return none }
+  retry = Retry { due: now + retry.wait, wait: min(retry.wait * 2, longest_wait) }
+  Mailing { notice: ticket.notice, owners: ticket.awaited(), again_at: retry.due }
+}
