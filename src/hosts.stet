@@ -1,0 +1,96 @@
+// The machines that the nodes run on. Each has a disk, which gets what its node asks to save, and a
+// memory, which a crash wipes.
+import ./collector { Collector, Filing, Mailing, Receipt }
+import ./messages { Answer, Notice, TicketId, Time }
+import ./owner { Owner, Reaction, Utility }
+import ./ticket { Ticket }
+
+// Whether `after` keeps everything in `before`, other than answers that a newer revision withdrew.
+pub spec fn carries_on(before: Map<TicketId, Ticket>, after: Map<TicketId, Ticket>) -> Bool {
+  every id, earlier in before {
+    after.get(id) is some(later)
+      and (later.notice.revision > earlier.notice.revision
+        or (later.notice == earlier.notice
+          and later.owners == earlier.owners
+          and earlier.answers.is_prefix_of(later.answers)))
+  }
+}
+
+pub type CollectorHost {
+  pub readonly disk: Map<TicketId, Ticket>,
+  pub readonly memory: Collector?,  // This is none while the host is down.
+}
+  // The collector knows nothing about a ticket that a crash could take away.
+  claim if @memory is some(node) {
+    every id: TicketId { node.tickets.get(id) == @disk.get(id) }
+  }
+  claim every id, ticket in @disk { ticket.notice.ticket == id }
+  claim every method { carries_on(old @disk, @disk) }
+
+pub fn CollectorHost.new() -> CollectorHost {
+  CollectorHost { disk: Map(), memory: Collector.start(Map(), 0s) }
+}
+
+pub fn CollectorHost.is_up(self) -> Bool { @memory is not none }
+
+pub fn CollectorHost.crash(edit self) { @memory = none }
+
+pub fn CollectorHost.restart(edit self, now: Time) { @memory = Collector.start(@disk, now) }
+
+// Each of the next three returns none if the host is down.
+pub fn CollectorHost.file(edit self, filing: Filing, now: Time) -> Ticket? {
+  edit node = try @memory
+  filed = node.file(filing, now)
+  @disk[filing.ticket] = filed
+  filed
+}
+
+pub fn CollectorHost.receive(edit self, answer: Answer) -> Receipt? {
+  edit node = try @memory
+  receipt = node.receive(answer)
+  if receipt is :counted(ticket) { @disk[answer.notice.ticket] = ticket }
+  receipt
+}
+
+pub fn CollectorHost.remind(edit self, id: TicketId, now: Time) -> Mailing? {
+  edit node = try @memory
+  node.remind(id, now)
+}
+
+pub type OwnerHost {
+  pub readonly utility: Utility,
+  pub readonly disk: List<Answer>,  // Every answer that it has given, oldest first.
+  pub readonly memory: Owner?,      // This is none while the host is down.
+}
+  claim every answer in @disk { @utility.stands_by(answer) }
+  claim if @memory is some(node) { node.utility == @utility and node.repeats_only(@disk) }
+  claim every method { @utility == old @utility and (old @disk).is_prefix_of(@disk) }
+
+pub fn OwnerHost.new(utility: Utility) -> OwnerHost {
+  OwnerHost { utility, disk: [], memory: Owner.start(utility, []) }
+}
+
+pub fn OwnerHost.is_up(self) -> Bool { @memory is not none }
+
+pub fn OwnerHost.crash(edit self) { @memory = none }
+
+pub fn OwnerHost.restart(edit self) { @memory = Owner.start(@utility, @disk) }
+
+// Each of the next two returns none if the host is down.
+pub fn OwnerHost.receive(edit self, notice: Notice, now: Time) -> Reaction? {
+  claim if result is some(:answer(answer) | :answer_again(answer)) { @disk.has(answer) }
+
+  edit node = try @memory
+  reaction = node.receive(notice, now)
+  if reaction is :answer(answer) { @disk.push(answer) }
+  reaction
+}
+
+pub fn OwnerHost.finish_marking(edit self, id: TicketId, now: Time) -> Answer? {
+  claim if result is some(answer) { @disk.has(answer) }
+
+  edit node = try @memory
+  answer = try node.finish_marking(id, now)
+  @disk.push(answer)
+  answer
+}
