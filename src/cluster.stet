@@ -1,0 +1,217 @@
+// All of the nodes, and the messages in flight between them.
+//
+// Nothing here decides what happens next, or when. The caller may deliver, drop, repeat, crash and
+// restart in any order, and the claims on Cluster hold whatever it does. Each call adds what came
+// of it to `events`.
+import ./collector { Filing }
+import ./events { Event, Message, Node, PacketId }
+import ./hosts { CollectorHost, OwnerHost, carries_on }
+import ./messages { Answer, Notice, OwnerName, TicketId, Time }
+import ./owner { Utility }
+
+// Whether the answer's owner really gave it.
+pub spec fn was_given(owners: Map<OwnerName, OwnerHost>, answer: Answer) -> Bool {
+  owners.get(answer.owner) is some(host) and host.disk.has(answer)
+}
+
+pub type Cluster {
+  pub readonly collector: CollectorHost,
+  pub readonly owners: Map<OwnerName, OwnerHost>,
+  // The excavator's requests for each ticket, one for each revision. Any beyond the collector's
+  // revision are waiting for it to restart.
+  pub readonly requests: Map<TicketId, List<Filing>> = Map(),
+  in_flight: Map<PacketId, Message> = Map(),
+  packets_made: Int = 0,
+}
+  claim every name, host in @owners { host.utility.name == name }
+  claim every _, message in @in_flight {
+    if message is :answer(answer) { was_given(@owners, answer) }
+  }
+  claim every _, ticket in @collector.disk {
+    every answer in ticket.answers { was_given(@owners, answer) }
+  }
+  claim every id, filings in @requests {
+    every filing in filings { filing.ticket == id }
+  }
+  claim every id, ticket in @collector.disk {
+    @requests.get(id) is some(filings)
+      and filings.get(ticket.notice.revision - 1) is some(filing)
+      and filing.boundary == ticket.notice.boundary
+      and filing.owners == ticket.owners
+  }
+  claim every method { carries_on(old @collector.disk, @collector.disk) }
+
+pub fn Cluster.new(utilities: [Utility]) -> Cluster {
+  var owners = Map<OwnerName, OwnerHost>()
+  for utility in utilities { owners[utility.name] = OwnerHost.new(utility) }
+  Cluster { collector: CollectorHost.new(), owners }
+}
+
+// Whether the excavator may dig.
+pub fn Cluster.is_cleared(self, id: TicketId) -> Bool {
+  // Every owner in the excavator's latest request has answered that very request, and none has
+  // called its boundary free of lines that run through it.
+  claim if result {
+    filings = @requests[id]
+    latest = filings[filings.size - 1]
+    every name in latest.owners {
+      any answer in @owners[name].disk {
+        answer.notice == Notice { ticket: id, revision: filings.size, boundary: latest.boundary }
+          and @collector.disk[id].answers.has(answer)
+          and (answer.finding == :marked) == @owners[name].utility.is_affected(latest.boundary)
+      }
+    }
+  }
+
+  ticket = @collector.disk.get(id) else return false
+  ticket.is_cleared() and ticket.notice.revision == @requests[id].size
+}
+
+pub fn Cluster.is_up(self, node: Node) -> Bool {
+  match node {
+    :collector => @collector.is_up()
+    :owner(name) => @owners[name].is_up()
+  }
+}
+
+// The excavator opens or redraws a ticket.
+pub fn Cluster.request(edit self, filing: Filing, now: Time, edit events: List<Event>) {
+  claim @requests[filing.ticket] == ((old @requests).get(filing.ticket) else []) + [filing]
+
+  // Any earlier clearance is gone at once, even if the collector is down.
+  claim not @is_cleared(filing.ticket)
+
+  events.push(:requested(filing))
+  @requests.get_or_insert(filing.ticket, []).push(filing)
+  if @collector.is_up() {
+    @catch_up(filing.ticket, now, edit events)
+  } else {
+    events.push(:held(filing))
+  }
+}
+
+// Files the requests for this ticket that the collector hasn't had, and has it send the ticket out.
+fn Cluster.catch_up(edit self, id: TicketId, now: Time, edit events: List<Event>) {
+  claim identical(@requests, old @requests)
+  claim @collector.disk.get(id) == (old @collector.disk).get(id)
+    or @collector.disk[id].answers.is_empty()
+
+  while @requests[id].get(@collector.disk.get(id)?.notice.revision else 0) is some(filing) {
+    if @collector.disk.get(id) is some(earlier) and earlier.is_cleared() {
+      events.push(:withdrawn(earlier.notice))
+    }
+
+    ticket = @collector.file(filing, now) else panic("the collector is up")
+    events.push(:filed(ticket.notice, ticket.owners))
+  }
+
+  @remind(id, now, edit events)
+}
+
+// The collector's timer for this ticket goes off.
+pub fn Cluster.remind(edit self, id: TicketId, now: Time, edit events: List<Event>) {
+  mailing = @collector.remind(id, now) else return
+  for name in mailing.owners { @send(:notice(name, mailing.notice), edit events) }
+  events.push(:retry_set(id, mailing.again_at))
+}
+
+// An owner's timer for this ticket goes off.
+pub fn Cluster.finish_marking(
+  edit self,
+  name: OwnerName,
+  id: TicketId,
+  now: Time,
+  edit events: List<Event>,
+) {
+  answer = @owners[name].finish_marking(id, now) else return
+  events.push(:answered(answer))
+  @send(:answer(answer), edit events)
+}
+
+pub fn Cluster.crash(edit self, node: Node, edit events: List<Event>) {
+  if not @is_up(node) { return }
+  match node {
+    :collector => @collector.crash()
+    :owner(name) => @owners[name].crash()
+  }
+
+  events.push(:crashed(node))
+}
+
+pub fn Cluster.restart(edit self, node: Node, now: Time, edit events: List<Event>) {
+  if @is_up(node) { return }
+  events.push(:restarted(node))
+  match node {
+    :owner(name) => @owners[name].restart()
+    :collector => {
+      @collector.restart(now)
+      for id in @requests.keys() { @catch_up(id, now, edit events) }
+    }
+  }
+}
+
+pub fn Cluster.deliver(edit self, packet: PacketId, now: Time, edit events: List<Event>) {
+  match @in_flight.swap_remove(packet) else panic("a packet leaves the network once") {
+    :notice(name, notice) => @deliver_notice(name, notice, now, edit events)
+    :answer(answer) => @deliver_answer(answer, edit events)
+  }
+}
+
+pub fn Cluster.drop(edit self, packet: PacketId, edit events: List<Event>) {
+  message = @in_flight.swap_remove(packet) else panic("a packet leaves the network once")
+  events.push(:dropped(message))
+}
+
+// Adds a second copy of a packet.
+pub fn Cluster.repeat(edit self, packet: PacketId, edit events: List<Event>) {
+  message = @in_flight[packet]
+  events.push(:repeated(@add_packet(message), message))
+}
+
+fn Cluster.deliver_notice(
+  edit self,
+  name: OwnerName,
+  notice: Notice,
+  now: Time,
+  edit events: List<Event>,
+) {
+  match @owners[name].receive(notice, now) {
+    none => events.push(:missed(:notice(name, notice)))
+    some(:answer(answer)) => {
+      events.push(:answered(answer))
+      @send(:answer(answer), edit events)
+    }
+    some(:answer_again(answer)) => @send(:answer(answer), edit events)
+    some(:start_marking(done_at)) => events.push(:marking(name, notice, done_at))
+    some(:still_marking) => {}
+    some(:outdated) => events.push(:ignored(name, notice))
+  }
+}
+
+fn Cluster.deliver_answer(edit self, answer: Answer, edit events: List<Event>) {
+  proved require was_given(@owners, answer)
+
+  match @collector.receive(answer) {
+    none => events.push(:missed(:answer(answer)))
+    some(:refused(refusal)) => events.push(:refused(answer, refusal))
+    some(:counted(ticket)) => {
+      events.push(:counted(answer))
+      if ticket.is_cleared() { events.push(:cleared(ticket.notice)) }
+    }
+  }
+}
+
+fn Cluster.send(edit self, message: Message, edit events: List<Event>) {
+  proved require if message is :answer(answer) { was_given(@owners, answer) }
+
+  events.push(:sent(@add_packet(message), message))
+}
+
+fn Cluster.add_packet(edit self, message: Message) -> PacketId {
+  proved require if message is :answer(answer) { was_given(@owners, answer) }
+
+  packet = PacketId(@packets_made)
+  @packets_made += 1
+  @in_flight[packet] = message
+  packet
+}

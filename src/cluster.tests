@@ -1,0 +1,61 @@
+import ./ground { Boundary }
+import ./samples { answer_of, garden, gas, notice_of, street }
+
+fn filing(boundary: Boundary) -> Filing { Filing { ticket: "T1", boundary, owners: ["gas"] } }
+
+fn last_sent(events: [Event]) -> PacketId {
+  packets = events.filter_map(event => if event is :sent(packet, _) { packet } else { none })
+  packets.last() else panic("something was sent")
+}
+
+test "a free answer that arrives after a redraw and a crash doesn't clear a dig over the main" {
+  var cluster = Cluster.new([gas]), events = List<Event>()
+  cluster.request(filing(garden), 0s, edit events)
+  cluster.deliver(last_sent(events), 0s, edit events)
+  late = last_sent(events)
+
+  cluster.request(filing(street), 1s, edit events)
+  cluster.crash(:collector, edit events)
+  cluster.restart(:collector, 2s, edit events)
+  cluster.deliver(late, 2s, edit events)
+  expect events.last() == :refused(answer_of("gas", 1, garden, :free), :not_current)
+  expect not cluster.is_cleared("T1")
+
+  cluster.deliver(last_sent(events), 3s, edit events)
+  cluster.finish_marking("gas", "T1", 8s, edit events)
+  cluster.deliver(last_sent(events), 8s, edit events)
+  expect events.last() == :cleared(notice_of(2, street))
+  expect cluster.is_cleared("T1")
+}
+
+test "a redraw while the collector is down ends the clearance, and is filed at the restart" {
+  var cluster = Cluster.new([gas]), events = List<Event>()
+  cluster.request(filing(garden), 0s, edit events)
+  for _ in 0..2 { cluster.deliver(last_sent(events), 0s, edit events) }
+  cluster.crash(:collector, edit events)
+  expect cluster.is_cleared("T1")
+
+  cluster.request(filing(street), 1s, edit events)
+  expect events.last() == :held(filing(street))
+  expect not cluster.is_cleared("T1")
+
+  cluster.restart(:collector, 2s, edit events)
+  expect events.has(:withdrawn(notice_of(1, garden)))
+  expect cluster.collector.disk["T1"].notice == notice_of(2, street)
+  expect not cluster.is_cleared("T1")
+}
+
+test "a dropped notice is sent again, and a repeated answer counts once" {
+  var cluster = Cluster.new([gas]), events = List<Event>()
+  cluster.request(filing(garden), 0s, edit events)
+  cluster.drop(last_sent(events), edit events)
+  cluster.remind("T1", 1s, edit events)
+  cluster.deliver(last_sent(events), 1s, edit events)
+
+  cluster.repeat(last_sent(events), edit events)
+  some(:repeated(second, _)) = events.last() else panic("it was repeated")
+  cluster.deliver(second, 1s, edit events)
+  cluster.deliver(last_sent(events), 1s, edit events)
+  expect events.last() == :refused(answer_of("gas", 1, garden, :free), :repeated)
+  expect cluster.is_cleared("T1")
+}

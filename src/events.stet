@@ -1,0 +1,35 @@
+// Everything that can be seen to happen in a run.
+import ./collector { Filing }
+import ./messages { Answer, Notice, OwnerName, TicketId, Time }
+import ./ticket { Owners, Refusal }
+
+pub type Node = collector | owner(OwnerName)
+
+pub type Message = notice(to: OwnerName, Notice) | answer(Answer)
+
+// One copy of a message, while it's in the network.
+pub type PacketId = distinct Int
+
+pub type Event =
+  // The excavator
+  | requested(Filing)
+  | held(Filing)  // The collector is down, so the request has to wait.
+  // The collector
+  | filed(Notice, Owners)
+  | withdrawn(Notice)
+  | retry_set(TicketId, due: Time)
+  | counted(Answer)
+  | refused(Answer, Refusal)
+  | cleared(Notice)
+  // An owner
+  | marking(OwnerName, Notice, done_at: Time)
+  | answered(Answer)
+  | ignored(OwnerName, Notice)  // It has seen a newer revision.
+  // The network
+  | sent(PacketId, Message)
+  | dropped(Message)
+  | repeated(copy_id: PacketId, Message)
+  | missed(Message)  // It arrived at a node that was down.
+  // Any node
+  | crashed(Node)
+  | restarted(Node)
