@@ -1,0 +1,191 @@
+// A scenario, and how to read one. README.md describes the format.
+import time
+import ./collector { Filing }
+import ./events { Node }
+import ./ground { Boundary, Coordinate, Line, Point }
+import ./messages { OwnerName, TicketId, Time }
+import ./network { Conditions, Delay, Percent }
+import ./owner { Utility }
+import ./ticket { Owners }
+
+// This keeps the sums of times far from the end of Duration's range, where they would be clamped.
+const longest_time = 24h * 365
+
+const usual_marking_time = 5s
+const name_bytes = ascii_set_where(c => c is 'a'..='z' | 'A'..='Z' | '0'..='9' | '-' | '_')
+
+pub type Action =
+  | request(Filing)
+  | crash(Node)
+  | restart(Node)
+  | set_network(Conditions)
+  | set_link(OwnerName, Conditions)
+  | settle
+
+pub data Step { at: Time, action: Action }
+
+// The steps are in order of time, and name only these utilities.
+pub type Scenario { pub readonly utilities: List<Utility>, pub readonly steps: List<Step> }
+
+pub data BadLine { number: Int, message: Text }
+
+data Mistake { message: Text }
+
+// What has been read so far.
+type Draft {
+  utilities: Map<OwnerName, Utility> = Map(),
+  listed: Map<TicketId, Owners> = Map(),
+  steps: List<Step> = [],
+}
+
+pub fn parse(text: Str) -> Scenario {
+  var draft = Draft {}
+  for index, line in text.lines() {
+    (statement, _) = line.cut('#')
+    draft.add(statement.words().list()) catch e {
+      fail BadLine { number: index + 1, message: e.message }
+    }
+  }
+
+  Scenario { utilities: draft.utilities.values(), steps: draft.steps }
+}
+
+fn Draft.add(edit self, words: [Str]) {
+  match words {
+    [] => {}
+    ["owner", name] => @add_owner(name, usual_marking_time)
+    ["owner", name, "marking", duration] => @add_owner(name, parse_time(duration))
+    ["line", owner, from, to] => {
+      name = @known_owner(owner)
+      @utilities[name].lines.push(Line { from: parse_point(from), to: parse_point(to) })
+    }
+    ["at", word, ..] => {
+      at = parse_time(word)
+      if @steps.last() is some(last) and at < last.at {
+        fail Mistake { message: "{word} is earlier than the step before it" }
+      }
+
+      action = @parse_action(words[2..])
+      if action is :request(filing) { @listed[filing.ticket] = filing.owners }
+      @steps.push(Step { at, action })
+    }
+    else => fail expected("owner NAME [marking TIME], line OWNER X,Y X,Y or at TIME ACTION")
+  }
+}
+
+fn Draft.add_owner(edit self, word: Str, marking_time: Duration) {
+  name = parse_name(word)
+  if name == "collector" or @utilities.has(name) {
+    fail Mistake { message: "there is already a node named {name}" }
+  }
+
+  @utilities[name] = Utility { name, lines: [], marking_time }
+}
+
+fn Draft.parse_action(self, words: [Str]) -> Action {
+  match words {
+    ["open", id, a, b, ..] => {
+      if @listed.has(id) { fail Mistake { message: "{id} is already open" } }
+      :request(@parse_filing(id, a, b, words[4..]))
+    }
+    ["redraw", id, a, b, ..] => {
+      if not @listed.has(id) { fail Mistake { message: "{id} hasn't been opened" } }
+      :request(@parse_filing(id, a, b, words[4..]))
+    }
+    ["crash", node] => :crash(@known_node(node))
+    ["restart", node] => :restart(@known_node(node))
+    ["network", ..] => :set_network(parse_conditions(words[1..]))
+    ["link", owner, ..] => :set_link(@known_owner(owner), parse_conditions(words[2..]))
+    ["settle"] => :settle
+    ["open" | "redraw", ..] => fail expected("{words[0]} TICKET X,Y X,Y OWNER...")
+    ["crash" | "restart", ..] => fail expected("{words[0]} NODE")
+    else => fail expected("open, redraw, crash, restart, network, link OWNER or settle")
+  }
+}
+
+// With no names, a ticket keeps the owners that it had.
+fn Draft.parse_filing(self, id: Str, a: Str, b: Str, names: [Str]) -> Filing {
+  ticket = parse_name(id)
+  boundary = Boundary.between(parse_point(a), parse_point(b))
+  var named = Set<OwnerName>()
+  for name in names {
+    if not named.add(@known_owner(name)) { fail Mistake { message: "{name} is listed twice" } }
+  }
+
+  owners = Owners.of(named.keys())
+    else @listed.get(id)
+    else fail Mistake { message: "a ticket has to list at least one owner" }
+
+  Filing { ticket, boundary, owners }
+}
+
+fn Draft.known_owner(self, word: Str) -> OwnerName {
+  if not @utilities.has(word) {
+    fail Mistake { message: "no earlier line declares owner {word}" }
+  }
+
+  word
+}
+
+fn Draft.known_node(self, word: Str) -> Node {
+  if word == "collector" { :collector } else { :owner(@known_owner(word)) }
+}
+
+fn parse_conditions(words: [Str]) -> Conditions {
+  var conditions = Conditions {}
+  for setting in words.chunks(2) {
+    match setting {
+      ["drop", word] => conditions.drop = parse_percent(word)
+      ["repeat", word] => conditions.repeat = parse_percent(word)
+      ["delay", word] => conditions.delay = parse_delay(word)
+      else => fail expected("drop N%, repeat N% or delay TIME[..TIME]")
+    }
+  }
+
+  conditions
+}
+
+fn parse_delay(word: Str) -> Delay {
+  (first, second) = word.cut_text("..")
+  shortest = parse_time(first)
+  longest = parse_time(second else first)
+  if longest < shortest { fail expected("the shorter delay first, not {word}") }
+  Delay { shortest, longest }
+}
+
+fn parse_percent(word: Str) -> Percent {
+  if word.strip_suffix("%")?.parse_digits(10) is some(n) and n <= 100 { return Percent(n) }
+  fail expected("0% to 100%, not {word}")
+}
+
+fn parse_time(word: Str) -> Duration {
+  if time.parse_duration(word) is some(duration)
+      and 0s <= duration <= longest_time
+      and duration.micros() % 1000 == 0 {
+    return duration
+  }
+
+  fail expected("a time such as 250ms or 1m30s, in whole milliseconds up to 365d, not {word}")
+}
+
+fn parse_point(word: Str) -> Point {
+  if word.cut(',') is (first, some(second))
+      and parse_coordinate(first) is some(x)
+      and parse_coordinate(second) is some(y) {
+    return Point { x, y }
+  }
+
+  fail expected("a point such as 20,-5, in whole metres up to a billion, not {word}")
+}
+
+fn parse_coordinate(word: Str) -> Coordinate? { Coordinate.of(try word.to_int()) }
+
+fn parse_name(word: Str) -> Text {
+  if not word.bytes.all(byte => name_bytes.has(byte)) {
+    fail expected("a name of letters, digits, - and _, not {word}")
+  }
+
+  word
+}
+
+fn expected(what: Str) -> Mistake { Mistake { message: "expected {what}" } }

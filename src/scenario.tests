@@ -1,0 +1,81 @@
+import ./samples { garden, gas, street }
+
+const whole_format = """
+  # Every kind of line.
+  owner gas
+  line gas 20,-50 20,50
+  owner water marking 1m30s
+
+  at 0s network drop 30% repeat 10% delay 5ms..2s
+  at 0s link gas delay 20s  # A slow link.
+  at 1s open T1 10,0 0,10 gas
+  at 2s redraw T1 0,0 30,10 water gas
+  at 2s redraw T1 0,0 10,10
+  at 2.5s crash collector
+  at 3s restart water
+  at 1h settle
+  """
+
+test "every kind of line is read" {
+  scenario = parse(whole_format)
+  expect scenario.utilities == [gas, Utility { name: "water", lines: [], marking_time: 90s }]
+  expect scenario.steps.map(step => step.at) == [0s, 0s, 1s, 2s, 2s, 2500ms, 3s, 1h]
+  expect scenario.steps.map(step => step.action) == [
+    :set_network(Conditions { drop: 30, repeat: 10, delay: Delay { shortest: 5ms, longest: 2s } }),
+    :set_link("gas", Conditions { delay: Delay { shortest: 20s, longest: 20s } }),
+    :request(Filing { ticket: "T1", boundary: garden, owners: ["gas"] }),
+    :request(Filing { ticket: "T1", boundary: street, owners: ["water", "gas"] }),
+    :request(Filing { ticket: "T1", boundary: garden, owners: ["water", "gas"] }),
+    :crash(:collector),
+    :restart(:owner("water")),
+    :settle,
+  ]
+}
+
+// Returns what's said about this line, when it comes third.
+fn complaint(line: Str) -> Text {
+  _ = parse("owner gas\nat 1s open T1 0,0 1,1 gas\n{line}") catch e {
+    expect e.number == 3
+    return e.message
+  }
+
+  "accepted"
+}
+
+test "a line that doesn't fit the earlier ones is refused" {
+  expect complaint("owner gas") == "there is already a node named gas"
+  expect complaint("owner collector") == "there is already a node named collector"
+  expect complaint("at 0s settle") == "0s is earlier than the step before it"
+  expect complaint("at 1s open T1 0,0 1,1 gas") == "T1 is already open"
+  expect complaint("at 1s redraw T2 0,0 1,1 gas") == "T2 hasn't been opened"
+  expect complaint("at 1s open T2 0,0 1,1") == "a ticket has to list at least one owner"
+  expect complaint("at 1s open T2 0,0 1,1 gas gas") == "gas is listed twice"
+  line =
+    each("line oil 0,0 1,1", "at 1s crash oil", "at 1s link oil", "at 1s redraw T1 0,0 1,1 oil")
+  expect complaint(line) == "no earlier line declares owner oil"
+}
+
+test "a malformed or out-of-range value is refused" {
+  for word in ["soon", "-1s", "366d", "1500us", "99999999999999999999s"] {
+    expect complaint("at {word} settle").starts_with("expected a time")
+  }
+
+  for word in ["5", "5,", "1,2,3", "0,1000000001"] {
+    expect complaint("line gas 0,0 {word}").starts_with("expected a point")
+  }
+
+  expect complaint("at 1s network drop 101%") == "expected 0% to 100%, not 101%"
+  expect complaint("at 1s network delay 2s..1s") == "expected the shorter delay first, not 2s..1s"
+  expect complaint("at 1s network drop").starts_with("expected drop N%")
+  expect complaint("at 1s open T2 0,0") == "expected open TICKET X,Y X,Y OWNER..."
+  expect complaint("at 1s").starts_with("expected open, redraw")
+  expect complaint("owner g@s").starts_with("expected a name")
+  expect complaint("dig").starts_with("expected owner NAME")
+}
+
+test "a damaged scenario is read or refused, and never panics" (position: u16, new_byte: u8?) {
+  var bytes = copy whole_format.bytes
+  index = Int(position) % bytes.size
+  if new_byte is some(byte) { bytes[index] = byte } else { bytes.truncate(index) }
+  _ = parse(bytes.utf8_lossy()) catch e { expect 1 <= e.number <= 14 }
+}
