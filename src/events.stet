@@ -30,6 +30,7 @@ pub type Event =
   | dropped(Message)
   | repeated(copy_id: PacketId, Message)
   | missed(Message)  // It arrived at a node that was down.
+  | settled
   // Any node
   | crashed(Node)
   | restarted(Node)

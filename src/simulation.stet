@@ -1,0 +1,126 @@
+// Plays a scenario. This keeps the clock and rolls the dice, and leaves the rules to the cluster.
+import random { Rng }
+import ./cluster { Cluster }
+import ./events { Event, Message, PacketId }
+import ./messages { OwnerName, TicketId, Time }
+import ./network { Conditions, Network }
+import ./scenario { Action, Scenario }
+
+// How long a run goes on for tickets that don't clear, beyond the time that one exchange can take.
+const patience = 5m
+
+type Task =
+  | step(Action)
+  | deliver(PacketId)
+  | remind(TicketId)
+  | finish_marking(OwnerName, TicketId)
+
+// Tasks that are due at the same time run in the order that they were planned.
+data Planned { at: Time, order: Int, task: Task }
+
+fn comes_first(a: Planned, b: Planned) -> Bool { (a.at, a.order) < (b.at, b.order) }
+
+type Simulation {
+  cluster: Cluster,
+  rng: Rng,
+  network: Network = Network {},
+  now: Time = 0s,
+  agenda: Heap<Planned> = Heap(),
+  tasks_planned: Int = 0,
+}
+
+// Shows each event to `observe` as it happens, and returns the cluster as it is at the end. The
+// same scenario and seed always give the same run.
+pub fn run<E>(scenario: Scenario, seed: Int, observe: fn(Time, Event) fails E) -> Cluster {
+  var simulation = Simulation { cluster: Cluster.new(scenario.utilities), rng: random.new(seed) }
+  for step in scenario.steps { simulation.plan(step.at, :step(step.action)) }
+
+  end = end_time(scenario)
+  while simulation.agenda.pop(comes_first) is some(next) and next.at <= end {
+    simulation.now = next.at
+    for event in simulation.perform(next.task) { observe(next.at, event) }
+  }
+
+  take simulation.cluster
+}
+
+// The collector never gives up, so a run with an owner who never answers has to be cut off.
+fn end_time(scenario: Scenario) -> Time {
+  last_step = scenario.steps.last()?.at else 0s
+  marking = scenario.utilities.map(utility => utility.marking_time).max() else 0s
+  travel = scenario.steps.map(step => longest_hold_up(step.action)).max() else 0s
+  last_step + travel + marking + patience
+}
+
+fn longest_hold_up(action: Action) -> Duration {
+  match action {
+    :set_network(conditions) | :set_link(_, conditions) => conditions.delay.longest * 2
+    :request(_) | :crash(_) | :restart(_) | :settle => 0s
+  }
+}
+
+fn Simulation.plan(edit self, at: Time, take task: Task) {
+  @agenda.push(Planned { at, order: @tasks_planned, task }, comes_first)
+  @tasks_planned += 1
+}
+
+fn Simulation.perform(edit self, task: Task) -> List<Event> {
+  var events = List<Event>()
+  match task {
+    :step(action) => @take_step(action, edit events)
+    :deliver(packet) => @cluster.deliver(packet, @now, edit events)
+    :remind(id) => @cluster.remind(id, @now, edit events)
+    :finish_marking(name, id) => @cluster.finish_marking(name, id, @now, edit events)
+  }
+
+  // Following up on one event can add another, such as a repeat, which needs following up too.
+  var done = 0
+  while done < events.size {
+    @follow_up(copy events[done], edit events)
+    done += 1
+  }
+
+  events
+}
+
+fn Simulation.take_step(edit self, action: Action, edit events: List<Event>) {
+  match action {
+    :request(filing) => @cluster.request(filing, @now, edit events)
+    :crash(node) => @cluster.crash(node, edit events)
+    :restart(node) => @cluster.restart(node, @now, edit events)
+    :set_network(conditions) => @network.usual = conditions
+    :set_link(name, conditions) => @network.links[name] = conditions
+    :settle => {
+      @network = Network {}
+      events.push(:settled)
+    }
+  }
+}
+
+// Sets the timers that the nodes ask for, and decides the fate of what they send.
+fn Simulation.follow_up(edit self, event: Event, edit events: List<Event>) {
+  match event {
+    :retry_set(id, due) => @plan(due, :remind(id))
+    :marking(name, notice, done_at) => @plan(done_at, :finish_marking(name, notice.ticket))
+    :sent(packet, message) => {
+      if @link_for(message).repeats(edit @rng) { @cluster.repeat(packet, edit events) }
+      @carry(packet, message, edit events)
+    }
+    :repeated(packet, message) => @carry(packet, message, edit events)
+    else => {}
+  }
+}
+
+fn Simulation.carry(edit self, packet: PacketId, message: Message, edit events: List<Event>) {
+  match @link_for(message).travel_time(edit @rng) {
+    some(delay) => @plan(@now + delay, :deliver(packet))
+    none => @cluster.drop(packet, edit events)
+  }
+}
+
+fn Simulation.link_for(self, message: Message) -> Conditions {
+  match message {
+    :notice(name, _) => @network.link(name)
+    :answer(answer) => @network.link(answer.owner)
+  }
+}

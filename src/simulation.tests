@@ -1,0 +1,61 @@
+import ./samples { answer_of, garden, notice_of, street }
+
+// Plays these steps with two owners, of which gas has a main in the street but not in the garden.
+fn play(steps: Str, seed: Int = 1) -> List<(Time, Event)> {
+  text = "owner gas\nline gas 20,-50 20,50\nowner water\n{steps}"
+  var log = List<(Time, Event)>()
+  _ = run(scenario.parse(text), seed, (at, event) => log.push((at, event)))
+  log
+}
+
+fn clearances(log: [(Time, Event)]) -> List<(Time, Event)> {
+  log.filter(((_, event)) => event is :cleared(_))
+}
+
+test "on a calm network, a ticket clears after one round trip and the marking" {
+  log = play("at 0s open T1 0,0 30,10 gas water")
+  expect clearances(log) == [(5020ms, :cleared(notice_of(1, street)))]
+}
+
+test "a slow answer to the old boundary arrives after the new one's, and changes nothing" {
+  log = play("""
+    at 0s open T1 0,0 10,10 gas
+    at 5ms link gas delay 20s
+    at 500ms settle
+    at 500ms redraw T1 0,0 30,10
+    """)
+
+  expect clearances(log) == [(5520ms, :cleared(notice_of(2, street)))]
+  expect log.last() == (20010ms, :refused(answer_of("gas", 1, garden, :free), :not_current))
+}
+
+test "a ticket clears after the collector crashes and misses the answer" {
+  log = play("at 0s open T1 0,0 30,10 gas\nat 2s crash collector\nat 1m restart collector")
+  expect log.has((5020ms, :missed(:answer(answer_of("gas", 1, street, :marked)))))
+  expect clearances(log) == [(60020ms, :cleared(notice_of(1, street)))]
+}
+
+test "a ticket clears at the first retry after a day-long outage" {
+  log = play("at 0s network drop 100%\nat 0s open T1 0,0 10,10 gas water\nat 24h settle")
+  expect clearances(log) == [(24h + 1020ms, :cleared(notice_of(1, garden)))]
+}
+
+test "the run waits for a very slow link and a very slow crew" {
+  log = play("""
+    owner power marking 3h
+    line power 5,5 6,6
+    at 0s network delay 2h
+    at 0s open T1 0,0 10,10 power
+    """)
+
+  expect clearances(log) == [(7h, :cleared(notice_of(1, garden)))]
+}
+
+test "the run ends with no clearance if an owner never comes back" {
+  expect clearances(play("at 0s crash water\nat 0s open T1 0,0 10,10 gas water")).is_empty()
+}
+
+test "a seed decides the whole run" {
+  steps = "at 0s network drop 40% repeat 40% delay 1ms..3s\nat 0s open T1 0,0 30,10 gas water"
+  expect play(steps, 7) == play(steps, 7) and play(steps, 7) != play(steps, 8)
+}
