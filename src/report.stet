@@ -1,0 +1,90 @@
+// Puts a run into words.
+import ./cluster { Cluster }
+import ./events { Event, Message, Node }
+import ./ground { Boundary }
+import ./messages { Answer, Notice, TicketId, Time }
+import ./ticket { Refusal }
+
+pub fn clock(at: Time) -> Text { "{at.ms() / 1000}.{(at.ms() % 1000).zero_pad(3)}s" }
+
+// Returns the event's line of the trace, or none if it isn't shown.
+pub fn trace_line(at: Time, event: Event) -> Text? {
+  (who, what) = try describe(event)
+  "{clock(at).pad_start(9)}  {who.pad_end(9)}  {what}"
+}
+
+fn describe(event: Event) -> (Text, Text)? {
+  match event {
+    :requested(_) | :retry_set(_, _) => none
+    :held(filing) =>
+      ("excavator", "waits for the collector, to file {filing.ticket} {corners(filing.boundary)}")
+    :filed(notice, owners) =>
+      ("collector", "files {label(notice)} {corners(notice.boundary)} for {owners.join(", ")}")
+    :withdrawn(notice) => ("collector", "WITHDRAWS the clearance of {label(notice)}")
+    :counted(answer) => ("collector", "counts {answer_text(answer)}")
+    :refused(answer, refusal) => ("collector", "ignores {answer_text(answer)}: {reason(refusal)}")
+    :cleared(notice) => ("collector", "CLEARS {label(notice)}")
+    :marking(name, notice, _) => (name, "starts marking for {label(notice)}")
+    :answered(answer) => (answer.owner, "finds {label(answer.notice)} {answer.finding.name}")
+    :ignored(name, notice) => (name, "ignores {label(notice)}: it has seen a newer revision")
+    :sent(_, :notice(name, notice)) => ("collector", "asks {name} about {label(notice)}")
+    :sent(_, :answer(answer)) =>
+      (answer.owner, "sends {label(answer.notice)} {answer.finding.name}")
+    :dropped(message) => ("network", "drops {message_text(message)}")
+    :repeated(_, message) => ("network", "repeats {message_text(message)}")
+    :missed(message) => ("network", "loses {message_text(message)}: the receiver is down")
+    :settled => ("network", "settles")
+    :crashed(node) => (node_name(node), "crashes")
+    :restarted(node) => (node_name(node), "restarts")
+  }
+}
+
+table reason(refusal: Refusal) -> Str {
+  :not_current => "that isn't the current revision"
+  :not_listed  => "that owner isn't listed"
+  :repeated    => "it's counted already"
+}
+
+fn label(notice: Notice) -> Text { "{notice.ticket} r{notice.revision}" }
+
+fn corners(boundary: Boundary) -> Text {
+  "({boundary.west},{boundary.south} to {boundary.east},{boundary.north})"
+}
+
+fn answer_text(answer: Answer) -> Text {
+  "{label(answer.notice)} {answer.finding.name} from {answer.owner}"
+}
+
+fn message_text(message: Message) -> Text {
+  match message {
+    :notice(name, notice) => "{label(notice)} to {name}"
+    :answer(answer) => answer_text(answer)
+  }
+}
+
+fn node_name(node: Node) -> Text {
+  match node {
+    :collector => "collector"
+    :owner(name) => name
+  }
+}
+
+// Says whether the excavator may dig, and if not, what the ticket is waiting for.
+pub fn status_line(cluster: Cluster, id: TicketId) -> Text {
+  filings = cluster.requests[id]
+  heading = "{id} r{filings.size} {corners(filings[filings.size - 1].boundary)}"
+  if cluster.is_cleared(id) {
+    findings =
+      cluster.collector.disk[id].answers.map(answer => "{answer.owner} {answer.finding.name}")
+    return "{heading} CLEARED: {findings.sorted().join(", ")}"
+  }
+
+  if cluster.collector.disk.get(id) is some(ticket) and ticket.notice.revision == filings.size {
+    awaited =
+      ticket.awaited().map(name => if cluster.is_up(:owner(name)) { name } else { "{name} (down)" })
+    note = if cluster.is_up(:collector) { "" } else { "; the collector is down" }
+    return "{heading} NOT CLEARED: waiting for {awaited.join(", ")}{note}"
+  }
+
+  "{heading} NOT CLEARED: not filed; the collector is down"
+}
