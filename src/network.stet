@@ -7,6 +7,10 @@ pub type Percent = Int where 0 <= it <= 100
 
 pub data Delay { shortest: Duration, longest: Duration } where 0s <= shortest <= longest
 
+pub fn Delay.pick(self, edit rng: Rng) -> Duration {
+  Duration.from_ms(rng.between(@shortest.ms(), @longest.ms()))
+}
+
 // The defaults are those of a settled network.
 pub data Conditions {
   drop: Percent = 0,
@@ -28,5 +32,5 @@ pub fn Conditions.travel_time(self, edit rng: Rng) -> Duration? {
   claim if @drop == 0 { result is not none }
 
   if rng.below(100) < @drop { return none }
-  Duration.from_ms(rng.between(@delay.shortest.ms(), @delay.longest.ms()))
+  @delay.pick(edit rng)
 }

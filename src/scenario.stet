@@ -14,12 +14,16 @@ const longest_time = 24h * 365
 const usual_marking_time = 5s
 const name_bytes = ascii_set_where(c => c is 'a'..='z' | 'A'..='Z' | '0'..='9' | '-' | '_')
 
+// Nodes that are chosen at random crash this far apart, and restart by themselves.
+pub data Crashes { gap: Delay, downtime: Delay } where gap.shortest > 0s
+
 pub type Action =
   | request(Filing)
   | crash(Node)
   | restart(Node)
   | set_network(Conditions)
   | set_link(OwnerName, Conditions)
+  | set_crashes(Crashes)
   | settle
 
 pub data Step { at: Time, action: Action }
@@ -96,10 +100,12 @@ fn Draft.parse_action(self, words: [Str]) -> Action {
     ["restart", node] => :restart(@known_node(node))
     ["network", ..] => :set_network(parse_conditions(words[1..]))
     ["link", owner, ..] => :set_link(@known_owner(owner), parse_conditions(words[2..]))
+    ["crashes", "every", gap, "for", downtime] => :set_crashes(parse_crashes(gap, downtime))
     ["settle"] => :settle
     ["open" | "redraw", ..] => fail expected("{words[0]} TICKET X,Y X,Y OWNER...")
     ["crash" | "restart", ..] => fail expected("{words[0]} NODE")
-    else => fail expected("open, redraw, crash, restart, network, link OWNER or settle")
+    ["crashes", ..] => fail expected("crashes every TIME[..TIME] for TIME[..TIME]")
+    else => fail expected("open, redraw, crash, restart, crashes, network, link OWNER or settle")
   }
 }
 
@@ -143,6 +149,15 @@ fn parse_conditions(words: [Str]) -> Conditions {
   }
 
   conditions
+}
+
+fn parse_crashes(gap_word: Str, downtime_word: Str) -> Crashes {
+  gap = parse_delay(gap_word)
+  if gap.shortest <= 0s {
+    fail expected("at least 1ms between crashes, not {gap_word}")
+  }
+
+  Crashes { gap, downtime: parse_delay(downtime_word) }
 }
 
 fn parse_delay(word: Str) -> Delay {

@@ -13,13 +13,14 @@ const whole_format = """
   at 2s redraw T1 0,0 10,10
   at 2.5s crash collector
   at 3s restart water
+  at 3s crashes every 1s..9s for 2s
   at 1h settle
   """
 
 test "every kind of line is read" {
   scenario = parse(whole_format)
   expect scenario.utilities == [gas, Utility { name: "water", lines: [], marking_time: 90s }]
-  expect scenario.steps.map(step => step.at) == [0s, 0s, 1s, 2s, 2s, 2500ms, 3s, 1h]
+  expect scenario.steps.map(step => step.at) == [0s, 0s, 1s, 2s, 2s, 2500ms, 3s, 3s, 1h]
   expect scenario.steps.map(step => step.action) == [
     :set_network(Conditions { drop: 30, repeat: 10, delay: Delay { shortest: 5ms, longest: 2s } }),
     :set_link("gas", Conditions { delay: Delay { shortest: 20s, longest: 20s } }),
@@ -28,6 +29,10 @@ test "every kind of line is read" {
     :request(Filing { ticket: "T1", boundary: garden, owners: ["water", "gas"] }),
     :crash(:collector),
     :restart(:owner("water")),
+    :set_crashes(Crashes {
+      gap: Delay { shortest: 1s, longest: 9s },
+      downtime: Delay { shortest: 2s, longest: 2s },
+    }),
     :settle,
   ]
 }
@@ -67,6 +72,7 @@ test "a malformed or out-of-range value is refused" {
   expect complaint("at 1s network drop 101%") == "expected 0% to 100%, not 101%"
   expect complaint("at 1s network delay 2s..1s") == "expected the shorter delay first, not 2s..1s"
   expect complaint("at 1s network drop").starts_with("expected drop N%")
+  expect complaint("at 1s crashes every 0s..1s for 1s").starts_with("expected at least 1ms")
   expect complaint("at 1s open T2 0,0") == "expected open TICKET X,Y X,Y OWNER..."
   expect complaint("at 1s").starts_with("expected open, redraw")
   expect complaint("owner g@s").starts_with("expected a name")

@@ -1,10 +1,10 @@
 // Plays a scenario. This keeps the clock and rolls the dice, and leaves the rules to the cluster.
 import random { Rng }
 import ./cluster { Cluster }
-import ./events { Event, Message, PacketId }
+import ./events { Event, Message, Node, PacketId }
 import ./messages { OwnerName, TicketId, Time }
 import ./network { Conditions, Network }
-import ./scenario { Action, Scenario }
+import ./scenario { Action, Crashes, Scenario }
 
 // How long a run goes on for tickets that don't clear, beyond the time that one exchange can take.
 const patience = 5m
@@ -14,6 +14,8 @@ type Task =
   | deliver(PacketId)
   | remind(TicketId)
   | finish_marking(OwnerName, TicketId)
+  | crash_any(Crashes, spell: Int)
+  | recover(Node)
 
 // Tasks that are due at the same time run in the order that they were planned.
 data Planned { at: Time, order: Int, task: Task }
@@ -22,8 +24,11 @@ fn comes_first(a: Planned, b: Planned) -> Bool { (a.at, a.order) < (b.at, b.orde
 
 type Simulation {
   cluster: Cluster,
+  nodes: List<Node>,
   rng: Rng,
   network: Network = Network {},
+  spell: Int = 0,  // Random crashes that were planned in an earlier spell are called off.
+  kept_down: Set<Node> = Set(),  // The scenario crashed these, so only it restarts them.
   now: Time = 0s,
   agenda: Heap<Planned> = Heap(),
   tasks_planned: Int = 0,
@@ -32,7 +37,12 @@ type Simulation {
 // Shows each event to `observe` as it happens, and returns the cluster as it is at the end. The
 // same scenario and seed always give the same run.
 pub fn run<E>(scenario: Scenario, seed: Int, observe: fn(Time, Event) fails E) -> Cluster {
-  var simulation = Simulation { cluster: Cluster.new(scenario.utilities), rng: random.new(seed) }
+  var simulation = Simulation {
+    cluster: Cluster.new(scenario.utilities),
+    nodes: [Node.collector] + scenario.utilities.map(utility => Node.owner(utility.name)),
+    rng: random.new(seed),
+  }
+
   for step in scenario.steps { simulation.plan(step.at, :step(step.action)) }
 
   end = end_time(scenario)
@@ -48,13 +58,16 @@ pub fn run<E>(scenario: Scenario, seed: Int, observe: fn(Time, Event) fails E) -
 fn end_time(scenario: Scenario) -> Time {
   last_step = scenario.steps.last()?.at else 0s
   marking = scenario.utilities.map(utility => utility.marking_time).max() else 0s
-  travel = scenario.steps.map(step => longest_hold_up(step.action)).max() else 0s
-  last_step + travel + marking + patience
+  hold_up = scenario.steps.map(step => longest_hold_up(step.action)).max() else 0s
+
+  // A node's downtime, the notice's journey and the answer's may come one after another.
+  last_step + hold_up * 3 + marking + patience
 }
 
 fn longest_hold_up(action: Action) -> Duration {
   match action {
-    :set_network(conditions) | :set_link(_, conditions) => conditions.delay.longest * 2
+    :set_network(conditions) | :set_link(_, conditions) => conditions.delay.longest
+    :set_crashes(crashes) => crashes.downtime.longest
     :request(_) | :crash(_) | :restart(_) | :settle => 0s
   }
 }
@@ -71,6 +84,8 @@ fn Simulation.perform(edit self, task: Task) -> List<Event> {
     :deliver(packet) => @cluster.deliver(packet, @now, edit events)
     :remind(id) => @cluster.remind(id, @now, edit events)
     :finish_marking(name, id) => @cluster.finish_marking(name, id, @now, edit events)
+    :crash_any(crashes, spell) => if spell == @spell { @crash_any(crashes, edit events) }
+    :recover(node) => if not @kept_down.has(node) { @cluster.restart(node, @now, edit events) }
   }
 
   // Following up on one event can add another, such as a repeat, which needs following up too.
@@ -86,15 +101,41 @@ fn Simulation.perform(edit self, task: Task) -> List<Event> {
 fn Simulation.take_step(edit self, action: Action, edit events: List<Event>) {
   match action {
     :request(filing) => @cluster.request(filing, @now, edit events)
-    :crash(node) => @cluster.crash(node, edit events)
-    :restart(node) => @cluster.restart(node, @now, edit events)
+    :crash(node) => {
+      @kept_down.add(node)
+      @cluster.crash(node, edit events)
+    }
+    :restart(node) => {
+      _ = @kept_down.swap_remove(node)
+      @cluster.restart(node, @now, edit events)
+    }
     :set_network(conditions) => @network.usual = conditions
     :set_link(name, conditions) => @network.links[name] = conditions
+    :set_crashes(crashes) => {
+      @spell += 1
+      @plan_crash(crashes)
+    }
     :settle => {
+      @spell += 1
       @network = Network {}
       events.push(:settled)
     }
   }
+}
+
+fn Simulation.plan_crash(edit self, crashes: Crashes) {
+  @plan(@now + crashes.gap.pick(edit @rng), :crash_any(crashes, @spell))
+}
+
+fn Simulation.crash_any(edit self, crashes: Crashes, edit events: List<Event>) {
+  index = @rng.below(@nodes.size)
+  node = copy @nodes[index]
+  if @cluster.is_up(node) {
+    @cluster.crash(node, edit events)
+    @plan(@now + crashes.downtime.pick(edit @rng), :recover(node))
+  }
+
+  @plan_crash(crashes)
 }
 
 // Sets the timers that the nodes ask for, and decides the fate of what they send.

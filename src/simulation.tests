@@ -59,3 +59,17 @@ test "a seed decides the whole run" {
   steps = "at 0s network drop 40% repeat 40% delay 1ms..3s\nat 0s open T1 0,0 30,10 gas water"
   expect play(steps, 7) == play(steps, 7) and play(steps, 7) != play(steps, 8)
 }
+
+test "random crashes reach every node, and stop when the network settles" {
+  log = play("at 0s crashes every 1s for 500ms\nat 1m settle")
+  crashes = log.filter(((_, event)) => event is :crashed(_))
+  expect crashes.size == 59 and log.count(((_, event)) => event is :restarted(_)) == 59
+  node = each(Node.collector, Node.owner("gas"), Node.owner("water"))
+  expect crashes.any(((_, event)) => event == :crashed(node))
+}
+
+test "a node that the scenario crashes stays down, even if it was down by chance already" {
+  log = play("at 0s crashes every 1ms for 5s\nat 1s crash gas\nat 1s settle")
+  expect log.any(((at, event)) => at < 1s and event == :crashed(:owner("gas")))
+  expect not log.any(((_, event)) => event == :restarted(:owner("gas")))
+}
