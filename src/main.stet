@@ -6,7 +6,7 @@ import io
 import system
 import ./report
 import ./scenario { Scenario }
-import ./simulation
+import ./simulation { Outcome }
 
 // Collects utility owners' answers to dig tickets, over a simulated network.
 type Command =
@@ -25,6 +25,7 @@ table Exit    | code: u8 {
   not_cleared | 1
   bad_input   | 2
   output_lost | 3
+  rule_broken | 4
 }
 
 data Failure { exit: Exit, message: Text }
@@ -41,13 +42,19 @@ fn read_scenario(file: cli.FileOrDash) -> Scenario {
 }
 
 fn run(scenario: Scenario, options: Run, print: fn([u8]) fails io.Error) -> Exit {
-  cluster = simulation.run(scenario, options.seed, (at, event) => {
+  outcome = simulation.run(scenario, options.seed, (at, event) => {
     if not options.quiet and report.trace_line(at, event) is some(line) { print("{line}\n") }
   })
 
   if not options.quiet { print("\n") }
-  for id, _ in cluster.requests { print("{report.status_line(cluster, id)}\n") }
-  if cluster.requests.all((id, _) => cluster.is_cleared(id)) { :all_cleared } else { :not_cleared }
+  for id, _ in outcome.cluster.requests { print("{report.status_line(outcome.cluster, id)}\n") }
+  for breach in outcome.breaches { print("{report.breach_line(breach)}\n") }
+  exit_for(outcome)
+}
+
+fn exit_for(outcome: Outcome) -> Exit {
+  if not outcome.breaches.is_empty() { return :rule_broken }
+  if outcome.is_all_cleared() { :all_cleared } else { :not_cleared }
 }
 
 fn perform(command: Command) -> Exit {

@@ -1,4 +1,5 @@
 // Puts a run into words.
+import ./audit { Breach }
 import ./cluster { Cluster }
 import ./events { Event, Message, Node }
 import ./ground { Boundary }
@@ -87,4 +88,8 @@ pub fn status_line(cluster: Cluster, id: TicketId) -> Text {
   }
 
   "{heading} NOT CLEARED: not filed; the collector is down"
+}
+
+pub fn breach_line(breach: Breach) -> Text {
+  "RULE BROKEN for {breach.ticket}: {breach.rule.message}"
 }

@@ -1,5 +1,6 @@
 // Plays a scenario. This keeps the clock and rolls the dice, and leaves the rules to the cluster.
 import random { Rng }
+import ./audit { Audit, Breach }
 import ./cluster { Cluster }
 import ./events { Event, Message, Node, PacketId }
 import ./messages { OwnerName, TicketId, Time }
@@ -34,9 +35,15 @@ type Simulation {
   tasks_planned: Int = 0,
 }
 
-// Shows each event to `observe` as it happens, and returns the cluster as it is at the end. The
-// same scenario and seed always give the same run.
-pub fn run<E>(scenario: Scenario, seed: Int, observe: fn(Time, Event) fails E) -> Cluster {
+// The cluster as it is at the end of a run, and any rules that were broken on the way.
+pub data Outcome { cluster: Cluster, breaches: List<Breach> }
+
+pub fn Outcome.is_all_cleared(self) -> Bool {
+  @cluster.requests.all((id, _) => @cluster.is_cleared(id))
+}
+
+// Shows each event to `observe` as it happens. The same scenario and seed always give the same run.
+pub fn run<E>(scenario: Scenario, seed: Int, observe: fn(Time, Event) fails E) -> Outcome {
   var simulation = Simulation {
     cluster: Cluster.new(scenario.utilities),
     nodes: [Node.collector] + scenario.utilities.map(utility => Node.owner(utility.name)),
@@ -45,13 +52,18 @@ pub fn run<E>(scenario: Scenario, seed: Int, observe: fn(Time, Event) fails E) -
 
   for step in scenario.steps { simulation.plan(step.at, :step(step.action)) }
 
+  var audit = Audit.new(scenario)
   end = end_time(scenario)
   while simulation.agenda.pop(comes_first) is some(next) and next.at <= end {
     simulation.now = next.at
-    for event in simulation.perform(next.task) { observe(next.at, event) }
+    for event in simulation.perform(next.task) {
+      audit.observe(event)
+      observe(next.at, event)
+    }
   }
 
-  take simulation.cluster
+  breaches = audit.finish(id => simulation.cluster.is_cleared(id))
+  Outcome { cluster: take simulation.cluster, breaches }
 }
 
 // The collector never gives up, so a run with an owner who never answers has to be cut off.

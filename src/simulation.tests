@@ -4,7 +4,8 @@ import ./samples { answer_of, garden, notice_of, street }
 fn play(steps: Str, seed: Int = 1) -> List<(Time, Event)> {
   text = "owner gas\nline gas 20,-50 20,50\nowner water\n{steps}"
   var log = List<(Time, Event)>()
-  _ = run(scenario.parse(text), seed, (at, event) => log.push((at, event)))
+  outcome = run(scenario.parse(text), seed, (at, event) => log.push((at, event)))
+  expect outcome.breaches.is_empty()
   log
 }
 

@@ -1,0 +1,55 @@
+// The real nodes break no rule, so these tests make up runs that do.
+import ./collector { Filing }
+import ./ground { Boundary }
+import ./samples { answer_of, garden, notice_of, street }
+
+fn request(boundary: Boundary) -> Event {
+  :requested(Filing { ticket: "T1", boundary, owners: ["gas"] })
+}
+
+fn broken_rules(events: [Event], ends_cleared: Bool, steps: Str = "") -> List<Rule> {
+  var audit = Audit.new(scenario.parse(steps))
+  for event in events { audit.observe(event) }
+  audit.finish(_ => ends_cleared).map(breach => breach.rule)
+}
+
+const free = answer_of("gas", 1, garden, :free)
+
+const good_run: List<Event> = [
+  request(garden),
+  :answered(free),
+  :counted(free),
+  :cleared(notice_of(1, garden)),
+]
+
+const unsettled = "at 0s network drop 100%"
+
+expect broken_rules(good_run, true).is_empty()
+
+test "counting a late or made-up answer is caught" {
+  late: List<Event> = [request(garden), :answered(free), request(street), :counted(free)]
+  expect broken_rules(late, false, unsettled) == [:counted_wrong_answer]
+  expect broken_rules([request(garden), :counted(free)], false, unsettled)
+    == [:counted_wrong_answer]
+}
+
+test "clearing with an answer missing is caught" {
+  expect broken_rules([request(garden), :cleared(notice_of(1, garden))], false, unsettled)
+    == [:cleared_too_soon]
+}
+
+test "a clearance that's lost, or that outlives a redraw, is caught" {
+  expect broken_rules(good_run, false) == [:wrong_status]
+  expect broken_rules(good_run + [request(street)], true) == [:wrong_status]
+}
+
+test "a ticket that never clears is caught, unless a fault is still there" {
+  expect broken_rules([request(garden)], false, "{unsettled}\nat 1s settle") == [:never_cleared]
+  expect broken_rules([request(garden), :crashed(:owner("water"))], false) == [:never_cleared]
+  expect broken_rules([request(garden)], false, unsettled).is_empty()
+
+  node = each(Node.collector, Node.owner("gas"))
+  expect broken_rules([request(garden), :crashed(node)], false).is_empty()
+  expect broken_rules([request(garden), :crashed(node), :restarted(node)], false)
+    == [:never_cleared]
+}
