@@ -1,3 +1,4 @@
+import ./network { Percent }
 import ./samples { answer_of, garden, notice_of, street }
 
 // Plays these steps with two owners, of which gas has a main in the street but not in the garden.
@@ -73,4 +74,80 @@ test "a node that the scenario crashes stays down, even if it was down by chance
   log = play("at 0s crashes every 1ms for 5s\nat 1s crash gas\nat 1s settle")
   expect log.any(((at, event)) => at < 1s and event == :crashed(:owner("gas")))
   expect not log.any(((_, event)) => event == :restarted(:owner("gas")))
+}
+
+// The generated scenarios use few tickets, owners and boundaries, so that their steps collide.
+type Dig = first | second
+type Target = collector | gas | water
+type Pause = Int where 0 <= it <= 40_000
+
+table Area | corners: Str {
+  garden   | "0,0 10,10"
+  street   | "0,0 30,10"
+}
+
+table Listed | names: Str {
+  gas        | "gas"
+  water      | "water"
+  both       | "gas water"
+}
+
+type Move =
+  | draw(Dig, Area, Listed)
+  | crash(Target)
+  | restart(Target)
+  | network(drop: Percent, repeat: Percent, delay: Pause)
+  | gas_link(drop: Percent, delay: Pause)
+  | crashes(downtime: Pause)
+  | wait(Pause)
+
+// Returns the moves as a scenario's steps, and the time at which they end.
+fn script(moves: [Move]) -> (Text, Time) {
+  var text = "", now = 0s, opened = Set<Dig>()
+  for move in moves {
+    action = match move {
+      :draw(dig, area, listed) => {
+        verb = if opened.add(dig) { "open" } else { "redraw" }
+        "{verb} {dig.name} {area.corners} {listed.names}"
+      }
+      :crash(target) => "crash {target.name}"
+      :restart(target) => "restart {target.name}"
+      :network(drop, repeat, delay) => "network drop {drop}% repeat {repeat}% delay 0s..{delay}ms"
+      :gas_link(drop, delay) => "link gas drop {drop}% delay 0s..{delay}ms"
+      :crashes(downtime) => "crashes every 100ms..5s for 0s..{downtime}ms"
+      :wait(pause) => {
+        now += Duration.from_ms(pause)
+        continue
+      }
+    }
+
+    text.add("at {now} {action}\n")
+  }
+
+  (text, now)
+}
+
+test "no scenario breaks a rule, even if its faults never end" (moves: List<Move>, seed: u32) {
+  (steps, _) = script(moves)
+  _ = play(steps, seed)  // This checks the audit.
+}
+
+test "after any faults, every ticket clears within one wait, one marking and one round trip" (
+  moves: List<Move>,
+  seed: u32,
+) {
+  var (steps, settled_at) = script(moves)
+  steps.add("at {settled_at} settle\n")
+  for target in Target.all { steps.add("at {settled_at} restart {target.name}\n") }
+
+  var waiting = Set<Text>()
+  for (at, event) in play(steps, seed) {
+    if event is :requested(filing) { waiting.add(filing.ticket) }
+    if event is :cleared(notice) {
+      expect waiting.swap_remove(notice.ticket)
+      expect at <= settled_at + 30s + 5s + 20ms
+    }
+  }
+
+  expect waiting.is_empty()
 }
