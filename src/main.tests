@@ -39,6 +39,38 @@ test "a ticket that isn't cleared says what it's waiting for" with scenarios {
   })
 }
 
+test "a sweep adds up its runs" with scenarios {
+  summary = """
+    runs that cleared every ticket: 3 of 3
+    latest clearance: 4.520s, with seed 1
+    messages: 18 sent, 0 repeated, 0 dropped
+    crashes: 3
+    late answers ignored: 3
+    rules broken: 0
+
+    """
+  with_tool(() => {
+    expect run_command("sweep late --seeds 3") == CommandResult { stdout: summary }
+  })
+}
+
+test "a sweep names a seed that leaves a ticket waiting" with scenarios {
+  input = "owner gas\nat 0s network drop 100% repeat 100%\nat 0s open T1 0,0 1,1 gas"
+  summary = """
+    runs that cleared every ticket: 0 of 1
+    first that didn't: seed 1
+    messages: 15 sent, 15 repeated, 30 dropped
+    crashes: 0
+    late answers ignored: 0
+    rules broken: 0
+
+    """
+  with_tool(() => {
+    expect run_command("sweep - --seeds 1", input: input)
+      == CommandResult { exit_code: 1, stdout: summary }
+  })
+}
+
 test "bad input exits with 2, and nothing is played" with scenarios {
   with_tool(() => {
     expect run_command("run x")
@@ -49,6 +81,7 @@ test "bad input exits with 2, and nothing is played" with scenarios {
     }
 
     expect run_command("run late --seed soon").exit_code == 2
+    expect run_command("sweep late --seeds 0").exit_code == 2
   })
 }
 

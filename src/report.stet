@@ -4,6 +4,7 @@ import ./cluster { Cluster }
 import ./events { Event, Message, Node }
 import ./ground { Boundary }
 import ./messages { Answer, Notice, TicketId, Time }
+import ./sweep { Totals }
 import ./ticket { Refusal }
 
 pub fn clock(at: Time) -> Text { "{at.ms() / 1000}.{(at.ms() % 1000).zero_pad(3)}s" }
@@ -92,4 +93,20 @@ pub fn status_line(cluster: Cluster, id: TicketId) -> Text {
 
 pub fn breach_line(breach: Breach) -> Text {
   "RULE BROKEN for {breach.ticket}: {breach.rule.message}"
+}
+
+pub fn sweep_summary(totals: Totals) -> Text {
+  cleared = totals.runs - totals.uncleared_seeds.size
+  var text = "runs that cleared every ticket: {cleared} of {totals.runs}\n"
+  if totals.uncleared_seeds.first() is some(seed) { text.add("first that didn't: seed {seed}\n") }
+  if totals.last_clearance is some((at, seed)) {
+    text.add("latest clearance: {clock(at)}, with seed {seed}\n")
+  }
+
+  text.add("messages: {totals.sent} sent, {totals.repeated} repeated, {totals.dropped} dropped\n")
+  text.add("crashes: {totals.crashes}\n")
+  text.add("late answers ignored: {totals.late_answers}\n")
+  text.add("rules broken: {totals.breaches.size}\n")
+  for (seed, breach) in totals.breaches { text.add("seed {seed}: {breach_line(breach)}\n") }
+  text
 }

@@ -22,6 +22,9 @@ expect_text() {
 expect_exit 0 "$PROGRAM" run "$project/scenarios/late-answer.txt"
 diff "$project/test/late-answer.out" out
 
+expect_exit 0 "$PROGRAM" sweep "$project/scenarios/storm.txt" --seeds 2000
+expect_text out 'runs that cleared every ticket: 2000 of 2000'
+
 expect_exit 2 "$PROGRAM" run missing
 expect_text err 'no such file or folder'
 
