@@ -1,0 +1,39 @@
+#!/bin/sh
+# Plays large scenarios through the built program, $PROGRAM. It runs in an empty folder.
+set -eu
+
+# Prints a stormy scenario with $1 owners and $2 tickets. Each ticket lists $3 owners, and is
+# redrawn while the collector is down.
+make_scenario() {
+  awk -v owners="$1" -v tickets="$2" -v listed="$3" 'BEGIN {
+    for (o = 0; o < owners; o++) {
+      print "owner o" o
+      print "line o" o, o ",0", o ",1000"
+    }
+    print "at 0s network drop 30% repeat 20% delay 10ms..8s"
+    print "at 0s crashes every 1s..3s for 1s..5s"
+    for (t = 0; t < tickets; t++) {
+      printf "at 1s open t%d 0,0 10,10", t
+      for (o = 0; o < listed; o++) printf " o%d", (t + o) % owners
+      print ""
+    }
+    print "at 10s crash collector"
+    for (t = 0; t < tickets; t++) print "at 11s redraw t" t, "0,0 30,10"
+    print "at 12s restart collector"
+    print "at 1m settle"
+  }'
+}
+
+expect_all_cleared() {
+  make_scenario "$@" | "$PROGRAM" run - --quiet > out
+  cleared=$(grep -c ' r2 (0,0 to 30,10) CLEARED' out)
+  [ "$cleared" = "$2" ] || { echo "only $cleared of $2 tickets cleared"; exit 1; }
+}
+
+expect_all_cleared 100 10000 5
+expect_all_cleared 1000 2 1000
+
+# The longest run that a scenario can ask for, with an owner who is down for all of it.
+printf 'owner gas\nat 0s crash gas\nat 0s open T1 0,0 1,1 gas\nat 365d restart gas\n' > year
+"$PROGRAM" run year --quiet > out
+grep -q 'CLEARED: gas free' out
