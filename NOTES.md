@@ -12,3 +12,14 @@
 4. I'm never told that the area is free of an owner's lines when one of them runs through it.
 5. A crash loses no ticket, redraw or counted answer, and never brings back a clearance that was withdrawn.
 6. Once the network settles, my ticket clears if its owners respond, even if the collector has crashed.
+
+## Other rules
+- A boundary includes its edges, so a line that only grazes it is marked.
+- Every redraw is a new revision that everyone has to answer, even one back to an earlier boundary.
+- A clearance doesn't expire, and still stands while the collector is down.
+- A crash falls between a node's steps, and never damages its disk. A crash within a step would look like a lost message, since a node saves before it sends.
+- Crashing a node that's down, or restarting one that's up, doesn't disturb it.
+- Messages already in flight keep their delay when the network changes or settles, and one that reaches a node that's down is lost.
+- A repeat is one extra copy, which is dropped or delayed by its own chance.
+- At the same instant, the scenario's steps come first, in the order written.
+- A run ends when nothing is left to happen. At the latest, it ends after the last step plus 5 minutes, the longest marking time, and three times the longest delay or random downtime. A later step makes it longer.

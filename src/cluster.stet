@@ -24,12 +24,16 @@ pub type Cluster {
   packets_made: Int = 0,
 }
   claim every name, host in @owners { host.utility.name == name }
+
+  // No answer is made up, in the network or on a ticket.
   claim every _, message in @in_flight {
     if message is :answer(answer) { was_given(@owners, answer) }
   }
   claim every _, ticket in @collector.disk {
     every answer in ticket.answers { was_given(@owners, answer) }
   }
+
+  // Each saved ticket is what the excavator asked for in that revision.
   claim every id, filings in @requests {
     every filing in filings { filing.ticket == id }
   }
@@ -39,6 +43,8 @@ pub type Cluster {
       and filing.boundary == ticket.notice.boundary
       and filing.owners == ticket.owners
   }
+
+  // Nothing that the collector has saved is lost or rolled back.
   claim every method { carries_on(old @collector.disk, @collector.disk) }
 
 pub fn Cluster.new(utilities: [Utility]) -> Cluster {
