@@ -47,6 +47,15 @@ pub type Cluster {
   // Nothing that the collector has saved is lost or rolled back.
   claim every method { carries_on(old @collector.disk, @collector.disk) }
 
+  // Nor is any request, and only the excavator adds one. Clearance is judged by the latest request,
+  // so losing one could bring back a clearance that it withdrew.
+  claim every method {
+    every id, filings in old @requests {
+      @requests.get(id) is some(later) and filings.is_prefix_of(later)
+    }
+  }
+  claim every method except [request] { identical(@requests, old @requests) }
+
 pub fn Cluster.new(utilities: [Utility]) -> Cluster {
   var owners = Map<OwnerName, OwnerHost>()
   for utility in utilities { owners[utility.name] = OwnerHost.new(utility) }
@@ -83,6 +92,9 @@ pub fn Cluster.is_up(self, node: Node) -> Bool {
 // The excavator opens or redraws a ticket.
 pub fn Cluster.request(edit self, filing: Filing, now: Time, edit events: List<Event>) {
   claim @requests[filing.ticket] == ((old @requests).get(filing.ticket) else []) + [filing]
+  claim every other: TicketId {
+    other == filing.ticket or @requests.get(other) == (old @requests).get(other)
+  }
 
   // Any earlier clearance is gone at once, even if the collector is down.
   claim not @is_cleared(filing.ticket)
@@ -98,9 +110,9 @@ pub fn Cluster.request(edit self, filing: Filing, now: Time, edit events: List<E
 
 // Files the requests for this ticket that the collector hasn't had, and has it send the ticket out.
 fn Cluster.catch_up(edit self, id: TicketId, now: Time, edit events: List<Event>) {
-  claim identical(@requests, old @requests)
   claim @collector.disk.get(id) == (old @collector.disk).get(id)
     or @collector.disk[id].answers.is_empty()
+  claim every any_id: TicketId { @is_cleared(any_id) == (old self).is_cleared(any_id) }
 
   while @requests[id].get(@collector.disk.get(id)?.notice.revision else 0) is some(filing) {
     if @collector.disk.get(id) is some(earlier) and earlier.is_cleared() {
@@ -135,6 +147,9 @@ pub fn Cluster.finish_marking(
 }
 
 pub fn Cluster.crash(edit self, node: Node, edit events: List<Event>) {
+  // A crash neither ends a clearance nor brings one back.
+  claim every id: TicketId { @is_cleared(id) == (old self).is_cleared(id) }
+
   if not @is_up(node) { return }
   match node {
     :collector => @collector.crash()
@@ -145,13 +160,20 @@ pub fn Cluster.crash(edit self, node: Node, edit events: List<Event>) {
 }
 
 pub fn Cluster.restart(edit self, node: Node, now: Time, edit events: List<Event>) {
+  // Nor does a restart.
+  claim every id: TicketId { @is_cleared(id) == (old self).is_cleared(id) }
+
   if @is_up(node) { return }
   events.push(:restarted(node))
   match node {
     :owner(name) => @owners[name].restart()
     :collector => {
       @collector.restart(now)
-      for id in @requests.keys() { @catch_up(id, now, edit events) }
+      for id in @requests.keys() {
+        invariant every any_id: TicketId { @is_cleared(any_id) == (old self).is_cleared(any_id) }
+
+        @catch_up(id, now, edit events)
+      }
     }
   }
 }

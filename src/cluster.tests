@@ -59,3 +59,23 @@ test "a dropped notice is sent again, and a repeated answer counts once" {
   expect events.last() == :refused(answer_of("gas", 1, garden, :free), :repeated)
   expect cluster.is_cleared("T1")
 }
+
+test "requests that wait for the collector outlast every crash, and are all filed at the restart" {
+  var cluster = Cluster.new([gas]), events = List<Event>()
+  ids = List.filled_by(each(1, 3, 20), n => "T{n}")
+  cluster.crash(:collector, edit events)
+  for ticket in ids {
+    for boundary in [garden, street] {
+      cluster.request(Filing { ticket, boundary, owners: ["gas"] }, 0s, edit events)
+    }
+  }
+
+  cluster.crash(:owner("gas"), edit events)
+  cluster.crash(:collector, edit events)
+  cluster.restart(:collector, 1s, edit events)
+  for ticket in ids {
+    notice = Notice { ticket, revision: 2, boundary: street }
+    expect cluster.collector.disk[ticket].notice == notice
+    expect events.any(event => event is :sent(_, message) and message == :notice("gas", notice))
+  }
+}
