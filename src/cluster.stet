@@ -7,7 +7,7 @@ import ./collector { Filing }
 import ./events { Event, Message, Node, PacketId }
 import ./hosts { CollectorHost, OwnerHost, carries_on }
 import ./messages { Answer, Notice, OwnerName, TicketId, Time }
-import ./owner { Utility }
+import ./owner { Utility, have_distinct_names }
 
 // Whether the answer's owner really gave it.
 pub spec fn was_given(owners: Map<OwnerName, OwnerHost>, answer: Answer) -> Bool {
@@ -24,6 +24,13 @@ pub type Cluster {
   packets_made: Int = 0,
 }
   claim every name, host in @owners { host.utility.name == name }
+
+  // No owner forgets any of its lines.
+  claim every method {
+    every name: OwnerName {
+      @owners.get(name)?.utility == (old @owners).get(name)?.utility
+    }
+  }
 
   // No answer is made up, in the network or on a ticket.
   claim every _, message in @in_flight {
@@ -57,6 +64,11 @@ pub type Cluster {
   claim every method except [request] { identical(@requests, old @requests) }
 
 pub fn Cluster.new(utilities: [Utility]) -> Cluster {
+  // A second owner of the same name would take the place of the first, and of its lines.
+  proved require have_distinct_names(utilities)
+  claim every utility in utilities { result.owners.get(utility.name)?.utility == utility }
+  claim result.requests.is_empty()
+
   var owners = Map<OwnerName, OwnerHost>()
   for utility in utilities { owners[utility.name] = OwnerHost.new(utility) }
   Cluster { collector: CollectorHost.new(), owners }

@@ -3,10 +3,16 @@
 //
 // A new answer has to be saved before it's sent. Nothing else survives a crash, so unfinished
 // marking starts again when the collector next asks.
-import ./ground { Boundary, Line }
+import ./ground { Boundary, Line, is_within_at, no_line_is_overlooked }
 import ./messages { Answer, Notice, OwnerName, TicketId, Time }
 
 pub data Utility { name: OwnerName, lines: List<Line>, marking_time: Duration }
+
+pub spec fn have_distinct_names(utilities: [Utility]) -> Bool {
+  every i, a in utilities {
+    every j, b in utilities { i == j or a.name != b.name }
+  }
+}
 
 pub fn Utility.is_affected(self, boundary: Boundary) -> Bool {
   claim result == any line in @lines { line.touches(boundary) }
@@ -17,6 +23,15 @@ pub fn Utility.is_affected(self, boundary: Boundary) -> Bool {
 // Whether this is the utility's answer, and is true of its lines.
 pub spec fn Utility.stands_by(self, answer: Answer) -> Bool {
   answer.owner == @name and (answer.finding == :marked) == @is_affected(answer.notice.boundary)
+}
+
+// An answer that it stands by never says "free" with a point of one of its lines in the boundary.
+pub proof fn free_is_safe(utility: Utility, answer: Answer, line: Line, part: Int, whole: Int) {
+  require utility.stands_by(answer) and utility.lines.has(line)
+  require is_within_at(line, answer.notice.boundary, part, whole)
+  claim answer.finding != :free
+
+  no_line_is_overlooked(line, answer.notice.boundary, part, whole)
 }
 
 // The newest notice that the owner has seen for a ticket, and how far it has got with it.

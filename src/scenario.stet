@@ -5,7 +5,7 @@ import ./events { Node }
 import ./ground { Boundary, Coordinate, Line, Point }
 import ./messages { OwnerName, TicketId, Time }
 import ./network { Conditions, Delay, Percent }
-import ./owner { Utility }
+import ./owner { Utility, have_distinct_names }
 import ./ticket { Owners }
 
 // This keeps the sums of times far from the end of Duration's range, where they would be clamped.
@@ -30,6 +30,7 @@ pub data Step { at: Time, action: Action }
 
 // The steps are in order of time, and name only these utilities.
 pub type Scenario { pub readonly utilities: List<Utility>, pub readonly steps: List<Step> }
+  claim have_distinct_names(@utilities)
 
 pub data BadLine { number: Int, message: Text }
 
@@ -41,20 +42,50 @@ type Draft {
   listed: Map<TicketId, Owners> = Map(),
   steps: List<Step> = [],
 }
+  claim every name, utility in @utilities { utility.name == name }
+
+// If these words declare a buried line, whether its owner has it.
+spec fn has_declared_line(utilities: [Utility], words: [Str]) -> Bool {
+  ["line", owner, from, to] = words else return true
+  parse_point(from) returns start and parse_point(to) returns end and any utility in utilities {
+    utility.name == owner and utility.lines.has(Line { from: start, to: end })
+  }
+}
 
 pub fn parse(text: Str) -> Scenario {
+  // Every buried line in the text reaches its owner.
+  claim if succeeds {
+    every line in text.lines() { has_declared_line(result.utilities, words_of(line)) }
+  }
+
   var draft = Draft {}
   for index, line in text.lines() {
-    (statement, _) = line.cut('#')
-    draft.add(statement.words().list()) catch e {
-      fail BadLine { number: index + 1, message: e.message }
+    invariant every done in text.lines()[..index] {
+      has_declared_line(draft.utilities.values(), words_of(done))
     }
+
+    draft.add(words_of(line)) catch e { fail BadLine { number: index + 1, message: e.message } }
   }
 
   Scenario { utilities: draft.utilities.values(), steps: draft.steps }
 }
 
+// Leaves out any comment.
+fn words_of(line: Str) -> List<Str> {
+  (statement, _) = line.cut('#')
+  statement.words().list()
+}
+
 fn Draft.add(edit self, words: [Str]) {
+  claim every name, utility in old @utilities {
+    @utilities.get(name) is some(later) and utility.lines.is_prefix_of(later.lines)
+  }
+
+  claim if succeeds and words is ["line", owner, from, to] {
+    @utilities[owner].lines
+      == (old @utilities)[owner].lines + [Line { from: parse_point(from), to: parse_point(to) }]
+  }
+
   match words {
     [] => {}
     ["owner", name] => @add_owner(name, usual_marking_time)
@@ -191,6 +222,11 @@ fn parse_point(word: Str) -> Point {
   }
 
   fail expected("a point such as 20,-5, in whole metres up to a billion, not {word}")
+}
+
+// The claims above rest on `parse_point`, so this says what it gives.
+pub proof fn a_point_reads_back(x: Coordinate, y: Coordinate) {
+  claim parse_point("{x},{y}") == Point { x, y }
 }
 
 fn parse_coordinate(word: Str) -> Coordinate? { Coordinate.of(try word.to_int()) }

@@ -85,3 +85,18 @@ test "a damaged scenario is read or refused, and never panics" (position: u16, n
   if new_byte is some(byte) { bytes[index] = byte } else { bytes.truncate(index) }
   _ = parse(bytes.utf8_lossy()) catch e { expect 1 <= e.number <= 14 }
 }
+
+type Company = gas | water | power
+
+test "each owner gets its own lines, however they're spaced and mixed" (
+  buried: List<(Company, Line)>,
+) {
+  var text = "owner gas\nowner water\nowner power\n"
+  for (company, Line { from, to }) in buried {
+    text.add(" line\t{company.name}  {from.x},{from.y} {to.x},{to.y}# line gas 0,0 1,1\r\n")
+    text.add("at 0s settle\n")
+  }
+
+  expect parse(text).utilities.map(utility => utility.lines)
+    == Company.all.map(company => buried.filter(pair => pair.0 == company).map(pair => pair.1))
+}

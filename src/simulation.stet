@@ -44,6 +44,13 @@ pub fn Outcome.is_all_cleared(self) -> Bool {
 
 // Shows each event to `observe` as it happens. The same scenario and seed always give the same run.
 pub fn run<E>(scenario: Scenario, seed: Int, observe: fn(Time, Event) fails E) -> Outcome {
+  // The owners answer by the scenario's lines.
+  claim if succeeds {
+    every utility in scenario.utilities {
+      result.cluster.owners.get(utility.name)?.utility == utility
+    }
+  }
+
   var simulation = Simulation {
     cluster: Cluster.new(scenario.utilities),
     nodes: [Node.collector] + scenario.utilities.map(utility => Node.owner(utility.name)),

@@ -19,6 +19,18 @@ test "on a calm network, a ticket clears after one round trip and the marking" {
   expect clearances(log) == [(5020ms, :cleared(notice_of(1, street)))]
 }
 
+test "an owner marks whichever of its lines runs through the dig" {
+  across = each(0..3)
+  lines = List.filled_by(3, n => if n == across {
+    "line water 5,-9 5,99"
+  } else {
+    "line water 50,0 50,{n}"
+  })
+
+  log = play("{lines.join("\n")}\nat 0s open T1 0,0 10,10 water")
+  expect log.has((5020ms, :counted(answer_of("water", 1, garden, :marked))))
+}
+
 test "a slow answer to the old boundary arrives after the new one's, and changes nothing" {
   log = play("""
     at 0s open T1 0,0 10,10 gas
