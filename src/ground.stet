@@ -14,6 +14,10 @@ pub data Line { from: Point, to: Point }
 
 // Returns the rectangle that has these two opposite corners.
 pub fn Boundary.between(a: Point, b: Point) -> Boundary {
+  claim every point in [a, b] {
+    result.west <= point.x <= result.east and result.south <= point.y <= result.north
+  }
+
   Boundary { west: min(a.x, b.x), south: min(a.y, b.y), east: max(a.x, b.x), north: max(a.y, b.y) }
 }
 

@@ -52,14 +52,38 @@ spec fn has_declared_line(utilities: [Utility], words: [Str]) -> Bool {
   }
 }
 
+spec fn is_step(line: Str) -> Bool { words_of(line) is ["at", ..] }
+
+// Whether the step is a request just if these words open or redraw a ticket, and is then for their
+// ticket and corners, and for every owner that they name.
+spec fn is_request_as_written(step: Step, words: [Str]) -> Bool {
+  ["at", _, "open" | "redraw", id, a, b, ..] = words else return step.action is not :request(_)
+  step.action is :request(filing)
+    and filing.ticket == id
+    and parse_point(a) returns corner
+    and parse_point(b) returns opposite
+    and filing.boundary == Boundary.between(corner, opposite)
+    and every name in words[6..] { filing.owners.has(name) }
+}
+
+spec fn are_requests_as_written(steps: [Step], lines: [Str]) -> Bool {
+  written = lines.filter(line => is_step(line))
+  steps.size == written.size
+    and every index, step in steps { is_request_as_written(step, words_of(written[index])) }
+}
+
 pub fn parse(text: Str) -> Scenario {
   // Every buried line in the text reaches its owner.
   claim if succeeds {
     every line in text.lines() { has_declared_line(result.utilities, words_of(line)) }
   }
 
+  // No opening or redraw is lost, made up or put out of order.
+  claim if succeeds { are_requests_as_written(result.steps, text.lines()) }
+
   var draft = Draft {}
   for index, line in text.lines() {
+    invariant are_requests_as_written(draft.steps, text.lines()[..index])
     invariant every done in text.lines()[..index] {
       has_declared_line(draft.utilities.values(), words_of(done))
     }
@@ -84,6 +108,16 @@ fn Draft.add(edit self, words: [Str]) {
   claim if succeeds and words is ["line", owner, from, to] {
     @utilities[owner].lines
       == (old @utilities)[owner].lines + [Line { from: parse_point(from), to: parse_point(to) }]
+  }
+
+  claim if succeeds {
+    if words is ["at", ..] {
+      @steps.last() is some(step)
+        and @steps == old @steps + [step]
+        and is_request_as_written(step, words)
+    } else {
+      @steps == old @steps
+    }
   }
 
   match words {
@@ -142,10 +176,20 @@ fn Draft.parse_action(self, words: [Str]) -> Action {
 
 // With no names, a ticket keeps the owners that it had.
 fn Draft.parse_filing(self, id: Str, a: Str, b: Str, names: [Str]) -> Filing {
+  claim if succeeds {
+    result.ticket == id and result.boundary == Boundary.between(parse_point(a), parse_point(b))
+  }
+
+  claim if succeeds {
+    every name in names { result.owners.has(name) }
+  }
+
   ticket = parse_name(id)
   boundary = Boundary.between(parse_point(a), parse_point(b))
   var named = Set<OwnerName>()
-  for name in names {
+  for index, name in names {
+    invariant every done in names[..index] { named.keys().has(done) }
+
     if not named.add(@known_owner(name)) { fail Mistake { message: "{name} is listed twice" } }
   }
 
