@@ -1,11 +1,13 @@
 // Watches a run's events for a broken rule. It keeps its own books from what the excavator asked
 // for and what the owners said, and on purpose shares no logic with the nodes.
 import ./events { Event, Node }
+import ./ground { Boundary, Line }
 import ./messages { Answer, Notice, OwnerName, TicketId }
 import ./scenario { Scenario }
 
 pub table Rule         | message: Str {
   counted_wrong_answer | "an answer was counted that no listed owner gave to the latest request"
+  untrue_finding       | "an owner's answer doesn't match where the scenario puts its lines"
   cleared_too_soon     | "it was cleared before every owner had answered the latest request"
   wrong_status         | "its status at the end isn't the one that was last announced"
   never_cleared        | "it never cleared, though the network settled and its owners were up"
@@ -24,6 +26,7 @@ type Dig {
 
 pub type Audit {
   ends_settled: Bool,
+  lines: Map<OwnerName, List<Line>>,
   digs: Map<TicketId, Dig> = Map(),
   down: Set<Node> = Set(),
   breaches: List<Breach> = [],
@@ -39,7 +42,10 @@ pub fn Audit.new(scenario: Scenario) -> Audit {
     }
   }
 
-  Audit { ends_settled }
+  Audit {
+    ends_settled,
+    lines: Map.of(scenario.utilities, utility => (utility.name, utility.lines)),
+  }
 }
 
 pub fn Audit.observe(edit self, event: Event) {
@@ -49,9 +55,14 @@ pub fn Audit.observe(edit self, event: Event) {
       notice = Notice { ticket: filing.ticket, revision, boundary: filing.boundary }
       @digs[filing.ticket] = Dig { notice, owners: Set.of(filing.owners) }
     }
-    :answered(answer) => if edit @digs.get(answer.notice.ticket) is some(dig)
-        and dig.notice == answer.notice {
-      dig.given.add(answer)
+    :answered(answer) => {
+      if not @is_true(answer) {
+        @breaches.push(Breach { ticket: answer.notice.ticket, rule: :untrue_finding })
+      }
+
+      if edit @digs.get(answer.notice.ticket) is some(dig) and dig.notice == answer.notice {
+        dig.given.add(answer)
+      }
     }
     :counted(answer) => {
       if edit @digs.get(answer.notice.ticket) is some(dig)
@@ -95,4 +106,33 @@ fn Audit.had_to_clear(self, dig: Dig) -> Bool {
   @ends_settled
     and not @down.has(:collector)
     and not dig.owners.any(name => @down.has(:owner(name)))
+}
+
+fn Audit.is_true(self, answer: Answer) -> Bool {
+  lines = @lines.get(answer.owner) else return false
+  (answer.finding == :marked) == lines.any(line => enters(line, answer.notice.boundary))
+}
+
+// A line that meets a boundary either starts within it, or comes in at one of its edges. So this
+// looks at those five points, which isn't how the owners work it out.
+fn enters(line: Line, boundary: Boundary) -> Bool {
+  Line { from, to } = line
+  is_inside_at(line, boundary, 0, 1)
+    or [boundary.west, boundary.east].any(
+      x => is_inside_at(line, boundary, x - from.x, to.x - from.x)
+    )
+    or [boundary.south, boundary.north].any(
+      y => is_inside_at(line, boundary, y - from.y, to.y - from.y)
+    )
+}
+
+// Whether the point that is `top / bottom` of the way along the line is within the boundary.
+fn is_inside_at(line: Line, boundary: Boundary, top: Int, bottom: Int) -> Bool {
+  (part, whole) = if bottom < 0 { (-top, -bottom) } else { (top, bottom) }
+  if whole == 0 or part < 0 or part > whole { return false }
+
+  x = line.from.x * (whole - part) + line.to.x * part
+  y = line.from.y * (whole - part) + line.to.y * part
+  boundary.west * whole <= x <= boundary.east * whole
+    and boundary.south * whole <= y <= boundary.north * whole
 }

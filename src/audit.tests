@@ -1,6 +1,6 @@
 // The real nodes break no rule, so these tests make up runs that do.
 import ./collector { Filing }
-import ./ground { Boundary }
+import ./ground { Point }
 import ./samples { answer_of, garden, notice_of, street }
 
 fn request(boundary: Boundary) -> Event {
@@ -8,7 +8,8 @@ fn request(boundary: Boundary) -> Event {
 }
 
 fn broken_rules(events: [Event], ends_cleared: Bool, steps: Str = "") -> List<Rule> {
-  var audit = Audit.new(scenario.parse(steps))
+  var audit =
+    Audit.new(scenario.parse("owner gas\nline gas 20,-50 20,50\nline gas 90,0 90,1\n{steps}"))
   for event in events { audit.observe(event) }
   audit.finish(_ => ends_cleared).map(breach => breach.rule)
 }
@@ -31,6 +32,34 @@ test "counting a late or made-up answer is caught" {
   expect broken_rules(late, false, unsettled) == [:counted_wrong_answer]
   expect broken_rules([request(garden), :counted(free)], false, unsettled)
     == [:counted_wrong_answer]
+}
+
+test "a finding that isn't true of the owner's lines is caught, even about an old revision" {
+  answer = each(
+    answer_of("gas", 1, street, :free),
+    answer_of("gas", 1, garden, :marked),
+    answer_of("nobody", 1, garden, :free),
+  )
+  expect broken_rules([request(street), :answered(answer)], false, unsettled) == [:untrue_finding]
+}
+
+test "the audit and the owners agree on every line of a small grid, at any scale" {
+  scale = each(1, 500_000_000)
+  points = List.filled_by(25, n => Point { x: (n % 5 - 2) * scale, y: (n / 5 - 2) * scale })
+  for from in points {
+    for to in points {
+      for corner in points {
+        line = Line { from, to }
+        boundary = Boundary.between(Point { x: -scale, y: 0 }, corner)
+        expect enters(line, boundary) == line.touches(boundary)
+      }
+    }
+  }
+}
+
+test "the audit and the owners agree anywhere on the map" (line: Line, a: Point, b: Point) {
+  boundary = Boundary.between(a, b)
+  expect enters(line, boundary) == line.touches(boundary)
 }
 
 test "clearing with an answer missing is caught" {
