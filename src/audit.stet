@@ -1,11 +1,13 @@
-// Watches a run's events for a broken rule. It keeps its own books from what the excavator asked
-// for and what the owners said, and on purpose shares no logic with the nodes.
+// Watches a run's events for a broken rule. It keeps its own books from the scenario and from what
+// the owners said, and on purpose shares no logic with the nodes.
+import ./collector { Filing }
 import ./events { Event, Node }
 import ./ground { Boundary, Line }
 import ./messages { Answer, Notice, OwnerName, TicketId }
 import ./scenario { Scenario }
 
 pub table Rule         | message: Str {
+  wrong_requests       | "the requests that were made aren't those in the scenario"
   counted_wrong_answer | "an answer was counted that no listed owner gave to the latest request"
   untrue_finding       | "an owner's answer doesn't match where the scenario puts its lines"
   cleared_too_soon     | "it was cleared before every owner had answered the latest request"
@@ -27,30 +29,39 @@ type Dig {
 pub type Audit {
   ends_settled: Bool,
   lines: Map<OwnerName, List<Line>>,
+  // The scenario's requests that are yet to be seen. So an audit that's shown nothing doesn't pass.
+  expected: Deque<Filing>,
   digs: Map<TicketId, Dig> = Map(),
   down: Set<Node> = Set(),
   breaches: List<Breach> = [],
 }
+  claim every method { (old @breaches).is_prefix_of(@breaches) }
 
 pub fn Audit.new(scenario: Scenario) -> Audit {
-  var ends_settled = true
+  var ends_settled = true, expected = Deque<Filing>()
   for step in scenario.steps {
     match step.action {
       :settle => ends_settled = true
       :set_network(_) | :set_link(_, _) | :set_crashes(_) => ends_settled = false
-      :request(_) | :crash(_) | :restart(_) => {}
+      :request(filing) => expected.push_back(filing)
+      :crash(_) | :restart(_) => {}
     }
   }
 
   Audit {
     ends_settled,
     lines: Map.of(scenario.utilities, utility => (utility.name, utility.lines)),
+    expected,
   }
 }
 
 pub fn Audit.observe(edit self, event: Event) {
   match event {
     :requested(filing) => {
+      if @expected.pop_front() != filing {
+        @breaches.push(Breach { ticket: filing.ticket, rule: :wrong_requests })
+      }
+
       revision = (@digs.get(filing.ticket)?.notice.revision else 0) + 1
       notice = Notice { ticket: filing.ticket, revision, boundary: filing.boundary }
       @digs[filing.ticket] = Dig { notice, owners: Set.of(filing.owners) }
@@ -90,7 +101,13 @@ pub fn Audit.observe(edit self, event: Event) {
 
 // Returns every breach in the run, given which tickets are reported as cleared at its end.
 pub fn Audit.finish(self, is_cleared: fn(TicketId) -> Bool) -> List<Breach> {
+  claim @breaches.is_prefix_of(result)
+
   var breaches = @breaches
+  for filing in @expected {
+    breaches.push(Breach { ticket: filing.ticket, rule: :wrong_requests })
+  }
+
   for ticket, dig in @digs {
     if is_cleared(ticket) != dig.is_cleared {
       breaches.push(Breach { ticket, rule: :wrong_status })

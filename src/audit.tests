@@ -7,9 +7,21 @@ fn request(boundary: Boundary) -> Event {
   :requested(Filing { ticket: "T1", boundary, owners: ["gas"] })
 }
 
+// The scenario has these steps, and then the same requests as the events.
 fn broken_rules(events: [Event], ends_cleared: Bool, steps: Str = "") -> List<Rule> {
-  var audit =
-    Audit.new(scenario.parse("owner gas\nline gas 20,-50 20,50\nline gas 90,0 90,1\n{steps}"))
+  var text = "{steps}", verb = "open"
+  for event in events {
+    :requested(Filing { boundary, .. }) = event else continue
+    text.add("\nat 1m {verb} T1 0,0 {boundary.east},{boundary.north} gas")
+    verb = "redraw"
+  }
+
+  audit_against(text, events, ends_cleared)
+}
+
+fn audit_against(steps: Str, events: [Event], ends_cleared: Bool) -> List<Rule> {
+  owners = "owner gas\nline gas 20,-50 20,50\nline gas 90,0 90,1"
+  var audit = Audit.new(scenario.parse("{owners}\n{steps}"))
   for event in events { audit.observe(event) }
   audit.finish(_ => ends_cleared).map(breach => breach.rule)
 }
@@ -26,6 +38,14 @@ const good_run: List<Event> = [
 const unsettled = "at 0s network drop 100%"
 
 expect broken_rules(good_run, true).is_empty()
+
+test "a request that's lost, changed or made up is caught" {
+  opened = "at 0s open T1 0,0 10,10 gas"
+  expect audit_against(opened, [], false) == [:wrong_requests]
+  expect audit_against("{opened}\nat 1s redraw T1 0,0 30,10", good_run, true) == [:wrong_requests]
+  expect audit_against("at 0s open T1 0,0 30,10 gas", good_run, true) == [:wrong_requests]
+  expect audit_against("", good_run, true) == [:wrong_requests]
+}
 
 test "counting a late or made-up answer is caught" {
   late: List<Event> = [request(garden), :answered(free), request(street), :counted(free)]

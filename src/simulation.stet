@@ -51,6 +51,11 @@ pub fn run<E>(scenario: Scenario, seed: Int, observe: fn(Time, Event) fails E) -
     }
   }
 
+  // The audit's verdict is the run's.
+  claim if succeeds {
+    last Audit.finish returned breaches and result.breaches == breaches
+  }
+
   var simulation = Simulation {
     cluster: Cluster.new(scenario.utilities),
     nodes: [Node.collector] + scenario.utilities.map(utility => Node.owner(utility.name)),
@@ -63,10 +68,7 @@ pub fn run<E>(scenario: Scenario, seed: Int, observe: fn(Time, Event) fails E) -
   end = end_time(scenario)
   while simulation.agenda.pop(comes_first) is some(next) and next.at <= end {
     simulation.now = next.at
-    for event in simulation.perform(next.task) {
-      audit.observe(event)
-      observe(next.at, event)
-    }
+    for event in simulation.perform(next.task, edit audit) { observe(next.at, event) }
   }
 
   breaches = audit.finish(id => simulation.cluster.is_cleared(id))
@@ -96,7 +98,10 @@ fn Simulation.plan(edit self, at: Time, take task: Task) {
   @tasks_planned += 1
 }
 
-fn Simulation.perform(edit self, task: Task) -> List<Event> {
+fn Simulation.perform(edit self, task: Task, edit audit: Audit) -> List<Event> {
+  // The audit sees every event.
+  claim every event in result { Audit.observe(_, event) called }
+
   var events = List<Event>()
   match task {
     :step(action) => @take_step(action, edit events)
@@ -114,6 +119,7 @@ fn Simulation.perform(edit self, task: Task) -> List<Event> {
     done += 1
   }
 
+  for event in events { audit.observe(event) }
   events
 }
 

@@ -3,7 +3,7 @@ import ./audit { Breach }
 import ./events { Event }
 import ./messages { Time }
 import ./scenario { Scenario }
-import ./simulation
+import ./simulation { Outcome }
 
 pub type SeedCount = Int where it >= 1
 
@@ -19,17 +19,40 @@ pub data Totals {
   late_answers: Int = 0,
 }
 
+// Whether the totals show all that went wrong in this run.
+pub spec fn Totals.includes(self, seed: Int, outcome: Outcome) -> Bool {
+  (outcome.is_all_cleared() or @uncleared_seeds.has(seed))
+    and every breach in outcome.breaches { @breaches.has((seed, breach)) }
+}
+
 // Plays seeds 1 to `seeds`.
 pub fn run(scenario: Scenario, seeds: SeedCount) -> Totals {
+  claim every seed in 1..=seeds { simulation.run(seed: seed) called }
+
+  // No run's breach is left out, and nor is a run that left a ticket waiting.
+  claim every simulation.run(_, seed, _) returned outcome { result.includes(seed, outcome) }
+
   var totals = Totals {}
   for seed in 1..=seeds {
+    invariant every simulation.run(_, played, _) returned earlier {
+      totals.includes(played, earlier)
+    }
+
     outcome = simulation.run(scenario, seed, (at, event) => totals.count(seed, at, event))
-    totals.runs += 1
-    if not outcome.is_all_cleared() { totals.uncleared_seeds.push(seed) }
-    for breach in outcome.breaches { totals.breaches.push((seed, breach)) }
+    totals.add(seed, outcome)
   }
 
   totals
+}
+
+fn Totals.add(edit self, seed: Int, outcome: Outcome) {
+  claim @includes(seed, outcome)
+  claim every earlier in old @uncleared_seeds { @uncleared_seeds.has(earlier) }
+  claim every earlier in old @breaches { @breaches.has(earlier) }
+
+  @runs += 1
+  if not outcome.is_all_cleared() { @uncleared_seeds.push(seed) }
+  for breach in outcome.breaches { @breaches.push((seed, breach)) }
 }
 
 fn Totals.count(edit self, seed: Int, at: Time, event: Event) {
