@@ -42,7 +42,7 @@ pub type Cluster {
 
   // Each saved ticket is what the excavator asked for in that revision.
   claim every id, filings in @requests {
-    every filing in filings { filing.ticket == id }
+    not filings.is_empty() and every filing in filings { filing.ticket == id }
   }
   claim every id, ticket in @collector.disk {
     @requests.get(id) is some(filings)
@@ -63,11 +63,28 @@ pub type Cluster {
   }
   claim every method except [request] { identical(@requests, old @requests) }
 
+  // A request only ever waits while the collector is down.
+  claim every pub method {
+    if (old self).is_caught_up() { @is_caught_up() }
+  }
+
+// Whether the collector has saved the excavator's latest request for this ticket.
+pub spec fn Cluster.is_filed(self, id: TicketId) -> Bool {
+  @requests.get(id) is some(filings)
+    and @collector.disk.get(id) is some(ticket)
+    and ticket.notice.revision == filings.size
+}
+
+// Whether the collector has every request, unless it's down.
+pub spec fn Cluster.is_caught_up(self) -> Bool {
+  not @collector.is_up() or every id, _ in @requests { @is_filed(id) }
+}
+
 pub fn Cluster.new(utilities: [Utility]) -> Cluster {
   // A second owner of the same name would take the place of the first, and of its lines.
   proved require have_distinct_names(utilities)
   claim every utility in utilities { result.owners.get(utility.name)?.utility == utility }
-  claim result.requests.is_empty()
+  claim result.requests.is_empty() and result.is_caught_up()
 
   var owners = Map<OwnerName, OwnerHost>()
   for utility in utilities { owners[utility.name] = OwnerHost.new(utility) }
@@ -89,6 +106,9 @@ pub fn Cluster.is_cleared(self, id: TicketId) -> Bool {
       }
     }
   }
+
+  // And nothing else holds a clearance back.
+  claim result == (@is_filed(id) and @collector.disk[id].is_cleared())
 
   ticket = @collector.disk.get(id) else return false
   ticket.is_cleared() and ticket.notice.revision == @requests[id].size
@@ -125,6 +145,10 @@ fn Cluster.catch_up(edit self, id: TicketId, now: Time, edit events: List<Event>
   claim @collector.disk.get(id) == (old @collector.disk).get(id)
     or @collector.disk[id].answers.is_empty()
   claim every any_id: TicketId { @is_cleared(any_id) == (old self).is_cleared(any_id) }
+  claim @is_filed(id) and @collector.is_up() == (old @collector).is_up()
+  claim every other: TicketId {
+    other == id or @collector.disk.get(other) == (old @collector.disk).get(other)
+  }
 
   while @requests[id].get(@collector.disk.get(id)?.notice.revision else 0) is some(filing) {
     if @collector.disk.get(id) is some(earlier) and earlier.is_cleared() {
@@ -175,13 +199,18 @@ pub fn Cluster.restart(edit self, node: Node, now: Time, edit events: List<Event
   // Nor does a restart.
   claim every id: TicketId { @is_cleared(id) == (old self).is_cleared(id) }
 
+  claim @is_up(node)
+  claim if not (old @collector).is_up() { @is_caught_up() }
+
   if @is_up(node) { return }
   events.push(:restarted(node))
   match node {
     :owner(name) => @owners[name].restart()
     :collector => {
       @collector.restart(now)
-      for id in @requests.keys() {
+      ids = @requests.keys()
+      for index, id in ids {
+        invariant every done in ids[..index] { @is_filed(done) }
         invariant every any_id: TicketId { @is_cleared(any_id) == (old self).is_cleared(any_id) }
 
         @catch_up(id, now, edit events)

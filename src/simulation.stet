@@ -34,6 +34,7 @@ type Simulation {
   agenda: Heap<Planned> = Heap(),
   tasks_planned: Int = 0,
 }
+  claim @cluster.is_caught_up()
 
 // The cluster as it is at the end of a run, and any rules that were broken on the way.
 pub data Outcome { cluster: Cluster, breaches: List<Breach> }
