@@ -3,7 +3,7 @@
 // Nothing here decides what happens next, or when. The caller may deliver, drop, repeat, crash and
 // restart in any order, and the claims on Cluster hold whatever it does. Each call adds what came
 // of it to `events`.
-import ./collector { Filing }
+import ./collector { Filing, longest_wait }
 import ./events { Event, Message, Node, PacketId }
 import ./hosts { CollectorHost, OwnerHost, carries_on }
 import ./messages { Answer, Notice, OwnerName, TicketId, Time }
@@ -31,6 +31,9 @@ pub type Cluster {
       @owners.get(name)?.utility == (old @owners).get(name)?.utility
     }
   }
+
+  // A new packet never takes the place of one that's in flight.
+  claim every packet, _ in @in_flight { Int(packet) < @packets_made }
 
   // No answer is made up, in the network or on a ticket.
   claim every _, message in @in_flight {
@@ -78,6 +81,27 @@ pub spec fn Cluster.is_filed(self, id: TicketId) -> Bool {
 // Whether the collector has every request, unless it's down.
 pub spec fn Cluster.is_caught_up(self) -> Bool {
   not @collector.is_up() or every id, _ in @requests { @is_filed(id) }
+}
+
+// Whether the message is in flight, in a packet that the events tell the caller about.
+pub spec fn Cluster.has_sent(self, message: Message, events: [Event]) -> Bool {
+  any packet, carried in @in_flight { carried == message and events.has(:sent(packet, message)) }
+}
+
+// Whether the ticket is on its way to every owner who has yet to answer it, and the events ask for
+// a timer that will have it sent again within the longest wait.
+pub spec fn Cluster.has_asked(self, id: TicketId, now: Time, events: [Event]) -> Bool {
+  ticket = @collector.disk.get(id) else return false
+  due = @collector.due(id) else return false
+  due <= now + longest_wait and events.has(:retry_set(id, due)) and every name in ticket.owners {
+    ticket.has_heard(name) or @has_sent(:notice(name, ticket.notice), events)
+  }
+}
+
+// Whether every packet and event from before is still there.
+spec fn Cluster.only_adds_to(self, before: Cluster, events: [Event], earlier: [Event]) -> Bool {
+  (every event in earlier { events.has(event) })
+    and every packet, message in before.in_flight { @in_flight.get(packet) == message }
 }
 
 pub fn Cluster.new(utilities: [Utility]) -> Cluster {
@@ -131,6 +155,9 @@ pub fn Cluster.request(edit self, filing: Filing, now: Time, edit events: List<E
   // Any earlier clearance is gone at once, even if the collector is down.
   claim not @is_cleared(filing.ticket)
 
+  // A collector that's up sends the new revision out at once.
+  claim if @collector.is_up() { @has_asked(filing.ticket, now, events) }
+
   events.push(:requested(filing))
   @requests.get_or_insert(filing.ticket, []).push(filing)
   if @collector.is_up() {
@@ -144,13 +171,25 @@ pub fn Cluster.request(edit self, filing: Filing, now: Time, edit events: List<E
 fn Cluster.catch_up(edit self, id: TicketId, now: Time, edit events: List<Event>) {
   claim @collector.disk.get(id) == (old @collector.disk).get(id)
     or @collector.disk[id].answers.is_empty()
-  claim every any_id: TicketId { @is_cleared(any_id) == (old self).is_cleared(any_id) }
-  claim @is_filed(id) and @collector.is_up() == (old @collector).is_up()
+  claim @is_filed(id) and @is_cleared(id) == (old self).is_cleared(id)
+  claim if not (old self).is_filed(id) or (old @collector).due(id) == now {
+    @has_asked(id, now, events)
+  }
+
+  // Everything else is left as it was.
+  claim @only_adds_to(old self, events, old events)
+  claim @collector.is_up() == (old @collector).is_up()
   claim every other: TicketId {
-    other == id or @collector.disk.get(other) == (old @collector.disk).get(other)
+    other == id
+      or (@collector.disk.get(other) == (old @collector.disk).get(other)
+        and @collector.due(other) == (old @collector).due(other))
   }
 
   while @requests[id].get(@collector.disk.get(id)?.notice.revision else 0) is some(filing) {
+    invariant @collector.is_up() == (old @collector).is_up()
+    invariant identical(self, old self)
+      or (@collector.due(id) == now and not @is_cleared(id) and not (old self).is_cleared(id))
+
     if @collector.disk.get(id) is some(earlier) and earlier.is_cleared() {
       events.push(:withdrawn(earlier.notice))
     }
@@ -159,13 +198,34 @@ fn Cluster.catch_up(edit self, id: TicketId, now: Time, edit events: List<Event>
     events.push(:filed(ticket.notice, ticket.owners))
   }
 
+  prove @is_filed(id)
   @remind(id, now, edit events)
 }
 
 // The collector's timer for this ticket goes off.
 pub fn Cluster.remind(edit self, id: TicketId, now: Time, edit events: List<Event>) {
+  // A ticket that's due is sent out, and the timer is set again.
+  claim if (old @collector).due(id) is some(due) and due <= now and @collector.disk.has(id) {
+    @has_asked(id, now, events)
+  }
+
+  // Everything else is left as it was.
+  claim @only_adds_to(old self, events, old events)
+  claim identical(@collector.disk, old @collector.disk) and identical(@owners, old @owners)
+  claim every other: TicketId {
+    other == id or @collector.due(other) == (old @collector).due(other)
+  }
+
   mailing = @collector.remind(id, now) else return
-  for name in mailing.owners { @send(:notice(name, mailing.notice), edit events) }
+  for index, name in mailing.owners {
+    invariant @only_adds_to(old self, events, old events)
+    invariant every done in mailing.owners[..index] {
+      @has_sent(:notice(done, mailing.notice), events)
+    }
+
+    @send(:notice(name, mailing.notice), edit events)
+  }
+
   events.push(:retry_set(id, mailing.again_at))
 }
 
@@ -196,11 +256,18 @@ pub fn Cluster.crash(edit self, node: Node, edit events: List<Event>) {
 }
 
 pub fn Cluster.restart(edit self, node: Node, now: Time, edit events: List<Event>) {
-  // Nor does a restart.
+  // A restart neither ends a clearance nor brings one back.
   claim every id: TicketId { @is_cleared(id) == (old self).is_cleared(id) }
 
   claim @is_up(node)
-  claim if not (old @collector).is_up() { @is_caught_up() }
+
+  // The collector files every request that was waiting, and asks again about every ticket that
+  // hasn't cleared.
+  claim if node == :collector and not (old @collector).is_up() {
+    every id, _ in @requests {
+      @is_filed(id) and (@is_cleared(id) or @has_asked(id, now, events))
+    }
+  }
 
   if @is_up(node) { return }
   events.push(:restarted(node))
@@ -210,7 +277,14 @@ pub fn Cluster.restart(edit self, node: Node, now: Time, edit events: List<Event
       @collector.restart(now)
       ids = @requests.keys()
       for index, id in ids {
-        invariant every done in ids[..index] { @is_filed(done) }
+        invariant every done in ids[..index] {
+          @is_filed(done) and (@is_cleared(done) or @has_asked(done, now, events))
+        }
+
+        invariant every left in ids[index..] {
+          not @is_filed(left) or @is_cleared(left) or @collector.due(left) == now
+        }
+
         invariant every any_id: TicketId { @is_cleared(any_id) == (old self).is_cleared(any_id) }
 
         @catch_up(id, now, edit events)
@@ -272,6 +346,7 @@ fn Cluster.deliver_answer(edit self, answer: Answer, edit events: List<Event>) {
 
 fn Cluster.send(edit self, message: Message, edit events: List<Event>) {
   proved require if message is :answer(answer) { was_given(@owners, answer) }
+  claim @has_sent(message, events) and @only_adds_to(old self, events, old events)
 
   events.push(:sent(@add_packet(message), message))
 }

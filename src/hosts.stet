@@ -33,6 +33,9 @@ pub fn CollectorHost.new() -> CollectorHost {
 
 pub fn CollectorHost.is_up(self) -> Bool { @memory is not none }
 
+// When the ticket is next due to be sent out.
+pub spec fn CollectorHost.due(self, id: TicketId) -> Time? { @memory?.retries.get(id)?.due }
+
 pub fn CollectorHost.crash(edit self) { @memory = none }
 
 pub fn CollectorHost.restart(edit self, now: Time) { @memory = Collector.start(@disk, now) }
