@@ -8,10 +8,16 @@ import ./events { Event, Message, Node, PacketId }
 import ./hosts { CollectorHost, OwnerHost, carries_on }
 import ./messages { Answer, Notice, OwnerName, TicketId, Time }
 import ./owner { Utility, have_distinct_names }
+import ./ticket { Ticket }
 
 // Whether the answer's owner really gave it.
 pub spec fn was_given(owners: Map<OwnerName, OwnerHost>, answer: Answer) -> Bool {
   owners.get(answer.owner) is some(host) and host.disk.has(answer)
+}
+
+// Whether the collector has saved this revision of the ticket, or a later one.
+pub spec fn has_reached(tickets: Map<TicketId, Ticket>, notice: Notice) -> Bool {
+  tickets.get(notice.ticket) is some(ticket) and notice.revision <= ticket.notice.revision
 }
 
 pub type Cluster {
@@ -41,6 +47,20 @@ pub type Cluster {
   }
   claim every _, ticket in @collector.disk {
     every answer in ticket.answers { was_given(@owners, answer) }
+  }
+
+  // No owner hears of a revision that the collector could forget. If one did, it would ignore the
+  // collector's notices as outdated, for ever.
+  claim every _, message in @in_flight {
+    if message is :notice(_, notice) { has_reached(@collector.disk, notice) }
+  }
+  claim every _, host in @owners {
+    every answer in host.disk { has_reached(@collector.disk, answer.notice) }
+  }
+  claim every _, host in @owners {
+    if host.memory is some(node) {
+      every _, job in node.jobs { has_reached(@collector.disk, job.notice) }
+    }
   }
 
   // Each saved ticket is what the excavator asked for in that revision.
@@ -95,6 +115,13 @@ pub spec fn Cluster.has_asked(self, id: TicketId, now: Time, events: [Event]) ->
   due = @collector.due(id) else return false
   due <= now + longest_wait and events.has(:retry_set(id, due)) and every name in ticket.owners {
     ticket.has_heard(name) or @has_sent(:notice(name, ticket.notice), events)
+  }
+}
+
+spec fn Cluster.is_genuine(self, message: Message) -> Bool {
+  match message {
+    :notice(_, notice) => has_reached(@collector.disk, notice)
+    :answer(answer) => was_given(@owners, answer)
   }
 }
 
@@ -318,6 +345,8 @@ fn Cluster.deliver_notice(
   now: Time,
   edit events: List<Event>,
 ) {
+  proved require has_reached(@collector.disk, notice)
+
   match @owners[name].receive(notice, now) {
     none => events.push(:missed(:notice(name, notice)))
     some(:answer(answer)) => {
@@ -345,14 +374,14 @@ fn Cluster.deliver_answer(edit self, answer: Answer, edit events: List<Event>) {
 }
 
 fn Cluster.send(edit self, message: Message, edit events: List<Event>) {
-  proved require if message is :answer(answer) { was_given(@owners, answer) }
+  proved require @is_genuine(message)
   claim @has_sent(message, events) and @only_adds_to(old self, events, old events)
 
   events.push(:sent(@add_packet(message), message))
 }
 
 fn Cluster.add_packet(edit self, message: Message) -> PacketId {
-  proved require if message is :answer(answer) { was_given(@owners, answer) }
+  proved require @is_genuine(message)
 
   packet = PacketId(@packets_made)
   @packets_made += 1

@@ -46,6 +46,7 @@ pub type Reaction =
   | outdated
 
 pub type Owner { pub readonly utility: Utility, pub readonly jobs: Map<TicketId, Job> }
+  claim every id, job in @jobs { job.notice.ticket == id }
   claim every _, job in @jobs {
     match job.progress {
       :marking(_) => @utility.is_affected(job.notice.boundary)
@@ -64,6 +65,7 @@ pub spec fn Owner.repeats_only(self, answers: [Answer]) -> Bool {
 pub fn Owner.start(utility: Utility, saved: [Answer]) -> Owner {
   proved require every answer in saved { utility.stands_by(answer) }
   claim result.utility == utility and result.repeats_only(saved)
+  claim every _, job in result.jobs { job.progress is :answered(_) }
 
   var jobs = Map<TicketId, Job>()
   for answer in saved {
