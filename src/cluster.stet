@@ -3,6 +3,8 @@
 // Nothing here decides what happens next, or when. The caller may deliver, drop, repeat, crash and
 // restart in any order, and the claims on Cluster hold whatever it does. Each call adds what came
 // of it to `events`.
+part progress
+
 import ./collector { Filing, longest_wait }
 import ./events { Event, Message, Node, PacketId }
 import ./hosts { CollectorHost, OwnerHost, carries_on }
@@ -86,6 +88,12 @@ pub type Cluster {
   }
   claim every method except [request] { identical(@requests, old @requests) }
 
+  // Only a crash takes a node down.
+  claim every method except [crash] {
+    (@collector.is_up() or not (old @collector).is_up())
+      and every name, host in old @owners { not host.is_up() or @owners.get(name)?.is_up() == true }
+  }
+
   // A request only ever waits while the collector is down.
   claim every pub method {
     if (old self).is_caught_up() { @is_caught_up() }
@@ -116,6 +124,28 @@ pub spec fn Cluster.has_asked(self, id: TicketId, now: Time, events: [Event]) ->
   due <= now + longest_wait and events.has(:retry_set(id, due)) and every name in ticket.owners {
     ticket.has_heard(name) or @has_sent(:notice(name, ticket.notice), events)
   }
+}
+
+// Whether the owner's answer is on its way, or else its crew is marking. If the crew has only just
+// started, the events have to ask for a timer.
+pub spec fn Cluster.has_responded(
+  self,
+  before: Cluster,
+  name: OwnerName,
+  notice: Notice,
+  events: [Event],
+) -> Bool {
+  host = @owners.get(name) else return false
+  match host.marking_ends(notice) {
+    none => @has_sent(:answer(host.utility.answer_to(notice)), events)
+    some(done_at) => events.has(:marking(name, notice, done_at))
+      or before.owners.get(name)?.marking_ends(notice) == done_at
+  }
+}
+
+// Whether this is the revision of its ticket that the collector has saved.
+pub spec fn Cluster.is_current(self, notice: Notice) -> Bool {
+  @collector.disk.get(notice.ticket)?.notice == notice
 }
 
 spec fn Cluster.is_genuine(self, message: Message) -> Bool {
@@ -213,6 +243,7 @@ fn Cluster.catch_up(edit self, id: TicketId, now: Time, edit events: List<Event>
   }
 
   while @requests[id].get(@collector.disk.get(id)?.notice.revision else 0) is some(filing) {
+    decreases @requests[id].size - (@collector.disk.get(id)?.notice.revision else 0)
     invariant @collector.is_up() == (old @collector).is_up()
     invariant identical(self, old self)
       or (@collector.due(id) == now and not @is_cleared(id) and not (old self).is_cleared(id))
@@ -239,6 +270,7 @@ pub fn Cluster.remind(edit self, id: TicketId, now: Time, edit events: List<Even
   // Everything else is left as it was.
   claim @only_adds_to(old self, events, old events)
   claim identical(@collector.disk, old @collector.disk) and identical(@owners, old @owners)
+  claim @collector.is_up() == (old @collector).is_up()
   claim every other: TicketId {
     other == id or @collector.due(other) == (old @collector).due(other)
   }
@@ -264,6 +296,17 @@ pub fn Cluster.finish_marking(
   now: Time,
   edit events: List<Event>,
 ) {
+  // A crew that's done has its answer sent.
+  claim every notice: Notice {
+    if notice.ticket == id
+        and (old @owners)[name].marking_ends(notice) is some(done_at)
+        and done_at <= now {
+      @has_sent(:answer(@owners[name].utility.answer_to(notice)), events)
+    }
+  }
+
+  claim identical(@collector, old @collector)
+
   answer = @owners[name].finish_marking(id, now) else return
   events.push(:answered(answer))
   @send(:answer(answer), edit events)
@@ -287,6 +330,7 @@ pub fn Cluster.restart(edit self, node: Node, now: Time, edit events: List<Event
   claim every id: TicketId { @is_cleared(id) == (old self).is_cleared(id) }
 
   claim @is_up(node)
+  claim if node is :owner(_) { identical(@collector, old @collector) }
 
   // The collector files every request that was waiting, and asks again about every ticket that
   // hasn't cleared.
@@ -321,6 +365,24 @@ pub fn Cluster.restart(edit self, node: Node, now: Time, edit events: List<Event
 }
 
 pub fn Cluster.deliver(edit self, packet: PacketId, now: Time, edit events: List<Event>) {
+  spec message = (old @in_flight)[packet]
+
+  // An owner that's up responds to the current revision, whatever it has been sent before.
+  claim if message is :notice(name, notice) and @is_current(notice) and @is_up(:owner(name)) {
+    @has_responded(old self, name, notice, events)
+  }
+
+  // A collector that's up takes a listed owner's answer to the current revision.
+  claim if message is :answer(answer) and @is_current(answer.notice) and @collector.is_up() {
+    ticket = @collector.disk[answer.notice.ticket]
+    ticket.has_heard(answer.owner) or not ticket.owners.has(answer.owner)
+  }
+
+  claim if message is :notice(_, _) { identical(@collector, old @collector) }
+  claim every id: TicketId {
+    @collector.disk.get(id)?.notice == (old @collector.disk).get(id)?.notice
+  }
+
   match @in_flight.swap_remove(packet) else panic("a packet leaves the network once") {
     :notice(name, notice) => @deliver_notice(name, notice, now, edit events)
     :answer(answer) => @deliver_answer(answer, edit events)
@@ -346,6 +408,9 @@ fn Cluster.deliver_notice(
   edit events: List<Event>,
 ) {
   proved require has_reached(@collector.disk, notice)
+  claim if @is_current(notice) and @is_up(:owner(name)) {
+    @has_responded(old self, name, notice, events)
+  }
 
   match @owners[name].receive(notice, now) {
     none => events.push(:missed(:notice(name, notice)))

@@ -79,3 +79,56 @@ test "requests that wait for the collector outlast every crash, and are all file
     expect events.any(event => event is :sent(_, message) and message == :notice("gas", notice))
   }
 }
+
+type Dig = first | second | third | fourth
+type Company = gas | water | power
+
+// A move that needs a packet picks one of those in flight, by its position.
+type Move =
+  | draw(Dig, is_street: Bool, Company, List<Company>)
+  | deliver(u8)
+  | drop(u8)
+  | repeat(u8)
+  | remind(Dig)
+  | finish_marking(Company, Dig)
+  | crash(Company?)
+  | restart(Company?)
+
+fn node_of(company: Company?) -> Node {
+  if company is some(owner) { :owner(owner.name) } else { :collector }
+}
+
+fn Cluster.pick(self, position: u8) -> PacketId? {
+  if @in_flight.is_empty() { return none }
+  @in_flight.keys()[Int(position) % @in_flight.size]
+}
+
+// The proof of `settled` says nothing about a call that panics, so this runs it.
+test "every ticket can clear after any moves" (moves: List<Move>) {
+  var cluster = Cluster.new(Company.all.map(company => Utility { ..gas, name: company.name }))
+  var events = List<Event>(), now = 0s
+  for move in moves {
+    now += 3s
+    match move {
+      :draw(dig, is_street, first, others) => {
+        owners = Set.of(([first] + others).map(company => "{company.name}")).keys()
+        boundary = if is_street { street } else { garden }
+        cluster.request(Filing { ticket: dig.name, boundary, owners }, now, edit events)
+      }
+      :deliver(at) => if cluster.pick(at) is some(packet) {
+        cluster.deliver(packet, now, edit events)
+      }
+      :drop(at) => if cluster.pick(at) is some(packet) { cluster.drop(packet, edit events) }
+      :repeat(at) => if cluster.pick(at) is some(packet) { cluster.repeat(packet, edit events) }
+      :remind(dig) => cluster.remind(dig.name, now, edit events)
+      :finish_marking(company, dig) =>
+        cluster.finish_marking(company.name, dig.name, now, edit events)
+      :crash(company) => cluster.crash(node_of(company), edit events)
+      :restart(company) => cluster.restart(node_of(company), now, edit events)
+    }
+  }
+
+  ids = cluster.requests.keys()
+  for id in ids { cluster = settled(cluster, id, now) }
+  expect ids.all(id => cluster.is_cleared(id))
+}

@@ -34,7 +34,7 @@ pub fn CollectorHost.new() -> CollectorHost {
 pub fn CollectorHost.is_up(self) -> Bool { @memory is not none }
 
 // When the ticket is next due to be sent out.
-pub spec fn CollectorHost.due(self, id: TicketId) -> Time? { @memory?.retries.get(id)?.due }
+pub fn CollectorHost.due(self, id: TicketId) -> Time? { @memory?.retries.get(id)?.due }
 
 pub fn CollectorHost.crash(edit self) { @memory = none }
 
@@ -74,6 +74,12 @@ pub fn OwnerHost.new(utility: Utility) -> OwnerHost {
 }
 
 pub fn OwnerHost.is_up(self) -> Bool { @memory is not none }
+
+// When the crew will be done, if it's marking for this notice.
+pub fn OwnerHost.marking_ends(self, notice: Notice) -> Time? {
+  job = try @memory?.jobs.get(notice.ticket)
+  if job.notice == notice and job.progress is :marking(done_at) { done_at } else { none }
+}
 
 pub fn OwnerHost.crash(edit self) { @memory = none }
 

@@ -25,6 +25,17 @@ pub spec fn Utility.stands_by(self, answer: Answer) -> Bool {
   answer.owner == @name and (answer.finding == :marked) == @is_affected(answer.notice.boundary)
 }
 
+// The only answer to this notice that the utility stands by.
+pub fn Utility.answer_to(self, notice: Notice) -> Answer {
+  claim @stands_by(result) and result.notice == notice
+
+  Answer {
+    owner: @name,
+    notice,
+    finding: if @is_affected(notice.boundary) { :marked } else { :free },
+  }
+}
+
 // An answer that it stands by never says "free" with a point of one of its lines in the boundary.
 pub proof fn free_is_safe(utility: Utility, answer: Answer, line: Line, part: Int, whole: Int) {
   require utility.stands_by(answer) and utility.lines.has(line)
