@@ -7,7 +7,7 @@ import io
 import system
 import ./report
 import ./scenario { Scenario }
-import ./simulation
+import ./simulation { Outcome }
 import ./sweep { SeedCount }
 
 // Collects utility owners' answers to dig tickets, over a simulated network.
@@ -38,6 +38,14 @@ table Exit    | code: u8 {
 
 data Failure { exit: Exit, message: Text }
 
+spec fn is_safe_to_dig(outcome: Outcome) -> Bool {
+  outcome.breaches.is_empty() and outcome.is_all_cleared()
+}
+
+spec fn are_all_runs_safe() -> Bool {
+  simulation.run called and every simulation.run returned outcome { is_safe_to_dig(outcome) }
+}
+
 fn read_scenario(file: cli.FileOrDash) -> Scenario {
   bytes = io.reader_or_stdin(file.path()).read_all() catch e {
     fail Failure { exit: :bad_input, message: "{e}" }
@@ -50,17 +58,48 @@ fn read_scenario(file: cli.FileOrDash) -> Scenario {
 }
 
 fn run(scenario: Scenario, options: Run, print: fn([u8]) fails io.Error) -> Exit {
+  claim if succeeds {
+    last simulation.run returned outcome
+      and last conclude(concluded, _) returned exit
+      and identical(concluded, outcome)
+      and result == exit
+  }
+
   outcome = simulation.run(scenario, options.seed, (at, event) => {
     if not options.quiet and report.trace_line(at, event) is some(line) { print("{line}\n") }
   })
 
   if not options.quiet { print("\n") }
-  for id, _ in outcome.cluster.requests { print("{report.status_line(outcome.cluster, id)}\n") }
-  for breach in outcome.breaches { print("{report.breach_line(breach)}\n") }
+  conclude(outcome, print)
+}
+
+// Prints each ticket's status, and any rule that was broken.
+fn conclude(outcome: Outcome, print: fn([u8]) fails io.Error) -> Exit {
+  claim if succeeds {
+    every id, _ in outcome.cluster.requests {
+      print_line(report.status_line(outcome.cluster, id), _) returned _
+    }
+  }
+
+  claim if succeeds { (result == :rule_broken) == not outcome.breaches.is_empty() }
+  claim if succeeds { (result == :all_cleared) == is_safe_to_dig(outcome) }
+
+  for id, _ in outcome.cluster.requests {
+    print_line(report.status_line(outcome.cluster, id), print)
+  }
+
+  for breach in outcome.breaches { print_line(report.breach_line(breach), print) }
   exit_for(keeps_rules: outcome.breaches.is_empty(), is_all_cleared: outcome.is_all_cleared())
 }
 
+// A claim can't name the calls of `print` itself.
+fn print_line(line: Str, print: fn([u8]) fails io.Error) { print("{line}\n") }
+
 fn run_sweep(scenario: Scenario, options: Sweep, print: fn([u8]) fails io.Error) -> Exit {
+  claim if succeeds {
+    last sweep.run returned totals and (result == :rule_broken) == not totals.breaches.is_empty()
+  }
+
   totals = sweep.run(scenario, options.seeds)
   print(report.sweep_summary(totals))
   exit_for(
@@ -90,6 +129,10 @@ fn perform(command: Command) -> Exit {
 }
 
 fn main() -> u8 {
+  // Once the command line is accepted, it exits with 0 only if it played the scenario, and every
+  // run cleared every ticket and broke no rule.
+  claim result != 0 or cli.report called or are_all_runs_safe()
+
   command = cli.read<Command>("dig-tickets") catch e { return cli.report(e) }
   exit = perform(command) catch e {
     return io.report(e.exit.code, "dig-tickets: {system.unquoted_line(e.message)}")

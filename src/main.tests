@@ -1,5 +1,6 @@
 // These tests run the real main on a simulated machine.
 import server/scenarios { CommandResult, run_command, start_command }
+import ./audit { Breach }
 
 const late_answer: [u8] = embed "../scenarios/late-answer.txt"
 const late_answer_trace: [u8] = embed "../test/late-answer.out"
@@ -36,6 +37,66 @@ test "a ticket that isn't cleared says what it's waiting for" with scenarios {
   with_tool(() => {
     expect run_command("run - --quiet", input: input)
       == CommandResult { exit_code: 1, stdout: summary }
+  })
+}
+
+// The real nodes break no rule, so this adds a breach to a real run.
+test "a broken rule is printed, and exits with 4 though every ticket cleared" {
+  var outcome = simulation.run(scenario.parse(late_answer.utf8_lossy()), 1, (_, _) => {})
+  outcome.breaches.push(Breach { ticket: "T1", rule: :untrue_finding })
+  var printed = List<u8>()
+  expect conclude(outcome, bytes => printed.extend(bytes)).code == 4
+  expect printed.utf8_lossy() == """
+    T1 r2 (0,0 to 30,10) CLEARED: gas marked
+    RULE BROKEN for T1: an owner's answer doesn't match where the scenario puts its lines
+
+    """
+}
+
+test "the trace shows a clearance being withdrawn, and the messages that are lost" with scenarios {
+  input = """
+    owner gas
+    at 0s open T1 0,0 1,1 gas
+    at 1s crash collector
+    at 1s crash gas
+    at 2s redraw T1 0,0 2,2
+    at 3s restart collector
+    at 4s network drop 100% repeat 100%
+    at 5s settle
+    at 5s restart gas
+    """
+  shown = """
+       0.000s  collector  files T1 r1 (0,0 to 1,1) for gas
+       0.000s  collector  asks gas about T1 r1
+       0.010s  gas        finds T1 r1 free
+       0.010s  gas        sends T1 r1 free
+       0.020s  collector  counts T1 r1 free from gas
+       0.020s  collector  CLEARS T1 r1
+       1.000s  collector  crashes
+       1.000s  gas        crashes
+       2.000s  excavator  waits for the collector, to file T1 (0,0 to 2,2)
+       3.000s  collector  restarts
+       3.000s  collector  WITHDRAWS the clearance of T1 r1
+       3.000s  collector  files T1 r2 (0,0 to 2,2) for gas
+       3.000s  collector  asks gas about T1 r2
+       3.010s  network    loses T1 r2 to gas: the receiver is down
+       4.000s  collector  asks gas about T1 r2
+       4.000s  network    repeats T1 r2 to gas
+       4.000s  network    drops T1 r2 to gas
+       4.000s  network    drops T1 r2 to gas
+       5.000s  network    settles
+       5.000s  gas        restarts
+       6.000s  collector  asks gas about T1 r2
+       6.010s  gas        finds T1 r2 free
+       6.010s  gas        sends T1 r2 free
+       6.020s  collector  counts T1 r2 free from gas
+       6.020s  collector  CLEARS T1 r2
+
+    T1 r2 (0,0 to 2,2) CLEARED: gas free
+
+    """
+  with_tool(() => {
+    expect run_command("run -", input: input) == CommandResult { stdout: shown }
   })
 }
 

@@ -73,6 +73,16 @@ fn node_name(node: Node) -> Text {
 
 // Says whether the excavator may dig, and if not, what the ticket is waiting for.
 pub fn status_line(cluster: Cluster, id: TicketId) -> Text {
+  // It names the excavator's latest request, and says CLEARED just if that has cleared.
+  spec revision = cluster.requests[id].size
+  spec area = cluster.requests[id][revision - 1].boundary
+  spec dig = "{id} r{revision} ({area.west},{area.south} to {area.east},{area.north})"
+  claim if cluster.is_cleared(id) {
+    result.starts_with("{dig} CLEARED: ")
+  } else {
+    result.starts_with("{dig} NOT CLEARED: ")
+  }
+
   filings = cluster.requests[id]
   heading = "{id} r{filings.size} {corners(filings[filings.size - 1].boundary)}"
   if cluster.is_cleared(id) {

@@ -40,6 +40,8 @@ type Simulation {
 pub data Outcome { cluster: Cluster, breaches: List<Breach> }
 
 pub fn Outcome.is_all_cleared(self) -> Bool {
+  claim result == every id, _ in @cluster.requests { @cluster.is_cleared(id) }
+
   @cluster.requests.all((id, _) => @cluster.is_cleared(id))
 }
 
