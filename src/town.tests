@@ -1,0 +1,100 @@
+// Plays whole towns of owners and tickets, from a scenario's text to the status lines, and compares
+// those with what the spec says that they have to be.
+import random { Rng }
+import ./report
+import ./scenario
+import ./simulation
+
+type OwnerCount = Int where 1 <= it <= 8
+type TicketCount = Int where 1 <= it <= 12
+
+// Its lines run from south to north through the whole town. A silent owner is down from the start.
+data Company { name: Text, line_positions: List<Int>, is_silent: Bool }
+
+// The latest request for a ticket.
+data Dig { revision: Int, west: Int, east: Int, listed: List<Company> }
+
+data Town { text: Text = "", companies: List<Company> = [], digs: Map<Text, Dig> = Map() }
+
+fn Town.add_company(edit self, edit rng: Rng) {
+  name = "o{@companies.size}"
+  line_positions = List.filled_by(rng.below(4), _ => rng.below(100))
+  @text.add("owner {name} marking {rng.between(0, 5000)}ms\n")
+  for x in line_positions { @text.add("line {name} {x},-5 {x},50\n") }
+
+  is_silent = rng.below(8) == 0
+  if is_silent { @text.add("at 0s crash {name}\n") }
+  @companies.push(Company { name, line_positions, is_silent })
+}
+
+// Half of the redraws name no owners, and so keep those that the ticket had.
+fn Town.draw(edit self, id: Str, at: Duration, edit rng: Rng) {
+  west = rng.below(100)
+  east = west + rng.below(40)
+  earlier = copy @digs.get(id)
+  verb = if earlier is none { "open" } else { "redraw" }
+  @text.add("at {at} {verb} {id} {east},0 {west},10")
+
+  var listed = rng.sample(@companies, rng.between(1, @companies.size))
+  if earlier is some(dig) and rng.below(2) == 0 {
+    listed = dig.listed
+  } else {
+    for company in listed { @text.add(" {company.name}") }
+  }
+
+  @text.add("\n")
+  @digs[id] = Dig { revision: (earlier?.revision else 0) + 1, west, east, listed }
+}
+
+fn Town.responsive_nodes(self) -> List<Text> {
+  var names: List<Text> = ["collector"]
+  names + @companies.filter(company => not company.is_silent).map(company => company.name)
+}
+
+fn expected_status(id: Str, dig: Dig) -> Text {
+  heading = "{id} r{dig.revision} ({dig.west},0 to {dig.east},10)"
+  silent = dig.listed.filter(company => company.is_silent).map(company => "{company.name} (down)")
+  if not silent.is_empty() {
+    return "{heading} NOT CLEARED: waiting for {silent.join(", ")}"
+  }
+
+  findings = dig.listed.map(company => {
+    is_crossed = company.line_positions.any(x => dig.west <= x <= dig.east)
+    if is_crossed { "{company.name} marked" } else { "{company.name} free" }
+  })
+
+  "{heading} CLEARED: {findings.sorted().join(", ")}"
+}
+
+test "after a storm, a ticket clears in time and with true findings just if its owners respond" (
+  owners: OwnerCount,
+  tickets: TicketCount,
+  seed: u32,
+) {
+  var rng = random.new(seed), town = Town {}, now = 0s
+  for _ in 0..owners { town.add_company(edit rng) }
+  town.text.add("at 0s network drop {rng.below(80)}% repeat 30% delay 0s..{rng.below(20)}s\n")
+  town.text.add("at 0s crashes every 1s..20s for 0s..10s\n")
+
+  nodes = town.responsive_nodes()
+  for _ in 0..tickets * 4 {
+    now += Duration.from_ms(rng.below(4000))
+    node = if rng.below(2) == 0 { "collector" } else { nodes[rng.below(nodes.size)] }
+    match rng.below(5) {
+      0 => town.text.add("at {now} crash {node}\n")
+      1 => town.text.add("at {now} restart {node}\n")
+      else => town.draw("T{rng.below(tickets)}", now, edit rng)
+    }
+  }
+
+  town.text.add("at {now} settle\n")
+  for node in nodes { town.text.add("at {now} restart {node}\n") }
+
+  outcome = simulation.run(scenario.parse(town.text), seed, (at, event) => {
+    if event is :cleared(_) { expect at <= now + 30s + 5s + 20ms }
+  })
+
+  expect outcome.breaches.is_empty()
+  expect outcome.cluster.requests.keys().map(id => report.status_line(outcome.cluster, id))
+    == town.digs.map((id, dig) => expected_status(id, dig))
+}
