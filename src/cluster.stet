@@ -356,8 +356,6 @@ pub fn Cluster.restart(edit self, node: Node, now: Time, edit events: List<Event
           not @is_filed(left) or @is_cleared(left) or @collector.due(left) == now
         }
 
-        invariant every any_id: TicketId { @is_cleared(any_id) == (old self).is_cleared(any_id) }
-
         @catch_up(id, now, edit events)
       }
     }

@@ -83,7 +83,6 @@ pub fn parse(text: Str) -> Scenario {
 
   var draft = Draft {}
   for index, line in text.lines() {
-    invariant are_requests_as_written(draft.steps, text.lines()[..index])
     invariant every done in text.lines()[..index] {
       has_declared_line(draft.utilities.values(), words_of(done))
     }

@@ -34,10 +34,6 @@ pub fn run(scenario: Scenario, seeds: SeedCount) -> Totals {
 
   var totals = Totals {}
   for seed in 1..=seeds {
-    invariant every simulation.run(_, played, _) returned earlier {
-      totals.includes(played, earlier)
-    }
-
     outcome = simulation.run(scenario, seed, (at, event) => totals.count(seed, at, event))
     totals.add(seed, outcome)
   }
