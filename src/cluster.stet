@@ -5,7 +5,7 @@
 // of it to `events`.
 part progress
 
-import ./collector { Filing, longest_wait }
+import ./collector { Filing }
 import ./events { Event, Message, Node, PacketId }
 import ./hosts { CollectorHost, OwnerHost, carries_on }
 import ./messages { Answer, Notice, OwnerName, TicketId, Time }
@@ -117,11 +117,12 @@ pub spec fn Cluster.has_sent(self, message: Message, events: [Event]) -> Bool {
 }
 
 // Whether the ticket is on its way to every owner who has yet to answer it, and the events ask for
-// a timer that will have it sent again within the longest wait.
+// a timer that will have it sent again within 30s. That's written out, so that a longer wait in the
+// collector can't loosen it.
 pub spec fn Cluster.has_asked(self, id: TicketId, now: Time, events: [Event]) -> Bool {
   ticket = @collector.disk.get(id) else return false
   due = @collector.due(id) else return false
-  due <= now + longest_wait and events.has(:retry_set(id, due)) and every name in ticket.owners {
+  due <= now + 30s and events.has(:retry_set(id, due)) and every name in ticket.owners {
     ticket.has_heard(name) or @has_sent(:notice(name, ticket.notice), events)
   }
 }

@@ -18,6 +18,9 @@ pub fn Boundary.between(a: Point, b: Point) -> Boundary {
     result.west <= point.x <= result.east and result.south <= point.y <= result.north
   }
 
+  claim [a.x, b.x].has(result.west) and [a.x, b.x].has(result.east)
+  claim [a.y, b.y].has(result.south) and [a.y, b.y].has(result.north)
+
   Boundary { west: min(a.x, b.x), south: min(a.y, b.y), east: max(a.x, b.x), north: max(a.y, b.y) }
 }
 

@@ -100,6 +100,7 @@ fn words_of(line: Str) -> List<Str> {
 }
 
 fn Draft.add(edit self, words: [Str]) {
+  // A line is added to those that its owner has, and nothing takes one away.
   claim every name, utility in old @utilities {
     @utilities.get(name) is some(later) and utility.lines.is_prefix_of(later.lines)
   }
