@@ -4,6 +4,7 @@
 - **What if the excavator redraws while the collector is down?** The spec doesn't say. The request waits with the excavator, and is filed the moment that the collector restarts, before it hears any answer. Until then the ticket is reported as not cleared.
 - **May a ticket list no owners?** It would clear with nobody having looked, so it's refused.
 - **May a redraw change who is listed?** Yes, since a new boundary can reach another owner's area. The excavator chooses the list, and nothing checks it against where the lines really are.
+- **What if a scenario opens no ticket?** No status line is printed, and the exit code is 0, since no ticket is left waiting. Empty input does the same, so dig only on a ticket's own CLEARED line.
 
 ## Rules that must always hold
 1. My ticket is cleared only when every owner that it lists has answered for the boundary that I'm about to dig.

@@ -45,13 +45,31 @@ An answer names the ticket, the revision and the boundary, and counts only if al
 A TIME is like `250ms`, `1.5s` or `1h30m`, in whole milliseconds up to `365d`. A RANGE is a TIME or `TIME..TIME`. Coordinates are whole metres, within a billion of 0. Names are made of letters, digits, `-` and `_`.
 
 ## What's proved, and what isn't
-**Proved,** for any order of requests, deliveries, drops, repeats, crashes and restarts:
-- A ticket's status is cleared only if every owner in the excavator's latest request has really answered that revision and that boundary.
-- A redraw ends the clearance at once, even while the collector is down.
-- An answer to an older revision is never counted, and changes no ticket.
-- An owner never answers *free* for a boundary that holds any point of one of its lines.
-- The collector's disk always matches its memory. No saved ticket is lost or goes back a revision, and only a newer revision removes a counted answer.
+The numbers are those of the rules in NOTES.md. A proof covers the calls that return, so it doesn't rule out a panic.
 
-**Only tested:** that tickets do clear. In generated scenarios, every ticket has to clear within 30s, one marking and one round trip of the network settling with all nodes up. Parts of that are proved: a running collector has a retry due for every ticket that hasn't cleared, and counts each answer that it's waiting for. Reading scenarios, the simulated clock and faults, the printed text, and that an owner answers *free* when its lines miss the boundary, are only tested too.
+**Proved of the nodes,** for any order of requests, deliveries, drops, repeats, crashes and restarts, and any number of owners and tickets:
+1. A ticket is cleared only if every owner in the excavator's latest request has really answered that revision and that boundary.
+2. A redraw ends the clearance at once, even while the collector is down.
+3. An answer to an older revision is never counted, and changes no ticket.
+4. An owner never answers *free* for a boundary that holds any point of one of its lines. It has every line that the scenario declares for it, and never loses one.
+5. No request is lost, even one that's waiting for the collector. The collector's disk always matches its memory. No saved ticket is lost or goes back a revision, and only a newer revision removes a counted answer. A crash or a restart neither ends a clearance nor brings one back.
+6. No ticket can get stuck. From whatever state the faults leave, it clears if the collector and its owners come back up, and each owner in turn gets one undisturbed exchange, with its timers going off (src/progress.stet). A restarted collector files every waiting request, and asks again about every ticket that hasn't cleared. Each time that it asks, it calls for a timer at most 30s ahead.
 
-**Checked on every run,** by src/audit.stet, which keeps its own books: each counted answer and announced clearance is for the latest request, and a scenario that ends settled leaves no ticket waiting while its owners and the collector are up.
+**Proved of what goes in and comes out:**
+- Each `open` and `redraw` is read in order, with its ticket, its corners and every owner that it names.
+- `run` makes a status line for every ticket, and passes it on to be printed. The line names the latest request, and says CLEARED if that has cleared, and otherwise NOT CLEARED.
+- Once the command line is accepted, the exit code is 0 only if the scenario was played, and every run cleared every ticket and broke no rule.
+- The audit is shown each event that a step of the run gives, and its verdict is the run's. A sweep plays every seed, and its totals leave out no breach and no run that left a ticket waiting.
+
+**Checked on every run,** by src/audit.stet, which keeps its own books and has its own geometry:
+- The requests that reach the nodes are the scenario's, all of them and in order. So an audit that's shown nothing fails.
+- Each finding, *free* or *marked*, is true of the scenario's lines.
+- Each counted answer and announced clearance is for the latest request, and the status at the end is the one that was last announced.
+- A scenario that ends settled leaves no ticket waiting while its owners and the collector are up.
+
+**Only tested:**
+- That the simulation does set off the timers and deliver the messages that rule 6 needs, and so how soon a ticket clears. In generated scenarios of up to 8 owners and 12 tickets, that has to be within 30s, one marking and one round trip of the network settling with its nodes up.
+- That an owner answers *free* when its lines miss the boundary.
+- Reading the file and splitting it into words, that a redraw which names no owners keeps them, and reading times and faults.
+- The simulated clock and faults, and that the audit knows a breach when it sees one.
+- The trace, the sweep's summary, the end of a status line after its verdict, and writing any of them to standard output.
