@@ -246,6 +246,14 @@ fn Cluster.catch_up(edit self, id: TicketId, now: Time, edit events: List<Event>
   while @requests[id].get(@collector.disk.get(id)?.notice.revision else 0) is some(filing) {
     decreases @requests[id].size - (@collector.disk.get(id)?.notice.revision else 0)
     invariant @collector.is_up() == (old @collector).is_up()
+
+    // The prover can find this by itself, but takes a long search to.
+    invariant every other: TicketId {
+      other == id
+        or (@collector.disk.get(other) == (old @collector.disk).get(other)
+          and @collector.due(other) == (old @collector).due(other))
+    }
+
     invariant identical(self, old self)
       or (@collector.due(id) == now and not @is_cleared(id) and not (old self).is_cleared(id))
 
