@@ -100,3 +100,8 @@ test "each owner gets its own lines, however they're spaced and mixed" (
   expect parse(text).utilities.map(utility => utility.lines)
     == Company.all.map(company => buried.filter(pair => pair.0 == company).map(pair => pair.1))
 }
+
+test "a comment that ends at a lone CR doesn't hide the gas main on the next line" {
+  expect complaint("owner power # see below\rline gas 0,0 1,1")
+    == "expected LF or CR LF at the end of each line"
+}
