@@ -105,3 +105,31 @@ test "a comment that ends at a lone CR doesn't hide the gas main on the next lin
   expect complaint("owner power # see below\rline gas 0,0 1,1")
     == "expected LF or CR LF at the end of each line"
 }
+
+// What Unicode counts as the end of a line, and what a careless conversion leaves.
+const line_endings: List<Text> = [
+  "\n",
+  "\r\n",
+  "\r",
+  "\u{b}",
+  "\u{c}",
+  "\u{85}",
+  "\u{2028}",
+  "\u{2029}",
+  "\r\r\n",
+  "\n\r",
+]
+
+test "however a line ends, the next is read or the scenario is refused" {
+  lines = whole_format.lines()
+  at = each(0..lines.size)
+  comment = each("", " # a note", " #")
+  ending = each(line_endings)
+  text = "{lines[..at + 1].join("\n")}{comment}{ending}{lines[at + 1..].join("\n")}"
+  scenario = parse(text) catch e {
+    expect not ending.has('\n') and e.number == at + 1
+    return
+  }
+
+  expect scenario == parse(whole_format)
+}
