@@ -87,10 +87,27 @@ pub fn parse(text: Str) -> Scenario {
       has_declared_line(draft.utilities.values(), words_of(done))
     }
 
-    draft.add(words_of(line)) catch e { fail BadLine { number: index + 1, message: e.message } }
+    {
+      check_nothing_is_hidden(line)
+      draft.add(words_of(line))
+    } catch e {
+      fail BadLine { number: index + 1, message: e.message }
+    }
   }
 
   Scenario { utilities: draft.utilities.values(), steps: draft.steps }
+}
+
+// Refuses a line on which a comment could take in more than its writer meant it to.
+fn check_nothing_is_hidden(line: Str) {
+  if line.trim().chars.any(c => is_line_break(c)) {
+    fail expected("LF or CR LF at the end of each line")
+  }
+}
+
+// Whether an editor may start a new line after this.
+fn is_line_break(c: Char) -> Bool {
+  c is '\n' | '\r' | '\u{b}' | '\u{c}' | '\u{85}' | '\u{2028}' | '\u{2029}'
 }
 
 // Leaves out any comment.
