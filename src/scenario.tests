@@ -133,3 +133,8 @@ test "however a line ends, the next is read or the scenario is refused" {
 
   expect scenario == parse(whole_format)
 }
+
+test "a # in a name doesn't drop the owners that are listed after it" {
+  text = "owner water#1\nowner gas\nat 0s open T1 0,0 30,10 water#1 gas"
+  expect parse(text) fails BadLine { number: 1, .. }
+}
