@@ -138,3 +138,15 @@ test "a # in a name doesn't drop the owners that are listed after it" {
   text = "owner water#1\nowner gas\nat 0s open T1 0,0 30,10 water#1 gas"
   expect parse(text) fails BadLine { number: 1, .. }
 }
+
+test "whatever is inside a name, the ticket lists every owner as written or is refused" {
+  name = "water{Char(u8(each(0..128)))}1"
+  text = "owner {name}\nowner gas\nat 0s open T1 0,0 30,10 {name} gas"
+  scenario = parse(text) catch _ {
+    expect not name.bytes.all(byte => byte.is_letter() or byte.is_digit() or byte is '-' | '_')
+    return
+  }
+
+  expect scenario.steps.map(step => step.action)
+    == [:request(Filing { ticket: "T1", boundary: street, owners: [name, "gas"] })]
+}
