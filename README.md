@@ -42,7 +42,7 @@ An answer names the ticket, the revision and the boundary, and counts only if al
 | `crashes every RANGE for RANGE` | Crashes nodes at random, and each restarts by itself. |
 | `settle` | Every link goes back to 10ms with no faults, and random crashes stop. |
 
-A TIME is like `250ms`, `1.5s` or `1h30m`, in whole milliseconds up to `365d`. A RANGE is a TIME or `TIME..TIME`. Coordinates are whole metres, within a billion of 0. Names are made of letters, digits, `-` and `_`. Lines end with LF or CR LF.
+A TIME is like `250ms`, `1.5s` or `1h30m`, in whole milliseconds up to `365d`. A RANGE is a TIME or `TIME..TIME`. Coordinates are whole metres, within a billion of 0. Names are made of letters, digits, `-` and `_`. Lines end with LF or CR LF. A `#` starts a comment, but one in the middle of a word is refused.
 
 ## What's proved, and what isn't
 The numbers are those of the rules in NOTES.md. A proof covers the calls that return, so it doesn't rule out a panic.

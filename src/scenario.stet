@@ -103,6 +103,13 @@ fn check_nothing_is_hidden(line: Str) {
   if line.trim().chars.any(c => is_line_break(c)) {
     fail expected("LF or CR LF at the end of each line")
   }
+
+  if line.words().first_where(word => word.has('#')) is some(word)
+      and word.cut('#') is (before, some(after))
+      and not before.is_empty()
+      and not after.is_empty() {
+    fail expected("# only at the start of a comment, not inside {word}")
+  }
 }
 
 // Whether an editor may start a new line after this.

@@ -137,6 +137,13 @@ test "however a line ends, the next is read or the scenario is refused" {
 test "a # in a name doesn't drop the owners that are listed after it" {
   text = "owner water#1\nowner gas\nat 0s open T1 0,0 30,10 water#1 gas"
   expect parse(text) fails BadLine { number: 1, .. }
+  expect complaint("at 1s redraw T1 0,0 30,10 gas#2 gas")
+    == "expected # only at the start of a comment, not inside gas#2"
+}
+
+test "a comment may hold a # of its own" {
+  comment = each("## pipe#1", "#pipe#1", "at 1s settle #1", "at 1s settle# pipe#1")
+  expect complaint(comment) == "accepted"
 }
 
 test "whatever is inside a name, the ticket lists every owner as written or is refused" {
