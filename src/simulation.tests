@@ -88,6 +88,13 @@ test "a node that the scenario crashes stays down, even if it was down by chance
   expect not log.any(((_, event)) => event == :restarted(:owner("gas")))
 }
 
+test "a node that was restarted early stays down for the whole of its next crash" {
+  text = "at 0s crashes every 10s for 1m\nat 15s restart collector\nat 25s settle"
+  var restarts = List<Time>()
+  _ = run(scenario.parse(text), 1, (at, event) => if event is :restarted(_) { restarts.push(at) })
+  expect restarts == [15s, 80s]
+}
+
 // The generated scenarios use few tickets, owners and boundaries, so that their steps collide.
 type Dig = first | second
 type Target = collector | gas | water
