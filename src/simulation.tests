@@ -1,5 +1,6 @@
 import ./network { Percent }
 import ./samples { answer_of, garden, notice_of, street }
+import ./scenario { Step }
 
 // Plays these steps with two owners, of which gas has a main in the street but not in the garden.
 fn play(steps: Str, seed: Int = 1) -> List<(Time, Event)> {
@@ -169,4 +170,31 @@ test "after any faults, every ticket clears within one wait, one marking and one
   }
 
   expect waiting.is_empty()
+}
+
+test "a node is down for as long as the scenario says, whatever happened to it before" (
+  moves: List<Move>,
+  shortest: Pause,
+  spread: Pause,
+  seed: u32,
+) {
+  longest = shortest + spread
+  (steps, end) = script(moves.filter(move => move is not :crashes(_)))
+  text = "at 0s crashes every 100ms..5s for {shortest}ms..{longest}ms\n{steps}at {end + 1m} settle"
+  written = scenario.parse("owner gas\nowner water\n{text}").steps
+  log = play(text, seed)
+  for index, (crashed_at, event) in log {
+    :crashed(node) = event else continue
+    back_at = log[index..].first_where(((_, later)) => later == :restarted(node))?.0
+    if back_at is some(at) and written.has(Step { at, action: :restart(node) }) { continue }
+
+    last_order = written
+      .filter(step => step.action == :crash(node) or step.action == :restart(node))
+      .last_where(step => step.at <= (back_at else step.at))
+    if last_order?.action == :crash(node) {
+      expect back_at is none
+    } else {
+      expect back_at is some(at) and shortest <= (at - crashed_at).ms() <= longest
+    }
+  }
 }
