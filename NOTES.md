@@ -19,7 +19,8 @@
 - Every redraw is a new revision that everyone has to answer, even one back to an earlier boundary.
 - A clearance doesn't expire, and still stands while the collector is down.
 - A crash falls between a node's steps, and never damages its disk. A crash within a step would look like a lost message, since a node saves before it sends.
-- Crashing a node that's down, or restarting one that's up, doesn't disturb it.
+- Restarting a node that's up does nothing. Crashing one that's down by chance keeps it down until the scenario restarts it.
+- A random crash may pick a node that's already down, and then does nothing.
 - Messages already in flight keep their delay when the network changes or settles, and one that reaches a node that's down is lost.
 - A repeat is one extra copy, which is dropped or delayed by its own chance.
 - At the same instant, the scenario's steps come first, in the order written.

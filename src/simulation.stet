@@ -29,7 +29,8 @@ type Simulation {
   rng: Rng,
   network: Network = Network {},
   spell: Int = 0,  // Random crashes that were planned in an earlier spell are called off.
-  kept_down: Set<Node> = Set(),  // The scenario crashed these, so only it restarts them.
+  // When each node that's down by chance restarts. The scenario's own crash or restart cancels it.
+  recoveries: Map<Node, Time> = Map(),
   now: Time = 0s,
   agenda: Heap<Planned> = Heap(),
   tasks_planned: Int = 0,
@@ -112,7 +113,7 @@ fn Simulation.perform(edit self, task: Task, edit audit: Audit) -> List<Event> {
     :remind(id) => @cluster.remind(id, @now, edit events)
     :finish_marking(name, id) => @cluster.finish_marking(name, id, @now, edit events)
     :crash_any(crashes, spell) => if spell == @spell { @crash_any(crashes, edit events) }
-    :recover(node) => if not @kept_down.has(node) { @cluster.restart(node, @now, edit events) }
+    :recover(node) => if @recoveries.get(node) == @now { @restart(node, edit events) }
   }
 
   // Following up on one event can add another, such as a repeat, which needs following up too.
@@ -130,13 +131,10 @@ fn Simulation.take_step(edit self, action: Action, edit events: List<Event>) {
   match action {
     :request(filing) => @cluster.request(filing, @now, edit events)
     :crash(node) => {
-      @kept_down.add(node)
+      _ = @recoveries.swap_remove(node)
       @cluster.crash(node, edit events)
     }
-    :restart(node) => {
-      _ = @kept_down.swap_remove(node)
-      @cluster.restart(node, @now, edit events)
-    }
+    :restart(node) => @restart(node, edit events)
     :set_network(conditions) => @network.usual = conditions
     :set_link(name, conditions) => @network.links[name] = conditions
     :set_crashes(crashes) => {
@@ -151,6 +149,11 @@ fn Simulation.take_step(edit self, action: Action, edit events: List<Event>) {
   }
 }
 
+fn Simulation.restart(edit self, node: Node, edit events: List<Event>) {
+  _ = @recoveries.swap_remove(node)
+  @cluster.restart(node, @now, edit events)
+}
+
 fn Simulation.plan_crash(edit self, crashes: Crashes) {
   @plan(@now + crashes.gap.pick(edit @rng), :crash_any(crashes, @spell))
 }
@@ -160,7 +163,9 @@ fn Simulation.crash_any(edit self, crashes: Crashes, edit events: List<Event>) {
   node = copy @nodes[index]
   if @cluster.is_up(node) {
     @cluster.crash(node, edit events)
-    @plan(@now + crashes.downtime.pick(edit @rng), :recover(node))
+    back_at = @now + crashes.downtime.pick(edit @rng)
+    @recoveries[node] = back_at
+    @plan(back_at, :recover(node))
   }
 
   @plan_crash(crashes)
