@@ -157,3 +157,8 @@ test "whatever is inside a name, the ticket lists every owner as written or is r
   expect scenario.steps.map(step => step.action)
     == [:request(Filing { ticket: "T1", boundary: street, owners: [name, "gas"] })]
 }
+
+test "a range with three dots isn't read as ending in a fraction" {
+  expect complaint("at 1s network delay 10ms...9s")
+    == "expected two dots between the times, not 10ms...9s"
+}
