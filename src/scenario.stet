@@ -260,6 +260,9 @@ fn parse_crashes(gap_word: Str, downtime_word: Str) -> Crashes {
 }
 
 fn parse_delay(word: Str) -> Delay {
+  // A third dot would be read as a decimal point.
+  if word.contains("...") { fail expected("two dots between the times, not {word}") }
+
   (first, second) = word.cut_text("..")
   shortest = parse_time(first)
   longest = parse_time(second else first)
