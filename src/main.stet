@@ -65,6 +65,11 @@ fn run(scenario: Scenario, options: Run, print: fn([u8]) fails io.Error) -> Exit
       and result == exit
   }
 
+  // The seed that a sweep names gives the same run here.
+  claim before simulation.run(played, seed, _) {
+    identical(played, scenario) and seed == options.seed
+  }
+
   outcome = simulation.run(scenario, options.seed, (at, event) => {
     if not options.quiet and report.trace_line(at, event) is some(line) { print("{line}\n") }
   })
@@ -99,6 +104,8 @@ fn run_sweep(scenario: Scenario, options: Sweep, print: fn([u8]) fails io.Error)
   claim if succeeds {
     last sweep.run returned totals and (result == :rule_broken) == not totals.breaches.is_empty()
   }
+
+  claim before sweep.run(played, seeds) { identical(played, scenario) and seeds == options.seeds }
 
   totals = sweep.run(scenario, options.seeds)
   print(report.sweep_summary(totals))

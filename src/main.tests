@@ -132,6 +132,17 @@ test "a sweep names a seed that leaves a ticket waiting" with scenarios {
   })
 }
 
+test "the seed that a sweep names plays that same run again" with scenarios {
+  input = "owner gas\nat 0s network drop 50%\nat 0s open T1 0,0 1,1 gas"
+  with_tool(() => {
+    summary = run_command("sweep - --seeds 500", input: input).stdout
+    (_, some(rest)) = summary.cut_text("first that didn't: seed ") else panic("some run fails")
+    seed = rest.lines()[0].to_int() else panic("a seed is a number")
+    expect run_command("run - --quiet --seed {seed}", input: input).exit_code == 1
+    expect seed > 1 and run_command("run - --quiet --seed {seed - 1}", input: input).exit_code == 0
+  })
+}
+
 test "bad input exits with 2, and nothing is played" with scenarios {
   with_tool(() => {
     expect run_command("run x")

@@ -28,6 +28,7 @@ pub spec fn Totals.includes(self, seed: Int, outcome: Outcome) -> Bool {
 // Plays seeds 1 to `seeds`.
 pub fn run(scenario: Scenario, seeds: SeedCount) -> Totals {
   claim every seed in 1..=seeds { simulation.run(seed: seed) called }
+  claim before simulation.run(played, _, _) { identical(played, scenario) }
 
   // No run's breach is left out, and nor is a run that left a ticket waiting.
   claim every simulation.run(_, seed, _) returned outcome { result.includes(seed, outcome) }
