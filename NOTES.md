@@ -3,8 +3,9 @@
 ## Open questions
 - **What if the excavator redraws while the collector is down?** The spec doesn't say. The request waits with the excavator, and is filed the moment that the collector restarts, before it hears any answer. Until then the ticket is reported as not cleared.
 - **May a ticket list no owners?** It would clear with nobody having looked, so it's refused.
-- **May a redraw change who is listed?** Yes, since a new boundary can reach another owner's area. The excavator chooses the list, and nothing checks it against where the lines really are.
-- **What if a scenario opens no ticket?** No status line is printed, and the exit code is 0, since no ticket is left waiting. Empty input does the same, so dig only on a ticket's own CLEARED line.
+- **May a redraw change who is listed?** Yes, since a new boundary can reach another owner's area. The excavator chooses the list, and nothing checks it against where the lines really are. So a dig across a gas main is CLEARED, with no warning, if gas isn't listed. A redraw's list replaces the old one, so naming just the owner to add drops the rest. The alternative is to warn of an unlisted owner's line, or to let a redraw only add owners.
+- **What if a scenario opens no ticket?** No status line is printed, and the exit code is 0, since no ticket is left waiting. Empty input does the same, and a sweep of it says that every run cleared, so dig only on a ticket's own CLEARED line. The alternative is to refuse it as bad input.
+- **Should a run say that it was cut off?** If the network never settles, the run ends at the time given below, and a ticket that would have cleared later reads NOT CLEARED like any other. The alternative is a line that says so.
 
 ## Rules that must always hold
 1. My ticket is cleared only when every owner that it lists has answered for the boundary that I'm about to dig.
@@ -22,6 +23,7 @@
 - Restarting a node that's up does nothing. Crashing one that's down by chance keeps it down until the scenario restarts it.
 - A random crash may pick a node that's already down, and then does nothing.
 - Messages already in flight keep their delay when the network changes or settles, and one that reaches a node that's down is lost.
+- If a `network` or `link` step gives a setting twice, the last one counts.
 - A repeat is one extra copy, which is dropped or delayed by its own chance.
 - At the same instant, the scenario's steps come first, in the order written.
 - A run ends when nothing is left to happen. At the latest, it ends after the last step plus 5 minutes, the longest marking time, and three times the longest delay or random downtime. A later step makes it longer.

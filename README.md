@@ -7,7 +7,7 @@ Simulated nodes collect utility owners' answers to excavation tickets, over a ne
     tmp/main run scenarios/storm.txt --seed 7 --quiet  # just the status
     tmp/main sweep scenarios/storm.txt --seeds 1000    # totals for seeds 1 to 1000
 
-A file named `-` is standard input. The same scenario and seed always give the same run. The exit code is 0 if every ticket cleared, 1 if some didn't, 2 for bad input, 3 if output was lost, and 4 if the run broke a rule, which would be a bug.
+A file named `-` is standard input. The same scenario and seed always give the same run. The exit code is 0 if every ticket cleared, 1 if some didn't, 2 for bad input, 3 if output was lost, and 4 if the run broke a rule, which would be a bug. A closed pipe ends it with 141.
 
 ## The nodes
 - **The collector** (src/collector.stet, src/ticket.stet) gives each redraw the next revision, with no answers. It asks the owners who haven't answered, and asks again after 1s, 2s, 4s and so on up to every 30s, without ever giving up. It saves each ticket and counted answer. After a crash it reads them back, and asks again at once.
@@ -45,7 +45,7 @@ An answer names the ticket, the revision and the boundary, and counts only if al
 A TIME is like `250ms`, `1.5s` or `1h30m`, in whole milliseconds up to `365d`. A RANGE is a TIME or `TIME..TIME`. Coordinates are whole metres, within a billion of 0. Names are made of letters, digits, `-` and `_`. Lines end with LF or CR LF. A `#` starts a comment, but one in the middle of a word is refused.
 
 ## What's proved, and what isn't
-The numbers are those of the rules in NOTES.md. A proof covers the calls that return, so it doesn't rule out a panic.
+The numbers are those of the rules in NOTES.md. A proof covers the calls that return, so it doesn't rule out a panic. Splitting the file into lines, words and comments is only tested, and the proofs and the audit all start from those words.
 
 **Proved of the nodes,** for any order of requests, deliveries, drops, repeats, crashes and restarts, and any number of owners and tickets:
 1. A ticket is cleared only if every owner in the excavator's latest request has really answered that revision and that boundary.
@@ -59,17 +59,18 @@ The numbers are those of the rules in NOTES.md. A proof covers the calls that re
 - Each `open` and `redraw` is read in order, with its ticket, its corners and every owner that it names.
 - `run` makes a status line for every ticket, and passes it on to be printed. The line names the latest request, and says CLEARED if that has cleared, and otherwise NOT CLEARED.
 - Once the command line is accepted, the exit code is 0 only if the scenario was played, and every run cleared every ticket and broke no rule.
-- The audit is shown each event that a step of the run gives, and its verdict is the run's. A sweep plays every seed, and its totals leave out no breach and no run that left a ticket waiting.
+- The audit is shown each event that a step of the run gives, and its verdict is the run's.
+- `run` plays the seed that it's given, and a sweep plays every seed from 1 to N. Its totals leave out no breach and no run that left a ticket waiting.
 
 **Checked on every run,** by src/audit.stet, which keeps its own books and has its own geometry:
 - The requests that reach the nodes are the scenario's, all of them and in order. So an audit that's shown nothing fails.
 - Each finding, *free* or *marked*, is true of the scenario's lines.
 - Each counted answer and announced clearance is for the latest request, and the status at the end is the one that was last announced.
-- A scenario that ends settled leaves no ticket waiting while its owners and the collector are up.
+- No ticket is left waiting while its owners and the collector are up. This isn't checked if a `network`, `link` or `crashes` step has no `settle` after it.
 
 **Only tested:**
 - That the simulation does set off the timers and deliver the messages that rule 6 needs, and so how soon a ticket clears. In generated scenarios of up to 8 owners and 12 tickets, that has to be within 30s, one marking and one round trip of the network settling with its nodes up.
 - That an owner answers *free* when its lines miss the boundary.
-- Reading the file and splitting it into words, that a redraw which names no owners keeps them, and reading times and faults.
+- Reading the command line and the file, that a good scenario is accepted, that a redraw which names no owners keeps them, and reading times and faults.
 - The simulated clock and faults, and that the audit knows a breach when it sees one.
 - The trace, the sweep's summary, the end of a status line after its verdict, and writing any of them to standard output.
