@@ -83,8 +83,11 @@ test "a damaged scenario is read or refused, and never panics" (position: u16, n
   var bytes = copy whole_format.bytes
   index = Int(position) % bytes.size
   if new_byte is some(byte) { bytes[index] = byte } else { bytes.truncate(index) }
-  _ = parse(bytes.utf8_lossy()) catch e { expect 1 <= e.number <= 14 }
+  text = bytes.utf8_lossy()
+  _ = parse(text) catch e { expect 1 <= e.number <= text.lines().size }
 }
+
+expect parse(whole_format.replace("at 1h", "\nt 1h")) fails BadLine { number: 15, .. }
 
 type Company = gas | water | power
 
