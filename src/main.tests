@@ -100,6 +100,101 @@ test "the trace shows a clearance being withdrawn, and the messages that are los
   })
 }
 
+test "a redraw that names water still waits for gas to mark its main" with scenarios {
+  input = """
+    owner gas
+    owner water
+    line gas 20,-50 20,50
+    at 0s open T1 0,0 30,10 gas
+    at 1s redraw T1 0,0 40,10 water
+    """
+  shown = """
+       0.000s  collector  files T1 r1 (0,0 to 30,10) for gas
+       0.000s  collector  asks gas about T1 r1
+       0.010s  gas        starts marking for T1 r1
+       1.000s  collector  files T1 r2 (0,0 to 40,10) for gas, water
+       1.000s  collector  asks gas about T1 r2
+       1.000s  collector  asks water about T1 r2
+       1.010s  gas        starts marking for T1 r2
+       1.010s  water      finds T1 r2 free
+       1.010s  water      sends T1 r2 free
+       1.020s  collector  counts T1 r2 free from water
+       2.000s  collector  asks gas about T1 r2
+       4.000s  collector  asks gas about T1 r2
+       6.010s  gas        finds T1 r2 marked
+       6.010s  gas        sends T1 r2 marked
+       6.020s  collector  counts T1 r2 marked from gas
+       6.020s  collector  CLEARS T1 r2
+
+    T1 r2 (0,0 to 40,10) CLEARED: gas marked, water free
+
+    """
+  with_tool(() => {
+    expect run_command("run -", input: input) == CommandResult { stdout: shown }
+  })
+}
+
+test "a redraw can't clear a ticket by leaving out an owner who is down" with scenarios {
+  input = """
+    owner gas
+    owner water
+    line gas 20,-50 20,50
+    at 0s crash gas
+    at 0s open T1 0,0 30,10 gas water
+    at 1s redraw T1 0,0 30,10 water
+    """
+  summary = """
+    T1 r2 (0,0 to 30,10) NOT CLEARED: waiting for gas (down)
+
+    """
+  with_tool(() => {
+    expect run_command("run - --quiet", input: input)
+      == CommandResult { exit_code: 1, stdout: summary }
+  })
+}
+
+test "redraws that wait for the collector add their owners in order" with scenarios {
+  input = """
+    owner gas
+    owner water
+    owner power
+    at 0s crash collector
+    at 0s open T1 0,0 5,5 water
+    at 1s redraw T1 0,0 6,6 power
+    at 2s redraw T1 0,0 7,7 gas water
+    at 3s restart collector
+    """
+  shown = """
+       0.000s  collector  crashes
+       0.000s  excavator  waits for the collector, to file T1 (0,0 to 5,5)
+       1.000s  excavator  waits for the collector, to file T1 (0,0 to 6,6)
+       2.000s  excavator  waits for the collector, to file T1 (0,0 to 7,7)
+       3.000s  collector  restarts
+       3.000s  collector  files T1 r1 (0,0 to 5,5) for water
+       3.000s  collector  files T1 r2 (0,0 to 6,6) for water, power
+       3.000s  collector  files T1 r3 (0,0 to 7,7) for water, power, gas
+       3.000s  collector  asks water about T1 r3
+       3.000s  collector  asks power about T1 r3
+       3.000s  collector  asks gas about T1 r3
+       3.010s  water      finds T1 r3 free
+       3.010s  water      sends T1 r3 free
+       3.010s  power      finds T1 r3 free
+       3.010s  power      sends T1 r3 free
+       3.010s  gas        finds T1 r3 free
+       3.010s  gas        sends T1 r3 free
+       3.020s  collector  counts T1 r3 free from water
+       3.020s  collector  counts T1 r3 free from power
+       3.020s  collector  counts T1 r3 free from gas
+       3.020s  collector  CLEARS T1 r3
+
+    T1 r3 (0,0 to 7,7) CLEARED: gas free, power free, water free
+
+    """
+  with_tool(() => {
+    expect run_command("run -", input: input) == CommandResult { stdout: shown }
+  })
+}
+
 test "a sweep adds up its runs" with scenarios {
   summary = """
     runs that cleared every ticket: 3 of 3
