@@ -20,7 +20,7 @@ pub data Breach { ticket: TicketId, rule: Rule }
 // The excavator's latest request for a ticket, and what has come of it.
 type Dig {
   notice: Notice,
-  owners: Set<OwnerName>,
+  owners: Set<OwnerName>,  // Everyone that this or any earlier request has listed.
   given: Set<Answer> = Set(),
   counted: Set<OwnerName> = Set(),
   is_cleared: Bool = false,
@@ -64,7 +64,9 @@ pub fn Audit.observe(edit self, event: Event) {
 
       revision = (@digs.get(filing.ticket)?.notice.revision else 0) + 1
       notice = Notice { ticket: filing.ticket, revision, boundary: filing.boundary }
-      @digs[filing.ticket] = Dig { notice, owners: Set.of(filing.owners) }
+      var owners = Set.of(filing.owners)
+      if @digs.get(filing.ticket) is some(earlier) { owners.add_all(earlier.owners) }
+      @digs[filing.ticket] = Dig { notice, owners }
     }
     :answered(answer) => {
       if not @is_true(answer) {

@@ -87,6 +87,21 @@ test "clearing with an answer missing is caught" {
     == [:cleared_too_soon]
 }
 
+test "clearing without an owner that only an earlier request listed is caught" {
+  steps = "owner water\nat 0s open T1 0,0 10,10 water\nat 1s redraw T1 0,0 10,10 gas water"
+  answer = answer_of("gas", 2, garden, :free)
+  events: List<Event> = [
+    :requested(Filing { ticket: "T1", boundary: garden, owners: ["water"] }),
+    request(garden),
+    :answered(answer),
+    :counted(answer),
+    :cleared(answer.notice),
+  ]
+
+  expect audit_against("{unsettled}\n{steps}", events, false)
+    == [:wrong_requests, :cleared_too_soon]
+}
+
 test "a clearance that's lost, or that outlives a redraw, is caught" {
   expect broken_rules(good_run, false) == [:wrong_status]
   expect broken_rules(good_run + [request(street)], true) == [:wrong_status]

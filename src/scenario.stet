@@ -31,6 +31,21 @@ pub data Step { at: Time, action: Action }
 // The steps are in order of time, and name only these utilities.
 pub type Scenario { pub readonly utilities: List<Utility>, pub readonly steps: List<Step> }
   claim have_distinct_names(@utilities)
+  claim keeps_every_owner(@steps)
+
+// Whether an owner that's once listed on a ticket is in every later request for it.
+spec fn keeps_every_owner(steps: [Step]) -> Bool {
+  every i, earlier in steps {
+    every j, later in steps {
+      if i < j
+          and earlier.action is :request(first)
+          and later.action is :request(second)
+          and first.ticket == second.ticket {
+        every name in first.owners { second.owners.has(name) }
+      }
+    }
+  }
+}
 
 pub data BadLine { number: Int, message: Text }
 

@@ -27,7 +27,7 @@ fn Town.add_company(edit self, edit rng: Rng) {
   @companies.push(Company { name, line_positions, is_silent })
 }
 
-// Half of the redraws name no owners, and so keep those that the ticket had.
+// Half of the redraws name no owners. The rest name any, who may be listed already.
 fn Town.draw(edit self, id: Str, at: Duration, edit rng: Rng) {
   west = rng.below(100)
   east = west + rng.below(40)
@@ -35,11 +35,12 @@ fn Town.draw(edit self, id: Str, at: Duration, edit rng: Rng) {
   verb = if earlier is none { "open" } else { "redraw" }
   @text.add("at {at} {verb} {id} {east},0 {west},10")
 
-  var listed = rng.sample(@companies, rng.between(1, @companies.size))
-  if earlier is some(dig) and rng.below(2) == 0 {
-    listed = dig.listed
-  } else {
-    for company in listed { @text.add(" {company.name}") }
+  var listed: List<Company> = earlier?.listed else []
+  if earlier is none or rng.below(2) == 0 {
+    for company in rng.sample(@companies, rng.between(1, @companies.size)) {
+      @text.add(" {company.name}")
+      listed.push_unique(company)
+    }
   }
 
   @text.add("\n")
