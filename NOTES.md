@@ -3,7 +3,7 @@
 ## Open questions
 - **What if the excavator redraws while the collector is down?** The spec doesn't say. The request waits with the excavator, and is filed the moment that the collector restarts, before it hears any answer. Until then the ticket is reported as not cleared.
 - **May a ticket list no owners?** It would clear with nobody having looked, so it's refused.
-- **May a redraw change who is listed?** Yes, since a new boundary can reach another owner's area. The excavator chooses the list, and nothing checks it against where the lines really are. So a dig across a gas main is CLEARED, with no warning, if gas isn't listed. A redraw's list replaces the old one, so naming just the owner to add drops the rest. The alternative is to warn of an unlisted owner's line, or to let a redraw only add owners.
+- **Should a ticket be checked against where the lines are?** The excavator chooses the list, so a dig across a gas main is CLEARED, with no warning, if gas isn't listed.
 - **What if a scenario opens no ticket?** No status line is printed, and the exit code is 0, since no ticket is left waiting. Empty input does the same, and a sweep of it says that every run cleared, so dig only on a ticket's own CLEARED line. The alternative is to refuse it as bad input.
 - **Should a run say that it was cut off?** If the network never settles, the run ends at the time given below, and a ticket that would have cleared later reads NOT CLEARED like any other. The alternative is a line that says so.
 
@@ -14,6 +14,7 @@
 4. I'm never told that the area is free of an owner's lines when one of them runs through it.
 5. A crash loses no ticket, redraw or counted answer, and never brings back a clearance that was withdrawn.
 6. Once the network settles, my ticket clears if its owners respond, even if the collector has crashed.
+7. An owner that I've once listed on a ticket has to answer every later revision of it before that clears.
 
 ## Other rules
 - A boundary includes its edges, so a line that only grazes it is marked.

@@ -35,7 +35,7 @@ An answer names the ticket, the revision and the boundary, and counts only if al
 | Action | Meaning |
 |-|-|
 | `open TICKET X,Y X,Y OWNER...` | Opens a ticket for the rectangle with these opposite corners. |
-| `redraw TICKET X,Y X,Y [OWNER...]` | Makes a new revision, with the same owners unless you list some. |
+| `redraw TICKET X,Y X,Y [OWNER...]` | Makes a new revision. Any owners that you name who aren't listed yet go after those who are, in the order named. None leaves the list, so to do without an owner, open a new ticket. |
 | `crash NODE`, `restart NODE` | A node is `collector` or an owner. It stays down until you restart it, so an owner that you never restart is one who doesn't respond. |
 | `network [drop N%] [repeat N%] [delay RANGE]` | Sets how every link behaves. What's left out is 0%, 0% and 10ms. |
 | `link OWNER [drop N%] [repeat N%] [delay RANGE]` | The same for one owner's link, both ways. It takes the place of `network` there until `settle`. |
@@ -57,6 +57,7 @@ The numbers are those of the rules in NOTES.md. A proof covers the calls that re
 
 **Proved of what goes in and comes out:**
 - Each `open` and `redraw` is read in order, with its ticket, its corners and every owner that it names.
+- A redraw's request lists every owner that any earlier request for that ticket did. With rule 1, that gives rule 7, so long as the requests reach the nodes as they were read, which the audit checks.
 - `run` makes a status line for every ticket, and passes it on to be printed. The line names the latest request, and says CLEARED if that has cleared, and otherwise NOT CLEARED.
 - Once the command line is accepted, the exit code is 0 only if the scenario was played, and every run cleared every ticket and broke no rule.
 - The audit is shown each event that a step of the run gives, and its verdict is the run's.
@@ -66,11 +67,12 @@ The numbers are those of the rules in NOTES.md. A proof covers the calls that re
 - The requests that reach the nodes are the scenario's, all of them and in order. So an audit that's shown nothing fails.
 - Each finding, *free* or *marked*, is true of the scenario's lines.
 - Each counted answer and announced clearance is for the latest request, and the status at the end is the one that was last announced.
+- No clearance is announced until everyone who was ever listed on the ticket has answered that request.
 - No ticket is left waiting while its owners and the collector are up. This isn't checked if a `network`, `link` or `crashes` step has no `settle` after it.
 
 **Only tested:**
 - That the simulation does set off the timers and deliver the messages that rule 6 needs, and so how soon a ticket clears. In generated scenarios of up to 8 owners and 12 tickets, that has to be within 30s, one marking and one round trip of the network settling with its nodes up.
 - That an owner answers *free* when its lines miss the boundary.
-- Reading the command line and the file, that a good scenario is accepted, that a redraw which names no owners keeps them, and reading times and faults.
+- Reading the command line and the file, that a good scenario is accepted, the order of a ticket's owners, that it lists none who weren't named, and reading times and faults.
 - The simulated clock and faults, and that the audit knows a breach when it sees one.
 - The trace, the sweep's summary, the end of a status line after its verdict, and writing any of them to standard output.

@@ -58,6 +58,13 @@ type Draft {
   steps: List<Step> = [],
 }
   claim every name, utility in @utilities { utility.name == name }
+  claim keeps_every_owner(@steps)
+  claim every step in @steps {
+    if step.action is :request(filing) {
+      @listed.get(filing.ticket) is some(owners)
+        and every name in filing.owners { owners.has(name) }
+    }
+  }
 
 // If these words declare a buried line, whether its owner has it.
 spec fn has_declared_line(utilities: [Utility], words: [Str]) -> Bool {
@@ -213,7 +220,7 @@ fn Draft.parse_action(self, words: [Str]) -> Action {
   }
 }
 
-// With no names, a ticket keeps the owners that it had.
+// The names are added to any owners that the ticket already has.
 fn Draft.parse_filing(self, id: Str, a: Str, b: Str, names: [Str]) -> Filing {
   claim if succeeds {
     result.ticket == id and result.boundary == Boundary.between(parse_point(a), parse_point(b))
@@ -221,6 +228,10 @@ fn Draft.parse_filing(self, id: Str, a: Str, b: Str, names: [Str]) -> Filing {
 
   claim if succeeds {
     every name in names { result.owners.has(name) }
+  }
+
+  claim if succeeds and @listed.get(id) is some(earlier) {
+    every name in earlier { result.owners.has(name) }
   }
 
   ticket = parse_name(id)
@@ -232,8 +243,8 @@ fn Draft.parse_filing(self, id: Str, a: Str, b: Str, names: [Str]) -> Filing {
     if not named.add(@known_owner(name)) { fail Mistake { message: "{name} is listed twice" } }
   }
 
-  owners = Owners.of(named.keys())
-    else @listed.get(id)
+  earlier = Set.of(@listed.get(id) else [])
+  owners = Owners.of(earlier.union(named).keys())
     else fail Mistake { message: "a ticket has to list at least one owner" }
 
   Filing { ticket, boundary, owners }

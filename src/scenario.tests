@@ -25,8 +25,8 @@ test "every kind of line is read" {
     :set_network(Conditions { drop: 30, repeat: 10, delay: Delay { shortest: 5ms, longest: 2s } }),
     :set_link("gas", Conditions { delay: Delay { shortest: 20s, longest: 20s } }),
     :request(Filing { ticket: "T1", boundary: garden, owners: ["gas"] }),
-    :request(Filing { ticket: "T1", boundary: street, owners: ["water", "gas"] }),
-    :request(Filing { ticket: "T1", boundary: garden, owners: ["water", "gas"] }),
+    :request(Filing { ticket: "T1", boundary: street, owners: ["gas", "water"] }),
+    :request(Filing { ticket: "T1", boundary: garden, owners: ["gas", "water"] }),
     :crash(:collector),
     :restart(:owner("water")),
     :set_crashes(Crashes {
@@ -55,6 +55,7 @@ test "a line that doesn't fit the earlier ones is refused" {
   expect complaint("at 1s redraw T2 0,0 1,1 gas") == "T2 hasn't been opened"
   expect complaint("at 1s open T2 0,0 1,1") == "a ticket has to list at least one owner"
   expect complaint("at 1s open T2 0,0 1,1 gas gas") == "gas is listed twice"
+  expect complaint("at 1s redraw T1 0,0 1,1 gas gas") == "gas is listed twice"
   line =
     each("line oil 0,0 1,1", "at 1s crash oil", "at 1s link oil", "at 1s redraw T1 0,0 1,1 oil")
   expect complaint(line) == "no earlier line declares owner oil"
@@ -102,6 +103,27 @@ test "each owner gets its own lines, however they're spaced and mixed" (
 
   expect parse(text).utilities.map(utility => utility.lines)
     == Company.all.map(company => buried.filter(pair => pair.0 == company).map(pair => pair.1))
+}
+
+test "a redraw's new owners follow the earlier ones, in the order named" (
+  first: Company,
+  redraws: List<List<Company>>,
+) {
+  var text = "owner gas\nowner water\nowner power\nat 0s open T1 0,0 10,10 {first.name}"
+  var listed: List<Text> = [first.name]
+  var lists: List<List<Text>> = [listed]
+  for companies in redraws {
+    text.add("\nat 0s redraw T1 0,0 10,10")
+    for company in Set.of(companies) {
+      text.add(" {company.name}")
+      listed.push_unique(company.name)
+    }
+
+    lists.push(listed)
+  }
+
+  expect parse(text).steps.map(step => step.action)
+    == lists.map(owners => Action.request(Filing { ticket: "T1", boundary: garden, owners }))
 }
 
 test "a comment that ends at a lone CR doesn't hide the gas main on the next line" {
