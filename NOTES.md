@@ -1,11 +1,7 @@
 # Notes
 
 ## Open questions
-- **What if the excavator redraws while the collector is down?** The spec doesn't say. The request waits with the excavator, and is filed the moment that the collector restarts, before it hears any answer. Until then the ticket is reported as not cleared.
-- **May a ticket list no owners?** It would clear with nobody having looked, so it's refused.
-- **Should a ticket be checked against where the lines are?** The excavator chooses the list, so a dig across a gas main is CLEARED, with no warning, if gas isn't listed.
-- **What if a scenario opens no ticket?** No status line is printed, and the exit code is 0, since no ticket is left waiting. Empty input does the same, and a sweep of it says that every run cleared, so dig only on a ticket's own CLEARED line. The alternative is to refuse it as bad input.
-- **Should a run say that it was cut off?** If the network never settles, the run ends at the time given below, and a ticket that would have cleared later reads NOT CLEARED like any other. The alternative is a line that says so.
+None.
 
 ## Rules that must always hold
 1. My ticket is cleared only when every owner that it lists has answered for the boundary that I'm about to dig.
@@ -15,8 +11,13 @@
 5. A crash loses no ticket, redraw or counted answer, and never brings back a clearance that was withdrawn.
 6. Once the network settles, my ticket clears if its owners respond, even if the collector has crashed.
 7. An owner that I've once listed on a ticket has to answer every later revision of it before that clears.
+8. A status line never says CLEARED without a warning when an unlisted owner's line touches the boundary.
 
 ## Other rules
+- A request that's made while the collector is down waits with the excavator, and is filed the moment that the collector restarts, before it hears any answer. Until then the ticket is reported as not cleared.
+- A ticket with no owners is refused, since it would clear with nobody having looked. So is a line that names an owner twice, though a redraw may name one who is already listed.
+- A scenario that opens no ticket is bad input, for both commands. A bad line is reported first.
+- If owners that a ticket doesn't list have lines that touch its latest boundary, its status line ends with a warning, whether it's cleared, waiting or not filed. That names each of them once, in the order declared. A sweep ends with a line for each such ticket, in the order opened. A warning changes no verdict or exit code.
 - A boundary includes its edges, so a line that only grazes it is marked.
 - Every redraw is a new revision that everyone has to answer, even one back to an earlier boundary.
 - A clearance doesn't expire, and still stands while the collector is down.
@@ -27,4 +28,5 @@
 - If a `network` or `link` step gives a setting twice, the last one counts.
 - A repeat is one extra copy, which is dropped or delayed by its own chance.
 - At the same instant, the scenario's steps come first, in the order written.
-- A run ends when nothing is left to happen. At the latest, it ends after the last step plus 5 minutes, the longest marking time, and three times the longest delay or random downtime. A later step makes it longer.
+- A run ends when nothing is left to happen. At the latest, it ends after the last step plus 5 minutes, the longest marking time, and three times the longest delay or random downtime of any `network`, `link` or `crashes` step. A later step makes it longer.
+- A NOT CLEARED line says that the run was cut off at that limit, unless a `crash` step has left down the collector or an owner that the ticket is waiting for. A node that's down only by chance doesn't count as left down. This comes last on the line, but before any warning.
