@@ -7,7 +7,7 @@ Simulated nodes collect utility owners' answers to excavation tickets, over a ne
     tmp/main run scenarios/storm.txt --seed 7 --quiet  # just the status
     tmp/main sweep scenarios/storm.txt --seeds 1000    # totals for seeds 1 to 1000
 
-A file named `-` is standard input. The same scenario and seed always give the same run. The exit code is 0 if every ticket cleared, 1 if some didn't, 2 for bad input, 3 if output was lost, and 4 if the run broke a rule, which would be a bug. A closed pipe ends it with 141.
+A file named `-` is standard input. The same scenario and seed always give the same run. The exit code is 0 if every ticket cleared, 1 if some didn't, 2 for bad input or a scenario that opens no ticket, 3 if output was lost, and 4 if the run broke a rule, which would be a bug. A closed pipe ends it with 141.
 
 ## The nodes
 - **The collector** (src/collector.stet, src/ticket.stet) gives each redraw the next revision, with no answers. It asks the owners who haven't answered, and asks again after 1s, 2s, 4s and so on up to every 30s, without ever giving up. It saves each ticket and counted answer. After a crash it reads them back, and asks again at once.
@@ -59,7 +59,7 @@ The numbers are those of the rules in NOTES.md. A proof covers the calls that re
 - Each `open` and `redraw` is read in order, with its ticket, its corners and every owner that it names.
 - A redraw's request lists every owner that any earlier request for that ticket did. With rule 1, that gives rule 7, so long as the requests reach the nodes as they were read, which the audit checks.
 - `run` makes a status line for every ticket, and passes it on to be printed. The line names the latest request, and says CLEARED if that has cleared, and otherwise NOT CLEARED.
-- Once the command line is accepted, the exit code is 0 only if the scenario was played, and every run cleared every ticket and broke no rule.
+- Once the command line is accepted, the exit code is 0 only if the scenario opens a ticket and was played, and every run cleared every ticket and broke no rule.
 - The audit is shown each event that a step of the run gives, and its verdict is the run's.
 - `run` plays the seed that it's given, and a sweep plays every seed from 1 to N. Its totals leave out no breach and no run that left a ticket waiting.
 

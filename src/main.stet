@@ -52,9 +52,16 @@ fn read_scenario(file: cli.FileOrDash) -> Scenario {
   }
 
   text = bytes.utf8() else fail Failure { exit: :bad_input, message: "the scenario isn't UTF-8" }
-  scenario.parse(text) catch e {
+  parsed = scenario.parse(text) catch e {
     fail Failure { exit: :bad_input, message: "line {e.number}: {e.message}" }
   }
+
+  // With no ticket left waiting, this would look like success.
+  if not parsed.steps.any(step => step.action is :request(_)) {
+    fail Failure { exit: :bad_input, message: "the scenario opens no ticket" }
+  }
+
+  parsed
 }
 
 fn run(scenario: Scenario, options: Run, print: fn([u8]) fails io.Error) -> Exit {
@@ -139,6 +146,11 @@ fn main() -> u8 {
   // Once the command line is accepted, it exits with 0 only if it played the scenario, and every
   // run cleared every ticket and broke no rule.
   claim result != 0 or cli.report called or are_all_runs_safe()
+
+  // It never plays a scenario that opens no ticket.
+  claim before simulation.run(played, _, _) {
+    any step in played.steps { step.action is :request(_) }
+  }
 
   command = cli.read<Command>("dig-tickets") catch e { return cli.report(e) }
   exit = perform(command) catch e {

@@ -252,6 +252,19 @@ test "bad input exits with 2, and nothing is played" with scenarios {
   })
 }
 
+test "a scenario that opens no ticket is refused, unless a line is bad" with scenarios {
+  command = each("run -", "run - --quiet", "sweep -")
+  input = each("", "# nothing\n", "owner gas\nowner water\nline gas 20,-50 20,50\nat 0s settle\n")
+  with_tool(() => {
+    expect run_command(command, input: input)
+      == CommandResult { exit_code: 2, stderr: "dig-tickets: the scenario opens no ticket\n" }
+    expect run_command(command, input: "at 0s crash oil\n{input}") == CommandResult {
+      exit_code: 2,
+      stderr: "dig-tickets: line 1: no earlier line declares owner oil\n",
+    }
+  })
+}
+
 test "a reader that goes away ends the tool with 141" with scenarios {
   with_tool(() => {
     process = start_command("run late")
