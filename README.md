@@ -9,6 +9,10 @@ Simulated nodes collect utility owners' answers to excavation tickets, over a ne
 
 A file named `-` is standard input. The same scenario and seed always give the same run. The exit code is 0 if every ticket cleared, 1 if some didn't, 2 for bad input or a scenario that opens no ticket, 3 if output was lost, and 4 if the run broke a rule, which would be a bug. A closed pipe ends it with 141.
 
+If owners that a ticket doesn't list have lines that touch its latest boundary, its status line ends with a warning. The verdict and the exit code stay the same, so read the whole line before you dig.
+
+    T1 r1 (0,0 to 30,10) CLEARED: water free; WARNING: unlisted owners have lines here: power, gas
+
 ## The nodes
 - **The collector** (src/collector.stet, src/ticket.stet) gives each redraw the next revision, with no answers. It asks the owners who haven't answered, and asks again after 1s, 2s, 4s and so on up to every 30s, without ever giving up. It saves each ticket and counted answer. After a crash it reads them back, and asks again at once.
 - **An owner** (src/owner.stet) answers *free* at once if none of its lines touch the boundary. Otherwise it marks them, which takes time, and answers *marked*. It saves each answer before sending it, and repeats it when asked again. A crash loses any unfinished marking.
@@ -59,6 +63,7 @@ The numbers are those of the rules in NOTES.md. A proof covers the calls that re
 - Each `open` and `redraw` is read in order, with its ticket, its corners and every owner that it names.
 - A redraw's request lists every owner that any earlier request for that ticket did. With rule 1, that gives rule 7, so long as the requests reach the nodes as they were read, which the audit checks.
 - `run` makes a status line for every ticket, and passes it on to be printed. The line names the latest request, and says CLEARED if that has cleared, and otherwise NOT CLEARED.
+- The line ends with a WARNING if an owner that the request doesn't list has a line that touches its boundary (rule 8).
 - Once the command line is accepted, the exit code is 0 only if the scenario opens a ticket and was played, and every run cleared every ticket and broke no rule.
 - The audit is shown each event that a step of the run gives, and its verdict is the run's.
 - `run` plays the seed that it's given, and a sweep plays every seed from 1 to N. Its totals leave out no breach and no run that left a ticket waiting.
@@ -75,4 +80,4 @@ The numbers are those of the rules in NOTES.md. A proof covers the calls that re
 - That an owner answers *free* when its lines miss the boundary.
 - Reading the command line and the file, that a good scenario is accepted, the order of a ticket's owners, that it lists none who weren't named, and reading times and faults.
 - The simulated clock and faults, and that the audit knows a breach when it sees one.
-- The trace, the sweep's summary, the end of a status line after its verdict, and writing any of them to standard output.
+- The trace, the sweep's summary, the words of a status line after its verdict, including the names in a warning, and writing any of them to standard output.

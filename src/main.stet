@@ -67,7 +67,8 @@ fn read_scenario(file: cli.FileOrDash) -> Scenario {
 fn run(scenario: Scenario, options: Run, print: fn([u8]) fails io.Error) -> Exit {
   claim if succeeds {
     last simulation.run returned outcome
-      and last conclude(concluded, _) returned exit
+      and last conclude(source, concluded, _) returned exit
+      and identical(source, scenario)
       and identical(concluded, outcome)
       and result == exit
   }
@@ -82,14 +83,14 @@ fn run(scenario: Scenario, options: Run, print: fn([u8]) fails io.Error) -> Exit
   })
 
   if not options.quiet { print("\n") }
-  conclude(outcome, print)
+  conclude(scenario, outcome, print)
 }
 
 // Prints each ticket's status, and any rule that was broken.
-fn conclude(outcome: Outcome, print: fn([u8]) fails io.Error) -> Exit {
+fn conclude(scenario: Scenario, outcome: Outcome, print: fn([u8]) fails io.Error) -> Exit {
   claim if succeeds {
     every id, _ in outcome.cluster.requests {
-      print_line(report.status_line(outcome.cluster, id), _) returned _
+      print_line(report.status_line(scenario, outcome.cluster, id), _) returned _
     }
   }
 
@@ -97,7 +98,7 @@ fn conclude(outcome: Outcome, print: fn([u8]) fails io.Error) -> Exit {
   claim if succeeds { (result == :all_cleared) == is_safe_to_dig(outcome) }
 
   for id, _ in outcome.cluster.requests {
-    print_line(report.status_line(outcome.cluster, id), print)
+    print_line(report.status_line(scenario, outcome.cluster, id), print)
   }
 
   for breach in outcome.breaches { print_line(report.breach_line(breach), print) }

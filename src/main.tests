@@ -42,10 +42,11 @@ test "a ticket that isn't cleared says what it's waiting for" with scenarios {
 
 // The real nodes break no rule, so this adds a breach to a real run.
 test "a broken rule is printed, and exits with 4 though every ticket cleared" {
-  var outcome = simulation.run(scenario.parse(late_answer.utf8_lossy()), 1, (_, _) => {})
+  played = scenario.parse(late_answer.utf8_lossy())
+  var outcome = simulation.run(played, 1, (_, _) => {})
   outcome.breaches.push(Breach { ticket: "T1", rule: :untrue_finding })
   var printed = List<u8>()
-  expect conclude(outcome, bytes => printed.extend(bytes)).code == 4
+  expect conclude(played, outcome, bytes => printed.extend(bytes)).code == 4
   expect printed.utf8_lossy() == """
     T1 r2 (0,0 to 30,10) CLEARED: gas marked
     RULE BROKEN for T1: an owner's answer doesn't match where the scenario puts its lines
@@ -192,6 +193,35 @@ test "redraws that wait for the collector add their owners in order" with scenar
     """
   with_tool(() => {
     expect run_command("run -", input: input) == CommandResult { stdout: shown }
+  })
+}
+
+test "a status line warns of unlisted owners whose lines touch the latest boundary" with scenarios {
+  input = """
+    owner power
+    owner gas
+    owner water
+    line gas 20,-50 20,50
+    line gas 5,-50 5,50
+    line power 30,10 60,40
+    at 0s open T1 0,0 30,10 water
+    at 0s open T2 0,0 30,10 water
+    at 0s open T3 0,0 29,10 water
+    at 1s redraw T2 6,0 19,10
+    at 1s redraw T3 0,0 29,10 gas
+    at 20s crash collector
+    at 21s open T4 40,20 45,25 gas
+    """
+  summary = """
+    T1 r1 (0,0 to 30,10) CLEARED: water free; WARNING: unlisted owners have lines here: power, gas
+    T2 r2 (6,0 to 19,10) CLEARED: water free
+    T3 r2 (0,0 to 29,10) CLEARED: gas marked, water free
+    T4 r1 (40,20 to 45,25) NOT CLEARED: not filed; the collector is down; WARNING: unlisted owners have lines here: power
+
+    """
+  with_tool(() => {
+    expect run_command("run - --quiet", input: input)
+      == CommandResult { exit_code: 1, stdout: summary }
   })
 }
 

@@ -1,9 +1,11 @@
 // Puts a run into words.
 import ./audit { Breach }
 import ./cluster { Cluster }
+import ./collector { Filing }
 import ./events { Event, Message, Node }
 import ./ground { Boundary }
 import ./messages { Answer, Notice, TicketId, Time }
+import ./scenario { Scenario }
 import ./sweep { Totals }
 import ./ticket { Refusal }
 
@@ -72,10 +74,11 @@ fn node_name(node: Node) -> Text {
 }
 
 // Says whether the excavator may dig, and if not, what the ticket is waiting for.
-pub fn status_line(cluster: Cluster, id: TicketId) -> Text {
+pub fn status_line(scenario: Scenario, cluster: Cluster, id: TicketId) -> Text {
   // It names the excavator's latest request, and says CLEARED just if that has cleared.
   spec revision = cluster.requests[id].size
-  spec area = cluster.requests[id][revision - 1].boundary
+  spec request = cluster.requests[id][revision - 1]
+  spec area = request.boundary
   spec dig = "{id} r{revision} ({area.west},{area.south} to {area.east},{area.north})"
   claim if cluster.is_cleared(id) {
     result.starts_with("{dig} CLEARED: ")
@@ -83,22 +86,46 @@ pub fn status_line(cluster: Cluster, id: TicketId) -> Text {
     result.starts_with("{dig} NOT CLEARED: ")
   }
 
+  // Whatever the verdict, it ends with any warning about that request.
+  claim if warning(scenario, request) is some(words) { result.ends_with(words) }
+
   filings = cluster.requests[id]
-  heading = "{id} r{filings.size} {corners(filings[filings.size - 1].boundary)}"
+  latest = filings[filings.size - 1]
+  var line = "{id} r{filings.size} {corners(latest.boundary)} {verdict(cluster, id)}"
+  if warning(scenario, latest) is some(words) { line.add("; {words}") }
+  line
+}
+
+fn verdict(cluster: Cluster, id: TicketId) -> Text {
   if cluster.is_cleared(id) {
     findings =
       cluster.collector.disk[id].answers.map(answer => "{answer.owner} {answer.finding.name}")
-    return "{heading} CLEARED: {findings.sorted().join(", ")}"
+    return "CLEARED: {findings.sorted().join(", ")}"
   }
 
-  if cluster.collector.disk.get(id) is some(ticket) and ticket.notice.revision == filings.size {
+  if cluster.collector.disk.get(id) is some(ticket)
+      and ticket.notice.revision == cluster.requests[id].size {
     awaited =
       ticket.awaited().map(name => if cluster.is_up(:owner(name)) { name } else { "{name} (down)" })
     note = if cluster.is_up(:collector) { "" } else { "; the collector is down" }
-    return "{heading} NOT CLEARED: waiting for {awaited.join(", ")}{note}"
+    return "NOT CLEARED: waiting for {awaited.join(", ")}{note}"
   }
 
-  "{heading} NOT CLEARED: not filed; the collector is down"
+  "NOT CLEARED: not filed; the collector is down"
+}
+
+fn warning(scenario: Scenario, filing: Filing) -> Text? {
+  // There's one just if some line of an unlisted owner touches the boundary.
+  claim (result is not none) == any utility in scenario.utilities {
+    not filing.owners.has(utility.name)
+      and any line in utility.lines { line.touches(filing.boundary) }
+  }
+
+  claim if result is some(words) { words.starts_with("WARNING: ") }
+
+  names = scenario.unlisted_owners(filing)
+  if names.is_empty() { return none }
+  "WARNING: unlisted owners have lines here: {names.join(", ")}"
 }
 
 pub fn breach_line(breach: Breach) -> Text {

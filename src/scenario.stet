@@ -47,6 +47,20 @@ spec fn keeps_every_owner(steps: [Step]) -> Bool {
   }
 }
 
+// Returns the owners that the request doesn't list, but whose lines touch its boundary. They come
+// in the order declared.
+pub fn Scenario.unlisted_owners(self, filing: Filing) -> List<OwnerName> {
+  claim every utility in @utilities {
+    result.has(utility.name)
+      == (utility.is_affected(filing.boundary) and not filing.owners.has(utility.name))
+  }
+
+  @utilities.filter_map(utility => {
+    is_left_out = utility.is_affected(filing.boundary) and not filing.owners.has(utility.name)
+    if is_left_out { utility.name } else { none }
+  })
+}
+
 pub data BadLine { number: Int, message: Text }
 
 data Mistake { message: Text }

@@ -52,7 +52,20 @@ fn Town.responsive_nodes(self) -> List<Text> {
   names + @companies.filter(company => not company.is_silent).map(company => company.name)
 }
 
-fn expected_status(id: Str, dig: Dig) -> Text {
+fn Company.crosses(self, dig: Dig) -> Bool { @line_positions.any(x => dig.west <= x <= dig.east) }
+
+fn Town.expected_warning(self, dig: Dig) -> Text? {
+  missed = @companies.filter(company => company.crosses(dig) and not dig.listed.has(company))
+  if missed.is_empty() { return none }
+  "WARNING: unlisted owners have lines here: {missed.map(company => company.name).join(", ")}"
+}
+
+fn Town.expected_status(self, id: Str, dig: Dig) -> Text {
+  verdict = expected_verdict(id, dig)
+  if @expected_warning(dig) is some(warning) { "{verdict}; {warning}" } else { verdict }
+}
+
+fn expected_verdict(id: Str, dig: Dig) -> Text {
   heading = "{id} r{dig.revision} ({dig.west},0 to {dig.east},10)"
   silent = dig.listed.filter(company => company.is_silent).map(company => "{company.name} (down)")
   if not silent.is_empty() {
@@ -60,8 +73,7 @@ fn expected_status(id: Str, dig: Dig) -> Text {
   }
 
   findings = dig.listed.map(company => {
-    is_crossed = company.line_positions.any(x => dig.west <= x <= dig.east)
-    if is_crossed { "{company.name} marked" } else { "{company.name} free" }
+    if company.crosses(dig) { "{company.name} marked" } else { "{company.name} free" }
   })
 
   "{heading} CLEARED: {findings.sorted().join(", ")}"
@@ -91,11 +103,12 @@ test "after a storm, a ticket clears in time and with true findings just if its 
   town.text.add("at {now} settle\n")
   for node in nodes { town.text.add("at {now} restart {node}\n") }
 
-  outcome = simulation.run(scenario.parse(town.text), seed, (at, event) => {
+  played = scenario.parse(town.text)
+  outcome = simulation.run(played, seed, (at, event) => {
     if event is :cleared(_) { expect at <= now + 30s + 5s + 20ms }
   })
 
   expect outcome.breaches.is_empty()
-  expect outcome.cluster.requests.keys().map(id => report.status_line(outcome.cluster, id))
-    == town.digs.map((id, dig) => expected_status(id, dig))
+  expect outcome.cluster.requests.keys().map(id => report.status_line(played, outcome.cluster, id))
+    == town.digs.map((id, dig) => town.expected_status(id, dig))
 }
