@@ -9,7 +9,7 @@ Simulated nodes collect utility owners' answers to excavation tickets, over a ne
 
 A file named `-` is standard input. The same scenario and seed always give the same run. The exit code is 0 if every ticket cleared, 1 if some didn't, 2 for bad input or a scenario that opens no ticket, 3 if output was lost, and 4 if the run broke a rule, which would be a bug. A closed pipe ends it with 141.
 
-If owners that a ticket doesn't list have lines that touch its latest boundary, its status line ends with a warning. The verdict and the exit code stay the same, so read the whole line before you dig.
+If owners that a ticket doesn't list have lines that touch its latest boundary, its status line ends with a warning, and so does a sweep. The verdict and the exit code stay the same, so read the whole line before you dig.
 
     T1 r1 (0,0 to 30,10) CLEARED: water free; WARNING: unlisted owners have lines here: power, gas
 
@@ -80,4 +80,4 @@ The numbers are those of the rules in NOTES.md. A proof covers the calls that re
 - That an owner answers *free* when its lines miss the boundary.
 - Reading the command line and the file, that a good scenario is accepted, the order of a ticket's owners, that it lists none who weren't named, and reading times and faults.
 - The simulated clock and faults, and that the audit knows a breach when it sees one.
-- The trace, the sweep's summary, the words of a status line after its verdict, including the names in a warning, and writing any of them to standard output.
+- The trace, the sweep's summary and warnings, the words of a status line after its verdict, including the names in a warning, and writing any of them to standard output.

@@ -117,6 +117,7 @@ fn run_sweep(scenario: Scenario, options: Sweep, print: fn([u8]) fails io.Error)
 
   totals = sweep.run(scenario, options.seeds)
   print(report.sweep_summary(totals))
+  print(report.sweep_warnings(scenario))
   exit_for(
     keeps_rules: totals.breaches.is_empty(),
     is_all_cleared: totals.uncleared_seeds.is_empty(),

@@ -240,6 +240,29 @@ test "a sweep adds up its runs" with scenarios {
   })
 }
 
+test "a sweep ends with a warning for a ticket that leaves an owner out" with scenarios {
+  input = """
+    owner gas
+    owner water
+    line gas 20,-50 20,50
+    at 0s open T2 0,0 30,10 water
+    at 0s open T1 0,0 10,10 water
+    """
+  summary = """
+    runs that cleared every ticket: 3 of 3
+    latest clearance: 0.020s, with seed 1
+    messages: 12 sent, 0 repeated, 0 dropped
+    crashes: 0
+    late answers ignored: 0
+    rules broken: 0
+    T2 WARNING: unlisted owners have lines here: gas
+
+    """
+  with_tool(() => {
+    expect run_command("sweep - --seeds 3", input: input) == CommandResult { stdout: summary }
+  })
+}
+
 test "a sweep names a seed that leaves a ticket waiting" with scenarios {
   input = "owner gas\nat 0s network drop 100% repeat 100%\nat 0s open T1 0,0 1,1 gas"
   summary = """

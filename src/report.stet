@@ -147,3 +147,12 @@ pub fn sweep_summary(totals: Totals) -> Text {
   for (seed, breach) in totals.breaches { text.add("seed {seed}: {breach_line(breach)}\n") }
   text
 }
+
+pub fn sweep_warnings(scenario: Scenario) -> Text {
+  var text = ""
+  for filing in scenario.latest_requests() {
+    if warning(scenario, filing) is some(words) { text.add("{filing.ticket} {words}\n") }
+  }
+
+  text
+}

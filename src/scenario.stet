@@ -47,6 +47,16 @@ spec fn keeps_every_owner(steps: [Step]) -> Bool {
   }
 }
 
+// Returns each ticket's latest request, in the order that the tickets were opened.
+pub fn Scenario.latest_requests(self) -> List<Filing> {
+  var latest = Map<TicketId, Filing>()
+  for step in @steps {
+    if step.action is :request(filing) { latest[filing.ticket] = filing }
+  }
+
+  latest.values()
+}
+
 // Returns the owners that the request doesn't list, but whose lines touch its boundary. They come
 // in the order declared.
 pub fn Scenario.unlisted_owners(self, filing: Filing) -> List<OwnerName> {

@@ -111,4 +111,8 @@ test "after a storm, a ticket clears in time and with true findings just if its 
   expect outcome.breaches.is_empty()
   expect outcome.cluster.requests.keys().map(id => report.status_line(played, outcome.cluster, id))
     == town.digs.map((id, dig) => town.expected_status(id, dig))
+
+  warnings =
+    town.digs.filter_map((id, dig) => town.expected_warning(dig).map(words => "{id} {words}\n"))
+  expect report.sweep_warnings(played) == warnings.join("")
 }
