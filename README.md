@@ -13,6 +13,8 @@ If owners that a ticket doesn't list have lines that touch its latest boundary, 
 
     T1 r1 (0,0 to 30,10) CLEARED: water free; WARNING: unlisted owners have lines here: power, gas
 
+A NOT CLEARED line adds `; the run was cut off at 305.000s`, with the run's own time limit, if the ticket may only have needed longer. It doesn't if a `crash` step has left down the collector or an owner that the ticket is waiting for.
+
 ## The nodes
 - **The collector** (src/collector.stet, src/ticket.stet) gives each redraw the next revision, with no answers. It asks the owners who haven't answered, and asks again after 1s, 2s, 4s and so on up to every 30s, without ever giving up. It saves each ticket and counted answer. After a crash it reads them back, and asks again at once.
 - **An owner** (src/owner.stet) answers *free* at once if none of its lines touch the boundary. Otherwise it marks them, which takes time, and answers *marked*. It saves each answer before sending it, and repeats it when asked again. A crash loses any unfinished marking.
@@ -80,4 +82,4 @@ The numbers are those of the rules in NOTES.md. A proof covers the calls that re
 - That an owner answers *free* when its lines miss the boundary.
 - Reading the command line and the file, that a good scenario is accepted, the order of a ticket's owners, that it lists none who weren't named, and reading times and faults.
 - The simulated clock and faults, and that the audit knows a breach when it sees one.
-- The trace, the sweep's summary and warnings, the words of a status line after its verdict, including the names in a warning, and writing any of them to standard output.
+- The trace, the sweep's summary and warnings, the words of a status line after its verdict, including the names in a warning and whether the run was cut off, and writing any of them to standard output.

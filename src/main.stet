@@ -90,7 +90,7 @@ fn run(scenario: Scenario, options: Run, print: fn([u8]) fails io.Error) -> Exit
 fn conclude(scenario: Scenario, outcome: Outcome, print: fn([u8]) fails io.Error) -> Exit {
   claim if succeeds {
     every id, _ in outcome.cluster.requests {
-      print_line(report.status_line(scenario, outcome.cluster, id), _) returned _
+      print_line(report.status_line(scenario, outcome, id), _) returned _
     }
   }
 
@@ -98,7 +98,7 @@ fn conclude(scenario: Scenario, outcome: Outcome, print: fn([u8]) fails io.Error
   claim if succeeds { (result == :all_cleared) == is_safe_to_dig(outcome) }
 
   for id, _ in outcome.cluster.requests {
-    print_line(report.status_line(scenario, outcome.cluster, id), print)
+    print_line(report.status_line(scenario, outcome, id), print)
   }
 
   for breach in outcome.breaches { print_line(report.breach_line(breach), print) }

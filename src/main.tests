@@ -225,6 +225,54 @@ test "a status line warns of unlisted owners whose lines touch the latest bounda
   })
 }
 
+test "a ticket that only ran out of time says so, before any warning" with scenarios {
+  input = """
+    owner gas
+    owner water marking 8s
+    owner power
+    line gas 20,-50 20,50
+    at 0s link water drop 100% delay 2s
+    at 0s open T1 0,0 30,10 water power
+    at 1s crash power
+    at 2s open T2 0,0 10,10 water power
+    at 2s open T3 0,0 30,10 gas
+    """
+  summary = """
+    T1 r1 (0,0 to 30,10) NOT CLEARED: waiting for water; the run was cut off at 316.000s; WARNING: unlisted owners have lines here: gas
+    T2 r1 (0,0 to 10,10) NOT CLEARED: waiting for water, power (down)
+    T3 r1 (0,0 to 30,10) CLEARED: gas marked
+
+    """
+  with_tool(() => {
+    expect run_command("run - --quiet", input: input)
+      == CommandResult { exit_code: 1, stdout: summary }
+  })
+}
+
+test "a node that's down only by chance doesn't hide that time ran out" with scenarios {
+  input = "owner gas\nat 0s open T1 0,0 1,1 gas\nat 0s crashes every 1ms for 10s"
+  summary = "T1 r1 (0,0 to 1,1) NOT CLEARED: waiting for gas (down); the collector is down"
+  with_tool(() => {
+    expect run_command("run - --quiet", input: input)
+      == CommandResult { exit_code: 1, stdout: "{summary}; the run was cut off at 335.000s\n" }
+  })
+}
+
+test "an owner who is left down after answering doesn't hide that time ran out" with scenarios {
+  input = """
+    owner gas
+    owner water
+    at 0s link water drop 100%
+    at 0s open T1 0,0 1,1 gas water
+    at 1s crash gas
+    """
+  summary = "T1 r1 (0,0 to 1,1) NOT CLEARED: waiting for water; the run was cut off at 306.030s\n"
+  with_tool(() => {
+    expect run_command("run - --quiet", input: input)
+      == CommandResult { exit_code: 1, stdout: summary }
+  })
+}
+
 test "a sweep adds up its runs" with scenarios {
   summary = """
     runs that cleared every ticket: 3 of 3

@@ -1,11 +1,11 @@
 // Puts a run into words.
 import ./audit { Breach }
-import ./cluster { Cluster }
 import ./collector { Filing }
 import ./events { Event, Message, Node }
 import ./ground { Boundary }
 import ./messages { Answer, Notice, TicketId, Time }
 import ./scenario { Scenario }
+import ./simulation { Outcome }
 import ./sweep { Totals }
 import ./ticket { Refusal }
 
@@ -74,13 +74,13 @@ fn node_name(node: Node) -> Text {
 }
 
 // Says whether the excavator may dig, and if not, what the ticket is waiting for.
-pub fn status_line(scenario: Scenario, cluster: Cluster, id: TicketId) -> Text {
+pub fn status_line(scenario: Scenario, outcome: Outcome, id: TicketId) -> Text {
   // It names the excavator's latest request, and says CLEARED just if that has cleared.
-  spec revision = cluster.requests[id].size
-  spec request = cluster.requests[id][revision - 1]
+  spec revision = outcome.cluster.requests[id].size
+  spec request = outcome.cluster.requests[id][revision - 1]
   spec area = request.boundary
   spec dig = "{id} r{revision} ({area.west},{area.south} to {area.east},{area.north})"
-  claim if cluster.is_cleared(id) {
+  claim if outcome.cluster.is_cleared(id) {
     result.starts_with("{dig} CLEARED: ")
   } else {
     result.starts_with("{dig} NOT CLEARED: ")
@@ -89,14 +89,15 @@ pub fn status_line(scenario: Scenario, cluster: Cluster, id: TicketId) -> Text {
   // Whatever the verdict, it ends with any warning about that request.
   claim if warning(scenario, request) is some(words) { result.ends_with(words) }
 
-  filings = cluster.requests[id]
+  filings = outcome.cluster.requests[id]
   latest = filings[filings.size - 1]
-  var line = "{id} r{filings.size} {corners(latest.boundary)} {verdict(cluster, id)}"
+  var line = "{id} r{filings.size} {corners(latest.boundary)} {verdict(outcome, id)}"
   if warning(scenario, latest) is some(words) { line.add("; {words}") }
   line
 }
 
-fn verdict(cluster: Cluster, id: TicketId) -> Text {
+fn verdict(outcome: Outcome, id: TicketId) -> Text {
+  cluster = outcome.cluster
   if cluster.is_cleared(id) {
     findings =
       cluster.collector.disk[id].answers.map(answer => "{answer.owner} {answer.finding.name}")
@@ -108,9 +109,14 @@ fn verdict(cluster: Cluster, id: TicketId) -> Text {
     awaited =
       ticket.awaited().map(name => if cluster.is_up(:owner(name)) { name } else { "{name} (down)" })
     note = if cluster.is_up(:collector) { "" } else { "; the collector is down" }
-    return "NOT CLEARED: waiting for {awaited.join(", ")}{note}"
+    is_stuck = outcome.left_down.has(:collector)
+      or ticket.awaited().any(name => outcome.left_down.has(:owner(name)))
+    cut_off = if is_stuck { "" } else { "; the run was cut off at {clock(outcome.time_limit)}" }
+    return "NOT CLEARED: waiting for {awaited.join(", ")}{note}{cut_off}"
   }
 
+  // Only a `crash` step leaves a request unfiled, since the run outlasts any random downtime that
+  // began before the request.
   "NOT CLEARED: not filed; the collector is down"
 }
 

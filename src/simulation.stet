@@ -38,7 +38,12 @@ type Simulation {
   claim @cluster.is_caught_up()
 
 // The cluster as it is at the end of a run, and any rules that were broken on the way.
-pub data Outcome { cluster: Cluster, breaches: List<Breach> }
+pub data Outcome {
+  cluster: Cluster,
+  breaches: List<Breach>,
+  time_limit: Time,
+  left_down: Set<Node>,  // The nodes that are down by a `crash` step, and not just by chance.
+}
 
 pub fn Outcome.is_all_cleared(self) -> Bool {
   claim result == every id, _ in @cluster.requests { @cluster.is_cleared(id) }
@@ -76,7 +81,8 @@ pub fn run<E>(scenario: Scenario, seed: Int, observe: fn(Time, Event) fails E) -
   }
 
   breaches = audit.finish(id => simulation.cluster.is_cleared(id))
-  Outcome { cluster: take simulation.cluster, breaches }
+  left_down = Set.of(simulation.nodes.filter(node => simulation.is_left_down(node)))
+  Outcome { cluster: take simulation.cluster, breaches, time_limit: end, left_down }
 }
 
 // The collector never gives up, so a run with an owner who never answers has to be cut off.
@@ -95,6 +101,10 @@ fn longest_hold_up(action: Action) -> Duration {
     :set_crashes(crashes) => crashes.downtime.longest
     :request(_) | :crash(_) | :restart(_) | :settle => 0s
   }
+}
+
+fn Simulation.is_left_down(self, node: Node) -> Bool {
+  not @cluster.is_up(node) and not @recoveries.has(node)
 }
 
 fn Simulation.plan(edit self, at: Time, take task: Task) {

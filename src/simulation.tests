@@ -1,4 +1,5 @@
 import ./network { Percent }
+import ./report
 import ./samples { answer_of, garden, notice_of, street }
 import ./scenario { Step }
 
@@ -170,6 +171,38 @@ test "after any faults, every ticket clears within one wait, one marking and one
   }
 
   expect waiting.is_empty()
+}
+
+test "a waiting ticket was cut off, unless the steps leave down a node that it needs" (
+  moves: List<Move>,
+  drop: Percent,
+  downtime: Pause,
+  seed: u32,
+) {
+  // The faults never end, so that tickets are left waiting and nodes are left down by chance.
+  all_moves = [Move.network(drop, 0, 0), Move.crashes(downtime)] + moves
+  (steps, _) = script(all_moves)
+  played = scenario.parse("owner gas\nowner water\n{steps}")
+
+  var crashed = Set<Text>(), longest = 0
+  for move in all_moves {
+    match move {
+      :crash(target) => crashed.add(target.name)
+      :restart(target) => _ = crashed.swap_remove(target.name)
+      :network(_, _, pause) | :gas_link(_, pause) | :crashes(pause) => longest = max(longest, pause)
+      :draw(_, _, _) | :wait(_) => {}
+    }
+  }
+
+  limit = played.steps[played.steps.size - 1].at + 5m + 5s + Duration.from_ms(longest * 3)
+  outcome = run(played, seed, (_, _) => {})
+  for id, _ in outcome.cluster.requests {
+    line = report.status_line(played, outcome, id)
+    is_stuck = crashed.has("collector") or crashed.any(name => line.contains("{name} (down)"))
+    is_cut_off = line.contains("NOT CLEARED") and not is_stuck
+    expect line.cut_text("; the run was cut off at ").1
+      == if is_cut_off { report.clock(limit) } else { none }
+  }
 }
 
 test "a node is down for as long as the scenario says, whatever happened to it before" (
