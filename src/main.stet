@@ -73,6 +73,8 @@ fn run(scenario: Scenario, options: Run, print: fn([u8]) fails io.Error) -> Exit
       and result == exit
   }
 
+  claim if succeeds and result == :all_cleared { are_all_runs_safe() }
+
   // The seed that a sweep names gives the same run here.
   claim before simulation.run(played, seed, _) {
     identical(played, scenario) and seed == options.seed
@@ -113,6 +115,7 @@ fn run_sweep(scenario: Scenario, options: Sweep, print: fn([u8]) fails io.Error)
     last sweep.run returned totals and (result == :rule_broken) == not totals.breaches.is_empty()
   }
 
+  claim if succeeds and result == :all_cleared { are_all_runs_safe() }
   claim before sweep.run(played, seeds) { identical(played, scenario) and seeds == options.seeds }
 
   totals = sweep.run(scenario, options.seeds)
