@@ -47,6 +47,7 @@ An answer names the ticket, the revision and the boundary, and counts only if al
 | `link OWNER [drop N%] [repeat N%] [delay RANGE]` | The same for one owner's link, both ways. It takes the place of `network` there until `settle`. |
 | `crashes every RANGE for RANGE` | Crashes nodes at random, and each restarts by itself. |
 | `settle` | Every link goes back to 10ms with no faults, and random crashes stop. |
+| `end` | Asks whether you may dig then. It's the run's limit, and what's due at that instant still happens. No step may follow it. Without one, the limit is at least 5 minutes after the last step. |
 
 A TIME is like `250ms`, `1.5s` or `1h30m`, in whole milliseconds up to `365d`. A RANGE is a TIME or `TIME..TIME`. Coordinates are whole metres, within a billion of 0. Names are made of letters, digits, `-` and `_`. Lines end with LF or CR LF. A `#` starts a comment, but one in the middle of a word is refused.
 

@@ -3,7 +3,7 @@
 import ./collector { Filing }
 import ./events { Event, Node }
 import ./ground { Boundary, Line }
-import ./messages { Answer, Notice, OwnerName, TicketId }
+import ./messages { Answer, Notice, OwnerName, TicketId, Time }
 import ./scenario { Scenario }
 
 pub table Rule         | message: Str {
@@ -44,7 +44,7 @@ pub fn Audit.new(scenario: Scenario) -> Audit {
       :settle => ends_settled = true
       :set_network(_) | :set_link(_, _) | :set_crashes(_) => ends_settled = false
       :request(filing) => expected.push_back(filing)
-      :crash(_) | :restart(_) => {}
+      :crash(_) | :restart(_) | :end => {}
     }
   }
 
@@ -101,8 +101,14 @@ pub fn Audit.observe(edit self, event: Event) {
   }
 }
 
-// Returns every breach in the run, given which tickets are reported as cleared at its end.
-pub fn Audit.finish(self, is_cleared: fn(TicketId) -> Bool) -> List<Breach> {
+// Returns every breach in the run, given which tickets are reported as cleared at its end. No
+// ticket has to clear before the deadline.
+pub fn Audit.finish(
+  self,
+  end: Time,
+  deadline: Time,
+  is_cleared: fn(TicketId) -> Bool,
+) -> List<Breach> {
   claim @breaches.is_prefix_of(result)
 
   var breaches = @breaches
@@ -113,7 +119,7 @@ pub fn Audit.finish(self, is_cleared: fn(TicketId) -> Bool) -> List<Breach> {
   for ticket, dig in @digs {
     if is_cleared(ticket) != dig.is_cleared {
       breaches.push(Breach { ticket, rule: :wrong_status })
-    } else if not dig.is_cleared and @had_to_clear(dig) {
+    } else if not dig.is_cleared and deadline <= end and @had_to_clear(dig) {
       breaches.push(Breach { ticket, rule: :never_cleared })
     }
   }

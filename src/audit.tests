@@ -3,6 +3,8 @@ import ./collector { Filing }
 import ./ground { Point }
 import ./samples { answer_of, garden, notice_of, street }
 
+const deadline = 10m
+
 fn request(boundary: Boundary) -> Event {
   :requested(Filing { ticket: "T1", boundary, owners: ["gas"] })
 }
@@ -19,11 +21,16 @@ fn broken_rules(events: [Event], ends_cleared: Bool, steps: Str = "") -> List<Ru
   audit_against(text, events, ends_cleared)
 }
 
-fn audit_against(steps: Str, events: [Event], ends_cleared: Bool) -> List<Rule> {
+fn audit_against(
+  steps: Str,
+  events: [Event],
+  ends_cleared: Bool,
+  end: Time = deadline,
+) -> List<Rule> {
   owners = "owner gas\nline gas 20,-50 20,50\nline gas 90,0 90,1"
   var audit = Audit.new(scenario.parse("{owners}\n{steps}"))
   for event in events { audit.observe(event) }
-  audit.finish(_ => ends_cleared).map(breach => breach.rule)
+  audit.finish(end, deadline, _ => ends_cleared).map(breach => breach.rule)
 }
 
 const free = answer_of("gas", 1, garden, :free)
@@ -115,5 +122,12 @@ test "a ticket that never clears is caught, unless a fault is still there" {
   node = each(Node.collector, Node.owner("gas"))
   expect broken_rules([request(garden), :crashed(node)], false).is_empty()
   expect broken_rules([request(garden), :crashed(node), :restarted(node)], false)
+    == [:never_cleared]
+}
+
+test "a ticket needn't clear if the run ends before the deadline" {
+  opened = "at 0s open T1 0,0 10,10 gas"
+  expect audit_against(opened, [request(garden)], false, end: deadline - 1ms).is_empty()
+  expect audit_against(opened, [request(garden)], false, end: each(deadline, 1h))
     == [:never_cleared]
 }

@@ -273,6 +273,29 @@ test "an owner who is left down after answering doesn't hide that time ran out" 
   })
 }
 
+test "what's due at the end still happens, and ending sooner breaks no rule" with scenarios {
+  input = "owner gas\nat 0s open T1 0,0 1,1 gas"
+  waiting = "T1 r1 (0,0 to 1,1) NOT CLEARED: waiting for gas; the run was cut off at 0.019s\n"
+  with_tool(() => {
+    expect run_command("run - --quiet", input: "{input}\nat 20ms end")
+      == CommandResult { stdout: "T1 r1 (0,0 to 1,1) CLEARED: gas free\n" }
+    expect run_command("run - --quiet", input: "{input}\nat 19ms end")
+      == CommandResult { exit_code: 1, stdout: waiting }
+  })
+}
+
+test "a request that's unfiled only by chance was cut off, unless an owner is left down"
+    with scenarios {
+  input = "owner gas\nat 0s crashes every 1ms for 10s\nat 1s open T1 0,0 1,1 gas"
+  summary = "T1 r1 (0,0 to 1,1) NOT CLEARED: not filed; the collector is down"
+  with_tool(() => {
+    expect run_command("run - --quiet", input: "{input}\nat 2s end")
+      == CommandResult { exit_code: 1, stdout: "{summary}; the run was cut off at 2.000s\n" }
+    expect run_command("run - --quiet", input: "{input}\nat 1s crash gas\nat 2s end")
+      == CommandResult { exit_code: 1, stdout: "{summary}\n" }
+  })
+}
+
 test "a sweep adds up its runs" with scenarios {
   summary = """
     runs that cleared every ticket: 3 of 3

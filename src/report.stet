@@ -3,7 +3,7 @@ import ./audit { Breach }
 import ./collector { Filing }
 import ./events { Event, Message, Node }
 import ./ground { Boundary }
-import ./messages { Answer, Notice, TicketId, Time }
+import ./messages { Answer, Notice, OwnerName, TicketId, Time }
 import ./scenario { Scenario }
 import ./simulation { Outcome }
 import ./sweep { Totals }
@@ -104,20 +104,28 @@ fn verdict(outcome: Outcome, id: TicketId) -> Text {
     return "CLEARED: {findings.sorted().join(", ")}"
   }
 
-  if cluster.collector.disk.get(id) is some(ticket)
-      and ticket.notice.revision == cluster.requests[id].size {
-    awaited =
-      ticket.awaited().map(name => if cluster.is_up(:owner(name)) { name } else { "{name} (down)" })
+  "NOT CLEARED: {hold_up(outcome, id)}"
+}
+
+// Says why the ticket's latest request isn't cleared.
+fn hold_up(outcome: Outcome, id: TicketId) -> Text {
+  cluster = outcome.cluster
+  filings = cluster.requests[id]
+  if cluster.collector.disk.get(id) is some(ticket) and ticket.notice.revision == filings.size {
+    awaited = ticket.awaited()
+    names = awaited.map(name => if cluster.is_up(:owner(name)) { name } else { "{name} (down)" })
     note = if cluster.is_up(:collector) { "" } else { "; the collector is down" }
-    is_stuck = outcome.left_down.has(:collector)
-      or ticket.awaited().any(name => outcome.left_down.has(:owner(name)))
-    cut_off = if is_stuck { "" } else { "; the run was cut off at {clock(outcome.time_limit)}" }
-    return "NOT CLEARED: waiting for {awaited.join(", ")}{note}{cut_off}"
+    return "waiting for {names.join(", ")}{note}{cut_off_note(outcome, awaited)}"
   }
 
-  // Only a `crash` step leaves a request unfiled, since the run outlasts any random downtime that
-  // began before the request.
-  "NOT CLEARED: not filed; the collector is down"
+  "not filed; the collector is down{cut_off_note(outcome, filings[filings.size - 1].owners)}"
+}
+
+// This is empty if more time wouldn't have helped.
+fn cut_off_note(outcome: Outcome, awaited: [OwnerName]) -> Text {
+  is_stuck =
+    outcome.left_down.has(:collector) or awaited.any(name => outcome.left_down.has(:owner(name)))
+  if is_stuck { "" } else { "; the run was cut off at {clock(outcome.time_limit)}" }
 }
 
 fn warning(scenario: Scenario, filing: Filing) -> Text? {

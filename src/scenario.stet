@@ -25,10 +25,11 @@ pub type Action =
   | set_link(OwnerName, Conditions)
   | set_crashes(Crashes)
   | settle
+  | end
 
 pub data Step { at: Time, action: Action }
 
-// The steps are in order of time, and name only these utilities.
+// The steps are in order of time, and name only these utilities. Only the last can be an `end`.
 pub type Scenario { pub readonly utilities: List<Utility>, pub readonly steps: List<Step> }
   claim have_distinct_names(@utilities)
   claim keeps_every_owner(@steps)
@@ -200,6 +201,7 @@ fn Draft.add(edit self, words: [Str]) {
     }
     ["at", word, ..] => {
       at = parse_time(word)
+      if @steps.last()?.action is some(:end) { fail Mistake { message: "no step may follow end" } }
       if @steps.last() is some(last) and at < last.at {
         fail Mistake { message: "{word} is earlier than the step before it" }
       }
@@ -237,10 +239,12 @@ fn Draft.parse_action(self, words: [Str]) -> Action {
     ["link", owner, ..] => :set_link(@known_owner(owner), parse_conditions(words[2..]))
     ["crashes", "every", gap, "for", downtime] => :set_crashes(parse_crashes(gap, downtime))
     ["settle"] => :settle
+    ["end"] => :end
     ["open" | "redraw", ..] => fail expected("{words[0]} TICKET X,Y X,Y OWNER...")
     ["crash" | "restart", ..] => fail expected("{words[0]} NODE")
     ["crashes", ..] => fail expected("crashes every TIME[..TIME] for TIME[..TIME]")
-    else => fail expected("open, redraw, crash, restart, crashes, network, link OWNER or settle")
+    else =>
+      fail expected("open, redraw, crash, restart, crashes, network, link OWNER, settle or end")
   }
 }
 

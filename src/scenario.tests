@@ -198,3 +198,9 @@ test "however two times are joined, the range is from one to the other or is ref
 
   expect delay == Delay { shortest: 10ms, longest: 9s }
 }
+
+test "no step may follow end, though other lines may" {
+  step = each("at 1s settle", "at 2s settle", "at 1s end")
+  expect parse("at 1s end\n{step}") fails BadLine { number: 2, message: "no step may follow end" }
+  expect parse("at 1s end\nowner gas\nline gas 0,0 1,1").steps == [Step { at: 1s, action: :end }]
+}

@@ -74,20 +74,22 @@ pub fn run<E>(scenario: Scenario, seed: Int, observe: fn(Time, Event) fails E) -
   for step in scenario.steps { simulation.plan(step.at, :step(step.action)) }
 
   var audit = Audit.new(scenario)
-  end = end_time(scenario)
+  enough = time_enough(scenario)
+  end = scenario.steps.last_where(step => step.action is :end)?.at else enough
   while simulation.agenda.pop(comes_first) is some(next) and next.at <= end {
     simulation.now = next.at
     for event in simulation.perform(next.task, edit audit) { observe(next.at, event) }
   }
 
-  breaches = audit.finish(id => simulation.cluster.is_cleared(id))
+  breaches = audit.finish(end, enough, id => simulation.cluster.is_cleared(id))
   left_down = Set.of(simulation.nodes.filter(node => simulation.is_left_down(node)))
   Outcome { cluster: take simulation.cluster, breaches, time_limit: end, left_down }
 }
 
-// The collector never gives up, so a run with an owner who never answers has to be cut off.
-fn end_time(scenario: Scenario) -> Time {
-  last_step = scenario.steps.last()?.at else 0s
+// The collector never gives up, so a run with an owner who never answers has to be cut off. This
+// returns a time by which any ticket that can clear on a settled network has done so.
+fn time_enough(scenario: Scenario) -> Time {
+  last_step = scenario.steps.last_where(step => step.action is not :end)?.at else 0s
   marking = scenario.utilities.map(utility => utility.marking_time).max() else 0s
   hold_up = scenario.steps.map(step => longest_hold_up(step.action)).max() else 0s
 
@@ -99,7 +101,7 @@ fn longest_hold_up(action: Action) -> Duration {
   match action {
     :set_network(conditions) | :set_link(_, conditions) => conditions.delay.longest
     :set_crashes(crashes) => crashes.downtime.longest
-    :request(_) | :crash(_) | :restart(_) | :settle => 0s
+    :request(_) | :crash(_) | :restart(_) | :settle | :end => 0s
   }
 }
 
@@ -156,6 +158,7 @@ fn Simulation.take_step(edit self, action: Action, edit events: List<Event>) {
       @network = Network {}
       events.push(:settled)
     }
+    :end => {}  // Whatever else is due at this instant still happens.
   }
 }
 
