@@ -36,6 +36,7 @@ An answer names the ticket, the revision and the boundary, and counts only if al
 |-|-|
 | `owner NAME [marking TIME]` | Declares an owner, before it's used. Marking takes 5s unless you say otherwise. |
 | `line OWNER X,Y X,Y` | A straight buried line between two points. |
+| `valid TIME` | Each revision expires this long after the step that requested it, cleared or not. It's at least 1ms, and may be given once, anywhere. Without it nothing expires. |
 | `at TIME ACTION` | A step. Steps have to be in order of time. |
 
 | Action | Meaning |

@@ -9,6 +9,7 @@ import ./scenario { Scenario }
 pub table Rule         | message: Str {
   wrong_requests       | "the requests that were made aren't those in the scenario"
   counted_wrong_answer | "an answer was counted that no listed owner gave to the latest request"
+  acted_too_late       | "it was asked about, or an answer was counted, after it had expired"
   untrue_finding       | "an owner's answer doesn't match where the scenario puts its lines"
   cleared_too_soon     | "it was cleared before every owner had answered the latest request"
   wrong_status         | "its status at the end isn't the one that was last announced"
@@ -21,6 +22,7 @@ pub data Breach { ticket: TicketId, rule: Rule }
 type Dig {
   notice: Notice,
   owners: Set<OwnerName>,  // Everyone that this or any earlier request has listed.
+  requested_at: Time,
   given: Set<Answer> = Set(),
   counted: Set<OwnerName> = Set(),
   is_cleared: Bool = false,
@@ -28,6 +30,7 @@ type Dig {
 
 pub type Audit {
   ends_settled: Bool,
+  validity: Duration?,
   lines: Map<OwnerName, List<Line>>,
   // The scenario's requests that are yet to be seen. So an audit that's shown nothing doesn't pass.
   expected: Deque<Filing>,
@@ -50,12 +53,13 @@ pub fn Audit.new(scenario: Scenario) -> Audit {
 
   Audit {
     ends_settled,
+    validity: scenario.validity,
     lines: Map.of(scenario.utilities, utility => (utility.name, utility.lines)),
     expected,
   }
 }
 
-pub fn Audit.observe(edit self, event: Event) {
+pub fn Audit.observe(edit self, now: Time, event: Event) {
   match event {
     :requested(filing) => {
       if @expected.pop_front() != filing {
@@ -66,8 +70,9 @@ pub fn Audit.observe(edit self, event: Event) {
       notice = Notice { ticket: filing.ticket, revision, boundary: filing.boundary }
       var owners = Set.of(filing.owners)
       if @digs.get(filing.ticket) is some(earlier) { owners.add_all(earlier.owners) }
-      @digs[filing.ticket] = Dig { notice, owners }
+      @digs[filing.ticket] = Dig { notice, owners, requested_at: now }
     }
+    :sent(_, :notice(_, notice)) => @check_is_live(notice.ticket, now)
     :answered(answer) => {
       if not @is_true(answer) {
         @breaches.push(Breach { ticket: answer.notice.ticket, rule: :untrue_finding })
@@ -78,6 +83,7 @@ pub fn Audit.observe(edit self, event: Event) {
       }
     }
     :counted(answer) => {
+      @check_is_live(answer.notice.ticket, now)
       if edit @digs.get(answer.notice.ticket) is some(dig)
           and dig.given.has(answer)
           and dig.owners.has(answer.owner) {
@@ -117,9 +123,9 @@ pub fn Audit.finish(
   }
 
   for ticket, dig in @digs {
-    if is_cleared(ticket) != dig.is_cleared {
+    if is_cleared(ticket) != (dig.is_cleared and @is_fresh(dig.requested_at, end)) {
       breaches.push(Breach { ticket, rule: :wrong_status })
-    } else if not dig.is_cleared and deadline <= end and @had_to_clear(dig) {
+    } else if not dig.is_cleared and deadline <= end and @had_to_clear(dig, deadline) {
       breaches.push(Breach { ticket, rule: :never_cleared })
     }
   }
@@ -127,8 +133,21 @@ pub fn Audit.finish(
   breaches
 }
 
-fn Audit.had_to_clear(self, dig: Dig) -> Bool {
+// Only answers that were given after a request count toward it, so they're no older than it is.
+fn Audit.is_fresh(self, requested_at: Time, now: Time) -> Bool {
+  validity = @validity else return true
+  now - requested_at < validity
+}
+
+fn Audit.check_is_live(edit self, ticket: TicketId, now: Time) {
+  if @digs.get(ticket) is some(dig) and not @is_fresh(dig.requested_at, now) {
+    @breaches.push(Breach { ticket, rule: :acted_too_late })
+  }
+}
+
+fn Audit.had_to_clear(self, dig: Dig, deadline: Time) -> Bool {
   @ends_settled
+    and @is_fresh(dig.requested_at, deadline)
     and not @down.has(:collector)
     and not dig.owners.any(name => @down.has(:owner(name)))
 }

@@ -1,5 +1,6 @@
 // The real nodes break no rule, so these tests make up runs that do.
 import ./collector { Filing }
+import ./events { PacketId }
 import ./ground { Point }
 import ./samples { answer_of, garden, notice_of, street }
 
@@ -21,6 +22,7 @@ fn broken_rules(events: [Event], ends_cleared: Bool, steps: Str = "") -> List<Ru
   audit_against(text, events, ends_cleared)
 }
 
+// The events are a second apart.
 fn audit_against(
   steps: Str,
   events: [Event],
@@ -29,7 +31,7 @@ fn audit_against(
 ) -> List<Rule> {
   owners = "owner gas\nline gas 20,-50 20,50\nline gas 90,0 90,1"
   var audit = Audit.new(scenario.parse("{owners}\n{steps}"))
-  for event in events { audit.observe(event) }
+  for index, event in events { audit.observe(index * 1s, event) }
   audit.finish(end, deadline, _ => ends_cleared).map(breach => breach.rule)
 }
 
@@ -130,4 +132,18 @@ test "a ticket needn't clear if the run ends before the deadline" {
   expect audit_against(opened, [request(garden)], false, end: deadline - 1ms).is_empty()
   expect audit_against(opened, [request(garden)], false, end: each(deadline, 1h))
     == [:never_cleared]
+}
+
+test "asking, counting or staying cleared after an expiry is caught" {
+  asked = Event.sent(PacketId(0), :notice("gas", notice_of(1, garden)))
+  expect broken_rules([request(garden), asked], false, "valid 1s") == [:acted_too_late]
+  expect broken_rules(good_run, false, "valid 2s") == [:acted_too_late]
+  expect broken_rules(good_run, false, "valid 2001ms").is_empty()
+  expect broken_rules(good_run, true, "valid {deadline}") == [:wrong_status]
+  expect broken_rules(good_run, true, "valid {deadline + 1ms}").is_empty()
+}
+
+test "a ticket needn't clear if it expires by the deadline" {
+  expect broken_rules([request(garden)], false, "valid {deadline}").is_empty()
+  expect broken_rules([request(garden)], false, "valid {deadline + 1ms}") == [:never_cleared]
 }

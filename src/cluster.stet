@@ -5,12 +5,12 @@
 // of it to `events`.
 part progress
 
-import ./collector { Filing }
+import ./collector { Filing, Request }
 import ./events { Event, Message, Node, PacketId }
 import ./hosts { CollectorHost, OwnerHost, carries_on }
 import ./messages { Answer, Notice, OwnerName, TicketId, Time }
 import ./owner { Utility, have_distinct_names }
-import ./ticket { Ticket }
+import ./ticket { Ticket, has_passed }
 
 // Whether the answer's owner really gave it.
 pub spec fn was_given(owners: Map<OwnerName, OwnerHost>, answer: Answer) -> Bool {
@@ -25,13 +25,15 @@ pub spec fn has_reached(tickets: Map<TicketId, Ticket>, notice: Notice) -> Bool 
 pub type Cluster {
   pub readonly collector: CollectorHost,
   pub readonly owners: Map<OwnerName, OwnerHost>,
+  pub readonly validity: Duration?,  // How long a revision lasts, unless that's for ever.
   // The excavator's requests for each ticket, one for each revision. Any beyond the collector's
   // revision are waiting for it to restart.
-  pub readonly requests: Map<TicketId, List<Filing>> = Map(),
+  pub readonly requests: Map<TicketId, List<Request>> = Map(),
   in_flight: Map<PacketId, Message> = Map(),
   packets_made: Int = 0,
 }
   claim every name, host in @owners { host.utility.name == name }
+  claim every method { @validity == old @validity }
 
   // No owner forgets any of its lines.
   claim every method {
@@ -66,14 +68,15 @@ pub type Cluster {
   }
 
   // Each saved ticket is what the excavator asked for in that revision.
-  claim every id, filings in @requests {
-    not filings.is_empty() and every filing in filings { filing.ticket == id }
+  claim every id, made in @requests {
+    not made.is_empty() and every request in made { request.filing.ticket == id }
   }
   claim every id, ticket in @collector.disk {
-    @requests.get(id) is some(filings)
-      and filings.get(ticket.notice.revision - 1) is some(filing)
-      and filing.boundary == ticket.notice.boundary
-      and filing.owners == ticket.owners
+    @requests.get(id) is some(made)
+      and made.get(ticket.notice.revision - 1) is some(request)
+      and request.filing.boundary == ticket.notice.boundary
+      and request.filing.owners == ticket.owners
+      and request.expiry == ticket.expiry
   }
 
   // Nothing that the collector has saved is lost or rolled back.
@@ -82,8 +85,8 @@ pub type Cluster {
   // Nor is any request, and only the excavator adds one. Clearance is judged by the latest request,
   // so losing one could bring back a clearance that it withdrew.
   claim every method {
-    every id, filings in old @requests {
-      @requests.get(id) is some(later) and filings.is_prefix_of(later)
+    every id, made in old @requests {
+      @requests.get(id) is some(later) and made.is_prefix_of(later)
     }
   }
   claim every method except [request] { identical(@requests, old @requests) }
@@ -101,9 +104,9 @@ pub type Cluster {
 
 // Whether the collector has saved the excavator's latest request for this ticket.
 pub spec fn Cluster.is_filed(self, id: TicketId) -> Bool {
-  @requests.get(id) is some(filings)
+  @requests.get(id) is some(made)
     and @collector.disk.get(id) is some(ticket)
-    and ticket.notice.revision == filings.size
+    and ticket.notice.revision == made.size
 }
 
 // Whether the collector has every request, unless it's down.
@@ -116,11 +119,12 @@ pub spec fn Cluster.has_sent(self, message: Message, events: [Event]) -> Bool {
   any packet, carried in @in_flight { carried == message and events.has(:sent(packet, message)) }
 }
 
-// Whether the ticket is on its way to every owner who has yet to answer it, and the events ask for
-// a timer that will have it sent again within 30s. That's written out, so that a longer wait in the
-// collector can't loosen it.
+// Whether the ticket, if it's live, is on its way to every owner who has yet to answer it, and the
+// events ask for a timer that will have it sent again within 30s. That's written out, so that a
+// longer wait in the collector can't loosen it.
 pub spec fn Cluster.has_asked(self, id: TicketId, now: Time, events: [Event]) -> Bool {
   ticket = @collector.disk.get(id) else return false
+  if not ticket.is_live(now) { return true }
   due = @collector.due(id) else return false
   due <= now + 30s and events.has(:retry_set(id, due)) and every name in ticket.owners {
     ticket.has_heard(name) or @has_sent(:notice(name, ticket.notice), events)
@@ -162,38 +166,45 @@ spec fn Cluster.only_adds_to(self, before: Cluster, events: [Event], earlier: [E
     and every packet, message in before.in_flight { @in_flight.get(packet) == message }
 }
 
-pub fn Cluster.new(utilities: [Utility]) -> Cluster {
+pub fn Cluster.new(utilities: [Utility], validity: Duration?) -> Cluster {
   // A second owner of the same name would take the place of the first, and of its lines.
   proved require have_distinct_names(utilities)
   claim every utility in utilities { result.owners.get(utility.name)?.utility == utility }
-  claim result.requests.is_empty() and result.is_caught_up()
+  claim result.requests.is_empty() and result.is_caught_up() and result.validity == validity
 
   var owners = Map<OwnerName, OwnerHost>()
   for utility in utilities { owners[utility.name] = OwnerHost.new(utility) }
-  Cluster { collector: CollectorHost.new(), owners }
+  Cluster { collector: CollectorHost.new(), owners, validity }
+}
+
+pub fn Cluster.latest_request(self, id: TicketId) -> read Request {
+  @requests[id][@requests[id].size - 1]
 }
 
 // Whether the excavator may dig.
-pub fn Cluster.is_cleared(self, id: TicketId) -> Bool {
+pub fn Cluster.is_cleared(self, id: TicketId, now: Time) -> Bool {
   // Every owner in the excavator's latest request has answered that very request, and none has
   // called its boundary free of lines that run through it.
   claim if result {
-    filings = @requests[id]
-    latest = filings[filings.size - 1]
+    latest = @latest_request(id).filing
     every name in latest.owners {
       any answer in @owners[name].disk {
-        answer.notice == Notice { ticket: id, revision: filings.size, boundary: latest.boundary }
+        answer.notice
+            == Notice { ticket: id, revision: @requests[id].size, boundary: latest.boundary }
           and @collector.disk[id].answers.has(answer)
           and (answer.finding == :marked) == @owners[name].utility.is_affected(latest.boundary)
       }
     }
   }
 
-  // And nothing else holds a clearance back.
-  claim result == (@is_filed(id) and @collector.disk[id].is_cleared())
+  // That request hasn't expired, and nothing else holds a clearance back.
+  claim result
+    == (@is_filed(id)
+      and @collector.disk[id].is_cleared()
+      and not has_passed(@latest_request(id).expiry, now))
 
   ticket = @collector.disk.get(id) else return false
-  ticket.is_cleared() and ticket.notice.revision == @requests[id].size
+  ticket.is_cleared() and ticket.is_live(now) and ticket.notice.revision == @requests[id].size
 }
 
 pub fn Cluster.is_up(self, node: Node) -> Bool {
@@ -205,19 +216,29 @@ pub fn Cluster.is_up(self, node: Node) -> Bool {
 
 // The excavator opens or redraws a ticket.
 pub fn Cluster.request(edit self, filing: Filing, now: Time, edit events: List<Event>) {
-  claim @requests[filing.ticket] == ((old @requests).get(filing.ticket) else []) + [filing]
+  claim @requests[filing.ticket]
+    == ((old @requests).get(filing.ticket) else [])
+      + [Request { filing, expiry: @validity.map(span => now + span) }]
   claim every other: TicketId {
     other == filing.ticket or @requests.get(other) == (old @requests).get(other)
   }
 
   // Any earlier clearance is gone at once, even if the collector is down.
-  claim not @is_cleared(filing.ticket)
+  claim every at: Time { not @is_cleared(filing.ticket, at) }
 
   // A collector that's up sends the new revision out at once.
   claim if @collector.is_up() { @has_asked(filing.ticket, now, events) }
 
   events.push(:requested(filing))
-  @requests.get_or_insert(filing.ticket, []).push(filing)
+  expiry = @validity.map(span => now + span)
+  @requests.get_or_insert(filing.ticket, []).push(Request { filing, expiry })
+  if expiry is some(due) {
+    revision = @requests[filing.ticket].size
+    events.push(
+      :expiry_set(Notice { ticket: filing.ticket, revision, boundary: filing.boundary }, due)
+    )
+  }
+
   if @collector.is_up() {
     @catch_up(filing.ticket, now, edit events)
   } else {
@@ -225,11 +246,17 @@ pub fn Cluster.request(edit self, filing: Filing, now: Time, edit events: List<E
   }
 }
 
+// The excavator's timer for this revision goes off. This only reports the expiry, which takes
+// effect by the clock alone.
+pub fn Cluster.report_expiry(self, notice: Notice, edit events: List<Event>) {
+  if notice.revision == @requests[notice.ticket].size { events.push(:expired(notice)) }
+}
+
 // Files the requests for this ticket that the collector hasn't had, and has it send the ticket out.
 fn Cluster.catch_up(edit self, id: TicketId, now: Time, edit events: List<Event>) {
   claim @collector.disk.get(id) == (old @collector.disk).get(id)
     or @collector.disk[id].answers.is_empty()
-  claim @is_filed(id) and @is_cleared(id) == (old self).is_cleared(id)
+  claim @is_filed(id) and every at: Time { @is_cleared(id, at) == (old self).is_cleared(id, at) }
   claim if not (old self).is_filed(id) or (old @collector).due(id) == now {
     @has_asked(id, now, events)
   }
@@ -243,7 +270,7 @@ fn Cluster.catch_up(edit self, id: TicketId, now: Time, edit events: List<Event>
         and @collector.due(other) == (old @collector).due(other))
   }
 
-  while @requests[id].get(@collector.disk.get(id)?.notice.revision else 0) is some(filing) {
+  while @requests[id].get(@collector.disk.get(id)?.notice.revision else 0) is some(request) {
     decreases @requests[id].size - (@collector.disk.get(id)?.notice.revision else 0)
     invariant @collector.is_up() == (old @collector).is_up()
 
@@ -255,13 +282,15 @@ fn Cluster.catch_up(edit self, id: TicketId, now: Time, edit events: List<Event>
     }
 
     invariant identical(self, old self)
-      or (@collector.due(id) == now and not @is_cleared(id) and not (old self).is_cleared(id))
+      or (@collector.due(id) == now
+        and not @collector.disk[id].is_cleared()
+        and not (old self).is_filed(id))
 
-    if @collector.disk.get(id) is some(earlier) and earlier.is_cleared() {
+    if @collector.disk.get(id) is some(earlier) and earlier.is_cleared() and earlier.is_live(now) {
       events.push(:withdrawn(earlier.notice))
     }
 
-    ticket = @collector.file(filing, now) else panic("the collector is up")
+    ticket = @collector.file(request, now) else panic("the collector is up")
     events.push(:filed(ticket.notice, ticket.owners))
   }
 
@@ -323,7 +352,9 @@ pub fn Cluster.finish_marking(
 
 pub fn Cluster.crash(edit self, node: Node, edit events: List<Event>) {
   // A crash neither ends a clearance nor brings one back.
-  claim every id: TicketId { @is_cleared(id) == (old self).is_cleared(id) }
+  claim every id: TicketId {
+    every at: Time { @is_cleared(id, at) == (old self).is_cleared(id, at) }
+  }
 
   if not @is_up(node) { return }
   match node {
@@ -336,7 +367,9 @@ pub fn Cluster.crash(edit self, node: Node, edit events: List<Event>) {
 
 pub fn Cluster.restart(edit self, node: Node, now: Time, edit events: List<Event>) {
   // A restart neither ends a clearance nor brings one back.
-  claim every id: TicketId { @is_cleared(id) == (old self).is_cleared(id) }
+  claim every id: TicketId {
+    every at: Time { @is_cleared(id, at) == (old self).is_cleared(id, at) }
+  }
 
   claim @is_up(node)
   claim if node is :owner(_) { identical(@collector, old @collector) }
@@ -345,7 +378,7 @@ pub fn Cluster.restart(edit self, node: Node, now: Time, edit events: List<Event
   // hasn't cleared.
   claim if node == :collector and not (old @collector).is_up() {
     every id, _ in @requests {
-      @is_filed(id) and (@is_cleared(id) or @has_asked(id, now, events))
+      @is_filed(id) and (@collector.disk[id].is_cleared() or @has_asked(id, now, events))
     }
   }
 
@@ -358,11 +391,11 @@ pub fn Cluster.restart(edit self, node: Node, now: Time, edit events: List<Event
       ids = @requests.keys()
       for index, id in ids {
         invariant every done in ids[..index] {
-          @is_filed(done) and (@is_cleared(done) or @has_asked(done, now, events))
+          @is_filed(done) and (@collector.disk[done].is_cleared() or @has_asked(done, now, events))
         }
 
         invariant every left in ids[index..] {
-          not @is_filed(left) or @is_cleared(left) or @collector.due(left) == now
+          not @is_filed(left) or @collector.disk[left].is_cleared() or @collector.due(left) == now
         }
 
         @catch_up(id, now, edit events)
@@ -379,10 +412,15 @@ pub fn Cluster.deliver(edit self, packet: PacketId, now: Time, edit events: List
     @has_responded(old self, name, notice, events)
   }
 
-  // A collector that's up takes a listed owner's answer to the current revision.
+  // A collector that's up takes a listed owner's answer to the current revision, if that's live.
   claim if message is :answer(answer) and @is_current(answer.notice) and @collector.is_up() {
     ticket = @collector.disk[answer.notice.ticket]
-    ticket.has_heard(answer.owner) or not ticket.owners.has(answer.owner)
+    ticket.has_heard(answer.owner) or not ticket.owners.has(answer.owner) or not ticket.is_live(now)
+  }
+
+  // Nothing more is ever counted toward a revision that has expired.
+  claim every id, ticket in old @collector.disk {
+    ticket.is_live(now) or @collector.disk.get(id) == ticket
   }
 
   claim if message is :notice(_, _) { identical(@collector, old @collector) }
@@ -392,7 +430,7 @@ pub fn Cluster.deliver(edit self, packet: PacketId, now: Time, edit events: List
 
   match @in_flight.swap_remove(packet) else panic("a packet leaves the network once") {
     :notice(name, notice) => @deliver_notice(name, notice, now, edit events)
-    :answer(answer) => @deliver_answer(answer, edit events)
+    :answer(answer) => @deliver_answer(answer, now, edit events)
   }
 }
 
@@ -432,10 +470,10 @@ fn Cluster.deliver_notice(
   }
 }
 
-fn Cluster.deliver_answer(edit self, answer: Answer, edit events: List<Event>) {
+fn Cluster.deliver_answer(edit self, answer: Answer, now: Time, edit events: List<Event>) {
   proved require was_given(@owners, answer)
 
-  match @collector.receive(answer) {
+  match @collector.receive(answer, now) {
     none => events.push(:missed(:answer(answer)))
     some(:refused(refusal)) => events.push(:refused(answer, refusal))
     some(:counted(ticket)) => {

@@ -9,7 +9,7 @@ fn last_sent(events: [Event]) -> PacketId {
 }
 
 test "a free answer that arrives after a redraw and a crash doesn't clear a dig over the main" {
-  var cluster = Cluster.new([gas]), events = List<Event>()
+  var cluster = Cluster.new([gas], none), events = List<Event>()
   cluster.request(filing(garden), 0s, edit events)
   cluster.deliver(last_sent(events), 0s, edit events)
   late = last_sent(events)
@@ -19,34 +19,34 @@ test "a free answer that arrives after a redraw and a crash doesn't clear a dig 
   cluster.restart(:collector, 2s, edit events)
   cluster.deliver(late, 2s, edit events)
   expect events.last() == :refused(answer_of("gas", 1, garden, :free), :not_current)
-  expect not cluster.is_cleared("T1")
+  expect not cluster.is_cleared("T1", 10s)
 
   cluster.deliver(last_sent(events), 3s, edit events)
   cluster.finish_marking("gas", "T1", 8s, edit events)
   cluster.deliver(last_sent(events), 8s, edit events)
   expect events.last() == :cleared(notice_of(2, street))
-  expect cluster.is_cleared("T1")
+  expect cluster.is_cleared("T1", 10s)
 }
 
 test "a redraw while the collector is down ends the clearance, and is filed at the restart" {
-  var cluster = Cluster.new([gas]), events = List<Event>()
+  var cluster = Cluster.new([gas], none), events = List<Event>()
   cluster.request(filing(garden), 0s, edit events)
   for _ in 0..2 { cluster.deliver(last_sent(events), 0s, edit events) }
   cluster.crash(:collector, edit events)
-  expect cluster.is_cleared("T1")
+  expect cluster.is_cleared("T1", 10s)
 
   cluster.request(filing(street), 1s, edit events)
   expect events.last() == :held(filing(street))
-  expect not cluster.is_cleared("T1")
+  expect not cluster.is_cleared("T1", 10s)
 
   cluster.restart(:collector, 2s, edit events)
   expect events.has(:withdrawn(notice_of(1, garden)))
   expect cluster.collector.disk["T1"].notice == notice_of(2, street)
-  expect not cluster.is_cleared("T1")
+  expect not cluster.is_cleared("T1", 10s)
 }
 
 test "a dropped notice is sent again, and a repeated answer counts once" {
-  var cluster = Cluster.new([gas]), events = List<Event>()
+  var cluster = Cluster.new([gas], none), events = List<Event>()
   cluster.request(filing(garden), 0s, edit events)
   cluster.drop(last_sent(events), edit events)
   cluster.remind("T1", 1s, edit events)
@@ -57,11 +57,11 @@ test "a dropped notice is sent again, and a repeated answer counts once" {
   cluster.deliver(second, 1s, edit events)
   cluster.deliver(last_sent(events), 1s, edit events)
   expect events.last() == :refused(answer_of("gas", 1, garden, :free), :repeated)
-  expect cluster.is_cleared("T1")
+  expect cluster.is_cleared("T1", 10s)
 }
 
 test "requests that wait for the collector outlast every crash, and are all filed at the restart" {
-  var cluster = Cluster.new([gas]), events = List<Event>()
+  var cluster = Cluster.new([gas], none), events = List<Event>()
   ids = List.filled_by(each(1, 3, 20), n => "T{n}")
   cluster.crash(:collector, edit events)
   for ticket in ids {
@@ -104,8 +104,10 @@ fn Cluster.pick(self, position: u8) -> PacketId? {
 }
 
 // The proof of `settled` says nothing about a call that panics, so this runs it.
-test "every ticket can clear after any moves" (moves: List<Move>) {
-  var cluster = Cluster.new(Company.all.map(company => Utility { ..gas, name: company.name }))
+test "every ticket can clear after any moves, unless it expires" (moves: List<Move>) {
+  validity: Duration? = each(none, 20s)
+  var cluster =
+    Cluster.new(Company.all.map(company => Utility { ..gas, name: company.name }), validity)
   var events = List<Event>(), now = 0s
   for move in moves {
     now += 3s
@@ -129,6 +131,8 @@ test "every ticket can clear after any moves" (moves: List<Move>) {
   }
 
   ids = cluster.requests.keys()
-  for id in ids { cluster = settled(cluster, id, now) }
-  expect ids.all(id => cluster.is_cleared(id))
+  for id in ids { cluster = settled(cluster, id, edit now) }
+  expect ids.all(
+    id => cluster.is_cleared(id, now) != has_passed(cluster.latest_request(id).expiry, now)
+  )
 }

@@ -4,14 +4,18 @@
 // Nothing else survives a crash.
 import ./ground { Boundary }
 import ./messages { Answer, Notice, OwnerName, TicketId, Time }
-import ./ticket { Owners, Refusal, Ticket }
+import ./ticket { Expiry, Owners, Refusal, Ticket }
 
-// The wait before asking again doubles from the first of these to the second, and never stops.
+// The wait before asking again doubles from the first of these to the second.
 const first_wait = 1s
 pub const longest_wait = 30s
 
 // The excavator's request to open a ticket, or to redraw it if it's already open.
 pub data Filing { ticket: TicketId, boundary: Boundary, owners: Owners }
+
+// The excavator's request for one revision. Its expiry is fixed when it's made, however long it
+// then waits to be filed.
+pub data Request { filing: Filing, expiry: Expiry }
 
 // When a ticket is next sent out, and how long to wait after that.
 pub data Retry { due: Time, wait: Duration }
@@ -25,7 +29,7 @@ pub type Collector {
   pub readonly tickets: Map<TicketId, Ticket>,
   pub readonly retries: Map<TicketId, Retry>,
 }
-  // No ticket is forgotten: until it clears, it's always due to be sent out again.
+  // No ticket is forgotten: until it clears, it always has a time to be sent out again.
   claim every id, ticket in @tickets { ticket.is_cleared() or @retries.has(id) }
   claim every _, retry in @retries { retry.wait <= longest_wait }
 
@@ -43,22 +47,24 @@ pub fn Collector.start(saved: Map<TicketId, Ticket>, now: Time) -> Collector {
 }
 
 // Opens or redraws a ticket, which is then due to be sent out at once.
-pub fn Collector.file(edit self, filing: Filing, now: Time) -> Ticket {
-  claim result == match (old @tickets).get(filing.ticket) {
-    some(earlier) => earlier.redrawn(filing.boundary, filing.owners)
-    none => Ticket.open(filing.ticket, filing.boundary, filing.owners)
+pub fn Collector.file(edit self, request: Request, now: Time) -> Ticket {
+  spec id = request.filing.ticket
+  claim result == match (old @tickets).get(id) {
+    some(earlier) => earlier.redrawn(request.filing.boundary, request.filing.owners, request.expiry)
+    none => Ticket.open(id, request.filing.boundary, request.filing.owners, request.expiry)
   }
 
-  claim @tickets.get(filing.ticket) == result
+  claim @tickets.get(id) == result
   claim every other: TicketId {
-    other == filing.ticket or @tickets.get(other) == (old @tickets).get(other)
+    other == id or @tickets.get(other) == (old @tickets).get(other)
   }
 
-  claim @retries.get(filing.ticket) is some(retry) and retry.due == now
+  claim @retries.get(id) is some(retry) and retry.due == now
 
+  filing = request.filing
   filed = match @tickets.get(filing.ticket) {
-    some(earlier) => earlier.redrawn(filing.boundary, filing.owners)
-    none => Ticket.open(filing.ticket, filing.boundary, filing.owners)
+    some(earlier) => earlier.redrawn(filing.boundary, filing.owners, request.expiry)
+    none => Ticket.open(filing.ticket, filing.boundary, filing.owners, request.expiry)
   }
 
   @tickets[filing.ticket] = filed
@@ -66,13 +72,14 @@ pub fn Collector.file(edit self, filing: Filing, now: Time) -> Ticket {
   filed
 }
 
-pub fn Collector.receive(edit self, answer: Answer) -> Receipt {
+pub fn Collector.receive(edit self, answer: Answer, now: Time) -> Receipt {
   spec id = answer.notice.ticket
 
   // An answer that the ticket is waiting for is counted, and no other is.
   claim (result is :counted(_))
     == ((old @tickets).get(id) is some(before)
       and answer.notice == before.notice
+      and before.is_live(now)
       and before.owners.has(answer.owner)
       and not before.has_heard(answer.owner))
   claim if result is :counted(after) {
@@ -88,7 +95,7 @@ pub fn Collector.receive(edit self, answer: Answer) -> Receipt {
   }
 
   edit ticket = @tickets.get(answer.notice.ticket) else return :refused(:not_current)
-  if ticket.record(answer) is some(refusal) { return :refused(refusal) }
+  if ticket.record(answer, now) is some(refusal) { return :refused(refusal) }
   if ticket.is_cleared() { _ = @retries.swap_remove(answer.notice.ticket) }
   :counted(ticket)
 }
@@ -97,9 +104,11 @@ pub fn Collector.receive(edit self, answer: Answer) -> Receipt {
 pub fn Collector.remind(edit self, id: TicketId, now: Time) -> Mailing? {
   claim identical(@tickets, old @tickets)
 
-  // A ticket that's due goes to every owner who has yet to answer, and is soon due again.
+  // A live ticket that's due goes to every owner who has yet to answer, and is soon due again.
   claim (result is not none)
-    == (@tickets.has(id) and (old @retries).get(id) is some(retry) and retry.due <= now)
+    == (@tickets.get(id)?.is_live(now) == true
+      and (old @retries).get(id) is some(retry)
+      and retry.due <= now)
   claim if result is some(mailing) {
     ticket = @tickets[id]
     mailing.notice == ticket.notice
@@ -112,7 +121,7 @@ pub fn Collector.remind(edit self, id: TicketId, now: Time) -> Mailing? {
 
   ticket = try @tickets.get(id)
   edit retry = try @retries.get(id)
-  if now < retry.due { return none }
+  if now < retry.due or not ticket.is_live(now) { return none }
   retry = Retry { due: now + retry.wait, wait: min(retry.wait * 2, longest_wait) }
   Mailing { notice: ticket.notice, owners: ticket.awaited(), again_at: retry.due }
 }

@@ -14,6 +14,8 @@ pub type Event =
   // The excavator
   | requested(Filing)
   | held(Filing)  // The collector is down, so the request has to wait.
+  | expiry_set(Notice, due: Time)
+  | expired(Notice)
   // The collector
   | filed(Notice, Owners)
   | withdrawn(Notice)

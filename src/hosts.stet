@@ -1,6 +1,6 @@
 // The machines that the nodes run on. Each has a disk, which gets what its node asks to save, and a
 // memory, which a crash wipes.
-import ./collector { Collector, Filing, Mailing, Receipt }
+import ./collector { Collector, Mailing, Receipt, Request }
 import ./messages { Answer, Notice, TicketId, Time }
 import ./owner { Owner, Reaction, Utility }
 import ./ticket { Ticket }
@@ -12,6 +12,7 @@ pub spec fn carries_on(before: Map<TicketId, Ticket>, after: Map<TicketId, Ticke
       and (later.notice.revision > earlier.notice.revision
         or (later.notice == earlier.notice
           and later.owners == earlier.owners
+          and later.expiry == earlier.expiry
           and earlier.answers.is_prefix_of(later.answers)))
   }
 }
@@ -41,16 +42,16 @@ pub fn CollectorHost.crash(edit self) { @memory = none }
 pub fn CollectorHost.restart(edit self, now: Time) { @memory = Collector.start(@disk, now) }
 
 // Each of the next three returns none if the host is down.
-pub fn CollectorHost.file(edit self, filing: Filing, now: Time) -> Ticket? {
+pub fn CollectorHost.file(edit self, request: Request, now: Time) -> Ticket? {
   edit node = try @memory
-  filed = node.file(filing, now)
-  @disk[filing.ticket] = filed
+  filed = node.file(request, now)
+  @disk[request.filing.ticket] = filed
   filed
 }
 
-pub fn CollectorHost.receive(edit self, answer: Answer) -> Receipt? {
+pub fn CollectorHost.receive(edit self, answer: Answer, now: Time) -> Receipt? {
   edit node = try @memory
-  receipt = node.receive(answer)
+  receipt = node.receive(answer, now)
   if receipt is :counted(ticket) { @disk[answer.notice.ticket] = ticket }
   receipt
 }

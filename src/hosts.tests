@@ -1,18 +1,24 @@
+import ./collector { Filing }
+import ./ground { Boundary }
 import ./samples { answer_of, garden, gas, notice_of, street }
+
+fn request(boundary: Boundary) -> Request {
+  Request { filing: Filing { ticket: "T1", boundary, owners: ["gas"] }, expiry: none }
+}
 
 test "a collector's crash doesn't bring back a withdrawn clearance" {
   var host = CollectorHost.new()
-  _ = host.file(Filing { ticket: "T1", boundary: garden, owners: ["gas"] }, 0s)
-  expect host.receive(answer_of("gas", 1, garden, :free)) is some(:counted(_))
+  _ = host.file(request(garden), 0s)
+  expect host.receive(answer_of("gas", 1, garden, :free), 0s) is some(:counted(_))
   expect host.disk["T1"].is_cleared()
-  _ = host.file(Filing { ticket: "T1", boundary: street, owners: ["gas"] }, 1s)
+  _ = host.file(request(street), 1s)
 
   host.crash()
-  expect host.receive(answer_of("gas", 2, street, :marked)) is none
+  expect host.receive(answer_of("gas", 2, street, :marked), 2s) is none
   expect host.remind("T1", 2s) is none
 
   host.restart(3s)
-  expect host.receive(answer_of("gas", 1, garden, :free)) == :refused(:not_current)
+  expect host.receive(answer_of("gas", 1, garden, :free), 3s) == :refused(:not_current)
   expect not host.disk["T1"].is_cleared()
   expect host.remind("T1", 3s)?.notice == notice_of(2, street)
 }

@@ -362,6 +362,54 @@ test "the seed that a sweep names plays that same run again" with scenarios {
   })
 }
 
+test "a revision expires whether it's waiting, cleared or not yet filed" with scenarios {
+  input = """
+    valid 2020ms
+    owner water
+    owner gas marking 2s
+    line gas 5,-50 5,50
+    at 0s open T1 0,0 9,9 water gas
+    at 3s open T2 20,0 29,9 gas
+    at 4s crash collector
+    at 4s open T3 20,0 29,9 water gas
+    at 10s restart collector
+    """
+  shown = """
+       0.000s  collector  files T1 r1 (0,0 to 9,9) for water, gas
+       0.000s  collector  asks water about T1 r1
+       0.000s  collector  asks gas about T1 r1
+       0.010s  water      finds T1 r1 free
+       0.010s  water      sends T1 r1 free
+       0.010s  gas        starts marking for T1 r1
+       0.020s  collector  counts T1 r1 free from water
+       1.000s  collector  asks gas about T1 r1
+       2.010s  gas        finds T1 r1 marked
+       2.010s  gas        sends T1 r1 marked
+       2.020s  excavator  sees T1 r1 EXPIRE
+       2.020s  collector  ignores T1 r1 marked from gas: it has expired
+       3.000s  collector  files T2 r1 (20,0 to 29,9) for gas
+       3.000s  collector  asks gas about T2 r1
+       3.010s  gas        finds T2 r1 free
+       3.010s  gas        sends T2 r1 free
+       3.020s  collector  counts T2 r1 free from gas
+       3.020s  collector  CLEARS T2 r1
+       4.000s  collector  crashes
+       4.000s  excavator  waits for the collector, to file T3 (20,0 to 29,9)
+       5.020s  excavator  sees T2 r1 EXPIRE
+       6.020s  excavator  sees T3 r1 EXPIRE
+      10.000s  collector  restarts
+      10.000s  collector  files T3 r1 (20,0 to 29,9) for water, gas
+
+    T1 r1 (0,0 to 9,9) NOT CLEARED: expired at 2.020s; no answer from gas
+    T2 r1 (20,0 to 29,9) NOT CLEARED: expired at 5.020s
+    T3 r1 (20,0 to 29,9) NOT CLEARED: expired at 6.020s; no answer from water, gas
+
+    """
+  with_tool(() => {
+    expect run_command("run -", input: input) == CommandResult { exit_code: 1, stdout: shown }
+  })
+}
+
 test "bad input exits with 2, and nothing is played" with scenarios {
   with_tool(() => {
     expect run_command("run x")

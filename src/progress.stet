@@ -2,14 +2,15 @@
 // be proved: it takes any cluster, plays the part of a settled network, and ends with a clearance.
 part of cluster
 
-// Brings the nodes back up, and lets one exchange with each owner get through.
-pub fn settled(cluster: Cluster, id: TicketId, start: Time) -> Cluster {
+// Brings the nodes back up, and lets one exchange with each owner get through. That moves `now` on.
+pub fn settled(cluster: Cluster, id: TicketId, edit now: Time) -> Cluster {
   // Every cluster is caught up: it starts that way, and its methods keep it so.
   proved require cluster.is_caught_up() and cluster.requests.has(id)
-  claim result.is_cleared(id) and identical(result.requests, cluster.requests)
+  claim result.is_cleared(id, now) or has_passed(cluster.latest_request(id).expiry, now)
+  claim identical(result.requests, cluster.requests)
   claim terminates
 
-  var after = cluster, now = start, events = List<Event>()
+  var after = cluster, events = List<Event>()
   after.restart(:collector, now, edit events)
   names = copy after.collector.disk[id].owners
   for index, name in names {
@@ -17,7 +18,8 @@ pub fn settled(cluster: Cluster, id: TicketId, start: Time) -> Cluster {
       and after.is_filed(id)
       and identical(after.requests, cluster.requests)
     invariant after.collector.disk[id].owners == names
-    invariant every done in names[..index] { after.collector.disk[id].has_heard(done) }
+    invariant not after.collector.disk[id].is_live(now)
+      or every done in names[..index] { after.collector.disk[id].has_heard(done) }
 
     after.restart(:owner(name), now, edit events)
     if not after.collector.disk[id].has_heard(name) { exchange(edit after, id, name, edit now) }
@@ -32,7 +34,8 @@ fn exchange(edit cluster: Cluster, id: TicketId, name: OwnerName, edit now: Time
   proved require cluster.collector.disk.get(id) is some(ticket)
     and ticket.owners.has(name)
     and not ticket.has_heard(name)
-  claim cluster.collector.disk[id].has_heard(name)
+  claim cluster.collector.disk[id].has_heard(name) or not cluster.collector.disk[id].is_live(now)
+  claim now >= old now
   claim cluster.collector.is_up() and identical(cluster.requests, old cluster.requests)
   claim carries_on(old cluster.collector.disk, cluster.collector.disk)
   claim cluster.collector.disk[id].notice == (old cluster.collector.disk)[id].notice

@@ -19,9 +19,10 @@ pub fn trace_line(at: Time, event: Event) -> Text? {
 
 fn describe(event: Event) -> (Text, Text)? {
   match event {
-    :requested(_) | :retry_set(_, _) => none
+    :requested(_) | :expiry_set(_, _) | :retry_set(_, _) => none
     :held(filing) =>
       ("excavator", "waits for the collector, to file {filing.ticket} {corners(filing.boundary)}")
+    :expired(notice) => ("excavator", "sees {label(notice)} EXPIRE")
     :filed(notice, owners) =>
       ("collector", "files {label(notice)} {corners(notice.boundary)} for {owners.join(", ")}")
     :withdrawn(notice) => ("collector", "WITHDRAWS the clearance of {label(notice)}")
@@ -45,6 +46,7 @@ fn describe(event: Event) -> (Text, Text)? {
 
 table reason(refusal: Refusal) -> Str {
   :not_current => "that isn't the current revision"
+  :expired     => "it has expired"
   :not_listed  => "that owner isn't listed"
   :repeated    => "it's counted already"
 }
@@ -77,10 +79,10 @@ fn node_name(node: Node) -> Text {
 pub fn status_line(scenario: Scenario, outcome: Outcome, id: TicketId) -> Text {
   // It names the excavator's latest request, and says CLEARED just if that has cleared.
   spec revision = outcome.cluster.requests[id].size
-  spec request = outcome.cluster.requests[id][revision - 1]
+  spec request = outcome.cluster.requests[id][revision - 1].filing
   spec area = request.boundary
   spec dig = "{id} r{revision} ({area.west},{area.south} to {area.east},{area.north})"
-  claim if outcome.cluster.is_cleared(id) {
+  claim if outcome.cluster.is_cleared(id, outcome.time_limit) {
     result.starts_with("{dig} CLEARED: ")
   } else {
     result.starts_with("{dig} NOT CLEARED: ")
@@ -89,19 +91,20 @@ pub fn status_line(scenario: Scenario, outcome: Outcome, id: TicketId) -> Text {
   // Whatever the verdict, it ends with any warning about that request.
   claim if warning(scenario, request) is some(words) { result.ends_with(words) }
 
-  filings = outcome.cluster.requests[id]
-  latest = filings[filings.size - 1]
-  var line = "{id} r{filings.size} {corners(latest.boundary)} {verdict(outcome, id)}"
+  latest = outcome.cluster.latest_request(id).filing
+  var line =
+    "{id} r{outcome.cluster.requests[id].size} {corners(latest.boundary)} {verdict(outcome, id)}"
   if warning(scenario, latest) is some(words) { line.add("; {words}") }
   line
 }
 
 fn verdict(outcome: Outcome, id: TicketId) -> Text {
   cluster = outcome.cluster
-  if cluster.is_cleared(id) {
+  if cluster.is_cleared(id, outcome.time_limit) {
     findings =
       cluster.collector.disk[id].answers.map(answer => "{answer.owner} {answer.finding.name}")
-    return "CLEARED: {findings.sorted().join(", ")}"
+    until = cluster.collector.disk[id].expiry.map(at => "; valid until {clock(at)}") else ""
+    return "CLEARED: {findings.sorted().join(", ")}{until}"
   }
 
   "NOT CLEARED: {hold_up(outcome, id)}"
@@ -110,15 +113,25 @@ fn verdict(outcome: Outcome, id: TicketId) -> Text {
 // Says why the ticket's latest request isn't cleared.
 fn hold_up(outcome: Outcome, id: TicketId) -> Text {
   cluster = outcome.cluster
-  filings = cluster.requests[id]
-  if cluster.collector.disk.get(id) is some(ticket) and ticket.notice.revision == filings.size {
-    awaited = ticket.awaited()
-    names = awaited.map(name => if cluster.is_up(:owner(name)) { name } else { "{name} (down)" })
-    note = if cluster.is_up(:collector) { "" } else { "; the collector is down" }
-    return "waiting for {names.join(", ")}{note}{cut_off_note(outcome, awaited)}"
+  request = cluster.latest_request(id)
+  is_filed = cluster.collector.disk.get(id)?.notice.revision == cluster.requests[id].size
+  awaited: List<OwnerName> = if is_filed {
+    cluster.collector.disk[id].awaited()
+  } else {
+    request.filing.owners
   }
 
-  "not filed; the collector is down{cut_off_note(outcome, filings[filings.size - 1].owners)}"
+  if request.expiry is some(at) and at <= outcome.time_limit {
+    silent = if awaited.is_empty() { "" } else { "; no answer from {awaited.join(", ")}" }
+    return "expired at {clock(at)}{silent}"
+  }
+
+  cut_off = cut_off_note(outcome, awaited)
+  if not is_filed { return "not filed; the collector is down{cut_off}" }
+
+  names = awaited.map(name => if cluster.is_up(:owner(name)) { name } else { "{name} (down)" })
+  note = if cluster.is_up(:collector) { "" } else { "; the collector is down" }
+  "waiting for {names.join(", ")}{note}{cut_off}"
 }
 
 // This is empty if more time wouldn't have helped.

@@ -30,7 +30,11 @@ pub type Action =
 pub data Step { at: Time, action: Action }
 
 // The steps are in order of time, and name only these utilities. Only the last can be an `end`.
-pub type Scenario { pub readonly utilities: List<Utility>, pub readonly steps: List<Step> }
+pub type Scenario {
+  pub readonly utilities: List<Utility>,
+  pub readonly validity: Duration?,
+  pub readonly steps: List<Step>,
+}
   claim have_distinct_names(@utilities)
   claim keeps_every_owner(@steps)
 
@@ -80,6 +84,7 @@ data Mistake { message: Text }
 type Draft {
   utilities: Map<OwnerName, Utility> = Map(),
   listed: Map<TicketId, Owners> = Map(),
+  validity: Duration? = none,
   steps: List<Step> = [],
 }
   claim every name, utility in @utilities { utility.name == name }
@@ -142,7 +147,7 @@ pub fn parse(text: Str) -> Scenario {
     }
   }
 
-  Scenario { utilities: draft.utilities.values(), steps: draft.steps }
+  Scenario { utilities: draft.utilities.values(), validity: draft.validity, steps: draft.steps }
 }
 
 // Refuses a line on which a comment could take in more than its writer meant it to.
@@ -199,6 +204,7 @@ fn Draft.add(edit self, words: [Str]) {
       name = @known_owner(owner)
       @utilities[name].lines.push(Line { from: parse_point(from), to: parse_point(to) })
     }
+    ["valid", word] => @set_validity(word)
     ["at", word, ..] => {
       at = parse_time(word)
       if @steps.last()?.action is some(:end) { fail Mistake { message: "no step may follow end" } }
@@ -210,7 +216,8 @@ fn Draft.add(edit self, words: [Str]) {
       if action is :request(filing) { @listed[filing.ticket] = filing.owners }
       @steps.push(Step { at, action })
     }
-    else => fail expected("owner NAME [marking TIME], line OWNER X,Y X,Y or at TIME ACTION")
+    else =>
+      fail expected("owner NAME [marking TIME], line OWNER X,Y X,Y, valid TIME or at TIME ACTION")
   }
 }
 
@@ -221,6 +228,13 @@ fn Draft.add_owner(edit self, word: Str, marking_time: Duration) {
   }
 
   @utilities[name] = Utility { name, lines: [], marking_time }
+}
+
+fn Draft.set_validity(edit self, word: Str) {
+  if @validity is not none { fail Mistake { message: "valid may only be given once" } }
+  validity = parse_time(word)
+  if validity <= 0s { fail expected("a valid time of at least 1ms, not {word}") }
+  @validity = validity
 }
 
 fn Draft.parse_action(self, words: [Str]) -> Action {

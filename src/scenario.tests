@@ -204,3 +204,15 @@ test "no step may follow end, though other lines may" {
   expect parse("at 1s end\n{step}") fails BadLine { number: 2, message: "no step may follow end" }
   expect parse("at 1s end\nowner gas\nline gas 0,0 1,1").steps == [Step { at: 1s, action: :end }]
 }
+
+test "valid may appear once, anywhere, and is at least 1ms" {
+  expect parse("owner gas").validity is none
+  expect parse(each("valid 1ms\nat 1s end", "at 1s end\nvalid 1ms")).validity == 1ms
+  expect parse("valid 1s\nvalid 1s") fails BadLine {
+    number: 2,
+    message: "valid may only be given once",
+  }
+
+  expect complaint("valid 0s") == "expected a valid time of at least 1ms, not 0s"
+  expect complaint("valid 366d").starts_with("expected a time")
+}

@@ -3,7 +3,7 @@ import random { Rng }
 import ./audit { Audit, Breach }
 import ./cluster { Cluster }
 import ./events { Event, Message, Node, PacketId }
-import ./messages { OwnerName, TicketId, Time }
+import ./messages { Notice, OwnerName, TicketId, Time }
 import ./network { Conditions, Network }
 import ./scenario { Action, Crashes, Scenario }
 
@@ -12,16 +12,20 @@ const patience = 5m
 
 type Task =
   | step(Action)
+  | expire(Notice)
   | deliver(PacketId)
   | remind(TicketId)
   | finish_marking(OwnerName, TicketId)
   | crash_any(Crashes, spell: Int)
   | recover(Node)
 
-// Tasks that are due at the same time run in the order that they were planned.
+// Of tasks that are due at the same time, expiries run first. Otherwise they run in the order that
+// they were planned.
 data Planned { at: Time, order: Int, task: Task }
 
-fn comes_first(a: Planned, b: Planned) -> Bool { (a.at, a.order) < (b.at, b.order) }
+fn comes_first(a: Planned, b: Planned) -> Bool {
+  (a.at, a.task is not :expire(_), a.order) < (b.at, b.task is not :expire(_), b.order)
+}
 
 type Simulation {
   cluster: Cluster,
@@ -46,9 +50,9 @@ pub data Outcome {
 }
 
 pub fn Outcome.is_all_cleared(self) -> Bool {
-  claim result == every id, _ in @cluster.requests { @cluster.is_cleared(id) }
+  claim result == every id, _ in @cluster.requests { @cluster.is_cleared(id, @time_limit) }
 
-  @cluster.requests.all((id, _) => @cluster.is_cleared(id))
+  @cluster.requests.all((id, _) => @cluster.is_cleared(id, @time_limit))
 }
 
 // Shows each event to `observe` as it happens. The same scenario and seed always give the same run.
@@ -66,7 +70,7 @@ pub fn run<E>(scenario: Scenario, seed: Int, observe: fn(Time, Event) fails E) -
   }
 
   var simulation = Simulation {
-    cluster: Cluster.new(scenario.utilities),
+    cluster: Cluster.new(scenario.utilities, scenario.validity),
     nodes: [Node.collector] + scenario.utilities.map(utility => Node.owner(utility.name)),
     rng: random.new(seed),
   }
@@ -81,7 +85,7 @@ pub fn run<E>(scenario: Scenario, seed: Int, observe: fn(Time, Event) fails E) -
     for event in simulation.perform(next.task, edit audit) { observe(next.at, event) }
   }
 
-  breaches = audit.finish(end, enough, id => simulation.cluster.is_cleared(id))
+  breaches = audit.finish(end, enough, id => simulation.cluster.is_cleared(id, end))
   left_down = Set.of(simulation.nodes.filter(node => simulation.is_left_down(node)))
   Outcome { cluster: take simulation.cluster, breaches, time_limit: end, left_down }
 }
@@ -116,11 +120,12 @@ fn Simulation.plan(edit self, at: Time, take task: Task) {
 
 fn Simulation.perform(edit self, task: Task, edit audit: Audit) -> List<Event> {
   // The audit sees every event.
-  claim every event in result { Audit.observe(_, event) called }
+  claim every event in result { Audit.observe(_, _, event) called }
 
   var events = List<Event>()
   match task {
     :step(action) => @take_step(action, edit events)
+    :expire(notice) => @cluster.report_expiry(notice, edit events)
     :deliver(packet) => @cluster.deliver(packet, @now, edit events)
     :remind(id) => @cluster.remind(id, @now, edit events)
     :finish_marking(name, id) => @cluster.finish_marking(name, id, @now, edit events)
@@ -135,7 +140,7 @@ fn Simulation.perform(edit self, task: Task, edit audit: Audit) -> List<Event> {
     done += 1
   }
 
-  for event in events { audit.observe(event) }
+  for event in events { audit.observe(@now, event) }
   events
 }
 
@@ -187,6 +192,7 @@ fn Simulation.crash_any(edit self, crashes: Crashes, edit events: List<Event>) {
 // Sets the timers that the nodes ask for, and decides the fate of what they send.
 fn Simulation.follow_up(edit self, event: Event, edit events: List<Event>) {
   match event {
+    :expiry_set(notice, due) => @plan(due, :expire(notice))
     :retry_set(id, due) => @plan(due, :remind(id))
     :marking(name, notice, done_at) => @plan(done_at, :finish_marking(name, notice.ticket))
     :sent(packet, message) => {

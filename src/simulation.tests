@@ -71,6 +71,24 @@ test "the run ends with no clearance if an owner never comes back" {
   expect clearances(play("at 0s crash water\nat 0s open T1 0,0 10,10 gas water")).is_empty()
 }
 
+test "expiries come before the steps at their instant, in the order requested" {
+  log = play("""
+    valid 5s
+    at 0s open T1 0,0 10,10 gas
+    at 1s open T2 0,0 10,10 gas
+    at 1s redraw T1 0,0 10,10
+    at 6s redraw T1 0,0 10,10
+    """)
+
+  expect log.filter_map(((at, event)) => if at == 6s { report.trace_line(at, event) } else { none })
+    == [
+      "   6.000s  excavator  sees T2 r1 EXPIRE",
+      "   6.000s  excavator  sees T1 r2 EXPIRE",
+      "   6.000s  collector  files T1 r3 (0,0 to 10,10) for gas",
+      "   6.000s  collector  asks gas about T1 r3",
+    ]
+}
+
 test "a seed decides the whole run" {
   steps = "at 0s network drop 40% repeat 40% delay 1ms..3s\nat 0s open T1 0,0 30,10 gas water"
   expect play(steps, 7) == play(steps, 7) and play(steps, 7) != play(steps, 8)

@@ -2,7 +2,7 @@ import ./cluster { Cluster }
 import ./report
 
 fn run_with(breaches: [Breach]) -> Outcome {
-  Outcome { cluster: Cluster.new([]), breaches, time_limit: 5m, left_down: Set() }
+  Outcome { cluster: Cluster.new([], none), breaches, time_limit: 5m, left_down: Set() }
 }
 
 // The real nodes break no rule, so this makes up the runs.

@@ -1,13 +1,19 @@
 // One ticket: which answers count toward it, and when it's cleared.
 import ./ground { Boundary }
-import ./messages { Answer, Notice, OwnerName, TicketId }
+import ./messages { Answer, Notice, OwnerName, TicketId, Time }
 
 // A ticket with no owners would clear with nobody having looked.
 pub type Owners = List<OwnerName> where it.size > 0
 
+// When a revision expires. This is none if it never does.
+pub type Expiry = Time?
+
+pub fn has_passed(expiry: Expiry, now: Time) -> Bool { expiry is some(at) and at <= now }
+
 pub type Ticket {
   pub readonly notice: Notice,  // The current revision.
   pub readonly owners: Owners,
+  pub readonly expiry: Expiry,
   pub readonly answers: List<Answer>,
 }
   // A ticket only ever holds answers to its current revision, from the owners that it lists.
@@ -16,23 +22,23 @@ pub type Ticket {
 Ticket is Equal
 
 // Why an answer doesn't count.
-pub type Refusal = not_current | not_listed | repeated
+pub type Refusal = not_current | expired | not_listed | repeated
 
-pub fn Ticket.open(id: TicketId, boundary: Boundary, owners: Owners) -> Ticket {
+pub fn Ticket.open(id: TicketId, boundary: Boundary, owners: Owners, expiry: Expiry) -> Ticket {
   claim result.notice == Notice { ticket: id, revision: 1, boundary } and result.owners == owners
-  claim result.answers.is_empty() and not result.is_cleared()
+  claim result.expiry == expiry and result.answers.is_empty() and not result.is_cleared()
 
-  Ticket { notice: Notice { ticket: id, revision: 1, boundary }, owners, answers: [] }
+  Ticket { notice: Notice { ticket: id, revision: 1, boundary }, owners, expiry, answers: [] }
 }
 
 // Returns the next revision, which everyone has to answer afresh.
-pub fn Ticket.redrawn(self, boundary: Boundary, owners: Owners) -> Ticket {
+pub fn Ticket.redrawn(self, boundary: Boundary, owners: Owners, expiry: Expiry) -> Ticket {
   claim result.notice.ticket == @notice.ticket and result.notice.revision == @notice.revision + 1
   claim result.notice.boundary == boundary and result.owners == owners
-  claim result.answers.is_empty() and not result.is_cleared()
+  claim result.expiry == expiry and result.answers.is_empty() and not result.is_cleared()
 
   notice = Notice { ticket: @notice.ticket, revision: @notice.revision + 1, boundary }
-  Ticket { notice, owners, answers: [] }
+  Ticket { notice, owners, expiry, answers: [] }
 }
 
 pub fn Ticket.has_heard(self, owner: OwnerName) -> Bool {
@@ -55,20 +61,26 @@ pub fn Ticket.is_cleared(self) -> Bool {
   @owners.all(owner => @has_heard(owner))
 }
 
+// Whether the current revision may still be asked about and answered.
+pub fn Ticket.is_live(self, now: Time) -> Bool { not has_passed(@expiry, now) }
+
 // Counts the answer, or returns why it doesn't count.
-pub fn Ticket.record(edit self, answer: Answer) -> Refusal? {
-  // A listed owner's first answer to the current revision counts, and no other does.
+pub fn Ticket.record(edit self, answer: Answer, now: Time) -> Refusal? {
+  // A listed owner's first answer to the current revision counts while that's live, and no other
+  // does.
   claim (result is none)
     == (answer.notice == @notice
+      and @is_live(now)
       and @owners.has(answer.owner)
       and not (old self).has_heard(answer.owner))
   claim @answers == if result is none { old @answers + [answer] } else { old @answers }
-  claim @notice == old @notice and @owners == old @owners
+  claim @notice == old @notice and @owners == old @owners and @expiry == old @expiry
 
   // A late answer changes nothing at all.
   claim if answer.notice.revision < @notice.revision { self == old self }
 
   if answer.notice != @notice { return :not_current }
+  if has_passed(@expiry, now) { return :expired }
   if not @owners.has(answer.owner) { return :not_listed }
   if @has_heard(answer.owner) { return :repeated }
   @answers.push(answer)
