@@ -1,10 +1,9 @@
 // Watches a run's events for a broken rule. It keeps its own books from the scenario and from what
 // the owners said, and on purpose shares no logic with the nodes.
-import ./collector { Filing }
 import ./events { Event, Node }
 import ./ground { Boundary, Line }
-import ./messages { Answer, Notice, OwnerName, TicketId, Time }
-import ./scenario { Scenario }
+import ./messages { Answer, Notice, OwnerName, Revision, TicketId, Time }
+import ./scenario { Action, Scenario }
 
 pub table Rule         | message: Str {
   wrong_requests       | "the requests that were made aren't those in the scenario"
@@ -18,6 +17,8 @@ pub table Rule         | message: Str {
 
 pub data Breach { ticket: TicketId, rule: Rule }
 
+data Cleared { revision: Revision, requested_at: Time }
+
 // The excavator's latest request for a ticket, and what has come of it.
 type Dig {
   notice: Notice,
@@ -25,7 +26,7 @@ type Dig {
   requested_at: Time,
   given: Set<Answer> = Set(),
   counted: Set<OwnerName> = Set(),
-  is_cleared: Bool = false,
+  cleared: Cleared? = none,  // The last that was announced. Only a renewal carries it over.
 }
 
 pub type Audit {
@@ -33,7 +34,7 @@ pub type Audit {
   validity: Duration?,
   lines: Map<OwnerName, List<Line>>,
   // The scenario's requests that are yet to be seen. So an audit that's shown nothing doesn't pass.
-  expected: Deque<Filing>,
+  expected: Deque<(TicketId, Action)>,
   digs: Map<TicketId, Dig> = Map(),
   down: Set<Node> = Set(),
   breaches: List<Breach> = [],
@@ -41,12 +42,13 @@ pub type Audit {
   claim every method { (old @breaches).is_prefix_of(@breaches) }
 
 pub fn Audit.new(scenario: Scenario) -> Audit {
-  var ends_settled = true, expected = Deque<Filing>()
+  var ends_settled = true, expected = Deque<(TicketId, Action)>()
   for step in scenario.steps {
     match step.action {
       :settle => ends_settled = true
       :set_network(_) | :set_link(_, _) | :set_crashes(_) => ends_settled = false
-      :request(filing) => expected.push_back(filing)
+      :request(filing) => expected.push_back((filing.ticket, step.action))
+      :renew(ticket) => expected.push_back((ticket, step.action))
       :crash(_) | :restart(_) | :end => {}
     }
   }
@@ -62,15 +64,18 @@ pub fn Audit.new(scenario: Scenario) -> Audit {
 pub fn Audit.observe(edit self, now: Time, event: Event) {
   match event {
     :requested(filing) => {
-      if @expected.pop_front() != filing {
-        @breaches.push(Breach { ticket: filing.ticket, rule: :wrong_requests })
-      }
-
+      @check_is_next(filing.ticket, :request(filing))
       revision = (@digs.get(filing.ticket)?.notice.revision else 0) + 1
       notice = Notice { ticket: filing.ticket, revision, boundary: filing.boundary }
       var owners = Set.of(filing.owners)
       if @digs.get(filing.ticket) is some(earlier) { owners.add_all(earlier.owners) }
       @digs[filing.ticket] = Dig { notice, owners, requested_at: now }
+    }
+    :renewal_requested(ticket) => {
+      @check_is_next(ticket, :renew(ticket))
+      edit dig = @digs.get(ticket) else return
+      notice = Notice { ..dig.notice, revision: dig.notice.revision + 1 }
+      dig = Dig { notice, owners: dig.owners, requested_at: now, cleared: dig.cleared }
     }
     :sent(_, :notice(_, notice)) => @check_is_live(notice.ticket, now)
     :answered(answer) => {
@@ -96,7 +101,7 @@ pub fn Audit.observe(edit self, now: Time, event: Event) {
       if edit @digs.get(notice.ticket) is some(dig)
           and dig.notice == notice
           and dig.counted == dig.owners {
-        dig.is_cleared = true
+        dig.cleared = Cleared { revision: notice.revision, requested_at: dig.requested_at }
       } else {
         @breaches.push(Breach { ticket: notice.ticket, rule: :cleared_too_soon })
       }
@@ -107,25 +112,25 @@ pub fn Audit.observe(edit self, now: Time, event: Event) {
   }
 }
 
-// Returns every breach in the run, given which tickets are reported as cleared at its end. No
-// ticket has to clear before the deadline.
+// Returns every breach in the run, given which revision of each ticket is reported as cleared at
+// its end. No ticket has to clear before the deadline.
 pub fn Audit.finish(
   self,
   end: Time,
   deadline: Time,
-  is_cleared: fn(TicketId) -> Bool,
+  reported: fn(TicketId) -> Revision?,
 ) -> List<Breach> {
   claim @breaches.is_prefix_of(result)
 
   var breaches = @breaches
-  for filing in @expected {
-    breaches.push(Breach { ticket: filing.ticket, rule: :wrong_requests })
-  }
+  for (ticket, _) in @expected { breaches.push(Breach { ticket, rule: :wrong_requests }) }
 
   for ticket, dig in @digs {
-    if is_cleared(ticket) != (dig.is_cleared and @is_fresh(dig.requested_at, end)) {
+    if reported(ticket) != @standing_revision(dig, end) {
       breaches.push(Breach { ticket, rule: :wrong_status })
-    } else if not dig.is_cleared and deadline <= end and @had_to_clear(dig, deadline) {
+    } else if dig.cleared?.revision != dig.notice.revision
+        and deadline <= end
+        and @had_to_clear(dig, deadline) {
       breaches.push(Breach { ticket, rule: :never_cleared })
     }
   }
@@ -137,6 +142,15 @@ pub fn Audit.finish(
 fn Audit.is_fresh(self, requested_at: Time, now: Time) -> Bool {
   validity = @validity else return true
   now - requested_at < validity
+}
+
+fn Audit.standing_revision(self, dig: Dig, now: Time) -> Revision? {
+  cleared = try dig.cleared
+  if @is_fresh(cleared.requested_at, now) { cleared.revision } else { none }
+}
+
+fn Audit.check_is_next(edit self, ticket: TicketId, action: Action) {
+  if @expected.pop_front()?.1 != action { @breaches.push(Breach { ticket, rule: :wrong_requests }) }
 }
 
 fn Audit.check_is_live(edit self, ticket: TicketId, now: Time) {

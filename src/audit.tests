@@ -22,7 +22,7 @@ fn broken_rules(events: [Event], ends_cleared: Bool, steps: Str = "") -> List<Ru
   audit_against(text, events, ends_cleared)
 }
 
-// The events are a second apart.
+// The events are a second apart. If the ticket ends cleared, that's in its first revision.
 fn audit_against(
   steps: Str,
   events: [Event],
@@ -32,7 +32,7 @@ fn audit_against(
   owners = "owner gas\nline gas 20,-50 20,50\nline gas 90,0 90,1"
   var audit = Audit.new(scenario.parse("{owners}\n{steps}"))
   for index, event in events { audit.observe(index * 1s, event) }
-  audit.finish(end, deadline, _ => ends_cleared).map(breach => breach.rule)
+  audit.finish(end, deadline, _ => if ends_cleared { 1 } else { none }).map(breach => breach.rule)
 }
 
 const free = answer_of("gas", 1, garden, :free)
@@ -146,4 +146,15 @@ test "asking, counting or staying cleared after an expiry is caught" {
 test "a ticket needn't clear if it expires by the deadline" {
   expect broken_rules([request(garden)], false, "valid {deadline}").is_empty()
   expect broken_rules([request(garden)], false, "valid {deadline + 1ms}") == [:never_cleared]
+}
+
+test "a renewal keeps the clearance for just its own time, and has to clear afresh" {
+  steps = "at 0s open T1 0,0 10,10 gas\nat 4s renew T1"
+  renewed = good_run + [Event.renewal_requested("T1")]
+  expect audit_against("{unsettled}\n{steps}", renewed, true).is_empty()
+  expect audit_against("{unsettled}\n{steps}", renewed, false) == [:wrong_status]
+  expect audit_against("valid {deadline}\n{steps}", renewed, true) == [:wrong_status]
+  expect audit_against(steps, good_run, true) == [:wrong_requests]
+  expect audit_against(steps, renewed + [Event.counted(free)], true)
+    == [:counted_wrong_answer, :never_cleared]
 }

@@ -10,7 +10,7 @@ import ./events { Event, Message, Node, PacketId }
 import ./hosts { CollectorHost, OwnerHost, carries_on }
 import ./messages { Answer, Notice, OwnerName, TicketId, Time }
 import ./owner { Utility, have_distinct_names }
-import ./ticket { Ticket, has_passed }
+import ./ticket { Clearance, Ticket, has_passed }
 
 // Whether the answer's owner really gave it.
 pub spec fn was_given(owners: Map<OwnerName, OwnerHost>, answer: Answer) -> Bool {
@@ -20,6 +20,19 @@ pub spec fn was_given(owners: Map<OwnerName, OwnerHost>, answer: Answer) -> Bool
 // Whether the collector has saved this revision of the ticket, or a later one.
 pub spec fn has_reached(tickets: Map<TicketId, Ticket>, notice: Notice) -> Bool {
   tickets.get(notice.ticket) is some(ticket) and notice.revision <= ticket.notice.revision
+}
+
+// Whether every revision after `from`, up to and including `to`, is a renewal.
+pub spec fn is_only_renewed(made: [Request], from: Int, to: Int) -> Bool {
+  every index, request in made {
+    if from <= index < to { request.is_renewal }
+  }
+}
+
+pub spec fn renewals_change_nothing(made: [Request]) -> Bool {
+  every index in 1..made.size {
+    if made[index].is_renewal { made[index].filing == made[index - 1].filing }
+  }
 }
 
 pub type Cluster {
@@ -52,6 +65,11 @@ pub type Cluster {
   claim every _, ticket in @collector.disk {
     every answer in ticket.answers { was_given(@owners, answer) }
   }
+  claim every _, ticket in @collector.disk {
+    if ticket.clearance is some(held) {
+      every answer in held.answers { was_given(@owners, answer) }
+    }
+  }
 
   // No owner hears of a revision that the collector could forget. If one did, it would ignore the
   // collector's notices as outdated, for ever.
@@ -79,6 +97,18 @@ pub type Cluster {
       and request.expiry == ticket.expiry
   }
 
+  // A renewal changes neither the boundary nor the owners.
+  claim every _, made in @requests { renewals_change_nothing(made) }
+
+  // A saved clearance expires with its own request, and has only been carried through renewals.
+  claim every id, ticket in @collector.disk {
+    if ticket.clearance is some(held) and @requests.get(id) is some(made) {
+      made.get(held.notice.revision - 1) is some(request)
+        and request.expiry == held.expiry
+        and is_only_renewed(made, held.notice.revision, ticket.notice.revision)
+    }
+  }
+
   // Nothing that the collector has saved is lost or rolled back.
   claim every method { carries_on(old @collector.disk, @collector.disk) }
 
@@ -89,7 +119,7 @@ pub type Cluster {
       @requests.get(id) is some(later) and made.is_prefix_of(later)
     }
   }
-  claim every method except [request] { identical(@requests, old @requests) }
+  claim every method except [request, renew, submit] { identical(@requests, old @requests) }
 
   // Only a crash takes a node down.
   claim every method except [crash] {
@@ -181,31 +211,53 @@ pub fn Cluster.latest_request(self, id: TicketId) -> read Request {
   @requests[id][@requests[id].size - 1]
 }
 
-// Whether the excavator may dig.
-pub fn Cluster.is_cleared(self, id: TicketId, now: Time) -> Bool {
-  // Every owner in the excavator's latest request has answered that very request, and none has
-  // called its boundary free of lines that run through it.
-  claim if result {
+// Whether a request that ends any clearance is still waiting for the collector.
+fn Cluster.is_withdrawing(self, ticket: Ticket) -> Bool {
+  @requests[ticket.notice.ticket][ticket.notice.revision..].any(request => not request.is_renewal)
+}
+
+// Returns the latest revision to clear, unless the excavator has ended that. It may have expired.
+pub fn Cluster.last_clearance(self, id: TicketId) -> read Clearance? {
+  ticket = try @collector.disk.get(id)
+  held = try ticket.clearance
+  if @is_withdrawing(ticket) { none } else { held }
+}
+
+// Returns the clearance on which the excavator may dig.
+pub fn Cluster.clearance(self, id: TicketId, now: Time) -> read Clearance? {
+  // Every owner in the excavator's latest request has answered the cleared revision, which has the
+  // latest boundary, and none has called that free of lines that run through it.
+  claim if result is some(held) {
     latest = @latest_request(id).filing
     every name in latest.owners {
       any answer in @owners[name].disk {
         answer.notice
-            == Notice { ticket: id, revision: @requests[id].size, boundary: latest.boundary }
-          and @collector.disk[id].answers.has(answer)
+            == Notice { ticket: id, revision: held.notice.revision, boundary: latest.boundary }
+          and held.answers.has(answer)
           and (answer.finding == :marked) == @owners[name].utility.is_affected(latest.boundary)
       }
     }
   }
 
-  // That request hasn't expired, and nothing else holds a clearance back.
-  claim result
-    == (@is_filed(id)
-      and @collector.disk[id].is_cleared()
-      and not has_passed(@latest_request(id).expiry, now))
+  // That revision hasn't expired, and every request since has been a renewal.
+  claim if result is some(held) {
+    held.expiry == @requests[id][held.notice.revision - 1].expiry
+      and (if held.expiry is some(end) { now < end })
+      and is_only_renewed(@requests[id], held.notice.revision, @requests[id].size)
+  }
 
-  ticket = @collector.disk.get(id) else return false
-  ticket.is_cleared() and ticket.is_live(now) and ticket.notice.revision == @requests[id].size
+  // And nothing else holds a clearance back.
+  claim if @collector.disk.get(id)?.clearance is some(held)
+      and (if held.expiry is some(end) { now < end })
+      and is_only_renewed(@requests[id], held.notice.revision, @requests[id].size) {
+    result == held
+  }
+
+  held = try @last_clearance(id)
+  if has_passed(held.expiry, now) { none } else { held }
 }
+
+pub fn Cluster.is_cleared(self, id: TicketId, now: Time) -> Bool { @clearance(id, now) is not none }
 
 pub fn Cluster.is_up(self, node: Node) -> Bool {
   match node {
@@ -230,8 +282,41 @@ pub fn Cluster.request(edit self, filing: Filing, now: Time, edit events: List<E
   claim if @collector.is_up() { @has_asked(filing.ticket, now, events) }
 
   events.push(:requested(filing))
+  @submit(filing, now, edit events, is_renewal: false)
+}
+
+// The excavator asks for fresh answers about the same boundary.
+pub fn Cluster.renew(edit self, id: TicketId, now: Time, edit events: List<Event>) {
+  claim @requests[id]
+    == (old @requests)[id] + [
+      Request {
+        filing: (old self).latest_request(id).filing,
+        expiry: @validity.map(span => now + span),
+        is_renewal: true,
+      },
+    ]
+  claim every other: TicketId {
+    other == id or @requests.get(other) == (old @requests).get(other)
+  }
+
+  // The clearance that the excavator has is neither shortened nor lengthened.
+  claim every at: Time { @clearance(id, at) == (old self).clearance(id, at) }
+
+  claim if @collector.is_up() { @has_asked(id, now, events) }
+
+  events.push(:renewal_requested(id))
+  @submit(@latest_request(id).filing, now, edit events, is_renewal: true)
+}
+
+fn Cluster.submit(
+  edit self,
+  filing: Filing,
+  now: Time,
+  edit events: List<Event>,
+  is_renewal: Bool,
+) {
   expiry = @validity.map(span => now + span)
-  @requests.get_or_insert(filing.ticket, []).push(Request { filing, expiry })
+  @requests.get_or_insert(filing.ticket, []).push(Request { filing, expiry, is_renewal })
   if expiry is some(due) {
     revision = @requests[filing.ticket].size
     events.push(
@@ -249,14 +334,19 @@ pub fn Cluster.request(edit self, filing: Filing, now: Time, edit events: List<E
 // The excavator's timer for this revision goes off. This only reports the expiry, which takes
 // effect by the clock alone.
 pub fn Cluster.report_expiry(self, notice: Notice, edit events: List<Event>) {
-  if notice.revision == @requests[notice.ticket].size { events.push(:expired(notice)) }
+  was_standing = @collector.disk.get(notice.ticket) is some(ticket)
+    and ticket.clearance?.notice == notice
+    and not @is_withdrawing(ticket)
+  if was_standing or notice.revision == @requests[notice.ticket].size {
+    events.push(:expired(notice))
+  }
 }
 
 // Files the requests for this ticket that the collector hasn't had, and has it send the ticket out.
 fn Cluster.catch_up(edit self, id: TicketId, now: Time, edit events: List<Event>) {
   claim @collector.disk.get(id) == (old @collector.disk).get(id)
     or @collector.disk[id].answers.is_empty()
-  claim @is_filed(id) and every at: Time { @is_cleared(id, at) == (old self).is_cleared(id, at) }
+  claim @is_filed(id) and @last_clearance(id) == (old self).last_clearance(id)
   claim if not (old self).is_filed(id) or (old @collector).due(id) == now {
     @has_asked(id, now, events)
   }
@@ -281,13 +371,16 @@ fn Cluster.catch_up(edit self, id: TicketId, now: Time, edit events: List<Event>
           and @collector.due(other) == (old @collector).due(other))
     }
 
+    invariant @last_clearance(id) == (old self).last_clearance(id)
     invariant identical(self, old self)
       or (@collector.due(id) == now
         and not @collector.disk[id].is_cleared()
         and not (old self).is_filed(id))
 
-    if @collector.disk.get(id) is some(earlier) and earlier.is_cleared() and earlier.is_live(now) {
-      events.push(:withdrawn(earlier.notice))
+    if not request.is_renewal
+        and @collector.disk.get(id)?.clearance is some(ended)
+        and not has_passed(ended.expiry, now) {
+      events.push(:withdrawn(ended.notice))
     }
 
     ticket = @collector.file(request, now) else panic("the collector is up")
@@ -352,9 +445,7 @@ pub fn Cluster.finish_marking(
 
 pub fn Cluster.crash(edit self, node: Node, edit events: List<Event>) {
   // A crash neither ends a clearance nor brings one back.
-  claim every id: TicketId {
-    every at: Time { @is_cleared(id, at) == (old self).is_cleared(id, at) }
-  }
+  claim every id: TicketId { @last_clearance(id) == (old self).last_clearance(id) }
 
   if not @is_up(node) { return }
   match node {
@@ -367,9 +458,7 @@ pub fn Cluster.crash(edit self, node: Node, edit events: List<Event>) {
 
 pub fn Cluster.restart(edit self, node: Node, now: Time, edit events: List<Event>) {
   // A restart neither ends a clearance nor brings one back.
-  claim every id: TicketId {
-    every at: Time { @is_cleared(id, at) == (old self).is_cleared(id, at) }
-  }
+  claim every id: TicketId { @last_clearance(id) == (old self).last_clearance(id) }
 
   claim @is_up(node)
   claim if node is :owner(_) { identical(@collector, old @collector) }
@@ -421,6 +510,14 @@ pub fn Cluster.deliver(edit self, packet: PacketId, now: Time, edit events: List
   // Nothing more is ever counted toward a revision that has expired.
   claim every id, ticket in old @collector.disk {
     ticket.is_live(now) or @collector.disk.get(id) == ticket
+  }
+
+  // A clearance only gives way to a later revision's.
+  claim every id: TicketId {
+    if (old self).last_clearance(id) is some(before) {
+      @last_clearance(id) is some(after)
+        and (after == before or after.notice.revision > before.notice.revision)
+    }
   }
 
   claim if message is :notice(_, _) { identical(@collector, old @collector) }

@@ -86,6 +86,7 @@ type Company = gas | water | power
 // A move that needs a packet picks one of those in flight, by its position.
 type Move =
   | draw(Dig, is_street: Bool, Company, List<Company>)
+  | renew(Dig)
   | deliver(u8)
   | drop(u8)
   | repeat(u8)
@@ -117,6 +118,7 @@ test "every ticket can clear after any moves, unless it expires" (moves: List<Mo
         boundary = if is_street { street } else { garden }
         cluster.request(Filing { ticket: dig.name, boundary, owners }, now, edit events)
       }
+      :renew(dig) => if cluster.requests.has(dig.name) { cluster.renew(dig.name, now, edit events) }
       :deliver(at) => if cluster.pick(at) is some(packet) {
         cluster.deliver(packet, now, edit events)
       }

@@ -15,7 +15,7 @@ pub data Filing { ticket: TicketId, boundary: Boundary, owners: Owners }
 
 // The excavator's request for one revision. Its expiry is fixed when it's made, however long it
 // then waits to be filed.
-pub data Request { filing: Filing, expiry: Expiry }
+pub data Request { filing: Filing, expiry: Expiry, is_renewal: Bool = false }
 
 // When a ticket is next sent out, and how long to wait after that.
 pub data Retry { due: Time, wait: Duration }
@@ -46,10 +46,11 @@ pub fn Collector.start(saved: Map<TicketId, Ticket>, now: Time) -> Collector {
   Collector { tickets: saved, retries }
 }
 
-// Opens or redraws a ticket, which is then due to be sent out at once.
+// Opens, renews or redraws a ticket, which is then due to be sent out at once.
 pub fn Collector.file(edit self, request: Request, now: Time) -> Ticket {
   spec id = request.filing.ticket
   claim result == match (old @tickets).get(id) {
+    some(earlier) if request.is_renewal => earlier.renewed(request.expiry)
     some(earlier) => earlier.redrawn(request.filing.boundary, request.filing.owners, request.expiry)
     none => Ticket.open(id, request.filing.boundary, request.filing.owners, request.expiry)
   }
@@ -63,6 +64,7 @@ pub fn Collector.file(edit self, request: Request, now: Time) -> Ticket {
 
   filing = request.filing
   filed = match @tickets.get(filing.ticket) {
+    some(earlier) if request.is_renewal => earlier.renewed(request.expiry)
     some(earlier) => earlier.redrawn(filing.boundary, filing.owners, request.expiry)
     none => Ticket.open(filing.ticket, filing.boundary, filing.owners, request.expiry)
   }

@@ -13,6 +13,7 @@ pub type PacketId = distinct Int
 pub type Event =
   // The excavator
   | requested(Filing)
+  | renewal_requested(TicketId)
   | held(Filing)  // The collector is down, so the request has to wait.
   | expiry_set(Notice, due: Time)
   | expired(Notice)

@@ -410,6 +410,51 @@ test "a revision expires whether it's waiting, cleared or not yet filed" with sc
   })
 }
 
+test "a clearance stands through a renewal, until it expires or the renewal clears" with scenarios {
+  input = """
+    valid 60s
+    owner gas marking 2s
+    line gas 5,-50 5,50
+    at 0s open T1 0,0 9,9 gas
+    at 50s renew T1
+    at 109s renew T1
+    at 120s end
+    """
+  shown = """
+       0.000s  collector  files T1 r1 (0,0 to 9,9) for gas
+       0.000s  collector  asks gas about T1 r1
+       0.010s  gas        starts marking for T1 r1
+       1.000s  collector  asks gas about T1 r1
+       2.010s  gas        finds T1 r1 marked
+       2.010s  gas        sends T1 r1 marked
+       2.020s  collector  counts T1 r1 marked from gas
+       2.020s  collector  CLEARS T1 r1
+      50.000s  collector  files T1 r2 (0,0 to 9,9) for gas
+      50.000s  collector  asks gas about T1 r2
+      50.010s  gas        starts marking for T1 r2
+      51.000s  collector  asks gas about T1 r2
+      52.010s  gas        finds T1 r2 marked
+      52.010s  gas        sends T1 r2 marked
+      52.020s  collector  counts T1 r2 marked from gas
+      52.020s  collector  CLEARS T1 r2
+     109.000s  collector  files T1 r3 (0,0 to 9,9) for gas
+     109.000s  collector  asks gas about T1 r3
+     109.010s  gas        starts marking for T1 r3
+     110.000s  excavator  sees T1 r2 EXPIRE
+     110.000s  collector  asks gas about T1 r3
+     111.010s  gas        finds T1 r3 marked
+     111.010s  gas        sends T1 r3 marked
+     111.020s  collector  counts T1 r3 marked from gas
+     111.020s  collector  CLEARS T1 r3
+
+    T1 r3 (0,0 to 9,9) CLEARED: gas marked; valid until 169.000s
+
+    """
+  with_tool(() => {
+    expect run_command("run -", input: input) == CommandResult { stdout: shown }
+  })
+}
+
 test "bad input exits with 2, and nothing is played" with scenarios {
   with_tool(() => {
     expect run_command("run x")

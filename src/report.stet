@@ -19,7 +19,7 @@ pub fn trace_line(at: Time, event: Event) -> Text? {
 
 fn describe(event: Event) -> (Text, Text)? {
   match event {
-    :requested(_) | :expiry_set(_, _) | :retry_set(_, _) => none
+    :requested(_) | :renewal_requested(_) | :expiry_set(_, _) | :retry_set(_, _) => none
     :held(filing) =>
       ("excavator", "waits for the collector, to file {filing.ticket} {corners(filing.boundary)}")
     :expired(notice) => ("excavator", "sees {label(notice)} EXPIRE")
@@ -77,12 +77,13 @@ fn node_name(node: Node) -> Text {
 
 // Says whether the excavator may dig, and if not, what the ticket is waiting for.
 pub fn status_line(scenario: Scenario, outcome: Outcome, id: TicketId) -> Text {
-  // It names the excavator's latest request, and says CLEARED just if that has cleared.
-  spec revision = outcome.cluster.requests[id].size
-  spec request = outcome.cluster.requests[id][revision - 1].filing
+  // It says CLEARED just if a clearance stands, and names its revision, or else the latest.
+  spec standing = outcome.cluster.clearance(id, outcome.time_limit)
+  spec number = standing?.notice.revision else outcome.cluster.requests[id].size
+  spec request = outcome.cluster.requests[id][outcome.cluster.requests[id].size - 1].filing
   spec area = request.boundary
-  spec dig = "{id} r{revision} ({area.west},{area.south} to {area.east},{area.north})"
-  claim if outcome.cluster.is_cleared(id, outcome.time_limit) {
+  spec dig = "{id} r{number} ({area.west},{area.south} to {area.east},{area.north})"
+  claim if standing is not none {
     result.starts_with("{dig} CLEARED: ")
   } else {
     result.starts_with("{dig} NOT CLEARED: ")
@@ -92,22 +93,27 @@ pub fn status_line(scenario: Scenario, outcome: Outcome, id: TicketId) -> Text {
   claim if warning(scenario, request) is some(words) { result.ends_with(words) }
 
   latest = outcome.cluster.latest_request(id).filing
-  var line =
-    "{id} r{outcome.cluster.requests[id].size} {corners(latest.boundary)} {verdict(outcome, id)}"
+  revision = outcome.cluster.clearance(id, outcome.time_limit)?.notice.revision
+    else outcome.cluster.requests[id].size
+  var line = "{id} r{revision} {corners(latest.boundary)} {verdict(outcome, id)}"
   if warning(scenario, latest) is some(words) { line.add("; {words}") }
   line
 }
 
 fn verdict(outcome: Outcome, id: TicketId) -> Text {
   cluster = outcome.cluster
-  if cluster.is_cleared(id, outcome.time_limit) {
-    findings =
-      cluster.collector.disk[id].answers.map(answer => "{answer.owner} {answer.finding.name}")
-    until = cluster.collector.disk[id].expiry.map(at => "; valid until {clock(at)}") else ""
-    return "CLEARED: {findings.sorted().join(", ")}{until}"
+  clearance =
+    cluster.clearance(id, outcome.time_limit) else return "NOT CLEARED: {hold_up(outcome, id)}"
+
+  findings = clearance.answers.map(answer => "{answer.owner} {answer.finding.name}")
+  var details = findings.sorted().join(", ")
+  if clearance.expiry is some(at) { details.add("; valid until {clock(at)}") }
+  latest = cluster.requests[id].size
+  if clearance.notice.revision < latest {
+    details.add("; renewal r{latest}: {hold_up(outcome, id)}")
   }
 
-  "NOT CLEARED: {hold_up(outcome, id)}"
+  "CLEARED: {details}"
 }
 
 // Says why the ticket's latest request isn't cleared.

@@ -19,6 +19,7 @@ pub data Crashes { gap: Delay, downtime: Delay } where gap.shortest > 0s
 
 pub type Action =
   | request(Filing)
+  | renew(TicketId)
   | crash(Node)
   | restart(Node)
   | set_network(Conditions)
@@ -107,9 +108,11 @@ spec fn has_declared_line(utilities: [Utility], words: [Str]) -> Bool {
 spec fn is_step(line: Str) -> Bool { words_of(line) is ["at", ..] }
 
 // Whether the step is a request just if these words open or redraw a ticket, and is then for their
-// ticket and corners, and for every owner that they name.
+// ticket and corners, and for every owner that they name. Likewise for a renewal.
 spec fn is_request_as_written(step: Step, words: [Str]) -> Bool {
-  ["at", _, "open" | "redraw", id, a, b, ..] = words else return step.action is not :request(_)
+  if words is ["at", _, "renew", id] { return step.action == :renew(id) }
+  ["at", _, "open" | "redraw", id, a, b, ..] =
+    words else return step.action is not :request(_) | :renew(_)
   step.action is :request(filing)
     and filing.ticket == id
     and parse_point(a) returns corner
@@ -130,7 +133,7 @@ pub fn parse(text: Str) -> Scenario {
     every line in text.lines() { has_declared_line(result.utilities, words_of(line)) }
   }
 
-  // No opening or redraw is lost, made up or put out of order.
+  // No opening, redraw or renewal is lost, made up or put out of order.
   claim if succeeds { are_requests_as_written(result.steps, text.lines()) }
 
   var draft = Draft {}
@@ -244,8 +247,12 @@ fn Draft.parse_action(self, words: [Str]) -> Action {
       :request(@parse_filing(id, a, b, words[4..]))
     }
     ["redraw", id, a, b, ..] => {
-      if not @listed.has(id) { fail Mistake { message: "{id} hasn't been opened" } }
+      @check_is_open(id)
       :request(@parse_filing(id, a, b, words[4..]))
+    }
+    ["renew", id] => {
+      @check_is_open(id)
+      :renew(id)
     }
     ["crash", node] => :crash(@known_node(node))
     ["restart", node] => :restart(@known_node(node))
@@ -255,11 +262,17 @@ fn Draft.parse_action(self, words: [Str]) -> Action {
     ["settle"] => :settle
     ["end"] => :end
     ["open" | "redraw", ..] => fail expected("{words[0]} TICKET X,Y X,Y OWNER...")
+    ["renew", ..] => fail expected("{words[0]} TICKET")
     ["crash" | "restart", ..] => fail expected("{words[0]} NODE")
     ["crashes", ..] => fail expected("crashes every TIME[..TIME] for TIME[..TIME]")
-    else =>
-      fail expected("open, redraw, crash, restart, crashes, network, link OWNER, settle or end")
+    else => fail expected(
+      "open, redraw, renew, crash, restart, crashes, network, link OWNER, settle or end"
+    )
   }
+}
+
+fn Draft.check_is_open(self, id: Str) {
+  if not @listed.has(id) { fail Mistake { message: "{id} hasn't been opened" } }
 }
 
 // The names are added to any owners that the ticket already has.

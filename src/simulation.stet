@@ -85,7 +85,7 @@ pub fn run<E>(scenario: Scenario, seed: Int, observe: fn(Time, Event) fails E) -
     for event in simulation.perform(next.task, edit audit) { observe(next.at, event) }
   }
 
-  breaches = audit.finish(end, enough, id => simulation.cluster.is_cleared(id, end))
+  breaches = audit.finish(end, enough, id => simulation.cluster.clearance(id, end)?.notice.revision)
   left_down = Set.of(simulation.nodes.filter(node => simulation.is_left_down(node)))
   Outcome { cluster: take simulation.cluster, breaches, time_limit: end, left_down }
 }
@@ -105,7 +105,7 @@ fn longest_hold_up(action: Action) -> Duration {
   match action {
     :set_network(conditions) | :set_link(_, conditions) => conditions.delay.longest
     :set_crashes(crashes) => crashes.downtime.longest
-    :request(_) | :crash(_) | :restart(_) | :settle | :end => 0s
+    :request(_) | :renew(_) | :crash(_) | :restart(_) | :settle | :end => 0s
   }
 }
 
@@ -147,6 +147,7 @@ fn Simulation.perform(edit self, task: Task, edit audit: Audit) -> List<Event> {
 fn Simulation.take_step(edit self, action: Action, edit events: List<Event>) {
   match action {
     :request(filing) => @cluster.request(filing, @now, edit events)
+    :renew(id) => @cluster.renew(id, @now, edit events)
     :crash(node) => {
       _ = @recoveries.swap_remove(node)
       @cluster.crash(node, edit events)

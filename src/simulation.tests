@@ -89,6 +89,30 @@ test "expiries come before the steps at their instant, in the order requested" {
     ]
 }
 
+test "a waiting redraw withdraws the clearance that a renewal kept, unless that has expired" {
+  validity = each(5s, 5001ms)
+  log = play("""
+    valid {validity}
+    at 0s open T1 0,0 10,10 gas
+    at 1s crash collector
+    at 2s renew T1
+    at 3s redraw T1 0,0 30,10
+    at 5s restart collector
+    """)
+
+  var expected: List<Event> = [
+    :filed(notice_of(1, garden), ["gas"]),
+    :filed(notice_of(2, garden), ["gas"]),
+  ]
+  if validity > 5s { expected.push(:withdrawn(notice_of(1, garden))) }
+  expected.push(:filed(notice_of(3, street), ["gas"]))
+  expected.push(:expired(notice_of(3, street)))
+  expect log
+      .map(entry => entry.1)
+      .filter(event => event is :filed(_, _) | :withdrawn(_) | :expired(_))
+    == expected
+}
+
 test "a seed decides the whole run" {
   steps = "at 0s network drop 40% repeat 40% delay 1ms..3s\nat 0s open T1 0,0 30,10 gas water"
   expect play(steps, 7) == play(steps, 7) and play(steps, 7) != play(steps, 8)

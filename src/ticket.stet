@@ -10,14 +10,36 @@ pub type Expiry = Time?
 
 pub fn has_passed(expiry: Expiry, now: Time) -> Bool { expiry is some(at) and at <= now }
 
+// A revision that has cleared, and the answers that cleared it.
+pub data Clearance { notice: Notice, expiry: Expiry, answers: List<Answer> }
+
+// Whether each of the owners has answered this very notice.
+pub spec fn have_all_answered(owners: [OwnerName], notice: Notice, answers: [Answer]) -> Bool {
+  every owner in owners {
+    any answer in answers { answer.owner == owner and answer.notice == notice }
+  }
+}
+
 pub type Ticket {
   pub readonly notice: Notice,  // The current revision.
   pub readonly owners: Owners,
   pub readonly expiry: Expiry,
   pub readonly answers: List<Answer>,
+  // The latest revision to clear since the boundary was drawn. It may have expired.
+  pub readonly clearance: Clearance? = none,
 }
   // A ticket only ever holds answers to its current revision, from the owners that it lists.
   claim every answer in @answers { answer.notice == @notice and @owners.has(answer.owner) }
+
+  // A clearance has every owner's answer, for the current boundary.
+  claim if @clearance is some(held) {
+    held.notice.ticket == @notice.ticket
+      and held.notice.boundary == @notice.boundary
+      and have_all_answered(@owners, held.notice, held.answers)
+      and (held.notice.revision < @notice.revision
+        or held == Clearance { notice: @notice, expiry: @expiry, answers: @answers })
+  }
+  claim if have_all_answered(@owners, @notice, @answers) { @clearance?.notice == @notice }
 
 Ticket is Equal
 
@@ -26,7 +48,7 @@ pub type Refusal = not_current | expired | not_listed | repeated
 
 pub fn Ticket.open(id: TicketId, boundary: Boundary, owners: Owners, expiry: Expiry) -> Ticket {
   claim result.notice == Notice { ticket: id, revision: 1, boundary } and result.owners == owners
-  claim result.expiry == expiry and result.answers.is_empty() and not result.is_cleared()
+  claim result.expiry == expiry and result.answers.is_empty() and result.clearance is none
 
   Ticket { notice: Notice { ticket: id, revision: 1, boundary }, owners, expiry, answers: [] }
 }
@@ -35,10 +57,17 @@ pub fn Ticket.open(id: TicketId, boundary: Boundary, owners: Owners, expiry: Exp
 pub fn Ticket.redrawn(self, boundary: Boundary, owners: Owners, expiry: Expiry) -> Ticket {
   claim result.notice.ticket == @notice.ticket and result.notice.revision == @notice.revision + 1
   claim result.notice.boundary == boundary and result.owners == owners
-  claim result.expiry == expiry and result.answers.is_empty() and not result.is_cleared()
+  claim result.expiry == expiry and result.answers.is_empty() and result.clearance is none
 
   notice = Notice { ticket: @notice.ticket, revision: @notice.revision + 1, boundary }
   Ticket { notice, owners, expiry, answers: [] }
+}
+
+// The same for an unchanged boundary and owners, except that any clearance is kept.
+pub fn Ticket.renewed(self, expiry: Expiry) -> Ticket {
+  claim result.clearance == @clearance and result.answers.is_empty()
+
+  Ticket { ..@redrawn(@notice.boundary, @owners, expiry), clearance: @clearance }
 }
 
 pub fn Ticket.has_heard(self, owner: OwnerName) -> Bool {
@@ -53,12 +82,11 @@ pub fn Ticket.awaited(self) -> List<OwnerName> {
   @owners.filter(owner => not @has_heard(owner))
 }
 
+// Whether the current revision has cleared, even if it has since expired.
 pub fn Ticket.is_cleared(self) -> Bool {
-  claim result == every owner in @owners {
-    any answer in @answers { answer.owner == owner and answer.notice == @notice }
-  }
+  claim result == have_all_answered(@owners, @notice, @answers)
 
-  @owners.all(owner => @has_heard(owner))
+  @clearance?.notice == @notice
 }
 
 // Whether the current revision may still be asked about and answered.
@@ -76,6 +104,9 @@ pub fn Ticket.record(edit self, answer: Answer, now: Time) -> Refusal? {
   claim @answers == if result is none { old @answers + [answer] } else { old @answers }
   claim @notice == old @notice and @owners == old @owners and @expiry == old @expiry
 
+  // Only the last answer replaces the clearance.
+  claim @clearance == old @clearance or (result is none and @is_cleared())
+
   // A late answer changes nothing at all.
   claim if answer.notice.revision < @notice.revision { self == old self }
 
@@ -84,5 +115,9 @@ pub fn Ticket.record(edit self, answer: Answer, now: Time) -> Refusal? {
   if not @owners.has(answer.owner) { return :not_listed }
   if @has_heard(answer.owner) { return :repeated }
   @answers.push(answer)
+  if @owners.all(owner => @has_heard(owner)) {
+    @clearance = Clearance { notice: @notice, expiry: @expiry, answers: @answers }
+  }
+
   none
 }
