@@ -44,6 +44,7 @@ An answer names the ticket, the revision and the boundary, and counts only if al
 | `open TICKET X,Y X,Y OWNER...` | Opens a ticket for the rectangle with these opposite corners. |
 | `redraw TICKET X,Y X,Y [OWNER...]` | Makes a new revision. Any owners that you name who aren't listed yet go after those who are, in the order named. None leaves the list, so to do without an owner, open a new ticket. |
 | `renew TICKET` | Makes a new revision with the same boundary and owners, who all answer afresh. Any clearance stands meanwhile, until its own revision expires. |
+| `cancel TICKET` | Ends any clearance at once, and the collector stops asking and counting. Owners aren't told. No later step may name the ticket. |
 | `crash NODE`, `restart NODE` | A node is `collector` or an owner. It stays down until you restart it, so an owner that you never restart is one who doesn't respond. |
 | `network [drop N%] [repeat N%] [delay RANGE]` | Sets how every link behaves. What's left out is 0%, 0% and 10ms. |
 | `link OWNER [drop N%] [repeat N%] [delay RANGE]` | The same for one owner's link, both ways. It takes the place of `network` there until `settle`. |

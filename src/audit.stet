@@ -8,7 +8,7 @@ import ./scenario { Action, Scenario }
 pub table Rule         | message: Str {
   wrong_requests       | "the requests that were made aren't those in the scenario"
   counted_wrong_answer | "an answer was counted that no listed owner gave to the latest request"
-  acted_too_late       | "it was asked about, or an answer was counted, after it had expired"
+  acted_too_late       | "the collector still asked or counted after an expiry or a cancellation"
   untrue_finding       | "an owner's answer doesn't match where the scenario puts its lines"
   cleared_too_soon     | "it was cleared before every owner had answered the latest request"
   wrong_status         | "its status at the end isn't the one that was last announced"
@@ -27,6 +27,7 @@ type Dig {
   given: Set<Answer> = Set(),
   counted: Set<OwnerName> = Set(),
   cleared: Cleared? = none,  // The last that was announced. Only a renewal carries it over.
+  is_cancelled: Bool = false,
 }
 
 pub type Audit {
@@ -48,7 +49,7 @@ pub fn Audit.new(scenario: Scenario) -> Audit {
       :settle => ends_settled = true
       :set_network(_) | :set_link(_, _) | :set_crashes(_) => ends_settled = false
       :request(filing) => expected.push_back((filing.ticket, step.action))
-      :renew(ticket) => expected.push_back((ticket, step.action))
+      :renew(ticket) | :cancel(ticket) => expected.push_back((ticket, step.action))
       :crash(_) | :restart(_) | :end => {}
     }
   }
@@ -76,6 +77,11 @@ pub fn Audit.observe(edit self, now: Time, event: Event) {
       edit dig = @digs.get(ticket) else return
       notice = Notice { ..dig.notice, revision: dig.notice.revision + 1 }
       dig = Dig { notice, owners: dig.owners, requested_at: now, cleared: dig.cleared }
+    }
+    :cancellation_requested(ticket) => {
+      @check_is_next(ticket, :cancel(ticket))
+      edit dig = @digs.get(ticket) else return
+      dig.is_cancelled = true
     }
     :sent(_, :notice(_, notice)) => @check_is_live(notice.ticket, now)
     :answered(answer) => {
@@ -144,9 +150,17 @@ fn Audit.is_fresh(self, requested_at: Time, now: Time) -> Bool {
   now - requested_at < validity
 }
 
+fn Audit.is_live(self, dig: Dig, now: Time) -> Bool {
+  not dig.is_cancelled and @is_fresh(dig.requested_at, now)
+}
+
 fn Audit.standing_revision(self, dig: Dig, now: Time) -> Revision? {
   cleared = try dig.cleared
-  if @is_fresh(cleared.requested_at, now) { cleared.revision } else { none }
+  if not dig.is_cancelled and @is_fresh(cleared.requested_at, now) {
+    cleared.revision
+  } else {
+    none
+  }
 }
 
 fn Audit.check_is_next(edit self, ticket: TicketId, action: Action) {
@@ -154,14 +168,14 @@ fn Audit.check_is_next(edit self, ticket: TicketId, action: Action) {
 }
 
 fn Audit.check_is_live(edit self, ticket: TicketId, now: Time) {
-  if @digs.get(ticket) is some(dig) and not @is_fresh(dig.requested_at, now) {
+  if @digs.get(ticket) is some(dig) and not @is_live(dig, now) {
     @breaches.push(Breach { ticket, rule: :acted_too_late })
   }
 }
 
 fn Audit.had_to_clear(self, dig: Dig, deadline: Time) -> Bool {
   @ends_settled
-    and @is_fresh(dig.requested_at, deadline)
+    and @is_live(dig, deadline)
     and not @down.has(:collector)
     and not dig.owners.any(name => @down.has(:owner(name)))
 }

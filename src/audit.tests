@@ -158,3 +158,12 @@ test "a renewal keeps the clearance for just its own time, and has to clear afre
   expect audit_against(steps, renewed + [Event.counted(free)], true)
     == [:counted_wrong_answer, :never_cleared]
 }
+
+test "a cancelled ticket needn't clear, and mustn't count an answer or stay cleared" {
+  steps = "at 0s open T1 0,0 10,10 gas\nat 1s cancel T1"
+  cancel = Event.cancellation_requested("T1")
+  expect audit_against(steps, [request(garden), cancel], false).is_empty()
+  expect audit_against(steps, [request(garden), cancel] + good_run[1..], false) == [:acted_too_late]
+  expect audit_against(steps, good_run + [cancel], true) == [:wrong_status]
+  expect audit_against(steps, good_run, true) == [:wrong_requests]
+}

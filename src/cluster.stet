@@ -42,6 +42,7 @@ pub type Cluster {
   // The excavator's requests for each ticket, one for each revision. Any beyond the collector's
   // revision are waiting for it to restart.
   pub readonly requests: Map<TicketId, List<Request>> = Map(),
+  pub readonly cancelled: Set<TicketId> = Set(),  // These too may be waiting for the collector.
   in_flight: Map<PacketId, Message> = Map(),
   packets_made: Int = 0,
 }
@@ -97,6 +98,17 @@ pub type Cluster {
       and request.expiry == ticket.expiry
   }
 
+  // A cancellation is filed after all of the ticket's revisions, and is never undone.
+  claim every id, ticket in @collector.disk {
+    if ticket.is_cancelled {
+      @cancelled.has(id) and @requests.get(id)?.size == ticket.notice.revision
+    }
+  }
+  claim every method {
+    every id in old @cancelled { @cancelled.has(id) }
+  }
+  claim every method except [cancel] { identical(@cancelled, old @cancelled) }
+
   // A renewal changes neither the boundary nor the owners.
   claim every _, made in @requests { renewals_change_nothing(made) }
 
@@ -132,11 +144,12 @@ pub type Cluster {
     if (old self).is_caught_up() { @is_caught_up() }
   }
 
-// Whether the collector has saved the excavator's latest request for this ticket.
+// Whether the collector has saved the excavator's latest revision, and any cancellation.
 pub spec fn Cluster.is_filed(self, id: TicketId) -> Bool {
   @requests.get(id) is some(made)
     and @collector.disk.get(id) is some(ticket)
     and ticket.notice.revision == made.size
+    and ticket.is_cancelled == @cancelled.has(id)
 }
 
 // Whether the collector has every request, unless it's down.
@@ -200,7 +213,8 @@ pub fn Cluster.new(utilities: [Utility], validity: Duration?) -> Cluster {
   // A second owner of the same name would take the place of the first, and of its lines.
   proved require have_distinct_names(utilities)
   claim every utility in utilities { result.owners.get(utility.name)?.utility == utility }
-  claim result.requests.is_empty() and result.is_caught_up() and result.validity == validity
+  claim result.requests.is_empty() and result.cancelled.is_empty() and result.is_caught_up()
+  claim result.validity == validity
 
   var owners = Map<OwnerName, OwnerHost>()
   for utility in utilities { owners[utility.name] = OwnerHost.new(utility) }
@@ -211,16 +225,18 @@ pub fn Cluster.latest_request(self, id: TicketId) -> read Request {
   @requests[id][@requests[id].size - 1]
 }
 
-// Whether a request that ends any clearance is still waiting for the collector.
-fn Cluster.is_withdrawing(self, ticket: Ticket) -> Bool {
-  @requests[ticket.notice.ticket][ticket.notice.revision..].any(request => not request.is_renewal)
+// Whether the excavator has ended any clearance that this saved ticket holds.
+fn Cluster.is_withdrawn(self, ticket: Ticket) -> Bool {
+  id = ticket.notice.ticket
+  @cancelled.has(id)
+    or @requests[id][ticket.notice.revision..].any(request => not request.is_renewal)
 }
 
 // Returns the latest revision to clear, unless the excavator has ended that. It may have expired.
 pub fn Cluster.last_clearance(self, id: TicketId) -> read Clearance? {
   ticket = try @collector.disk.get(id)
   held = try ticket.clearance
-  if @is_withdrawing(ticket) { none } else { held }
+  if @is_withdrawn(ticket) { none } else { held }
 }
 
 // Returns the clearance on which the excavator may dig.
@@ -246,8 +262,11 @@ pub fn Cluster.clearance(self, id: TicketId, now: Time) -> read Clearance? {
       and is_only_renewed(@requests[id], held.notice.revision, @requests[id].size)
   }
 
+  claim if @cancelled.has(id) { result is none }
+
   // And nothing else holds a clearance back.
   claim if @collector.disk.get(id)?.clearance is some(held)
+      and not @cancelled.has(id)
       and (if held.expiry is some(end) { now < end })
       and is_only_renewed(@requests[id], held.notice.revision, @requests[id].size) {
     result == held
@@ -268,6 +287,7 @@ pub fn Cluster.is_up(self, node: Node) -> Bool {
 
 // The excavator opens or redraws a ticket.
 pub fn Cluster.request(edit self, filing: Filing, now: Time, edit events: List<Event>) {
+  require not @cancelled.has(filing.ticket)
   claim @requests[filing.ticket]
     == ((old @requests).get(filing.ticket) else [])
       + [Request { filing, expiry: @validity.map(span => now + span) }]
@@ -287,6 +307,7 @@ pub fn Cluster.request(edit self, filing: Filing, now: Time, edit events: List<E
 
 // The excavator asks for fresh answers about the same boundary.
 pub fn Cluster.renew(edit self, id: TicketId, now: Time, edit events: List<Event>) {
+  require @requests.has(id) and not @cancelled.has(id)
   claim @requests[id]
     == (old @requests)[id] + [
       Request {
@@ -306,6 +327,25 @@ pub fn Cluster.renew(edit self, id: TicketId, now: Time, edit events: List<Event
 
   events.push(:renewal_requested(id))
   @submit(@latest_request(id).filing, now, edit events, is_renewal: true)
+}
+
+// The excavator gives the ticket up for good.
+pub fn Cluster.cancel(edit self, id: TicketId, now: Time, edit events: List<Event>) {
+  require @requests.has(id)
+  claim every other: TicketId {
+    @cancelled.has(other) == (other == id or (old @cancelled).has(other))
+  }
+
+  // Any clearance is gone at once, even if the collector is down.
+  claim every at: Time { not @is_cleared(id, at) }
+
+  events.push(:cancellation_requested(id))
+  @cancelled.add(id)
+  if @collector.is_up() {
+    @catch_up(id, now, edit events)
+  } else {
+    events.push(:cancellation_held(id))
+  }
 }
 
 fn Cluster.submit(
@@ -336,8 +376,9 @@ fn Cluster.submit(
 pub fn Cluster.report_expiry(self, notice: Notice, edit events: List<Event>) {
   was_standing = @collector.disk.get(notice.ticket) is some(ticket)
     and ticket.clearance?.notice == notice
-    and not @is_withdrawing(ticket)
-  if was_standing or notice.revision == @requests[notice.ticket].size {
+    and not @is_withdrawn(ticket)
+  is_latest = notice.revision == @requests[notice.ticket].size
+  if was_standing or (is_latest and not @cancelled.has(notice.ticket)) {
     events.push(:expired(notice))
   }
 }
@@ -346,6 +387,8 @@ pub fn Cluster.report_expiry(self, notice: Notice, edit events: List<Event>) {
 fn Cluster.catch_up(edit self, id: TicketId, now: Time, edit events: List<Event>) {
   claim @collector.disk.get(id) == (old @collector.disk).get(id)
     or @collector.disk[id].answers.is_empty()
+    or (@cancelled.has(id)
+      and (old @collector.disk).get(id)?.answers == @collector.disk[id].answers)
   claim @is_filed(id) and @last_clearance(id) == (old self).last_clearance(id)
   claim if not (old self).is_filed(id) or (old @collector).due(id) == now {
     @has_asked(id, now, events)
@@ -377,18 +420,25 @@ fn Cluster.catch_up(edit self, id: TicketId, now: Time, edit events: List<Event>
         and not @collector.disk[id].is_cleared()
         and not (old self).is_filed(id))
 
-    if not request.is_renewal
-        and @collector.disk.get(id)?.clearance is some(ended)
-        and not has_passed(ended.expiry, now) {
-      events.push(:withdrawn(ended.notice))
-    }
-
+    if not request.is_renewal { @report_withdrawal(id, now, edit events) }
     ticket = @collector.file(request, now) else panic("the collector is up")
     events.push(:filed(ticket.notice, ticket.owners))
   }
 
+  if @cancelled.has(id) and not @collector.disk[id].is_cancelled {
+    @report_withdrawal(id, now, edit events)
+    _ = @collector.cancel(id) else panic("the collector is up")
+    events.push(:cancelled(id))
+  }
+
   prove @is_filed(id)
   @remind(id, now, edit events)
+}
+
+fn Cluster.report_withdrawal(self, id: TicketId, now: Time, edit events: List<Event>) {
+  if @collector.disk.get(id)?.clearance is some(ended) and not has_passed(ended.expiry, now) {
+    events.push(:withdrawn(ended.notice))
+  }
 }
 
 // The collector's timer for this ticket goes off.
@@ -507,7 +557,7 @@ pub fn Cluster.deliver(edit self, packet: PacketId, now: Time, edit events: List
     ticket.has_heard(answer.owner) or not ticket.owners.has(answer.owner) or not ticket.is_live(now)
   }
 
-  // Nothing more is ever counted toward a revision that has expired.
+  // Nothing more is ever counted toward an expired revision or a cancelled ticket.
   claim every id, ticket in old @collector.disk {
     ticket.is_live(now) or @collector.disk.get(id) == ticket
   }

@@ -87,6 +87,7 @@ type Company = gas | water | power
 type Move =
   | draw(Dig, is_street: Bool, Company, List<Company>)
   | renew(Dig)
+  | cancel(Dig)
   | deliver(u8)
   | drop(u8)
   | repeat(u8)
@@ -105,7 +106,7 @@ fn Cluster.pick(self, position: u8) -> PacketId? {
 }
 
 // The proof of `settled` says nothing about a call that panics, so this runs it.
-test "every ticket can clear after any moves, unless it expires" (moves: List<Move>) {
+test "every live ticket can clear after any moves" (moves: List<Move>) {
   validity: Duration? = each(none, 20s)
   var cluster =
     Cluster.new(Company.all.map(company => Utility { ..gas, name: company.name }), validity)
@@ -113,12 +114,16 @@ test "every ticket can clear after any moves, unless it expires" (moves: List<Mo
   for move in moves {
     now += 3s
     match move {
+      :draw(dig, _, _, _) | :renew(dig) | :cancel(dig) if cluster.cancelled.has(dig.name) => {}
       :draw(dig, is_street, first, others) => {
         owners = Set.of(([first] + others).map(company => "{company.name}")).keys()
         boundary = if is_street { street } else { garden }
         cluster.request(Filing { ticket: dig.name, boundary, owners }, now, edit events)
       }
       :renew(dig) => if cluster.requests.has(dig.name) { cluster.renew(dig.name, now, edit events) }
+      :cancel(dig) => if cluster.requests.has(dig.name) {
+        cluster.cancel(dig.name, now, edit events)
+      }
       :deliver(at) => if cluster.pick(at) is some(packet) {
         cluster.deliver(packet, now, edit events)
       }
@@ -132,7 +137,7 @@ test "every ticket can clear after any moves, unless it expires" (moves: List<Mo
     }
   }
 
-  ids = cluster.requests.keys()
+  ids = cluster.requests.keys().filter(id => not cluster.cancelled.has(id))
   for id in ids { cluster = settled(cluster, id, edit now) }
   expect ids.all(
     id => cluster.is_cleared(id, now) != has_passed(cluster.latest_request(id).expiry, now)

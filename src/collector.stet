@@ -74,6 +74,11 @@ pub fn Collector.file(edit self, request: Request, now: Time) -> Ticket {
   filed
 }
 
+pub fn Collector.cancel(edit self, id: TicketId) -> Ticket {
+  @tickets[id].cancel()
+  @tickets[id]
+}
+
 pub fn Collector.receive(edit self, answer: Answer, now: Time) -> Receipt {
   spec id = answer.notice.ticket
 

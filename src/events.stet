@@ -14,12 +14,15 @@ pub type Event =
   // The excavator
   | requested(Filing)
   | renewal_requested(TicketId)
+  | cancellation_requested(TicketId)
   | held(Filing)  // The collector is down, so the request has to wait.
+  | cancellation_held(TicketId)
   | expiry_set(Notice, due: Time)
   | expired(Notice)
   // The collector
   | filed(Notice, Owners)
   | withdrawn(Notice)
+  | cancelled(TicketId)
   | retry_set(TicketId, due: Time)
   | counted(Answer)
   | refused(Answer, Refusal)

@@ -13,6 +13,7 @@ pub spec fn carries_on(before: Map<TicketId, Ticket>, after: Map<TicketId, Ticke
         or (later.notice == earlier.notice
           and later.owners == earlier.owners
           and later.expiry == earlier.expiry
+          and (later.is_cancelled or not earlier.is_cancelled)
           and earlier.answers.is_prefix_of(later.answers)))
   }
 }
@@ -41,12 +42,19 @@ pub fn CollectorHost.crash(edit self) { @memory = none }
 
 pub fn CollectorHost.restart(edit self, now: Time) { @memory = Collector.start(@disk, now) }
 
-// Each of the next three returns none if the host is down.
+// Each of the next four returns none if the host is down.
 pub fn CollectorHost.file(edit self, request: Request, now: Time) -> Ticket? {
   edit node = try @memory
   filed = node.file(request, now)
   @disk[request.filing.ticket] = filed
   filed
+}
+
+pub fn CollectorHost.cancel(edit self, id: TicketId) -> Ticket? {
+  edit node = try @memory
+  cancelled = node.cancel(id)
+  @disk[id] = cancelled
+  cancelled
 }
 
 pub fn CollectorHost.receive(edit self, answer: Answer, now: Time) -> Receipt? {

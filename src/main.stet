@@ -149,7 +149,7 @@ fn perform(command: Command) -> Exit {
 
 fn main() -> u8 {
   // Once the command line is accepted, it exits with 0 only if it played the scenario, and every
-  // run cleared every ticket and broke no rule.
+  // run ended with every uncancelled ticket cleared, and broke no rule.
   claim result != 0 or cli.report called or are_all_runs_safe()
 
   // It never plays a scenario that opens no ticket.

@@ -19,13 +19,16 @@ pub fn trace_line(at: Time, event: Event) -> Text? {
 
 fn describe(event: Event) -> (Text, Text)? {
   match event {
-    :requested(_) | :renewal_requested(_) | :expiry_set(_, _) | :retry_set(_, _) => none
+    :requested(_) | :renewal_requested(_) | :cancellation_requested(_) => none
+    :expiry_set(_, _) | :retry_set(_, _) => none
     :held(filing) =>
       ("excavator", "waits for the collector, to file {filing.ticket} {corners(filing.boundary)}")
+    :cancellation_held(id) => ("excavator", "waits for the collector, to cancel {id}")
     :expired(notice) => ("excavator", "sees {label(notice)} EXPIRE")
     :filed(notice, owners) =>
       ("collector", "files {label(notice)} {corners(notice.boundary)} for {owners.join(", ")}")
     :withdrawn(notice) => ("collector", "WITHDRAWS the clearance of {label(notice)}")
+    :cancelled(id) => ("collector", "CANCELS {id}")
     :counted(answer) => ("collector", "counts {answer_text(answer)}")
     :refused(answer, refusal) => ("collector", "ignores {answer_text(answer)}: {reason(refusal)}")
     :cleared(notice) => ("collector", "CLEARS {label(notice)}")
@@ -46,6 +49,7 @@ fn describe(event: Event) -> (Text, Text)? {
 
 table reason(refusal: Refusal) -> Str {
   :not_current => "that isn't the current revision"
+  :cancelled   => "the ticket is cancelled"
   :expired     => "it has expired"
   :not_listed  => "that owner isn't listed"
   :repeated    => "it's counted already"
@@ -85,23 +89,31 @@ pub fn status_line(scenario: Scenario, outcome: Outcome, id: TicketId) -> Text {
   spec dig = "{id} r{number} ({area.west},{area.south} to {area.east},{area.north})"
   claim if standing is not none {
     result.starts_with("{dig} CLEARED: ")
+  } else if outcome.cluster.cancelled.has(id) {
+    result == "{dig} CANCELLED"
   } else {
     result.starts_with("{dig} NOT CLEARED: ")
   }
 
-  // Whatever the verdict, it ends with any warning about that request.
-  claim if warning(scenario, request) is some(words) { result.ends_with(words) }
+  // Unless it's cancelled, it ends with any warning about the latest request.
+  claim if not outcome.cluster.cancelled.has(id) and warning(scenario, request) is some(words) {
+    result.ends_with(words)
+  }
 
   latest = outcome.cluster.latest_request(id).filing
   revision = outcome.cluster.clearance(id, outcome.time_limit)?.notice.revision
     else outcome.cluster.requests[id].size
   var line = "{id} r{revision} {corners(latest.boundary)} {verdict(outcome, id)}"
-  if warning(scenario, latest) is some(words) { line.add("; {words}") }
+  if not outcome.cluster.cancelled.has(id) and warning(scenario, latest) is some(words) {
+    line.add("; {words}")
+  }
+
   line
 }
 
 fn verdict(outcome: Outcome, id: TicketId) -> Text {
   cluster = outcome.cluster
+  if cluster.cancelled.has(id) { return "CANCELLED" }
   clearance =
     cluster.clearance(id, outcome.time_limit) else return "NOT CLEARED: {hold_up(outcome, id)}"
 

@@ -20,6 +20,7 @@ pub data Crashes { gap: Delay, downtime: Delay } where gap.shortest > 0s
 pub type Action =
   | request(Filing)
   | renew(TicketId)
+  | cancel(TicketId)
   | crash(Node)
   | restart(Node)
   | set_network(Conditions)
@@ -53,13 +54,16 @@ spec fn keeps_every_owner(steps: [Step]) -> Bool {
   }
 }
 
-// Returns each ticket's latest request, in the order that the tickets were opened.
+// Returns each ticket's latest request, in the order that the tickets were opened. Those that are
+// cancelled are left out.
 pub fn Scenario.latest_requests(self) -> List<Filing> {
-  var latest = Map<TicketId, Filing>()
+  var latest = Map<TicketId, Filing>(), cancelled = Set<TicketId>()
   for step in @steps {
     if step.action is :request(filing) { latest[filing.ticket] = filing }
+    if step.action is :cancel(id) { cancelled.add(id) }
   }
 
+  latest.retain((id, _) => not cancelled.has(id))
   latest.values()
 }
 
@@ -85,6 +89,7 @@ data Mistake { message: Text }
 type Draft {
   utilities: Map<OwnerName, Utility> = Map(),
   listed: Map<TicketId, Owners> = Map(),
+  cancelled: Set<TicketId> = Set(),
   validity: Duration? = none,
   steps: List<Step> = [],
 }
@@ -108,11 +113,12 @@ spec fn has_declared_line(utilities: [Utility], words: [Str]) -> Bool {
 spec fn is_step(line: Str) -> Bool { words_of(line) is ["at", ..] }
 
 // Whether the step is a request just if these words open or redraw a ticket, and is then for their
-// ticket and corners, and for every owner that they name. Likewise for a renewal.
+// ticket and corners, and for every owner that they name. Likewise for renewing and cancelling.
 spec fn is_request_as_written(step: Step, words: [Str]) -> Bool {
   if words is ["at", _, "renew", id] { return step.action == :renew(id) }
+  if words is ["at", _, "cancel", id] { return step.action == :cancel(id) }
   ["at", _, "open" | "redraw", id, a, b, ..] =
-    words else return step.action is not :request(_) | :renew(_)
+    words else return step.action is not :request(_) | :renew(_) | :cancel(_)
   step.action is :request(filing)
     and filing.ticket == id
     and parse_point(a) returns corner
@@ -133,7 +139,7 @@ pub fn parse(text: Str) -> Scenario {
     every line in text.lines() { has_declared_line(result.utilities, words_of(line)) }
   }
 
-  // No opening, redraw or renewal is lost, made up or put out of order.
+  // No opening, redraw, renewal or cancellation is lost, made up or put out of order.
   claim if succeeds { are_requests_as_written(result.steps, text.lines()) }
 
   var draft = Draft {}
@@ -217,6 +223,7 @@ fn Draft.add(edit self, words: [Str]) {
 
       action = @parse_action(words[2..])
       if action is :request(filing) { @listed[filing.ticket] = filing.owners }
+      if action is :cancel(id) { @cancelled.add(id) }
       @steps.push(Step { at, action })
     }
     else =>
@@ -243,6 +250,7 @@ fn Draft.set_validity(edit self, word: Str) {
 fn Draft.parse_action(self, words: [Str]) -> Action {
   match words {
     ["open", id, a, b, ..] => {
+      @check_not_cancelled(id)
       if @listed.has(id) { fail Mistake { message: "{id} is already open" } }
       :request(@parse_filing(id, a, b, words[4..]))
     }
@@ -254,6 +262,10 @@ fn Draft.parse_action(self, words: [Str]) -> Action {
       @check_is_open(id)
       :renew(id)
     }
+    ["cancel", id] => {
+      @check_is_open(id)
+      :cancel(id)
+    }
     ["crash", node] => :crash(@known_node(node))
     ["restart", node] => :restart(@known_node(node))
     ["network", ..] => :set_network(parse_conditions(words[1..]))
@@ -262,17 +274,22 @@ fn Draft.parse_action(self, words: [Str]) -> Action {
     ["settle"] => :settle
     ["end"] => :end
     ["open" | "redraw", ..] => fail expected("{words[0]} TICKET X,Y X,Y OWNER...")
-    ["renew", ..] => fail expected("{words[0]} TICKET")
+    ["renew" | "cancel", ..] => fail expected("{words[0]} TICKET")
     ["crash" | "restart", ..] => fail expected("{words[0]} NODE")
     ["crashes", ..] => fail expected("crashes every TIME[..TIME] for TIME[..TIME]")
     else => fail expected(
-      "open, redraw, renew, crash, restart, crashes, network, link OWNER, settle or end"
+      "open, redraw, renew, cancel, crash, restart, crashes, network, link OWNER, settle or end"
     )
   }
 }
 
 fn Draft.check_is_open(self, id: Str) {
   if not @listed.has(id) { fail Mistake { message: "{id} hasn't been opened" } }
+  @check_not_cancelled(id)
+}
+
+fn Draft.check_not_cancelled(self, id: Str) {
+  if @cancelled.has(id) { fail Mistake { message: "{id} was cancelled" } }
 }
 
 // The names are added to any owners that the ticket already has.

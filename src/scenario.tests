@@ -54,6 +54,7 @@ test "a line that doesn't fit the earlier ones is refused" {
   expect complaint("at 1s open T1 0,0 1,1 gas") == "T1 is already open"
   expect complaint("at 1s redraw T2 0,0 1,1 gas") == "T2 hasn't been opened"
   expect complaint("at 1s renew T2") == "T2 hasn't been opened"
+  expect complaint("at 1s cancel T2") == "T2 hasn't been opened"
   expect complaint("at 1s open T2 0,0 1,1") == "a ticket has to list at least one owner"
   expect complaint("at 1s open T2 0,0 1,1 gas gas") == "gas is listed twice"
   expect complaint("at 1s redraw T1 0,0 1,1 gas gas") == "gas is listed twice"
@@ -77,6 +78,7 @@ test "a malformed or out-of-range value is refused" {
   expect complaint("at 1s crashes every 0s..1s for 1s").starts_with("expected at least 1ms")
   expect complaint("at 1s open T2 0,0") == "expected open TICKET X,Y X,Y OWNER..."
   expect complaint("at 1s renew T1 gas") == "expected renew TICKET"
+  expect complaint("at 1s cancel") == "expected cancel TICKET"
   expect complaint("at 1s").starts_with("expected open, redraw")
   expect complaint("owner g@s").starts_with("expected a name")
   expect complaint("dig").starts_with("expected owner NAME")

@@ -49,10 +49,18 @@ pub data Outcome {
   left_down: Set<Node>,  // The nodes that are down by a `crash` step, and not just by chance.
 }
 
+// This leaves out cancelled tickets, and is false if there are no others.
 pub fn Outcome.is_all_cleared(self) -> Bool {
-  claim result == every id, _ in @cluster.requests { @cluster.is_cleared(id, @time_limit) }
+  claim result
+    == ((any id, _ in @cluster.requests { not @cluster.cancelled.has(id) })
+      and every id, _ in @cluster.requests {
+        @cluster.cancelled.has(id) or @cluster.is_cleared(id, @time_limit)
+      })
 
-  @cluster.requests.all((id, _) => @cluster.is_cleared(id, @time_limit))
+  @cluster.requests.any((id, _) => not @cluster.cancelled.has(id))
+    and @cluster.requests.all(
+      (id, _) => @cluster.cancelled.has(id) or @cluster.is_cleared(id, @time_limit)
+    )
 }
 
 // Shows each event to `observe` as it happens. The same scenario and seed always give the same run.
@@ -105,7 +113,7 @@ fn longest_hold_up(action: Action) -> Duration {
   match action {
     :set_network(conditions) | :set_link(_, conditions) => conditions.delay.longest
     :set_crashes(crashes) => crashes.downtime.longest
-    :request(_) | :renew(_) | :crash(_) | :restart(_) | :settle | :end => 0s
+    :request(_) | :renew(_) | :cancel(_) | :crash(_) | :restart(_) | :settle | :end => 0s
   }
 }
 
@@ -148,6 +156,7 @@ fn Simulation.take_step(edit self, action: Action, edit events: List<Event>) {
   match action {
     :request(filing) => @cluster.request(filing, @now, edit events)
     :renew(id) => @cluster.renew(id, @now, edit events)
+    :cancel(id) => @cluster.cancel(id, @now, edit events)
     :crash(node) => {
       _ = @recoveries.swap_remove(node)
       @cluster.crash(node, edit events)

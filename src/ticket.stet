@@ -25,8 +25,9 @@ pub type Ticket {
   pub readonly owners: Owners,
   pub readonly expiry: Expiry,
   pub readonly answers: List<Answer>,
-  // The latest revision to clear since the boundary was drawn. It may have expired.
+  // The latest revision to clear since the boundary was drawn. The cluster says if it still stands.
   pub readonly clearance: Clearance? = none,
+  pub readonly is_cancelled: Bool = false,
 }
   // A ticket only ever holds answers to its current revision, from the owners that it lists.
   claim every answer in @answers { answer.notice == @notice and @owners.has(answer.owner) }
@@ -44,7 +45,7 @@ pub type Ticket {
 Ticket is Equal
 
 // Why an answer doesn't count.
-pub type Refusal = not_current | expired | not_listed | repeated
+pub type Refusal = not_current | cancelled | expired | not_listed | repeated
 
 pub fn Ticket.open(id: TicketId, boundary: Boundary, owners: Owners, expiry: Expiry) -> Ticket {
   claim result.notice == Notice { ticket: id, revision: 1, boundary } and result.owners == owners
@@ -70,6 +71,8 @@ pub fn Ticket.renewed(self, expiry: Expiry) -> Ticket {
   Ticket { ..@redrawn(@notice.boundary, @owners, expiry), clearance: @clearance }
 }
 
+pub fn Ticket.cancel(edit self) { @is_cancelled = true }
+
 pub fn Ticket.has_heard(self, owner: OwnerName) -> Bool {
   @answers.any(answer => answer.owner == owner)
 }
@@ -82,7 +85,7 @@ pub fn Ticket.awaited(self) -> List<OwnerName> {
   @owners.filter(owner => not @has_heard(owner))
 }
 
-// Whether the current revision has cleared, even if it has since expired.
+// Whether the current revision has cleared, even if it has since expired or been cancelled.
 pub fn Ticket.is_cleared(self) -> Bool {
   claim result == have_all_answered(@owners, @notice, @answers)
 
@@ -90,7 +93,9 @@ pub fn Ticket.is_cleared(self) -> Bool {
 }
 
 // Whether the current revision may still be asked about and answered.
-pub fn Ticket.is_live(self, now: Time) -> Bool { not has_passed(@expiry, now) }
+pub fn Ticket.is_live(self, now: Time) -> Bool {
+  not @is_cancelled and not has_passed(@expiry, now)
+}
 
 // Counts the answer, or returns why it doesn't count.
 pub fn Ticket.record(edit self, answer: Answer, now: Time) -> Refusal? {
@@ -103,6 +108,7 @@ pub fn Ticket.record(edit self, answer: Answer, now: Time) -> Refusal? {
       and not (old self).has_heard(answer.owner))
   claim @answers == if result is none { old @answers + [answer] } else { old @answers }
   claim @notice == old @notice and @owners == old @owners and @expiry == old @expiry
+  claim @is_cancelled == old @is_cancelled
 
   // Only the last answer replaces the clearance.
   claim @clearance == old @clearance or (result is none and @is_cleared())
@@ -111,6 +117,7 @@ pub fn Ticket.record(edit self, answer: Answer, now: Time) -> Refusal? {
   claim if answer.notice.revision < @notice.revision { self == old self }
 
   if answer.notice != @notice { return :not_current }
+  if @is_cancelled { return :cancelled }
   if has_passed(@expiry, now) { return :expired }
   if not @owners.has(answer.owner) { return :not_listed }
   if @has_heard(answer.owner) { return :repeated }

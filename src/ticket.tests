@@ -37,6 +37,15 @@ test "an answer about a future revision or another boundary doesn't count" {
   expect ticket.record(answer_of("gas", 1, street, :free), 0s) == :not_current
 }
 
+test "a cancelled ticket counts no answer, and says so unless the answer is late" {
+  var ticket = Ticket.open("T1", garden, ["gas", "water"], 5s)
+  expect ticket.record(answer_of("gas", 1, garden, :free), 0s) is none
+  ticket.cancel()
+  expect ticket.record(answer_of(each("gas", "water"), 1, garden, :free), each(1s, 5s))
+    == :cancelled
+  expect ticket.record(answer_of("water", 2, garden, :free), 1s) == :not_current
+}
+
 test "no answer counts from the instant that its revision expires" {
   var ticket = Ticket.open("T1", garden, ["gas", "water"], 5s)
   expect ticket.record(answer_of("gas", 1, garden, :free), 4999ms) is none
