@@ -1,0 +1,237 @@
+// Plays stormy runs in which tickets expire and are renewed, redrawn and cancelled. A plain model
+// remembers every request and counted answer, and says from those what the excavator has to see.
+import random { Rng }
+import ./collector { Filing }
+import ./events { Event }
+import ./messages { Answer, Notice, TicketId, Time }
+import ./report { clock }
+import ./scenario
+import ./simulation
+import ./ticket { Refusal }
+
+data Round {
+  notice: Notice,
+  filing: Filing,
+  is_renewal: Bool,
+  expires_at: Time,
+  ended: Notice?,  // The clearance that this request ended.
+  counted: List<Answer> = [],
+}
+
+fn Round.missing(self) -> List<Text> {
+  @filing.owners.filter(name => not @counted.any(answer => answer.owner == name))
+}
+
+data Dig {
+  rounds: List<Round> = [],
+  rounds_filed: Int = 0,
+  is_cancelled: Bool = false,
+  is_cancellation_filed: Bool = false,
+  ended_by_cancelling: Notice? = none,
+}
+
+fn Dig.latest(self) -> Round { @rounds[@rounds.size - 1] }
+
+fn Dig.standing(self, now: Time) -> Round? {
+  if @is_cancelled { return none }
+  round = try @rounds.last_where(round => round.missing().is_empty() or not round.is_renewal)
+  if round.missing().is_empty() and now < round.expires_at { round } else { none }
+}
+
+fn Dig.refusal(self, notice: Notice, owner: Str, now: Time) -> Refusal? {
+  round = @rounds[notice.revision - 1]
+  if notice.revision != @rounds_filed { return :not_current }
+  if @is_cancellation_filed { return :cancelled }
+  if now >= round.expires_at { return :expired }
+  if round.missing().has(owner) { none } else { :repeated }
+}
+
+fn Dig.withdrawal(self, ended: Notice?, now: Time) -> Event? {
+  notice = try ended
+  if now < @rounds[notice.revision - 1].expires_at { :withdrawn(notice) } else { none }
+}
+
+data Model {
+  validity: Duration,
+  digs: Map<TicketId, Dig> = Map(),
+  unexpired: List<Round> = [],
+  found_at: Map<Answer, Time> = Map(),
+  log: List<(Time, Event)> = [],
+}
+
+fn Model.request(edit self, filing: Filing, now: Time, is_renewal: Bool) {
+  edit dig = @digs.get_or_insert(filing.ticket, Dig {})
+  round = Round {
+    notice: Notice {
+      ticket: filing.ticket,
+      revision: dig.rounds.size + 1,
+      boundary: filing.boundary,
+    },
+    filing,
+    is_renewal,
+    expires_at: now + @validity,
+    ended: if is_renewal { none } else { dig.standing(now)?.notice },
+  }
+
+  dig.rounds.push(round)
+  @unexpired.push(round)
+}
+
+fn Model.expire_up_to(edit self, now: Time) {
+  while @unexpired.first() is some(next) and next.expires_at <= now {
+    Round { notice, expires_at, .. } = @unexpired.remove(0)
+    dig = @digs[notice.ticket]
+    if dig.standing(expires_at - 1ms)?.notice == notice
+        or (dig.latest().notice == notice and not dig.is_cancelled) {
+      @log.push((expires_at, :expired(notice)))
+    }
+  }
+}
+
+// Copies the event to the model's log, where the expiries and withdrawals are the model's own.
+fn Model.follow(edit self, now: Time, event: Event) {
+  @expire_up_to(now)
+  var withdrawal: Event? = none
+  match event {
+    :expired(_) | :withdrawn(_) => return
+    :requested(filing) => @request(filing, now, is_renewal: false)
+    :renewal_requested(id) => @request(@digs[id].latest().filing, now, is_renewal: true)
+    :cancellation_requested(id) => {
+      edit dig = @digs[id]
+      dig.ended_by_cancelling = dig.standing(now)?.notice
+      dig.is_cancelled = true
+    }
+    :filed(notice, owners) => {
+      edit dig = @digs[notice.ticket]
+      round = dig.rounds[dig.rounds_filed]
+      expect notice == round.notice and owners == round.filing.owners
+      withdrawal = dig.withdrawal(round.ended, now)
+      dig.rounds_filed += 1
+    }
+    :cancelled(id) => {
+      edit dig = @digs[id]
+      expect dig.rounds_filed == dig.rounds.size and not dig.is_cancellation_filed
+      withdrawal = dig.withdrawal(dig.ended_by_cancelling, now)
+      dig.is_cancellation_filed = true
+    }
+    :sent(_, :notice(owner, notice)) =>
+      expect @digs[notice.ticket].refusal(notice, owner, now) is none
+    :answered(answer) => @found_at[answer] = now
+    :counted(answer) => {
+      edit dig = @digs[answer.notice.ticket]
+      expect dig.refusal(answer.notice, answer.owner, now) is none
+      dig.rounds[answer.notice.revision - 1].counted.push(answer)
+    }
+    :refused(answer, reason) =>
+      expect @digs[answer.notice.ticket].refusal(answer.notice, answer.owner, now) == reason
+    else => {}
+  }
+
+  if withdrawal is some(first) { @log.push((now, first)) }
+  @log.push((now, event))
+}
+
+// Other tests cover the words after "waiting for" and "not filed".
+fn Model.check_status(self, id: TicketId, line: Str, now: Time) {
+  dig = @digs[id]
+  latest = dig.latest()
+  revision = (dig.standing(now) else latest).notice.revision
+  heading = "{id} r{revision} (0,0 to {latest.filing.boundary.east},10)"
+  pending = if dig.rounds_filed == dig.rounds.size { "waiting for" } else { "not filed" }
+  if dig.is_cancelled {
+    expect line == "{heading} CANCELLED"
+  } else if dig.standing(now) is some(round) {
+    expect round.counted.all(answer => now - @found_at[answer] < @validity)
+    findings = round.counted.map(answer => "{answer.owner} {answer.finding.name}").sorted()
+    cleared = "{heading} CLEARED: {findings.join(", ")}; valid until {clock(round.expires_at)}"
+    if round == latest {
+      expect line == cleared
+    } else {
+      expect line.starts_with("{cleared}; renewal r{dig.rounds.size}: {pending}")
+    }
+  } else if latest.expires_at <= now {
+    var expired = "{heading} NOT CLEARED: expired at {clock(latest.expires_at)}"
+    if not latest.missing().is_empty() {
+      expired.add("; no answer from {latest.missing().join(", ")}")
+    }
+
+    expect line == expired
+  } else {
+    expect line.starts_with("{heading} NOT CLEARED: {pending}")
+  }
+}
+
+const nodes: List<Text> = ["collector", "gas", "water"]
+
+// Returns the steps, and the time of the last. All times are whole seconds, so that ties are
+// common.
+fn storm(edit rng: Rng) -> (Text, Time) {
+  var text = "at 0s network drop {rng.below(30)}% repeat 30% delay {rng.below(3)}s\n"
+  var now = 0s, open = List<Text>()
+  for step in 0..rng.between(1, 40) {
+    now += rng.below(6) * 1s
+    id = copy rng.choice(open)
+    node = if rng.below(2) == 0 { "collector" } else { nodes[rng.below(nodes.size)] }
+    corners = if rng.below(2) == 0 { "0,0 10,10" } else { "0,0 30,10" }
+    action = match (rng.below(14), id) {
+      (0..=3, some(ticket)) => "renew {ticket}"
+      (4..=5, some(ticket)) => "redraw {ticket} {corners} water"
+      (6, some(ticket)) => {
+        open.retain(other => other != ticket)
+        "cancel {ticket}"
+      }
+      (7..=8, _) => "crash {node}"
+      (9..=12, _) => "restart {node}"
+      else => {
+        open.push("T{step}")
+        "open T{step} {corners} gas"
+      }
+    }
+
+    text.add("at {now} {action}\n")
+  }
+
+  (text, now)
+}
+
+// Plays the steps, checks the run against the model, and returns that.
+fn play(steps: Str, validity: Duration, end: Time, seed: Int) -> Model {
+  owners = "owner gas marking 2s\nline gas 20,-50 20,50\nowner water"
+  played = scenario.parse("valid {validity}\n{owners}\n{steps}at {end} end")
+  var model = Model { validity }, log = List<(Time, Event)>()
+  outcome = simulation.run(played, seed, (at, event) => log.push((at, event)))
+  for (at, event) in log { model.follow(at, event) }
+  model.expire_up_to(end)
+
+  expect outcome.breaches.is_empty()
+  expect log == model.log
+  for id, _ in model.digs {
+    model.check_status(id, report.status_line(played, outcome, id), end)
+  }
+
+  wanted = model.digs.values().filter(dig => not dig.is_cancelled)
+  expect outcome.is_all_cleared()
+    == (not wanted.is_empty() and wanted.all(dig => dig.standing(end) is not none))
+  model
+}
+
+test "in a storm, the trace and the statuses are the model's" (seed: u32) {
+  var rng = random.new(seed)
+  (steps, last_step) = storm(edit rng)
+  _ = play(steps, rng.between(1, 40) * 1s, last_step + rng.below(15) * 1s, seed)
+}
+
+test "after a storm, a latest request clears in time, unless it expires or is cancelled" (
+  seed: u32,
+) {
+  var rng = random.new(seed)
+  var (steps, settled_at) = storm(edit rng)
+  steps.add("at {settled_at} settle\n")
+  for node in nodes { steps.add("at {settled_at} restart {node}\n") }
+
+  end = settled_at + 30s + 2s + 20ms
+  for _, dig in play(steps, rng.between(30, 200) * 1s, end, seed).digs {
+    expect dig.is_cancellation_filed == dig.is_cancelled
+    expect dig.is_cancelled or dig.latest().expires_at <= end or dig.latest().missing().is_empty()
+  }
+}
