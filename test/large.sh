@@ -45,3 +45,25 @@ grep -q ' marked; WARNING: unlisted owners have lines here: o999$' out
 printf 'owner gas\nat 0s crash gas\nat 0s open T1 0,0 1,1 gas\nat 365d restart gas\n' > year
 "$PROGRAM" run year --quiet > out
 grep -q 'CLEARED: gas free' out
+
+# Of 30,000 tickets, a third are renewed in time, a third are cancelled and a third expire.
+awk 'BEGIN {
+  print "valid 1m\nowner gas"
+  for (t = 0; t < 30000; t++) print "at 0s open t" t, "0,0 1,1 gas"
+  for (t = 0; t < 20000; t++) print "at 50s", (t % 2 ? "renew" : "cancel"), "t" t
+  print "at 90s end"
+}' > thirds
+code=0
+"$PROGRAM" run thirds --quiet > out || code=$?
+[ "$code" -eq 1 ]
+for ending in 'valid until 110.000s' 'CANCELLED' 'expired at 60.000s'; do
+  [ "$(grep -c "$ending\$" out)" -eq 10000 ]
+done
+
+# 100,000 renewals expire while they wait for the collector, and one more then clears.
+awk 'BEGIN {
+  print "valid 1d\nowner gas\nat 0s open T1 0,0 1,1 gas\nat 1s crash collector"
+  for (r = 0; r < 100000; r++) print "at 2s renew T1"
+  print "at 2d renew T1\nat 2d restart collector"
+}' | "$PROGRAM" run - --quiet > out
+grep -qxF 'T1 r100002 (0,0 to 1,1) CLEARED: gas free; valid until 259200.000s' out
