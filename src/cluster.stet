@@ -35,6 +35,14 @@ pub spec fn renewals_change_nothing(made: [Request]) -> Bool {
   }
 }
 
+proof fn renewals_keep_the_filing(made: [Request], from: Int, to: Int) {
+  require renewals_change_nothing(made) and is_only_renewed(made, from, to)
+  require 1 <= from <= to <= made.size
+  claim made[to - 1].filing == made[from - 1].filing
+
+  if from < to { renewals_keep_the_filing(made, from, to - 1) }
+}
+
 pub type Cluster {
   pub readonly collector: CollectorHost,
   pub readonly owners: Map<OwnerName, OwnerHost>,
@@ -196,6 +204,16 @@ pub spec fn Cluster.is_current(self, notice: Notice) -> Bool {
   @collector.disk.get(notice.ticket)?.notice == notice
 }
 
+// Whether no owner has answered this revision, or begun to mark for it. That's so when it's
+// requested, so no answer is older than its revision.
+pub spec fn Cluster.is_unseen(self, id: TicketId, revision: Int) -> Bool {
+  every _, host in @owners {
+    (every answer in host.disk {
+      answer.notice.ticket != id or answer.notice.revision < revision
+    }) and if host.memory?.jobs.get(id) is some(job) { job.notice.revision < revision }
+  }
+}
+
 spec fn Cluster.is_genuine(self, message: Message) -> Bool {
   match message {
     :notice(_, notice) => has_reached(@collector.disk, notice)
@@ -273,6 +291,11 @@ pub fn Cluster.clearance(self, id: TicketId, now: Time) -> read Clearance? {
   }
 
   held = try @last_clearance(id)
+  proof renewals_keep_the_filing(
+    @requests[id],
+    @collector.disk[id].notice.revision,
+    @requests[id].size,
+  )
   if has_passed(held.expiry, now) { none } else { held }
 }
 
@@ -297,6 +320,8 @@ pub fn Cluster.request(edit self, filing: Filing, now: Time, edit events: List<E
 
   // Any earlier clearance is gone at once, even if the collector is down.
   claim every at: Time { not @is_cleared(filing.ticket, at) }
+
+  claim @is_unseen(filing.ticket, @requests[filing.ticket].size)
 
   // A collector that's up sends the new revision out at once.
   claim if @collector.is_up() { @has_asked(filing.ticket, now, events) }
@@ -323,6 +348,7 @@ pub fn Cluster.renew(edit self, id: TicketId, now: Time, edit events: List<Event
   // The clearance that the excavator has is neither shortened nor lengthened.
   claim every at: Time { @clearance(id, at) == (old self).clearance(id, at) }
 
+  claim @is_unseen(id, @requests[id].size)
   claim if @collector.is_up() { @has_asked(id, now, events) }
 
   events.push(:renewal_requested(id))
@@ -355,6 +381,9 @@ fn Cluster.submit(
   edit events: List<Event>,
   is_renewal: Bool,
 ) {
+  proved require not @cancelled.has(filing.ticket)
+  proved require not is_renewal or @requests.get(filing.ticket)?.last()?.filing == filing
+
   expiry = @validity.map(span => now + span)
   @requests.get_or_insert(filing.ticket, []).push(Request { filing, expiry, is_renewal })
   if expiry is some(due) {

@@ -72,6 +72,8 @@ pub fn run<E>(scenario: Scenario, seed: Int, observe: fn(Time, Event) fails E) -
     }
   }
 
+  claim if succeeds { result.cluster.validity == scenario.validity }
+
   // The audit's verdict is the run's.
   claim if succeeds {
     last Audit.finish returned breaches and result.breaches == breaches

@@ -121,8 +121,10 @@ pub fn Ticket.record(edit self, answer: Answer, now: Time) -> Refusal? {
   if has_passed(@expiry, now) { return :expired }
   if not @owners.has(answer.owner) { return :not_listed }
   if @has_heard(answer.owner) { return :repeated }
+
+  is_last = @owners.all(owner => owner == answer.owner or @has_heard(owner))
   @answers.push(answer)
-  if @owners.all(owner => @has_heard(owner)) {
+  if is_last {
     @clearance = Clearance { notice: @notice, expiry: @expiry, answers: @answers }
   }
 
