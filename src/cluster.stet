@@ -141,6 +141,18 @@ pub type Cluster {
   }
   claim every method except [request, renew, submit] { identical(@requests, old @requests) }
 
+  // Until the excavator redraws or cancels, a clearance only gives way to a later revision's.
+  claim every method {
+    every id: TicketId {
+      if (old self).last_clearance(id) is some(before)
+          and not @cancelled.has(id)
+          and is_only_renewed(@requests[id], before.notice.revision, @requests[id].size) {
+        @last_clearance(id) is some(after)
+          and (after == before or after.notice.revision > before.notice.revision)
+      }
+    }
+  }
+
   // Only a crash takes a node down.
   claim every method except [crash] {
     (@collector.is_up() or not (old @collector).is_up())
@@ -589,14 +601,6 @@ pub fn Cluster.deliver(edit self, packet: PacketId, now: Time, edit events: List
   // Nothing more is ever counted toward an expired revision or a cancelled ticket.
   claim every id, ticket in old @collector.disk {
     ticket.is_live(now) or @collector.disk.get(id) == ticket
-  }
-
-  // A clearance only gives way to a later revision's.
-  claim every id: TicketId {
-    if (old self).last_clearance(id) is some(before) {
-      @last_clearance(id) is some(after)
-        and (after == before or after.notice.revision > before.notice.revision)
-    }
   }
 
   claim if message is :notice(_, _) { identical(@collector, old @collector) }

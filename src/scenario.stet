@@ -110,6 +110,12 @@ spec fn has_declared_line(utilities: [Utility], words: [Str]) -> Bool {
   }
 }
 
+// If these words give the valid time, whether it's this one.
+spec fn has_declared_validity(validity: Duration?, words: [Str]) -> Bool {
+  ["valid", word] = words else return true
+  parse_time(word) returns written and validity == written
+}
+
 spec fn is_step(line: Str) -> Bool { words_of(line) is ["at", ..] }
 
 // Whether the step is a request just if these words open or redraw a ticket, and is then for their
@@ -141,6 +147,11 @@ pub fn parse(text: Str) -> Scenario {
 
   // No opening, redraw, renewal or cancellation is lost, made up or put out of order.
   claim if succeeds { are_requests_as_written(result.steps, text.lines()) }
+
+  // The valid time is the one that's written, wherever that is.
+  claim if succeeds {
+    every line in text.lines() { has_declared_validity(result.validity, words_of(line)) }
+  }
 
   var draft = Draft {}
   for index, line in text.lines() {
@@ -194,6 +205,9 @@ fn Draft.add(edit self, words: [Str]) {
     @utilities[owner].lines
       == (old @utilities)[owner].lines + [Line { from: parse_point(from), to: parse_point(to) }]
   }
+
+  claim (old @validity) is none or @validity == old @validity
+  claim if succeeds { has_declared_validity(@validity, words) }
 
   claim if succeeds {
     if words is ["at", ..] {

@@ -94,6 +94,8 @@ pub fn Ticket.is_cleared(self) -> Bool {
 
 // Whether the current revision may still be asked about and answered.
 pub fn Ticket.is_live(self, now: Time) -> Bool {
+  claim result == (not @is_cancelled and if @expiry is some(end) { now < end })
+
   not @is_cancelled and not has_passed(@expiry, now)
 }
 
