@@ -499,7 +499,6 @@ pub fn Cluster.remind(edit self, id: TicketId, now: Time, edit events: List<Even
 
   mailing = @collector.remind(id, now) else return
   for index, name in mailing.owners {
-    invariant @only_adds_to(old self, events, old events)
     invariant every done in mailing.owners[..index] {
       @has_sent(:notice(done, mailing.notice), events)
     }
