@@ -7,19 +7,26 @@ Simulated nodes collect utility owners' answers to excavation tickets, over a ne
     tmp/main run scenarios/storm.txt --seed 7 --quiet  # just the status
     tmp/main sweep scenarios/storm.txt --seeds 1000    # totals for seeds 1 to 1000
 
-A file named `-` is standard input. The same scenario and seed always give the same run. The exit code is 0 if every ticket cleared, 1 if some didn't, 2 for bad input or a scenario that opens no ticket, 3 if output was lost, and 4 if the run broke a rule, which would be a bug. A closed pipe ends it with 141.
+A file named `-` is standard input. The same scenario and seed always give the same run. The exit code is 0 if every ticket that isn't cancelled is CLEARED, 1 if some aren't or all are cancelled, 2 for bad input or a scenario that opens no ticket, 3 if output was lost, and 4 if the run broke a rule, which would be a bug. A closed pipe ends it with 141.
 
-If owners that a ticket doesn't list have lines that touch its latest boundary, its status line ends with a warning, and so does a sweep. The verdict and the exit code stay the same, so read the whole line before you dig.
+Statuses are as at the run's limit. Without an `end` step that's at least 5 minutes after the last step, by when a short `valid` time has run out.
+
+    T1 r1 (0,0 to 9,9) CLEARED: gas marked; valid until 60.000s
+    T2 r1 (0,0 to 9,9) CLEARED: gas marked; valid until 60.000s; renewal r3: waiting for gas (down)
+    T3 r2 (0,0 to 9,9) NOT CLEARED: expired at 45.000s; no answer from water, gas
+    T4 r1 (0,0 to 9,9) CANCELLED
+
+If owners that a ticket doesn't list have lines that touch its latest boundary, its status line ends with a warning, and so does a sweep, unless it's cancelled. The verdict and the exit code stay the same, so read the whole line before you dig.
 
     T1 r1 (0,0 to 30,10) CLEARED: water free; WARNING: unlisted owners have lines here: power, gas
 
-A NOT CLEARED line adds `; the run was cut off at 305.000s`, with the run's own time limit, if the ticket may only have needed longer. It doesn't if a `crash` step has left down the collector or an owner that the ticket is waiting for.
+A NOT CLEARED line or a pending renewal adds `; the run was cut off at 305.000s`, with the run's own time limit, if the ticket may only have needed longer. It doesn't if it has expired, or if a `crash` step has left down the collector or an owner that the ticket is waiting for.
 
 ## The nodes
-- **The collector** (src/collector.stet, src/ticket.stet) gives each redraw the next revision, with no answers. It asks the owners who haven't answered, and asks again after 1s, 2s, 4s and so on up to every 30s, without ever giving up. It saves each ticket and counted answer. After a crash it reads them back, and asks again at once.
+- **The collector** (src/collector.stet, src/ticket.stet) gives each redraw or renewal the next revision, with no answers. It asks the owners who haven't answered, and asks again after 1s, 2s, 4s and so on up to every 30s, until the revision expires or the ticket is cancelled. It saves each ticket, counted answer, clearance and cancellation. After a crash it reads them back, and asks again at once.
 - **An owner** (src/owner.stet) answers *free* at once if none of its lines touch the boundary. Otherwise it marks them, which takes time, and answers *marked*. It saves each answer before sending it, and repeats it when asked again. A crash loses any unfinished marking.
 
-An answer names the ticket, the revision and the boundary, and counts only if all three are current. src/hosts.stet gives the nodes their disks, src/cluster.stet joins them, and src/simulation.stet decides what happens when.
+An answer names the ticket, the revision and the boundary, and counts only if all three are current, the revision hasn't expired and the ticket isn't cancelled. src/hosts.stet gives the nodes their disks, src/cluster.stet joins them, and src/simulation.stet decides what happens when.
 
 ## Scenarios
     owner gas marking 4s    # a comment
@@ -58,32 +65,38 @@ A TIME is like `250ms`, `1.5s` or `1h30m`, in whole milliseconds up to `365d`. A
 The numbers are those of the rules in NOTES.md. A proof covers the calls that return, so it doesn't rule out a panic. Splitting the file into lines, words and comments is only tested, and the proofs and the audit all start from those words.
 
 **Proved of the nodes,** for any order of requests, deliveries, drops, repeats, crashes and restarts, and any number of owners and tickets:
-1. A ticket is cleared only if every owner in the excavator's latest request has really answered that revision and that boundary.
-2. A redraw ends the clearance at once, even while the collector is down.
+1. A ticket is cleared only if every owner in the excavator's latest request has really answered the cleared revision. That has the latest boundary, and only renewals have followed it.
+2. A redraw or a cancellation ends the clearance at once, even while the collector is down.
 3. An answer to an older revision is never counted, and changes no ticket.
 4. An owner never answers *free* for a boundary that holds any point of one of its lines. It has every line that the scenario declares for it, and never loses one.
 5. No request is lost, even one that's waiting for the collector. The collector's disk always matches its memory. No saved ticket is lost or goes back a revision, and only a newer revision removes a counted answer. A crash or a restart neither ends a clearance nor brings one back.
-6. No ticket can get stuck. From whatever state the faults leave, it clears if the collector and its owners come back up, and each owner in turn gets one undisturbed exchange, with its timers going off (src/progress.stet). A restarted collector files every waiting request, and asks again about every ticket that hasn't cleared. Each time that it asks, it calls for a timer at most 30s ahead.
+6. No ticket can get stuck. From whatever state the faults leave, an uncancelled ticket's latest revision clears if the collector and its owners come back up, and each owner in turn gets one undisturbed exchange, with its timers going off, unless it has expired by then (src/progress.stet). A restarted collector files every waiting request, and asks again about every latest revision that hasn't cleared, expired or been cancelled. Each time that it asks, it calls for a timer at most 30s ahead.
+
+Rules 9 to 11 are proved of the nodes too, for whatever times they're told. The clock that tells them is only tested.
+- No owner has answered a revision, or begun to mark for it, before it's requested. It expires the `valid` time after that request, and its clearance doesn't stand from then on (rule 9).
+- Renewing leaves the clearance, and when that expires, exactly as they were. Nothing ends a clearance but its own expiry, a later revision clearing, a redraw or a cancellation (rule 10).
+- A cancellation is never undone, and a cancelled ticket is never cleared. The collector neither asks about an expired revision or a cancelled ticket, nor counts their answers (rule 11).
 
 **Proved of what goes in and comes out:**
-- Each `open` and `redraw` is read in order, with its ticket, its corners and every owner that it names.
+- Each `open` and `redraw` is read in order, with its ticket, its corners and every owner that it names. So is each `renew` and `cancel`, with its ticket. A `valid` time that's written reaches the nodes.
 - A redraw's request lists every owner that any earlier request for that ticket did. With rule 1, that gives rule 7, so long as the requests reach the nodes as they were read, which the audit checks.
-- `run` makes a status line for every ticket, and passes it on to be printed. The line names the latest request, and says CLEARED if that has cleared, and otherwise NOT CLEARED.
-- The line ends with a WARNING if an owner that the request doesn't list has a line that touches its boundary (rule 8).
-- Once the command line is accepted, the exit code is 0 only if the scenario opens a ticket and was played, and every run cleared every ticket and broke no rule.
+- `run` makes a status line for every ticket, and passes it on to be printed. If a clearance stands at the limit, the line names its revision and says CLEARED. Otherwise it names the latest request, and says CANCELLED if the ticket is, or else NOT CLEARED.
+- Unless the ticket is cancelled, the line ends with a WARNING if an owner that the request doesn't list has a line that touches its boundary (rule 8).
+- Once the command line is accepted, the exit code is 0 only if the scenario opens a ticket and was played, and every run broke no rule and ended with a standing clearance for every uncancelled ticket, of which there's at least one.
 - The audit is shown each event that a step of the run gives, and its verdict is the run's.
 - `run` plays the seed that it's given, and a sweep plays every seed from 1 to N. Its totals leave out no breach and no run that left a ticket waiting.
 
 **Checked on every run,** by src/audit.stet, which keeps its own books and has its own geometry:
 - The requests that reach the nodes are the scenario's, all of them and in order. So an audit that's shown nothing fails.
 - Each finding, *free* or *marked*, is true of the scenario's lines.
-- Each counted answer and announced clearance is for the latest request, and the status at the end is the one that was last announced.
+- Each counted answer and announced clearance is for the latest request, and the clearance at the end is the one that was last announced, unless that has expired or the ticket was since redrawn or cancelled.
+- Nothing is asked or counted after an expiry or a cancellation.
 - No clearance is announced until everyone who was ever listed on the ticket has answered that request.
-- No ticket is left waiting while its owners and the collector are up. This isn't checked if a `network`, `link` or `crashes` step has no `settle` after it.
+- No ticket or renewal is left waiting while its owners and the collector are up. This isn't checked if a `network`, `link` or `crashes` step has no `settle` after it, or if an `end` comes before the usual limit, or the revision expires by that limit.
 
 **Only tested:**
-- That the simulation does set off the timers and deliver the messages that rule 6 needs, and so how soon a ticket clears. In generated scenarios of up to 8 owners and 12 tickets, that has to be within 30s, one marking and one round trip of the network settling with its nodes up.
+- That the simulation does set off the timers and deliver the messages that rule 6 needs, and so how soon a ticket clears. In generated scenarios of up to 8 owners and 12 tickets, that has to be within 30s, one marking and one round trip of the network settling with its nodes up, unless it expires first.
 - That an owner answers *free* when its lines miss the boundary.
-- Reading the command line and the file, that a good scenario is accepted, the order of a ticket's owners, that it lists none who weren't named, and reading times and faults.
-- The simulated clock and faults, and that the audit knows a breach when it sees one.
-- The trace, the sweep's summary and warnings, the words of a status line after its verdict, including the names in a warning and whether the run was cut off, and writing any of them to standard output.
+- Reading the command line and the file, that a good scenario is accepted and a bad one refused, that nothing expires without `valid`, the order of a ticket's owners, that it lists none who weren't named, and reading times and faults.
+- The simulated clock and faults, the run's limit, and that the audit knows a breach when it sees one.
+- The trace, the sweep's summary and warnings, the words of a status line after its verdict, including the names in a warning and whether the run was cut off, and writing any of them to standard output. In generated runs, a plain model (src/lifetime.tests) checks the statuses, each EXPIRE and WITHDRAWS, and why an answer is ignored.
