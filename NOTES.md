@@ -1,7 +1,7 @@
 # Notes
 
 ## Open questions
-None.
+- Should a call ever count an answer that the network's copy wouldn't? The phone ticket says that the collector counts the owner's last saved answer at once. But that may be for a revision that has since been redrawn or renewed, or has expired, and counting it would break rules 3, 9 and 11. Those rules win, so it's ignored, with the usual line and reason.
 
 ## Rules that must always hold
 1. My ticket is cleared only when every owner that it lists has answered for the boundary that I'm about to dig.
@@ -15,6 +15,8 @@ None.
 9. I'm never told CLEARED on an answer that's older than the `valid` time.
 10. Renewing never shortens or lengthens the clearance that I already have.
 11. No expired revision or cancelled ticket is ever cleared again.
+12. A call only ever passes on an answer that the owner has really found and saved.
+13. An answer that's counted by phone is counted once, and survives a crash of the collector.
 
 ## Other rules
 - A request that's made while the collector is down waits with the excavator, and is filed the moment that the collector restarts, before it hears any answer. The collector takes the tickets in the order opened, and each one's requests in the order made. A waiting redraw or cancellation has already ended any clearance, and a waiting revision's time is already running.
@@ -27,7 +29,9 @@ None.
 - The trace shows an expiry only if that revision's clearance was standing, or it's the latest request of a ticket that isn't cancelled.
 - The collector traces WITHDRAWS just before it files the redraw or cancellation that ended a clearance, unless that has expired by then.
 - The collector files a waiting revision even if it has expired, but doesn't ask about it. Owners aren't told of an expiry or a cancellation, so they finish marking.
-- An ignored answer gets the first reason that fits: not the current revision, cancelled, expired, counted already. Only the first is a sweep's late answer.
+- An ignored answer gets the first reason that fits: not the current revision, cancelled, expired, counted already. Only the first is a sweep's late answer, whether it came by phone or over the network.
+- An owner that's phoned while it's marking a newer revision still reads out the last answer that it saved.
+- A `phone` step is refused for the first reason that fits: the ticket is unopened or cancelled, the owner is undeclared, the owner isn't listed yet.
 - Any step for a cancelled ticket is bad input, even `open`. So is any step that's written after `end`, even at the same time.
 - A sweep's latest clearance is the last that was announced, even if it later expired or was cancelled.
 - A crash falls between a node's steps, and never damages its disk. A crash within a step would look like a lost message, since a node saves before it sends.
