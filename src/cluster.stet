@@ -1,8 +1,8 @@
 // All of the nodes, and the messages in flight between them.
 //
-// Nothing here decides what happens next, or when. The caller may deliver, drop, repeat, crash and
-// restart in any order, and the claims on Cluster hold whatever it does. Each call adds what came
-// of it to `events`.
+// Nothing here decides what happens next, or when. The caller may deliver, drop, repeat, phone,
+// crash and restart in any order, and the claims on Cluster hold whatever it does. Each call adds
+// what came of it to `events`.
 part progress
 
 import ./collector { Filing, Request }
@@ -531,6 +531,28 @@ pub fn Cluster.finish_marking(
   answer = @owners[name].finish_marking(id, now) else return
   events.push(:answered(answer))
   @send(:answer(answer), edit events)
+}
+
+// The collector rings an owner, who reads out the last answer that it saved for this ticket. That
+// may be out of date, so it's judged like any that comes over the network.
+pub fn Cluster.phone(
+  edit self,
+  id: TicketId,
+  name: OwnerName,
+  now: Time,
+  edit events: List<Event>,
+) {
+  if not @collector.is_up() {
+    events.push(:call_not_made(name, id))
+  } else if not @owners[name].is_up() {
+    events.push(:call_missed(name, id))
+  } else {
+    events.push(:phoned(name, id))
+    match @owners[name].last_saved(id) {
+      some(answer) => @deliver_answer(answer, now, edit events)
+      none => events.push(:nothing_saved(name, id))
+    }
+  }
 }
 
 pub fn Cluster.crash(edit self, node: Node, edit events: List<Event>) {

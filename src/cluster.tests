@@ -80,6 +80,62 @@ test "requests that wait for the collector outlast every crash, and are all file
   }
 }
 
+// Returns just what came of the call.
+fn Cluster.phone_gas(edit self, now: Time) -> List<Event> {
+  var events = List<Event>()
+  @phone("T1", "gas", now, edit events)
+  events
+}
+
+const phoned = Event.phoned("gas", "T1")
+const free = answer_of("gas", 1, garden, :free)
+
+test "an answer that's counted by phone outlasts a crash, and isn't counted again" {
+  var cluster = Cluster.new([gas], none), events = List<Event>()
+  cluster.request(filing(garden), 0s, edit events)
+  expect cluster.phone_gas(0s) == [phoned, :nothing_saved("gas", "T1")]
+  cluster.deliver(last_sent(events), 0s, edit events)
+  expect cluster.phone_gas(1s) == [phoned, :counted(free), :cleared(free.notice)]
+
+  cluster.crash(:collector, edit events)
+  cluster.restart(:collector, 2s, edit events)
+  expect cluster.phone_gas(3s) == [phoned, :refused(free, :repeated)]
+  cluster.deliver(last_sent(events), 4s, edit events)
+  expect events.last() == :refused(free, :repeated)
+  expect cluster.clearance("T1", 5s)?.answers == [free]
+}
+
+test "a call doesn't count an answer from before a redraw or a renewal" {
+  var cluster = Cluster.new([gas], none), events = List<Event>()
+  cluster.request(filing(garden), 0s, edit events)
+  cluster.deliver(last_sent(events), 0s, edit events)
+  if each(true, false) {
+    cluster.request(filing(each(street, garden)), 1s, edit events)
+  } else {
+    cluster.renew("T1", 1s, edit events)
+  }
+
+  expect cluster.phone_gas(2s) == [phoned, :refused(free, :not_current)]
+  expect not cluster.is_cleared("T1", 2s)
+}
+
+test "a call doesn't count an answer to an expired revision" {
+  var cluster = Cluster.new([gas], 5s), events = List<Event>()
+  cluster.request(filing(garden), 0s, edit events)
+  cluster.deliver(last_sent(events), 0s, edit events)
+  expect cluster.phone_gas(5s) == [phoned, :refused(free, :expired)]
+}
+
+test "a call needs the collector, and then the owner, to be up" {
+  var cluster = Cluster.new([gas], none), events = List<Event>()
+  cluster.request(filing(garden), 0s, edit events)
+  cluster.deliver(last_sent(events), 0s, edit events)
+  cluster.crash(:owner("gas"), edit events)
+  expect cluster.phone_gas(1s) == [:call_missed("gas", "T1")]
+  cluster.crash(:collector, edit events)
+  expect cluster.phone_gas(2s) == [:call_not_made("gas", "T1")]
+}
+
 type Dig = first | second | third | fourth
 type Company = gas | water | power
 
@@ -88,6 +144,7 @@ type Move =
   | draw(Dig, is_street: Bool, Company, List<Company>)
   | renew(Dig)
   | cancel(Dig)
+  | phone(Dig, Company)
   | deliver(u8)
   | drop(u8)
   | repeat(u8)
@@ -124,6 +181,7 @@ test "every live ticket can clear after any moves" (moves: List<Move>) {
       :cancel(dig) => if cluster.requests.has(dig.name) {
         cluster.cancel(dig.name, now, edit events)
       }
+      :phone(dig, company) => cluster.phone(dig.name, company.name, now, edit events)
       :deliver(at) => if cluster.pick(at) is some(packet) {
         cluster.deliver(packet, now, edit events)
       }

@@ -19,11 +19,14 @@ pub type Event =
   | cancellation_held(TicketId)
   | expiry_set(Notice, due: Time)
   | expired(Notice)
+  | call_not_made(OwnerName, TicketId)  // The collector is down.
   // The collector
   | filed(Notice, Owners)
   | withdrawn(Notice)
   | cancelled(TicketId)
   | retry_set(TicketId, due: Time)
+  | phoned(OwnerName, TicketId)
+  | call_missed(OwnerName, TicketId)  // The owner is down.
   | counted(Answer)
   | refused(Answer, Refusal)
   | cleared(Notice)
@@ -31,6 +34,7 @@ pub type Event =
   | marking(OwnerName, Notice, done_at: Time)
   | answered(Answer)
   | ignored(OwnerName, Notice)  // It has seen a newer revision.
+  | nothing_saved(OwnerName, TicketId)
   // The network
   | sent(PacketId, Message)
   | dropped(Message)

@@ -90,6 +90,10 @@ pub fn OwnerHost.marking_ends(self, notice: Notice) -> Time? {
   if job.notice == notice and job.progress is :marking(done_at) { done_at } else { none }
 }
 
+pub fn OwnerHost.last_saved(self, id: TicketId) -> read Answer? {
+  @disk.last_where(answer => answer.notice.ticket == id)
+}
+
 pub fn OwnerHost.crash(edit self) { @memory = none }
 
 pub fn OwnerHost.restart(edit self) { @memory = Owner.start(@utility, @disk) }

@@ -38,3 +38,20 @@ test "an owner's crash loses unfinished marking, and keeps a finished answer" {
   host.restart()
   expect host.receive(notice_of(1, street), 15s) == :answer_again(marked)
 }
+
+test "an owner's last saved answer is the ticket's own, and outlasts new marking and a crash" {
+  var host = OwnerHost.new(gas)
+  _ = host.receive(notice_of(1, street), 0s)
+  expect host.last_saved("T1") is none
+
+  _ = host.receive(notice_of(2, garden), 1s)
+  _ = host.receive(Notice { ticket: "T2", revision: 1, boundary: garden }, 1s)
+  _ = host.receive(notice_of(3, street), 2s)
+  expect host.last_saved("T1") == answer_of("gas", 2, garden, :free)
+
+  _ = host.finish_marking("T1", 7s)
+  host.crash()
+  host.restart()
+  expect host.last_saved("T1") == answer_of("gas", 3, street, :marked)
+  expect host.last_saved("T3") is none
+}

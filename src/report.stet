@@ -25,16 +25,21 @@ fn describe(event: Event) -> (Text, Text)? {
       ("excavator", "waits for the collector, to file {filing.ticket} {corners(filing.boundary)}")
     :cancellation_held(id) => ("excavator", "waits for the collector, to cancel {id}")
     :expired(notice) => ("excavator", "sees {label(notice)} EXPIRE")
+    :call_not_made(name, id) =>
+      ("excavator", "can't have {name} phoned about {id}: the collector is down")
     :filed(notice, owners) =>
       ("collector", "files {label(notice)} {corners(notice.boundary)} for {owners.join(", ")}")
     :withdrawn(notice) => ("collector", "WITHDRAWS the clearance of {label(notice)}")
     :cancelled(id) => ("collector", "CANCELS {id}")
+    :phoned(name, id) => ("collector", "phones {name} about {id}")
+    :call_missed(name, id) => ("collector", "phones {name} about {id}: no reply")
     :counted(answer) => ("collector", "counts {answer_text(answer)}")
     :refused(answer, refusal) => ("collector", "ignores {answer_text(answer)}: {reason(refusal)}")
     :cleared(notice) => ("collector", "CLEARS {label(notice)}")
     :marking(name, notice, _) => (name, "starts marking for {label(notice)}")
     :answered(answer) => (answer.owner, "finds {label(answer.notice)} {answer.finding.name}")
     :ignored(name, notice) => (name, "ignores {label(notice)}: it has seen a newer revision")
+    :nothing_saved(name, id) => (name, "has no answer for {id}")
     :sent(_, :notice(name, notice)) => ("collector", "asks {name} about {label(notice)}")
     :sent(_, :answer(answer)) =>
       (answer.owner, "sends {label(answer.notice)} {answer.finding.name}")
