@@ -50,7 +50,7 @@ pub fn Audit.new(scenario: Scenario) -> Audit {
       :set_network(_) | :set_link(_, _) | :set_crashes(_) => ends_settled = false
       :request(filing) => expected.push_back((filing.ticket, step.action))
       :renew(ticket) | :cancel(ticket) => expected.push_back((ticket, step.action))
-      :crash(_) | :restart(_) | :end => {}
+      :phone(_, _) | :crash(_) | :restart(_) | :end => {}
     }
   }
 

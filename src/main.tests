@@ -627,6 +627,177 @@ test "a sweep doesn't count a run as cleared if every ticket is cancelled" with 
   })
 }
 
+test "a call clears a ticket whose owner's link has failed" with scenarios {
+  input = """
+    owner gas marking 2s
+    line gas 5,-50 5,50
+    owner water
+    at 0s open T1 0,0 9,9 gas water
+    at 500ms link gas drop 100%
+    at 5s phone T1 gas
+    """
+  trace = """
+       0.000s  collector  files T1 r1 (0,0 to 9,9) for gas, water
+       0.000s  collector  asks gas about T1 r1
+       0.000s  collector  asks water about T1 r1
+       0.010s  gas        starts marking for T1 r1
+       0.010s  water      finds T1 r1 free
+       0.010s  water      sends T1 r1 free
+       0.020s  collector  counts T1 r1 free from water
+       1.000s  collector  asks gas about T1 r1
+       1.000s  network    drops T1 r1 to gas
+       2.010s  gas        finds T1 r1 marked
+       2.010s  gas        sends T1 r1 marked
+       2.010s  network    drops T1 r1 marked from gas
+       3.000s  collector  asks gas about T1 r1
+       3.000s  network    drops T1 r1 to gas
+       5.000s  collector  phones gas about T1
+       5.000s  collector  counts T1 r1 marked from gas
+       5.000s  collector  CLEARS T1 r1
+
+    T1 r1 (0,0 to 9,9) CLEARED: gas marked, water free
+
+    """
+  with_tool(() => {
+    expect run_command("run -", input: input) == CommandResult { stdout: trace }
+  })
+}
+
+test "an answer that's heard by phone is ignored the second time, however it comes" with scenarios {
+  input = """
+    owner gas
+    owner water
+    at 0s link gas delay 400ms
+    at 0s link water delay 450ms
+    at 0s open T1 0,0 9,9 gas water
+    at 100ms phone T1 gas
+    at 500ms phone T1 gas
+    at 600ms phone T1 gas
+    """
+  trace = """
+       0.000s  collector  files T1 r1 (0,0 to 9,9) for gas, water
+       0.000s  collector  asks gas about T1 r1
+       0.000s  collector  asks water about T1 r1
+       0.100s  collector  phones gas about T1
+       0.100s  gas        has no answer for T1
+       0.400s  gas        finds T1 r1 free
+       0.400s  gas        sends T1 r1 free
+       0.450s  water      finds T1 r1 free
+       0.450s  water      sends T1 r1 free
+       0.500s  collector  phones gas about T1
+       0.500s  collector  counts T1 r1 free from gas
+       0.600s  collector  phones gas about T1
+       0.600s  collector  ignores T1 r1 free from gas: it's counted already
+       0.800s  collector  ignores T1 r1 free from gas: it's counted already
+       0.900s  collector  counts T1 r1 free from water
+       0.900s  collector  CLEARS T1 r1
+
+    T1 r1 (0,0 to 9,9) CLEARED: gas free, water free
+
+    """
+  with_tool(() => {
+    expect run_command("run -", input: input) == CommandResult { stdout: trace }
+  })
+}
+
+test "a call gets nothing while the crew is out or either node is down" with scenarios {
+  input = """
+    owner gas marking 2s
+    line gas 5,-50 5,50
+    at 0s open T1 0,0 9,9 gas
+    at 500ms link gas drop 100%
+    at 1.5s phone T1 gas
+    at 4s crash gas
+    at 4.5s phone T1 gas
+    at 5s crash collector
+    at 5.5s phone T1 gas
+    at 6s restart gas
+    at 6s restart collector
+    at 6.5s phone T1 gas
+    """
+  trace = """
+       0.000s  collector  files T1 r1 (0,0 to 9,9) for gas
+       0.000s  collector  asks gas about T1 r1
+       0.010s  gas        starts marking for T1 r1
+       1.000s  collector  asks gas about T1 r1
+       1.000s  network    drops T1 r1 to gas
+       1.500s  collector  phones gas about T1
+       1.500s  gas        has no answer for T1
+       2.010s  gas        finds T1 r1 marked
+       2.010s  gas        sends T1 r1 marked
+       2.010s  network    drops T1 r1 marked from gas
+       3.000s  collector  asks gas about T1 r1
+       3.000s  network    drops T1 r1 to gas
+       4.000s  gas        crashes
+       4.500s  collector  phones gas about T1: no reply
+       5.000s  collector  crashes
+       5.500s  excavator  can't have gas phoned about T1: the collector is down
+       6.000s  gas        restarts
+       6.000s  collector  restarts
+       6.000s  collector  asks gas about T1 r1
+       6.000s  network    drops T1 r1 to gas
+       6.500s  collector  phones gas about T1
+       6.500s  collector  counts T1 r1 marked from gas
+       6.500s  collector  CLEARS T1 r1
+
+    T1 r1 (0,0 to 9,9) CLEARED: gas marked
+
+    """
+  with_tool(() => {
+    expect run_command("run -", input: input) == CommandResult { stdout: trace }
+  })
+}
+
+test "a call counts for just its own ticket, and outlasts the collector's crash" with scenarios {
+  input = """
+    valid 28d
+    owner gas marking 1d
+    owner power marking 2d
+    line gas 5,-50 5,50
+    line power 15,-50 15,50
+    at 0s open T1 20,0 29,9 gas
+    at 0s open T2 0,0 9,9 gas
+    at 1h redraw T1 0,0 29,9 power
+    at 2h link gas drop 100%
+    at 1d2h phone T1 gas
+    at 1d3h crash collector
+    at 1d4h restart collector
+    at 3d end
+    """
+  summary = """
+    T1 r2 (0,0 to 29,9) CLEARED: gas marked, power marked; valid until 2422800.000s
+    T2 r1 (0,0 to 9,9) NOT CLEARED: waiting for gas; the run was cut off at 259200.000s
+
+    """
+  with_tool(() => {
+    expect run_command("run - --quiet", input: input)
+      == CommandResult { exit_code: 1, stdout: summary }
+  })
+}
+
+test "a call isn't among a sweep's messages" with scenarios {
+  input = """
+    owner gas marking 2s
+    line gas 5,-50 5,50
+    owner water
+    at 0s open T1 0,0 9,9 gas water
+    at 500ms link gas drop 100%
+    at 5s phone T1 gas
+    """
+  summary = """
+    runs that cleared every ticket: 2 of 2
+    latest clearance: 5.000s, with seed 1
+    messages: 12 sent, 0 repeated, 6 dropped
+    crashes: 0
+    late answers ignored: 0
+    rules broken: 0
+
+    """
+  with_tool(() => {
+    expect run_command("sweep - --seeds 2", input: input) == CommandResult { stdout: summary }
+  })
+}
+
 test "bad input exits with 2, and nothing is played" with scenarios {
   with_tool(() => {
     expect run_command("run x")
@@ -655,11 +826,33 @@ test "a scenario that opens no ticket is refused, unless a line is bad" with sce
 }
 
 test "any later step for a cancelled ticket is bad input" with scenarios {
-  step = each("renew T1", "cancel T1", "redraw T1 0,0 9,9", "open T1 0,0 9,9 gas")
+  step = each("renew T1", "cancel T1", "phone T1 gas", "redraw T1 0,0 9,9", "open T1 0,0 9,9 gas")
   input = "owner gas\nat 0s open T1 0,0 9,9 gas\nat 1s cancel T1\nat 2s {step}\n"
   with_tool(() => {
     expect run_command("run -", input: input)
       == CommandResult { exit_code: 2, stderr: "dig-tickets: line 4: T1 was cancelled\n" }
+  })
+}
+
+test "a call about an unopened ticket, or to an owner that isn't listed yet, is bad input"
+    with scenarios {
+  unlisted = """
+    owner gas
+    owner power
+    at 0s open T1 0,0 9,9 gas
+    at 1s phone T1 power
+    at 2s redraw T1 0,0 9,9 power
+    """
+  unopened = """
+    owner gas
+    at 0s open T1 0,0 9,9 gas
+    at 1s phone T2 gas
+    """
+  with_tool(() => {
+    expect run_command("run -", input: unlisted)
+      == CommandResult { exit_code: 2, stderr: "dig-tickets: line 4: T1 doesn't list power\n" }
+    expect run_command("run -", input: unopened)
+      == CommandResult { exit_code: 2, stderr: "dig-tickets: line 3: T2 hasn't been opened\n" }
   })
 }
 

@@ -21,6 +21,7 @@ pub type Action =
   | request(Filing)
   | renew(TicketId)
   | cancel(TicketId)
+  | phone(TicketId, OwnerName)
   | crash(Node)
   | restart(Node)
   | set_network(Conditions)
@@ -280,6 +281,12 @@ fn Draft.parse_action(self, words: [Str]) -> Action {
       @check_is_open(id)
       :cancel(id)
     }
+    ["phone", id, owner] => {
+      @check_is_open(id)
+      name = @known_owner(owner)
+      if not @listed[id].has(name) { fail Mistake { message: "{id} doesn't list {name}" } }
+      :phone(id, name)
+    }
     ["crash", node] => :crash(@known_node(node))
     ["restart", node] => :restart(@known_node(node))
     ["network", ..] => :set_network(parse_conditions(words[1..]))
@@ -289,10 +296,11 @@ fn Draft.parse_action(self, words: [Str]) -> Action {
     ["end"] => :end
     ["open" | "redraw", ..] => fail expected("{words[0]} TICKET X,Y X,Y OWNER...")
     ["renew" | "cancel", ..] => fail expected("{words[0]} TICKET")
+    ["phone", ..] => fail expected("phone TICKET OWNER")
     ["crash" | "restart", ..] => fail expected("{words[0]} NODE")
     ["crashes", ..] => fail expected("crashes every TIME[..TIME] for TIME[..TIME]")
     else => fail expected(
-      "open, redraw, renew, cancel, crash, restart, crashes, network, link OWNER, settle or end"
+      "open, redraw, renew, cancel, phone, crash, restart, crashes, network, link OWNER, settle or end"
     )
   }
 }

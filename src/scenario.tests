@@ -220,3 +220,26 @@ test "valid may appear once, anywhere, and is at least 1ms" {
   expect complaint("valid 0s") == "expected a valid time of at least 1ms, not 0s"
   expect complaint("valid 366d").starts_with("expected a time")
 }
+
+test "a call is refused for its ticket before its owner" {
+  expect complaint("at 1s phone T2 oil") == "T2 hasn't been opened"
+  expect complaint("at 1s phone T1 oil") == "no earlier line declares owner oil"
+  expect complaint("at 1s phone T1 collector") == "no earlier line declares owner collector"
+  expect complaint("at 1s phone {each("", "T1", "T1 gas gas")}") == "expected phone TICKET OWNER"
+}
+
+test "a call may be to any owner that an earlier step listed on that ticket" {
+  steps = """
+    owner gas
+    owner water
+    at 0s open T1 0,0 1,1 gas
+    at 0s open T2 0,0 1,1 gas
+    at 0s redraw T1 0,0 1,1 water
+    """
+  name = each("gas", "water")
+  expect parse("{steps}\nat 0s phone T1 {name}").steps.last()?.action == :phone("T1", name)
+  expect parse("{steps}\nat 0s phone T2 water") fails BadLine {
+    number: 6,
+    message: "T2 doesn't list water",
+  }
+}

@@ -115,7 +115,8 @@ fn longest_hold_up(action: Action) -> Duration {
   match action {
     :set_network(conditions) | :set_link(_, conditions) => conditions.delay.longest
     :set_crashes(crashes) => crashes.downtime.longest
-    :request(_) | :renew(_) | :cancel(_) | :crash(_) | :restart(_) | :settle | :end => 0s
+    :request(_) | :renew(_) | :cancel(_) | :phone(_, _) => 0s
+    :crash(_) | :restart(_) | :settle | :end => 0s
   }
 }
 
@@ -159,6 +160,7 @@ fn Simulation.take_step(edit self, action: Action, edit events: List<Event>) {
     :request(filing) => @cluster.request(filing, @now, edit events)
     :renew(id) => @cluster.renew(id, @now, edit events)
     :cancel(id) => @cluster.cancel(id, @now, edit events)
+    :phone(id, name) => @cluster.phone(id, name, @now, edit events)
     :crash(node) => {
       _ = @recoveries.swap_remove(node)
       @cluster.crash(node, edit events)
