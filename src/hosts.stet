@@ -72,14 +72,15 @@ pub fn CollectorHost.remind(edit self, id: TicketId, now: Time) -> Mailing? {
 pub type OwnerHost {
   pub readonly utility: Utility,
   pub readonly disk: List<Answer>,  // Every answer that it has given, oldest first.
-  pub readonly memory: Owner?,      // This is none while the host is down.
+  newest: Map<TicketId, Int>,  // Where on the disk each ticket's last answer is. It's saved too.
+  pub readonly memory: Owner?,  // This is none while the host is down.
 }
   claim every answer in @disk { @utility.stands_by(answer) }
   claim if @memory is some(node) { node.utility == @utility and node.repeats_only(@disk) }
   claim every method { @utility == old @utility and (old @disk).is_prefix_of(@disk) }
 
 pub fn OwnerHost.new(utility: Utility) -> OwnerHost {
-  OwnerHost { utility, disk: [], memory: Owner.start(utility, []) }
+  OwnerHost { utility, disk: [], newest: Map(), memory: Owner.start(utility, []) }
 }
 
 pub fn OwnerHost.is_up(self) -> Bool { @memory is not none }
@@ -90,9 +91,7 @@ pub fn OwnerHost.marking_ends(self, notice: Notice) -> Time? {
   if job.notice == notice and job.progress is :marking(done_at) { done_at } else { none }
 }
 
-pub fn OwnerHost.last_saved(self, id: TicketId) -> read Answer? {
-  @disk.last_where(answer => answer.notice.ticket == id)
-}
+pub fn OwnerHost.last_saved(self, id: TicketId) -> read Answer? { @disk[try @newest.get(id)] }
 
 pub fn OwnerHost.crash(edit self) { @memory = none }
 
@@ -104,7 +103,7 @@ pub fn OwnerHost.receive(edit self, notice: Notice, now: Time) -> Reaction? {
 
   edit node = try @memory
   reaction = node.receive(notice, now)
-  if reaction is :answer(answer) { @disk.push(answer) }
+  if reaction is :answer(answer) { save(answer, edit @disk, edit @newest) }
   reaction
 }
 
@@ -113,6 +112,11 @@ pub fn OwnerHost.finish_marking(edit self, id: TicketId, now: Time) -> Answer? {
 
   edit node = try @memory
   answer = try node.finish_marking(id, now)
-  @disk.push(answer)
+  save(answer, edit @disk, edit @newest)
   answer
+}
+
+fn save(answer: Answer, edit disk: List<Answer>, edit newest: Map<TicketId, Int>) {
+  newest[answer.notice.ticket] = disk.size
+  disk.push(answer)
 }

@@ -67,3 +67,12 @@ awk 'BEGIN {
   print "at 2d renew T1\nat 2d restart collector"
 }' | "$PROGRAM" run - --quiet > out
 grep -qxF 'T1 r100002 (0,0 to 1,1) CLEARED: gas free; valid until 259200.000s' out
+
+# An owner's link loses its answers to 100,000 tickets, and a call clears each of them.
+awk 'BEGIN {
+  print "owner gas"
+  for (t = 0; t < 100000; t++) print "at 0s open t" t, "0,0 1,1 gas"
+  print "at 5ms link gas drop 100%"
+  for (t = 0; t < 100000; t++) print "at 500ms phone t" t, "gas"
+}' | "$PROGRAM" run - --quiet > out
+[ "$(grep -c ') CLEARED: gas free$' out)" -eq 100000 ]
