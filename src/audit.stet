@@ -8,6 +8,7 @@ import ./scenario { Action, Scenario }
 pub table Rule         | message: Str {
   wrong_requests       | "the requests that were made aren't those in the scenario"
   counted_wrong_answer | "an answer was counted that no listed owner gave to the latest request"
+  counted_twice        | "an owner's answer was counted twice"
   acted_too_late       | "the collector still asked or counted after an expiry or a cancellation"
   untrue_finding       | "an owner's answer doesn't match where the scenario puts its lines"
   cleared_too_soon     | "it was cleared before every owner had answered the latest request"
@@ -98,7 +99,9 @@ pub fn Audit.observe(edit self, now: Time, event: Event) {
       if edit @digs.get(answer.notice.ticket) is some(dig)
           and dig.given.has(answer)
           and dig.owners.has(answer.owner) {
-        dig.counted.add(answer.owner)
+        if not dig.counted.add(answer.owner) {
+          @breaches.push(Breach { ticket: answer.notice.ticket, rule: :counted_twice })
+        }
       } else {
         @breaches.push(Breach { ticket: answer.notice.ticket, rule: :counted_wrong_answer })
       }

@@ -63,6 +63,10 @@ test "counting a late or made-up answer is caught" {
     == [:counted_wrong_answer]
 }
 
+test "counting an answer twice is caught" {
+  expect broken_rules(good_run + [Event.counted(free)], true) == [:counted_twice]
+}
+
 test "a finding that isn't true of the owner's lines is caught, even about an old revision" {
   answer = each(
     answer_of("gas", 1, street, :free),

@@ -1,11 +1,12 @@
-// Plays stormy runs in which tickets expire and are renewed, redrawn and cancelled. A plain model
-// remembers every request and counted answer, and says from those what the excavator has to see.
+// Plays stormy runs in which tickets expire and are renewed, redrawn, cancelled and phoned about. A
+// plain model remembers every request and answer, and says from those what the excavator has to
+// see.
 import random { Rng }
 import ./collector { Filing }
-import ./events { Event }
+import ./events { Event, Node }
 import ./messages { Answer, Notice, TicketId, Time }
 import ./report { clock }
-import ./scenario
+import ./scenario { Step }
 import ./simulation
 import ./ticket { Refusal }
 
@@ -56,6 +57,8 @@ data Model {
   digs: Map<TicketId, Dig> = Map(),
   unexpired: List<Round> = [],
   found_at: Map<Answer, Time> = Map(),
+  down: Set<Node> = Set(),
+  calls: List<Step> = [],
   log: List<(Time, Event)> = [],
 }
 
@@ -85,6 +88,33 @@ fn Model.expire_up_to(edit self, now: Time) {
         or (dig.latest().notice == notice and not dig.is_cancelled) {
       @log.push((expires_at, :expired(notice)))
     }
+  }
+}
+
+// Returns all that has to come of a call.
+fn Model.call(self, id: TicketId, name: Text, now: Time) -> List<Event> {
+  if @down.has(:collector) { return [:call_not_made(name, id)] }
+  if @down.has(:owner(name)) { return [:call_missed(name, id)] }
+
+  phoned = Event.phoned(name, id)
+  found = @found_at.keys().filter(answer => answer.owner == name and answer.notice.ticket == id)
+  answer = found.last() else return [phoned, :nothing_saved(name, id)]
+  if @digs[id].refusal(answer.notice, name, now) is some(reason) {
+    [phoned, :refused(answer, reason)]
+  } else if @digs[id].latest().missing() == [name] {
+    [phoned, :counted(answer), :cleared(answer.notice)]
+  } else {
+    [phoned, :counted(answer)]
+  }
+}
+
+// If these events start with a call, checks what came of it.
+fn Model.check_call(edit self, events: [(Time, Event)]) {
+  (now, first) = events[0]
+  if first is :phoned(name, id) | :call_missed(name, id) | :call_not_made(name, id) {
+    expected = @call(id, name, now).map(event => (now, event))
+    expect events.first_items(expected.size) == expected
+    @calls.push(Step { at: now, action: :phone(id, name) })
   }
 }
 
@@ -124,6 +154,8 @@ fn Model.follow(edit self, now: Time, event: Event) {
     }
     :refused(answer, reason) =>
       expect @digs[answer.notice.ticket].refusal(answer.notice, answer.owner, now) == reason
+    :crashed(node) => @down.add(node)
+    :restarted(node) => _ = @down.swap_remove(node)
     else => {}
   }
 
@@ -167,7 +199,7 @@ const nodes: List<Text> = ["collector", "gas", "water"]
 // common.
 fn storm(edit rng: Rng) -> (Text, Time) {
   var text = "at 0s network drop {rng.below(30)}% repeat 30% delay {rng.below(3)}s\n"
-  var now = 0s, open = List<Text>()
+  var now = 0s, open = List<Text>(), redrawn = Set<Text>()
   for step in 0..rng.between(1, 40) {
     now += rng.below(6) * 1s
     id = copy rng.choice(open)
@@ -175,7 +207,10 @@ fn storm(edit rng: Rng) -> (Text, Time) {
     corners = if rng.below(2) == 0 { "0,0 10,10" } else { "0,0 30,10" }
     action = match (rng.below(14), id) {
       (0..=3, some(ticket)) => "renew {ticket}"
-      (4..=5, some(ticket)) => "redraw {ticket} {corners} water"
+      (4..=5, some(ticket)) => {
+        redrawn.add(ticket)
+        "redraw {ticket} {corners} water"
+      }
       (6, some(ticket)) => {
         open.retain(other => other != ticket)
         "cancel {ticket}"
@@ -189,6 +224,11 @@ fn storm(edit rng: Rng) -> (Text, Time) {
     }
 
     text.add("at {now} {action}\n")
+    for ticket in open {
+      if rng.below(3) > 0 { continue }
+      owner = if redrawn.has(ticket) and rng.below(2) == 0 { "water" } else { "gas" }
+      text.add("at {now} phone {ticket} {owner}\n")
+    }
   }
 
   (text, now)
@@ -200,11 +240,16 @@ fn play(steps: Str, validity: Duration, end: Time, seed: Int) -> Model {
   played = scenario.parse("valid {validity}\n{owners}\n{steps}at {end} end")
   var model = Model { validity }, log = List<(Time, Event)>()
   outcome = simulation.run(played, seed, (at, event) => log.push((at, event)))
-  for (at, event) in log { model.follow(at, event) }
+  for index, (at, event) in log {
+    model.check_call(log[index..])
+    model.follow(at, event)
+  }
+
   model.expire_up_to(end)
 
   expect outcome.breaches.is_empty()
   expect log == model.log
+  expect model.calls == played.steps.filter(step => step.action is :phone(_, _))
   for id, _ in model.digs {
     model.check_status(id, report.status_line(played, outcome, id), end)
   }

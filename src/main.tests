@@ -798,6 +798,30 @@ test "a call isn't among a sweep's messages" with scenarios {
   })
 }
 
+test "a free answer from before a redraw is a late answer, even by phone" with scenarios {
+  input = """
+    owner gas
+    line gas 20,-50 20,50
+    at 0s open T1 0,0 9,9 gas
+    at 1s redraw T1 0,0 29,9
+    at 1.5s phone T1 gas
+    at 1.5s end
+    """
+  ending = """
+       1.010s  gas        starts marking for T1 r2
+       1.500s  collector  phones gas about T1
+       1.500s  collector  ignores T1 r1 free from gas: that isn't the current revision
+
+    T1 r2 (0,0 to 29,9) NOT CLEARED: waiting for gas; the run was cut off at 1.500s
+
+    """
+  with_tool(() => {
+    expect run_command("run -", input: input).stdout.ends_with(ending)
+    expect run_command("sweep - --seeds 3", input: input).stdout
+      .ends_with("late answers ignored: 3\nrules broken: 0\n")
+  })
+}
+
 test "bad input exits with 2, and nothing is played" with scenarios {
   with_tool(() => {
     expect run_command("run x")

@@ -113,6 +113,15 @@ test "a waiting redraw withdraws the clearance that a renewal kept, unless that 
     == expected
 }
 
+test "calls that get no answer leave the retries, the marking and the dice as they were" (
+  seed: u32,
+) {
+  steps = "at 0s network drop 40% repeat 40% delay 1ms..3s\nat 0s open T1 0,0 30,10 gas water"
+  log = play("{steps}\nat 0s phone T1 gas\nat 1s phone T1 gas\nat 4500ms phone T1 gas", seed)
+  expect log.filter(((_, event)) => event is not :phoned(_, _) | :nothing_saved(_, _))
+    == play(steps, seed)
+}
+
 test "a seed decides the whole run" {
   steps = "at 0s network drop 40% repeat 40% delay 1ms..3s\nat 0s open T1 0,0 30,10 gas water"
   expect play(steps, 7) == play(steps, 7) and play(steps, 7) != play(steps, 8)
