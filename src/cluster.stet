@@ -542,6 +542,31 @@ pub fn Cluster.phone(
   now: Time,
   edit events: List<Event>,
 ) {
+  spec is_connected = (old @collector).is_up() and (old @owners).get(name)?.is_up() == true
+
+  // The answer is counted and saved just if the ticket is waiting for it.
+  claim if is_connected
+      and (old @owners)[name].last_saved(id) is some(answer)
+      and (old @collector.disk).get(id) is some(ticket)
+      and answer.notice == ticket.notice
+      and ticket.is_live(now)
+      and ticket.owners.has(name)
+      and not ticket.has_heard(name) {
+    @collector.disk[id].answers == ticket.answers + [answer]
+  } else {
+    @collector.disk.get(id) == (old @collector.disk).get(id)
+  }
+
+  claim every other: TicketId {
+    other == id or @collector.disk.get(other) == (old @collector.disk).get(other)
+  }
+
+  // It sends nothing, starts no marking, and moves no retry of a ticket that's still waiting.
+  claim identical(@in_flight, old @in_flight) and identical(@owners, old @owners)
+  claim every other, ticket in @collector.disk {
+    ticket.is_cleared() or @collector.due(other) == (old @collector).due(other)
+  }
+
   if not @collector.is_up() {
     events.push(:call_not_made(name, id))
   } else if not @owners[name].is_up() {

@@ -76,6 +76,10 @@ pub type OwnerHost {
   pub readonly memory: Owner?,  // This is none while the host is down.
 }
   claim every answer in @disk { @utility.stands_by(answer) }
+  claim every id, at in @newest { @disk.get(at)?.notice.ticket == id }
+  claim every index, answer in @disk {
+    @newest.get(answer.notice.ticket) is some(at) and index <= at
+  }
   claim if @memory is some(node) { node.utility == @utility and node.repeats_only(@disk) }
   claim every method { @utility == old @utility and (old @disk).is_prefix_of(@disk) }
 
@@ -91,7 +95,11 @@ pub fn OwnerHost.marking_ends(self, notice: Notice) -> Time? {
   if job.notice == notice and job.progress is :marking(done_at) { done_at } else { none }
 }
 
-pub fn OwnerHost.last_saved(self, id: TicketId) -> read Answer? { @disk[try @newest.get(id)] }
+pub fn OwnerHost.last_saved(self, id: TicketId) -> read Answer? {
+  claim result == @disk.last_where(answer => answer.notice.ticket == id)
+
+  @disk[try @newest.get(id)]
+}
 
 pub fn OwnerHost.crash(edit self) { @memory = none }
 

@@ -120,12 +120,14 @@ spec fn has_declared_validity(validity: Duration?, words: [Str]) -> Bool {
 spec fn is_step(line: Str) -> Bool { words_of(line) is ["at", ..] }
 
 // Whether the step is a request just if these words open or redraw a ticket, and is then for their
-// ticket and corners, and for every owner that they name. Likewise for renewing and cancelling.
+// ticket and corners, and for every owner that they name. Likewise for renewing, cancelling and
+// phoning.
 spec fn is_request_as_written(step: Step, words: [Str]) -> Bool {
   if words is ["at", _, "renew", id] { return step.action == :renew(id) }
   if words is ["at", _, "cancel", id] { return step.action == :cancel(id) }
+  if words is ["at", _, "phone", id, owner] { return step.action == :phone(id, owner) }
   ["at", _, "open" | "redraw", id, a, b, ..] =
-    words else return step.action is not :request(_) | :renew(_) | :cancel(_)
+    words else return step.action is not :request(_) | :renew(_) | :cancel(_) | :phone(_, _)
   step.action is :request(filing)
     and filing.ticket == id
     and parse_point(a) returns corner
@@ -146,7 +148,7 @@ pub fn parse(text: Str) -> Scenario {
     every line in text.lines() { has_declared_line(result.utilities, words_of(line)) }
   }
 
-  // No opening, redraw, renewal or cancellation is lost, made up or put out of order.
+  // No opening, redraw, renewal, cancellation or call is lost, made up or put out of order.
   claim if succeeds { are_requests_as_written(result.steps, text.lines()) }
 
   // The valid time is the one that's written, wherever that is.

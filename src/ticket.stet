@@ -32,6 +32,11 @@ pub type Ticket {
   // A ticket only ever holds answers to its current revision, from the owners that it lists.
   claim every answer in @answers { answer.notice == @notice and @owners.has(answer.owner) }
 
+  // No owner is counted twice.
+  claim every i, a in @answers {
+    every j, b in @answers { i == j or a.owner != b.owner }
+  }
+
   // A clearance has every owner's answer, for the current boundary.
   claim if @clearance is some(held) {
     held.notice.ticket == @notice.ticket
