@@ -24,7 +24,7 @@ A NOT CLEARED line or a pending renewal adds `; the run was cut off at 305.000s`
 
 ## The nodes
 - **The collector** (src/collector.stet, src/ticket.stet) gives each redraw or renewal the next revision, with no answers. It asks the owners who haven't answered, and asks again after 1s, 2s, 4s and so on up to every 30s, until the revision expires or the ticket is cancelled. It saves each ticket, counted answer, clearance and cancellation. After a crash it reads them back, and asks again at once.
-- **An owner** (src/owner.stet) answers *free* at once if none of its lines touch the boundary. Otherwise it marks them, which takes time, and answers *marked*. It saves each answer before sending it, and repeats it when asked again. A crash loses any unfinished marking.
+- **An owner** (src/owner.stet) answers *free* at once if none of its lines touch the boundary. Otherwise it marks them, which takes time, and answers *marked*. It saves each answer before sending it, repeats it when asked again, and reads out a ticket's last one when phoned. A crash loses any unfinished marking.
 
 An answer names the ticket, the revision and the boundary, and counts only if all three are current, the revision hasn't expired and the ticket isn't cancelled. src/hosts.stet gives the nodes their disks, src/cluster.stet joins them, and src/simulation.stet decides what happens when.
 
@@ -52,6 +52,7 @@ An answer names the ticket, the revision and the boundary, and counts only if al
 | `redraw TICKET X,Y X,Y [OWNER...]` | Makes a new revision. Any owners that you name who aren't listed yet go after those who are, in the order named. None leaves the list, so to do without an owner, open a new ticket. |
 | `renew TICKET` | Makes a new revision with the same boundary and owners, who all answer afresh. Any clearance stands meanwhile, until its own revision expires. |
 | `cancel TICKET` | Ends any clearance at once, and the collector stops asking and counting. Owners aren't told. No later step may name the ticket. |
+| `phone TICKET OWNER` | The collector rings an owner that an earlier step listed on the ticket, and hears the last answer that it saved for it, if any. That's judged like any other answer, so one from before a redraw or a renewal is ignored. A call takes no time, doesn't use the network and starts no marking. If either node is down, it fails and isn't made again. |
 | `crash NODE`, `restart NODE` | A node is `collector` or an owner. It stays down until you restart it, so an owner that you never restart is one who doesn't respond. |
 | `network [drop N%] [repeat N%] [delay RANGE]` | Sets how every link behaves. What's left out is 0%, 0% and 10ms. |
 | `link OWNER [drop N%] [repeat N%] [delay RANGE]` | The same for one owner's link, both ways. It takes the place of `network` there until `settle`. |
@@ -64,7 +65,7 @@ A TIME is like `250ms`, `1.5s` or `1h30m`, in whole milliseconds up to `365d`. A
 ## What's proved, and what isn't
 The numbers are those of the rules in NOTES.md. A proof covers the calls that return, so it doesn't rule out a panic. Splitting the file into lines, words and comments is only tested, and the proofs and the audit all start from those words.
 
-**Proved of the nodes,** for any order of requests, deliveries, drops, repeats, crashes and restarts, and any number of owners and tickets:
+**Proved of the nodes,** for any order of requests, deliveries, drops, repeats, phone calls, crashes and restarts, and any number of owners and tickets:
 1. A ticket is cleared only if every owner in the excavator's latest request has really answered the cleared revision. That has the latest boundary, and only renewals have followed it.
 2. A redraw or a cancellation ends the clearance at once, even while the collector is down.
 3. An answer to an older revision is never counted, and changes no ticket.
@@ -77,8 +78,13 @@ Rules 9 to 11 are proved of the nodes too, for whatever times they're told. The 
 - Renewing leaves the clearance, and when that expires, exactly as they were. Nothing ends a clearance but its own expiry, a later revision clearing, a redraw or a cancellation (rule 10).
 - A cancellation is never undone, and a cancelled ticket is never cleared. The collector neither asks about an expired revision or a cancelled ticket, nor counts their answers (rule 11).
 
+So are rules 12 and 13:
+- A phone call counts only the last answer on that owner's disk for the ticket, and every answer there is true of the owner's lines (rule 12). It does count it if both nodes are up, the answer is for the current revision, that's neither expired nor cancelled, and the owner is still awaited. Otherwise it changes no ticket.
+- That answer goes on the collector's disk, where rule 5 keeps it, and no revision counts two answers from one owner, however they came (rule 13).
+- A phone call sends no message, changes no owner, and moves no retry of a ticket that's still waiting.
+
 **Proved of what goes in and comes out:**
-- Each `open` and `redraw` is read in order, with its ticket, its corners and every owner that it names. So is each `renew` and `cancel`, with its ticket. A `valid` time that's written reaches the nodes.
+- Each `open` and `redraw` is read in order, with its ticket, its corners and every owner that it names. So is each `renew` and `cancel`, with its ticket, and each `phone`, with its ticket and owner. A `valid` time that's written reaches the nodes.
 - A redraw's request lists every owner that any earlier request for that ticket did. With rule 1, that gives rule 7, so long as the requests reach the nodes as they were read, which the audit checks.
 - `run` makes a status line for every ticket, and passes it on to be printed. If a clearance stands at the limit, the line names its revision and says CLEARED. Otherwise it names the latest request, and says CANCELLED if the ticket is, or else NOT CLEARED.
 - Unless the ticket is cancelled, the line ends with a WARNING if an owner that the request doesn't list has a line that touches its boundary (rule 8).
@@ -90,13 +96,14 @@ Rules 9 to 11 are proved of the nodes too, for whatever times they're told. The 
 - The requests that reach the nodes are the scenario's, all of them and in order. So an audit that's shown nothing fails.
 - Each finding, *free* or *marked*, is true of the scenario's lines.
 - Each counted answer and announced clearance is for the latest request, and the clearance at the end is the one that was last announced, unless that has expired or the ticket was since redrawn or cancelled.
-- Nothing is asked or counted after an expiry or a cancellation.
+- Nothing is asked or counted after an expiry or a cancellation, and no answer is counted twice.
 - No clearance is announced until everyone who was ever listed on the ticket has answered that request.
 - No ticket or renewal is left waiting while its owners and the collector are up. This isn't checked if a `network`, `link` or `crashes` step has no `settle` after it, or if an `end` comes before the usual limit, or the revision expires by that limit.
 
 **Only tested:**
 - That the simulation does set off the timers and deliver the messages that rule 6 needs, and so how soon a ticket clears. In generated scenarios of up to 8 owners and 12 tickets, that has to be within 30s, one marking and one round trip of the network settling with its nodes up, unless it expires first.
 - That an owner answers *free* when its lines miss the boundary.
+- That each `phone` step makes its call, once and at its time.
 - Reading the command line and the file, that a good scenario is accepted and a bad one refused, that nothing expires without `valid`, the order of a ticket's owners, that it lists none who weren't named, and reading times and faults.
 - The simulated clock and faults, the run's limit, and that the audit knows a breach when it sees one.
-- The trace, the sweep's summary and warnings, the words of a status line after its verdict, including the names in a warning and whether the run was cut off, and writing any of them to standard output. In generated runs, a plain model (src/lifetime.tests) checks the statuses, each EXPIRE and WITHDRAWS, and why an answer is ignored.
+- The trace, the sweep's summary and warnings, the words of a status line after its verdict, including the names in a warning and whether the run was cut off, and writing any of them to standard output. In generated runs, a plain model (src/lifetime.tests) checks the statuses, each EXPIRE and WITHDRAWS, what comes of each phone call, and why an answer is ignored.
