@@ -63,38 +63,36 @@ An answer names the ticket, the revision and the boundary, and counts only if al
 A TIME is like `250ms`, `1.5s` or `1h30m`, in whole milliseconds up to `365d`. A RANGE is a TIME or `TIME..TIME`. Coordinates are whole metres, within a billion of 0. Names are made of letters, digits, `-` and `_`. Lines end with LF or CR LF. A `#` starts a comment, but one in the middle of a word is refused.
 
 ## What's proved, and what isn't
-The numbers are those of the rules in NOTES.md. A proof covers the calls that return, so it doesn't rule out a panic. Splitting the file into lines, words and comments is only tested, and the proofs and the audit all start from those words.
+The numbers are those of the rules in NOTES.md. Three gaps run through all of the proofs:
+- **They don't say that a crew did the marking.** An owner that said *marked* at once, or on the strength of old paint, would meet every one of them. That it marks afresh for each revision, and answers only when the crew is done, is only tested.
+- **They take the clock and the scenario's words on trust.** Splitting the file into lines, words and comments, reading times, and taking each step at its time are only tested. That the requests reach the nodes as they were read is checked on every run.
+- **They don't rule out a panic.**
 
-**Proved of the nodes,** for any order of requests, deliveries, drops, repeats, phone calls, crashes and restarts, and any number of owners and tickets:
-1. A ticket is cleared only if every owner in the excavator's latest request has really answered the cleared revision. That has the latest boundary, and only renewals have followed it.
+**This much of each rule is proved,** for any order of requests, deliveries, drops, repeats, phone calls, crashes and restarts, and any number of owners and tickets:
+1. A ticket is cleared only if every owner in the excavator's latest request has answered the cleared revision. That revision has the latest boundary, and only renewals have followed it.
 2. A redraw or a cancellation ends the clearance at once, even while the collector is down.
 3. An answer to an older revision is never counted, and changes no ticket.
-4. An owner never answers *free* for a boundary that holds any point of one of its lines. It has every line that the scenario declares for it, and never loses one.
+4. An owner never answers *free* if any point of one of its lines is in the boundary. It has every line that the scenario declares for it, and never loses one.
 5. No request is lost, even one that's waiting for the collector. The collector's disk always matches its memory. No saved ticket is lost or goes back a revision, and only a newer revision removes a counted answer. A crash or a restart neither ends a clearance nor brings one back.
-6. No ticket can get stuck. From whatever state the faults leave, an uncancelled ticket's latest revision clears if the collector and its owners come back up, and each owner in turn gets one undisturbed exchange, with its timers going off, unless it has expired by then (src/progress.stet). A restarted collector files every waiting request, and asks again about every latest revision that hasn't cleared, expired or been cancelled. Each time that it asks, it calls for a timer at most 30s ahead.
-
-Rules 9 to 11 are proved of the nodes too, for whatever times they're told. The clock that tells them is only tested.
-- No owner has answered a revision, or begun to mark for it, before it's requested. It expires the `valid` time after that request, and its clearance doesn't stand from then on (rule 9).
-- Renewing leaves the clearance, and when that expires, exactly as they were. Nothing ends a clearance but its own expiry, a later revision clearing, a redraw or a cancellation (rule 10).
-- A cancellation is never undone, and a cancelled ticket is never cleared. The collector neither asks about an expired revision or a cancelled ticket, nor counts their answers (rule 11).
-
-So are rules 12 and 13:
-- A phone call counts only the last answer on that owner's disk for the ticket, and every answer there is true of the owner's lines (rule 12). It does count it if both nodes are up, the answer is for the current revision, that's neither expired nor cancelled, and the owner is still awaited. Otherwise it changes no ticket.
-- That answer goes on the collector's disk, where rule 5 keeps it, and no revision counts two answers from one owner, however they came (rule 13).
-- A phone call sends no message, changes no owner, and moves no retry of a ticket that's still waiting.
+6. No ticket can get stuck. Whatever faults came before, its latest revision clears once the nodes are up, their timers go off, and a question and its answer get through for each owner, unless it's cancelled or has expired by then (src/progress.stet). A restarted collector files every waiting request, and asks again about every latest revision that hasn't cleared, expired or been cancelled. Whenever it asks, it plans to ask again within 30s.
+7. A redraw lists every owner that any earlier request for that ticket did, so by rule 1 they all have to answer it.
+8. Unless the ticket is cancelled, its status line ends with a WARNING if an unlisted owner's line touches its latest boundary.
+9. No answer is older than the request for its revision. The revision expires the `valid` time after that request, and its clearance ends then.
+10. Renewing leaves the clearance, and when that expires, exactly as they were. Nothing ends a clearance but its own expiry, a later revision clearing, a redraw or a cancellation.
+11. A cancellation is never undone, and a cancelled ticket is never cleared. The collector neither asks about an expired revision or a cancelled ticket, nor counts their answers.
+12. A phone call counts only the last answer that the owner saved for the ticket. It does so if both nodes are up, the answer is for the current revision, that's neither expired nor cancelled, and the owner is still awaited. Otherwise it changes no ticket. It sends no message, changes no owner, and moves no retry of a ticket that's still waiting.
+13. An answer that's counted by phone goes on the collector's disk, where rule 5 keeps it. No revision counts two answers from one owner, however they came.
 
 **Proved of what goes in and comes out:**
-- Each `open` and `redraw` is read in order, with its ticket, its corners and every owner that it names. So is each `renew` and `cancel`, with its ticket, and each `phone`, with its ticket and owner. A `valid` time that's written reaches the nodes.
-- A redraw's request lists every owner that any earlier request for that ticket did. With rule 1, that gives rule 7, so long as the requests reach the nodes as they were read, which the audit checks.
-- `run` makes a status line for every ticket, and passes it on to be printed. If a clearance stands at the limit, the line names its revision and says CLEARED. Otherwise it names the latest request, and says CANCELLED if the ticket is, or else NOT CLEARED.
-- Unless the ticket is cancelled, the line ends with a WARNING if an owner that the request doesn't list has a line that touches its boundary (rule 8).
-- Once the command line is accepted, the exit code is 0 only if the scenario opens a ticket and was played, and every run broke no rule and ended with a standing clearance for every uncancelled ticket, of which there's at least one.
-- The audit is shown each event that a step of the run gives, and its verdict is the run's.
-- `run` plays the seed that it's given, and a sweep plays every seed from 1 to N. Its totals leave out no breach and no run that left a ticket waiting.
+- Each `open`, `redraw`, `renew`, `cancel` and `phone` is read in order, with its ticket and any corners and owners that it names. A `valid` time that's written reaches the nodes.
+- `run` makes a status line for every ticket, and passes it on to be printed. If a clearance stands at the run's limit, the line names its revision and says CLEARED. Otherwise it names the latest request, and says CANCELLED if the ticket is, or else NOT CLEARED.
+- For a `run` or a `sweep`, the exit code is 0 only if the scenario was played, the audit (below) reported nothing, and every run ended with every uncancelled ticket cleared, of which there's at least one.
+- The audit is shown every event of a run, and whatever it reports is the run's verdict.
+- `run` hands the simulation the seed that it's given, and a sweep hands it every seed from 1 to N. A sweep's totals leave out nothing that the audit reported, and no run that left a ticket uncleared.
 
-**Checked on every run,** by src/audit.stet, which keeps its own books and has its own geometry:
+**Checked on every run,** by the audit (src/audit.stet), which keeps its own books and has its own geometry:
 - The requests that reach the nodes are the scenario's, all of them and in order. So an audit that's shown nothing fails.
-- Each finding, *free* or *marked*, is true of the scenario's lines.
+- An owner says *marked* if one of its lines in the scenario touches the boundary, and otherwise *free*. Only the first half of that is proved (rule 4).
 - Each counted answer and announced clearance is for the latest request, and the clearance at the end is the one that was last announced, unless that has expired or the ticket was since redrawn or cancelled.
 - Nothing is asked or counted after an expiry or a cancellation, and no answer is counted twice.
 - No clearance is announced until everyone who was ever listed on the ticket has answered that request.
@@ -102,8 +100,8 @@ So are rules 12 and 13:
 
 **Only tested:**
 - That the simulation does set off the timers and deliver the messages that rule 6 needs, and so how soon a ticket clears. In generated scenarios of up to 8 owners and 12 tickets, that has to be within 30s, one marking and one round trip of the network settling with its nodes up, unless it expires first.
-- That an owner answers *free* when its lines miss the boundary.
+- That each *marked* answer follows a full marking time for that very revision, and that a crash loses unfinished marking. Rule 9 needs this for the paint to be as fresh as the answer, and rule 12 for the answer to be really found. The audit doesn't check it.
 - That each `phone` step makes its call, once and at its time.
 - Reading the command line and the file, that a good scenario is accepted and a bad one refused, that nothing expires without `valid`, the order of a ticket's owners, that it lists none who weren't named, and reading times and faults.
-- The simulated clock and faults, the run's limit, and that the audit knows a breach when it sees one.
+- The simulated clock and faults, that the seed decides those faults, the run's limit, and that the audit knows a broken rule when it sees one.
 - The trace, the sweep's summary and warnings, the words of a status line after its verdict, including the names in a warning and whether the run was cut off, and writing any of them to standard output. In generated runs, a plain model (src/lifetime.tests) checks the statuses, each EXPIRE and WITHDRAWS, what comes of each phone call, and why an answer is ignored.
