@@ -225,6 +225,60 @@ test "a status line warns of unlisted owners whose lines touch the latest bounda
   })
 }
 
+test "a warning makes the exit code 5, though every ticket cleared" with scenarios {
+  input = """
+    owner gas
+    owner water
+    line gas 5,-5 5,50
+    at 0s open T1 0,0 9,9 water
+    at 0s open T2 20,0 29,9 water
+
+    """
+  summary = """
+    T1 r1 (0,0 to 9,9) CLEARED: water free; WARNING: unlisted owners have lines here: gas
+    T2 r1 (20,0 to 29,9) CLEARED: water free
+
+    """
+  with_tool(() => {
+    expect run_command("run - --quiet", input: input)
+      == CommandResult { exit_code: 5, stdout: summary }
+  })
+}
+
+test "listing the owner, moving the dig or cancelling brings the exit code back to 0"
+    with scenarios {
+  input = """
+    owner gas
+    owner water
+    line gas 5,-5 5,50
+    at 0s open T1 0,0 9,9 water
+    at 0s open T2 0,0 9,9 water
+    at 0s open T3 0,0 9,9 water
+    at 1s redraw T1 0,0 9,9 gas
+    at 1s redraw T2 6,0 9,9
+    at 1s cancel T3
+
+    """.replace("\n", "\r\n")
+  summary = """
+    T1 r2 (0,0 to 9,9) CLEARED: gas marked, water free
+    T2 r2 (6,0 to 9,9) CLEARED: water free
+    T3 r1 (0,0 to 9,9) CANCELLED
+
+    """
+  with_tool(() => {
+    expect run_command("run - --quiet", input: input) == CommandResult { stdout: summary }
+    expect run_command("sweep - --seeds 3", input: input).exit_code == 0
+  })
+}
+
+test "a warning leaves the exit code at 1 if a ticket isn't cleared" with scenarios {
+  input = "owner gas\nowner water\nline gas 5,-5 5,50\nat 0s open T1 0,0 9,9 water\nat 5ms end\n"
+  with_tool(() => {
+    ended = run_command(each("run -", "sweep - --seeds 3"), input: input)
+    expect ended.exit_code == 1 and ended.stdout.contains("WARNING")
+  })
+}
+
 test "a ticket that only ran out of time says so, before any warning" with scenarios {
   input = """
     owner gas
@@ -330,7 +384,8 @@ test "a sweep ends with a warning for a ticket that leaves an owner out" with sc
 
     """
   with_tool(() => {
-    expect run_command("sweep - --seeds 3", input: input) == CommandResult { stdout: summary }
+    expect run_command("sweep - --seeds 3", input: input)
+      == CommandResult { exit_code: 5, stdout: summary }
   })
 }
 

@@ -34,10 +34,12 @@ expect_all_cleared 100 10000 5
 expect_all_cleared 1000 2 1000
 
 # Each redraw adds one owner to a dig that crosses all 1000, and only the last owner is left out.
+code=0
 awk 'BEGIN {
   for (o = 0; o < 1000; o++) print "owner o" o "\nline o" o, o ",0", o ",1000"
   for (o = 0; o < 999; o++) print "at 0s", (o ? "redraw" : "open"), "T1 0,0 1000,10 o" o
-}' | "$PROGRAM" run - --quiet > out
+}' | "$PROGRAM" run - --quiet > out || code=$?
+[ "$code" -eq 5 ]
 [ "$(grep -o ' marked' out | wc -l)" -eq 999 ]
 grep -q ' marked; WARNING: unlisted owners have lines here: o999$' out
 
