@@ -46,6 +46,21 @@ spec fn are_all_runs_safe() -> Bool {
   simulation.run called and every simulation.run returned outcome { is_safe_to_dig(outcome) }
 }
 
+// This is `Scenario.leaves_nobody_out`, for the requests that reached the nodes. The audit checks
+// that those are the scenario's.
+spec fn left_nobody_out(scenario: Scenario, outcome: Outcome) -> Bool {
+  every id, _ in outcome.cluster.requests {
+    outcome.cluster.cancelled.has(id)
+      or scenario.lists_everyone(outcome.cluster.latest_request(id).filing)
+  }
+}
+
+spec fn is_nobody_left_out_of_any_run() -> Bool {
+  every simulation.run(played, _, _) returned outcome {
+    played.leaves_nobody_out() or left_nobody_out(played, outcome)
+  }
+}
+
 fn read_scenario(file: cli.FileOrDash) -> Scenario {
   bytes = io.reader_or_stdin(file.path()).read_all() catch e {
     fail Failure { exit: :bad_input, message: "{e}" }
@@ -74,6 +89,7 @@ fn run(scenario: Scenario, options: Run, print: fn([u8]) fails io.Error) -> Exit
   }
 
   claim if succeeds and result == :all_cleared { are_all_runs_safe() }
+  claim if succeeds and result == :all_cleared { is_nobody_left_out_of_any_run() }
 
   // The seed that a sweep names gives the same run here.
   claim before simulation.run(played, seed, _) {
@@ -116,6 +132,7 @@ fn run_sweep(scenario: Scenario, options: Sweep, print: fn([u8]) fails io.Error)
   }
 
   claim if succeeds and result == :all_cleared { are_all_runs_safe() }
+  claim if succeeds and result == :all_cleared { is_nobody_left_out_of_any_run() }
   claim before sweep.run(played, seeds) { identical(played, scenario) and seeds == options.seeds }
 
   totals = sweep.run(scenario, options.seeds)
@@ -151,6 +168,9 @@ fn main() -> u8 {
   // Once the command line is accepted, it exits with 0 only if it played the scenario, and every
   // run ended with every uncancelled ticket cleared, and broke no rule.
   claim result != 0 or cli.report called or are_all_runs_safe()
+
+  // Nor does it while an unlisted owner's line touches an uncancelled ticket's latest boundary.
+  claim result != 0 or is_nobody_left_out_of_any_run()
 
   // It never plays a scenario that opens no ticket.
   claim before simulation.run(played, _, _) {

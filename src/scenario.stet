@@ -55,6 +55,31 @@ spec fn keeps_every_owner(steps: [Step]) -> Bool {
   }
 }
 
+// Whether the request lists every owner who has a line that touches its boundary.
+pub spec fn Scenario.lists_everyone(self, filing: Filing) -> Bool {
+  every utility in @utilities {
+    filing.owners.has(utility.name)
+      or every line in utility.lines { not line.touches(filing.boundary) }
+  }
+}
+
+// Whether this step opens or redraws the ticket.
+spec fn draws(step: Step, id: TicketId) -> Bool {
+  step.action is :request(filing) and filing.ticket == id
+}
+
+// Whether each ticket's latest request lists everyone, unless the ticket is cancelled.
+pub spec fn Scenario.leaves_nobody_out(self) -> Bool {
+  every step in @steps {
+    if step.action is :request(filing) {
+      (any other in @steps { other.action == :cancel(filing.ticket) })
+        or (@steps.last_where(other => draws(other, filing.ticket))?.action
+            is some(:request(latest))
+          and @lists_everyone(latest))
+    }
+  }
+}
+
 // Returns each ticket's latest request, in the order that the tickets were opened. Those that are
 // cancelled are left out.
 pub fn Scenario.latest_requests(self) -> List<Filing> {
