@@ -7,7 +7,7 @@ Simulated nodes collect utility owners' answers to excavation tickets, over a ne
     tmp/main run scenarios/storm.txt --seed 7 --quiet  # just the status
     tmp/main sweep scenarios/storm.txt --seeds 1000    # totals for seeds 1 to 1000
 
-A file named `-` is standard input. The same scenario and seed always give the same run. The exit code is 0 if every ticket that isn't cancelled is CLEARED, 1 if some aren't or all are cancelled, 2 for bad input or a scenario that opens no ticket, 3 if output was lost, and 4 if the run broke a rule, which would be a bug. A closed pipe ends it with 141.
+A file named `-` is standard input. The same scenario and seed always give the same run. The exit code is 0 if every ticket that isn't cancelled is CLEARED with no warning, 1 if some aren't cleared or all are cancelled, 2 for bad input or a scenario that opens no ticket, 3 if output was lost, 4 if the run broke a rule, which would be a bug, and 5 if it would be 0 but for a warning. A closed pipe ends it with 141.
 
 Statuses are as at the run's limit. Without an `end` step that's at least 5 minutes after the last step, by when a short `valid` time has run out.
 
@@ -16,7 +16,7 @@ Statuses are as at the run's limit. Without an `end` step that's at least 5 minu
     T3 r2 (0,0 to 9,9) NOT CLEARED: expired at 45.000s; no answer from water, gas
     T4 r1 (0,0 to 9,9) CANCELLED
 
-If owners that a ticket doesn't list have lines that touch its latest boundary, its status line ends with a warning, and so does a sweep, unless it's cancelled. The verdict and the exit code stay the same, so read the whole line before you dig.
+If owners that a ticket doesn't list have lines that touch its latest boundary, its status line ends with a warning, and so does a sweep, unless it's cancelled. The verdict stays the same, so read the whole line before you dig, or go by the exit code, which is then never 0.
 
     T1 r1 (0,0 to 30,10) CLEARED: water free; WARNING: unlisted owners have lines here: power, gas
 
@@ -82,6 +82,7 @@ The numbers are those of the rules in NOTES.md. Three gaps run through all of th
 11. A cancellation is never undone, and a cancelled ticket is never cleared. The collector neither asks about an expired revision or a cancelled ticket, nor counts their answers.
 12. A phone call counts only the last answer that the owner saved for the ticket. It does so if both nodes are up, the answer is for the current revision, that's neither expired nor cancelled, and the owner is still awaited. Otherwise it changes no ticket. It sends no message, changes no owner, and moves no retry of a ticket that's still waiting.
 13. An answer that's counted by phone goes on the collector's disk, where rule 5 keeps it. No revision counts two answers from one owner, however they came.
+14. For a `run` or a `sweep`, the exit code isn't 0 if an unlisted owner's line touches the latest boundary of a ticket that isn't cancelled. A `run` that would otherwise exit with 0 gives 5 just then. That a `sweep` gives 5 just then is only tested.
 
 **Proved of what goes in and comes out:**
 - Each `open`, `redraw`, `renew`, `cancel` and `phone` is read in order, with its ticket and any corners and owners that it names. A `valid` time that's written reaches the nodes.

@@ -251,7 +251,7 @@ fn play(steps: Str, validity: Duration, end: Time, seed: Int) -> Model {
   expect log == model.log
   expect model.calls == played.steps.filter(step => step.action is :phone(_, _))
   for id, _ in model.digs {
-    model.check_status(id, report.status_line(played, outcome, id), end)
+    model.check_status(id, report.status(played, outcome, id).line, end)
   }
 
   wanted = model.digs.values().filter(dig => not dig.is_cancelled)

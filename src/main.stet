@@ -34,6 +34,7 @@ table Exit    | code: u8 {
   bad_input   | 2
   output_lost | 3
   rule_broken | 4
+  warned      | 5
 }
 
 data Failure { exit: Exit, message: Text }
@@ -108,19 +109,38 @@ fn run(scenario: Scenario, options: Run, print: fn([u8]) fails io.Error) -> Exit
 fn conclude(scenario: Scenario, outcome: Outcome, print: fn([u8]) fails io.Error) -> Exit {
   claim if succeeds {
     every id, _ in outcome.cluster.requests {
-      print_line(report.status_line(scenario, outcome, id), _) returned _
+      print_line(report.status(scenario, outcome, id).line, _) returned _
     }
   }
 
   claim if succeeds { (result == :rule_broken) == not outcome.breaches.is_empty() }
-  claim if succeeds { (result == :all_cleared) == is_safe_to_dig(outcome) }
+  claim if succeeds {
+    (result is :all_cleared | :warned) == is_safe_to_dig(outcome)
+  }
 
+  claim if succeeds and is_safe_to_dig(outcome) {
+    (result == :all_cleared) == left_nobody_out(scenario, outcome)
+  }
+
+  var has_warning = false
   for id, _ in outcome.cluster.requests {
-    print_line(report.status_line(scenario, outcome, id), print)
+    invariant has_warning != every done, _ in outcome.cluster.requests {
+      _rest.has(done)
+        or outcome.cluster.cancelled.has(done)
+        or scenario.lists_everyone(outcome.cluster.latest_request(done).filing)
+    }
+
+    status = report.status(scenario, outcome, id)
+    print_line(status.line, print)
+    if status.has_warning { has_warning = true }
   }
 
   for breach in outcome.breaches { print_line(report.breach_line(breach), print) }
-  exit_for(keeps_rules: outcome.breaches.is_empty(), is_all_cleared: outcome.is_all_cleared())
+  exit_for(
+    keeps_rules: outcome.breaches.is_empty(),
+    is_all_cleared: outcome.is_all_cleared(),
+    has_warning: has_warning,
+  )
 }
 
 // A claim can't name the calls of `print` itself.
@@ -137,17 +157,20 @@ fn run_sweep(scenario: Scenario, options: Sweep, print: fn([u8]) fails io.Error)
 
   totals = sweep.run(scenario, options.seeds)
   print(report.sweep_summary(totals))
-  print(report.sweep_warnings(scenario))
+  warnings = report.sweep_warnings(scenario)
+  print(warnings)
   exit_for(
     keeps_rules: totals.breaches.is_empty(),
     is_all_cleared: totals.uncleared_seeds.is_empty(),
+    has_warning: not warnings.is_empty(),
   )
 }
 
-table exit_for(keeps_rules: Bool, is_all_cleared: Bool) -> Exit {
-  false | _     => :rule_broken
-  true  | false => :not_cleared
-  true  | true  => :all_cleared
+table exit_for(keeps_rules: Bool, is_all_cleared: Bool, has_warning: Bool) -> Exit {
+  false | _     | _     => :rule_broken
+  true  | false | _     => :not_cleared
+  true  | true  | true  => :warned
+  true  | true  | false => :all_cleared
 }
 
 fn perform(command: Command) -> Exit {

@@ -84,8 +84,10 @@ fn node_name(node: Node) -> Text {
   }
 }
 
+pub data Status { line: Text, has_warning: Bool }
+
 // Says whether the excavator may dig, and if not, what the ticket is waiting for.
-pub fn status_line(scenario: Scenario, outcome: Outcome, id: TicketId) -> Text {
+pub fn status(scenario: Scenario, outcome: Outcome, id: TicketId) -> Status {
   // It says CLEARED just if a clearance stands, and names its revision, or else the latest.
   spec standing = outcome.cluster.clearance(id, outcome.time_limit)
   spec number = standing?.notice.revision else outcome.cluster.requests[id].size
@@ -93,27 +95,30 @@ pub fn status_line(scenario: Scenario, outcome: Outcome, id: TicketId) -> Text {
   spec area = request.boundary
   spec dig = "{id} r{number} ({area.west},{area.south} to {area.east},{area.north})"
   claim if standing is not none {
-    result.starts_with("{dig} CLEARED: ")
+    result.line.starts_with("{dig} CLEARED: ")
   } else if outcome.cluster.cancelled.has(id) {
-    result == "{dig} CANCELLED"
+    result.line == "{dig} CANCELLED"
   } else {
-    result.starts_with("{dig} NOT CLEARED: ")
+    result.line.starts_with("{dig} NOT CLEARED: ")
   }
 
   // Unless it's cancelled, it ends with any warning about the latest request.
   claim if not outcome.cluster.cancelled.has(id) and warning(scenario, request) is some(words) {
-    result.ends_with(words)
+    result.line.ends_with(words)
   }
+
+  claim result.has_warning
+    == (not outcome.cluster.cancelled.has(id) and not scenario.lists_everyone(request))
 
   latest = outcome.cluster.latest_request(id).filing
   revision = outcome.cluster.clearance(id, outcome.time_limit)?.notice.revision
     else outcome.cluster.requests[id].size
-  var line = "{id} r{revision} {corners(latest.boundary)} {verdict(outcome, id)}"
+  line = "{id} r{revision} {corners(latest.boundary)} {verdict(outcome, id)}"
   if not outcome.cluster.cancelled.has(id) and warning(scenario, latest) is some(words) {
-    line.add("; {words}")
+    return Status { line: "{line}; {words}", has_warning: true }
   }
 
-  line
+  Status { line, has_warning: false }
 }
 
 fn verdict(outcome: Outcome, id: TicketId) -> Text {
@@ -199,8 +204,14 @@ pub fn sweep_summary(totals: Totals) -> Text {
 }
 
 pub fn sweep_warnings(scenario: Scenario) -> Text {
+  claim if result.is_empty() { scenario.leaves_nobody_out() }
+
   var text = ""
-  for filing in scenario.latest_requests() {
+  filings = scenario.latest_requests()
+  for index, filing in filings {
+    invariant not text.is_empty()
+      or every done in filings[..index] { scenario.lists_everyone(done) }
+
     if warning(scenario, filing) is some(words) { text.add("{filing.ticket} {words}\n") }
   }
 

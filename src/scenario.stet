@@ -63,19 +63,19 @@ pub spec fn Scenario.lists_everyone(self, filing: Filing) -> Bool {
   }
 }
 
-// Whether this step opens or redraws the ticket.
-spec fn draws(step: Step, id: TicketId) -> Bool {
-  step.action is :request(filing) and filing.ticket == id
+// Whether the ticket is never cancelled, nor redrawn after the step at this position.
+spec fn stands(steps: [Step], at: Int, id: TicketId) -> Bool {
+  every index, step in steps {
+    step.action != :cancel(id)
+      and if index > at and step.action is :request(later) { later.ticket != id }
+  }
 }
 
 // Whether each ticket's latest request lists everyone, unless the ticket is cancelled.
 pub spec fn Scenario.leaves_nobody_out(self) -> Bool {
-  every step in @steps {
-    if step.action is :request(filing) {
-      (any other in @steps { other.action == :cancel(filing.ticket) })
-        or (@steps.last_where(other => draws(other, filing.ticket))?.action
-            is some(:request(latest))
-          and @lists_everyone(latest))
+  every at, step in @steps {
+    if step.action is :request(filing) and stands(@steps, at, filing.ticket) {
+      @lists_everyone(filing)
     }
   }
 }
@@ -83,8 +83,18 @@ pub spec fn Scenario.leaves_nobody_out(self) -> Bool {
 // Returns each ticket's latest request, in the order that the tickets were opened. Those that are
 // cancelled are left out.
 pub fn Scenario.latest_requests(self) -> List<Filing> {
+  claim every at, step in @steps {
+    if step.action is :request(filing) and stands(@steps, at, filing.ticket) { result.has(filing) }
+  }
+
   var latest = Map<TicketId, Filing>(), cancelled = Set<TicketId>()
-  for step in @steps {
+  for done, step in @steps {
+    invariant every at, earlier in @steps {
+      if earlier.action is :request(filing) and stands(@steps, at, filing.ticket) {
+        not cancelled.has(filing.ticket) and if at < done { latest.get(filing.ticket) == filing }
+      }
+    }
+
     if step.action is :request(filing) { latest[filing.ticket] = filing }
     if step.action is :cancel(id) { cancelled.add(id) }
   }

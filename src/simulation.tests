@@ -248,7 +248,7 @@ test "a waiting ticket was cut off, unless the steps leave down a node that it n
   limit = played.steps[played.steps.size - 1].at + 5m + 5s + Duration.from_ms(longest * 3)
   outcome = run(played, seed, (_, _) => {})
   for id, _ in outcome.cluster.requests {
-    line = report.status_line(played, outcome, id)
+    line = report.status(played, outcome, id).line
     is_stuck = crashed.has("collector") or crashed.any(name => line.contains("{name} (down)"))
     is_cut_off = line.contains("NOT CLEARED") and not is_stuck
     expect line.cut_text("; the run was cut off at ").1

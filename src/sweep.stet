@@ -29,6 +29,7 @@ pub spec fn Totals.includes(self, seed: Int, outcome: Outcome) -> Bool {
 pub fn run(scenario: Scenario, seeds: SeedCount) -> Totals {
   claim every seed in 1..=seeds { simulation.run(seed: seed) called }
   claim before simulation.run(played, _, _) { identical(played, scenario) }
+  claim every simulation.run(played, _, _) returned _ { identical(played, scenario) }
 
   // No run's breach is left out, and nor is a run that left a ticket waiting.
   claim every simulation.run(_, seed, _) returned outcome { result.includes(seed, outcome) }

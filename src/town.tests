@@ -109,7 +109,7 @@ test "after a storm, a ticket clears in time and with true findings just if its 
   })
 
   expect outcome.breaches.is_empty()
-  expect outcome.cluster.requests.keys().map(id => report.status_line(played, outcome, id))
+  expect outcome.cluster.requests.keys().map(id => report.status(played, outcome, id).line)
     == town.digs.map((id, dig) => town.expected_status(id, dig))
 
   warnings =

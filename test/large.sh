@@ -24,14 +24,17 @@ make_scenario() {
   }'
 }
 
+# The exit code has to be $4.
 expect_all_cleared() {
-  make_scenario "$@" | "$PROGRAM" run - --quiet > out
+  code=0
+  make_scenario "$@" | "$PROGRAM" run - --quiet > out || code=$?
+  [ "$code" -eq "$4" ] || { echo "expected exit code $4, but got $code"; exit 1; }
   cleared=$(grep -c ' r2 (0,0 to 30,10) CLEARED' out)
   [ "$cleared" = "$2" ] || { echo "only $cleared of $2 tickets cleared"; exit 1; }
 }
 
-expect_all_cleared 100 10000 5
-expect_all_cleared 1000 2 1000
+expect_all_cleared 100 10000 5 5  # Each dig crosses the lines of 31 owners, and lists only 5.
+expect_all_cleared 1000 2 1000 0
 
 # Each redraw adds one owner to a dig that crosses all 1000, and only the last owner is left out.
 code=0
