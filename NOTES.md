@@ -1,7 +1,7 @@
 # Notes
 
 ## Open questions
-- Should a call ever count an answer that the network's copy wouldn't? The phone ticket says that the collector counts the owner's last saved answer at once. But that may be for a revision that has since been redrawn or renewed, or has expired, and counting it would break rules 3, 9 and 11. Those rules win, so it's ignored, with the usual line and reason.
+None.
 
 ## Rules that must always hold
 1. My ticket is cleared only when every owner that it lists has answered for the boundary that I'm about to dig.
@@ -31,6 +31,7 @@
 - The collector traces WITHDRAWS just before it files the redraw or cancellation that ended a clearance, unless that has expired by then.
 - The collector files a waiting revision even if it has expired, but doesn't ask about it. Owners aren't told of an expiry or a cancellation, so they finish marking.
 - An ignored answer gets the first reason that fits: not the current revision, cancelled, expired, counted already. Only the first is a sweep's late answer, whether it came by phone or over the network.
+- A call never counts an answer that the network's copy wouldn't.
 - An owner that's phoned while it's marking a newer revision still reads out the last answer that it saved.
 - A `phone` step is refused for the first reason that fits: the ticket is unopened or cancelled, the owner is undeclared, the owner isn't listed yet.
 - Any step for a cancelled ticket is bad input, even `open`. So is any step that's written after `end`, even at the same time.

@@ -877,6 +877,38 @@ test "a free answer from before a redraw is a late answer, even by phone" with s
   })
 }
 
+test "a call while the crew marks a wider dig doesn't count the old answer" with scenarios {
+  input = """
+    owner gas marking 2s
+    line gas 20,-50 20,50
+    at 0s open T1 0,0 9,9 gas
+    at 1s redraw T1 0,0 30,9
+    at 1.5s phone T1 gas
+    at 1.6s end
+
+    """
+  trace = """
+       0.000s  collector  files T1 r1 (0,0 to 9,9) for gas
+       0.000s  collector  asks gas about T1 r1
+       0.010s  gas        finds T1 r1 free
+       0.010s  gas        sends T1 r1 free
+       0.020s  collector  counts T1 r1 free from gas
+       0.020s  collector  CLEARS T1 r1
+       1.000s  collector  WITHDRAWS the clearance of T1 r1
+       1.000s  collector  files T1 r2 (0,0 to 30,9) for gas
+       1.000s  collector  asks gas about T1 r2
+       1.010s  gas        starts marking for T1 r2
+       1.500s  collector  phones gas about T1
+       1.500s  collector  ignores T1 r1 free from gas: that isn't the current revision
+
+    T1 r2 (0,0 to 30,9) NOT CLEARED: waiting for gas; the run was cut off at 1.600s
+
+    """
+  with_tool(() => {
+    expect run_command("run -", input: input) == CommandResult { exit_code: 1, stdout: trace }
+  })
+}
+
 test "bad input exits with 2, and nothing is played" with scenarios {
   with_tool(() => {
     expect run_command("run x")
