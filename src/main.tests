@@ -923,6 +923,23 @@ test "bad input exits with 2, and nothing is played" with scenarios {
   })
 }
 
+fn cut_short_at(line: Int) -> CommandResult {
+  reason = "no line break at the end, so the scenario may have been cut short"
+  CommandResult { exit_code: 2, stderr: "dig-tickets: line {line}: {reason}\n" }
+}
+
+test "a redraw that has lost its last digit doesn't clear the wrong boundary" with scenarios {
+  input = "owner gas\nline gas 0,5 50,5\nat 0s open T1 0,0 9,9 gas\nat 1m redraw T1 0,0 30,1"
+  with_tool(() => { expect run_command("run -", input: input) == cut_short_at(4) })
+}
+
+test "a comment that ends at CR was cut short, which is said before any bad line" with scenarios {
+  input = "owner gas\r\nat 0s open T1 0,0 9,9 water\r\n# The dig is wider now.\r"
+  with_tool(() => {
+    expect run_command("sweep - --seeds 2", input: input) == cut_short_at(3)
+  })
+}
+
 test "a scenario that opens no ticket is refused, unless a line is bad" with scenarios {
   command = each("run -", "run - --quiet", "sweep -")
   input = each("", "# nothing\n", "owner gas\nowner water\nline gas 20,-50 20,50\nat 0s settle\n")
