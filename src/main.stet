@@ -195,6 +195,11 @@ fn main() -> u8 {
   // Nor does it while an unlisted owner's line touches an uncancelled ticket's latest boundary.
   claim result != 0 or is_nobody_left_out_of_any_run()
 
+  // It plays nothing unless the last byte that it read ends a line.
+  claim before simulation.run(_, _, _) {
+    last io.Reader.read_all returned bytes and bytes.last() == '\n'
+  }
+
   // It never plays a scenario that opens no ticket.
   claim before simulation.run(played, _, _) {
     any step in played.steps { step.action is :request(_) }

@@ -1,5 +1,5 @@
 // These tests run the real main on a simulated machine.
-import server/scenarios { CommandResult, run_command, start_command }
+import server/scenarios { CommandResult, run_command, start_command, write_file }
 import ./audit { Breach }
 
 const late_answer: [u8] = embed "../scenarios/late-answer.txt"
@@ -937,6 +937,26 @@ test "a comment that ends at CR was cut short, which is said before any bad line
   input = "owner gas\r\nat 0s open T1 0,0 9,9 water\r\n# The dig is wider now.\r"
   with_tool(() => {
     expect run_command("sweep - --seeds 2", input: input) == cut_short_at(3)
+  })
+}
+
+// It has a byte order mark, a character of three bytes, a blank line and both kinds of line break.
+const whole: Text = "\u{feff}# 9 \u{2264} 10\r\nowner gas\n\nat 0s open T1 0,0 9,10 gas\r\n"
+
+test "wherever a scenario is cut within a line, it's refused with that line's number"
+    with scenarios {
+  with_tool(() => {
+    var line = 1
+    for at, byte in whole.bytes {
+      if byte == '\n' {
+        line += 1
+        continue
+      }
+
+      write_file("cut", whole.bytes[..=at])
+      expect run_command("run cut") == cut_short_at(line)
+      expect run_command("sweep - --seeds 1", input: whole.bytes[..=at]) == cut_short_at(line)
+    }
   })
 }
 
