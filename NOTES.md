@@ -18,11 +18,13 @@ None.
 12. A call only ever passes on an answer that the owner has really found and saved.
 13. An answer that's counted by phone is counted once, and survives a crash of the collector.
 14. The exit code is never 0 while an unlisted owner's line touches the latest boundary of a ticket that isn't cancelled.
+15. I never get a verdict on a scenario that stops in the middle of a line.
 
 ## Other rules
 - A request that's made while the collector is down waits with the excavator, and is filed the moment that the collector restarts, before it hears any answer. The collector takes the tickets in the order opened, and each one's requests in the order made. A waiting redraw or cancellation has already ended any clearance, and a waiting revision's time is already running.
 - A ticket with no owners is refused, since it would clear with nobody having looked. So is a line that names an owner twice, though a redraw may name one who is already listed.
 - A scenario that opens no ticket is bad input, for both commands. A bad line is reported first.
+- A missing line break at the end is reported before any bad line, and before bytes that aren't UTF-8, with the last line's number. Empty input isn't cut short: it opens no ticket.
 - If owners that a ticket doesn't list have lines that touch its latest boundary, its status line ends with a warning, unless it's cancelled. That names each of them once, in the order declared. A sweep ends with a line for each such ticket, in the order opened. A warning changes no verdict, and no exit code but 0, which becomes 5.
 - A boundary includes its edges, so a line that only grazes it is marked.
 - Every redraw is a new revision that everyone has to answer, even one back to an earlier boundary.

@@ -60,7 +60,9 @@ An answer names the ticket, the revision and the boundary, and counts only if al
 | `settle` | Every link goes back to 10ms with no faults, and random crashes stop. |
 | `end` | Asks whether you may dig then. It's the run's limit, and what's due at that instant still happens. No step may follow it. Without one, the limit is at least 5 minutes after the last step. |
 
-A TIME is like `250ms`, `1.5s` or `1h30m`, in whole milliseconds up to `365d`. A RANGE is a TIME or `TIME..TIME`. Coordinates are whole metres, within a billion of 0. Names are made of letters, digits, `-` and `_`. Lines end with LF or CR LF. A `#` starts a comment, but one in the middle of a word is refused.
+A TIME is like `250ms`, `1.5s` or `1h30m`, in whole milliseconds up to `365d`. A RANGE is a TIME or `TIME..TIME`. Coordinates are whole metres, within a billion of 0. Names are made of letters, digits, `-` and `_`. A `#` starts a comment, but one in the middle of a word is refused.
+
+Every line ends with LF or CR LF. If the last one doesn't, even a comment, the scenario may have been cut short, and is bad input. A cut between two lines can't be noticed.
 
 ## What's proved, and what isn't
 The numbers are those of the rules in NOTES.md. Three gaps run through all of the proofs:
@@ -83,6 +85,7 @@ The numbers are those of the rules in NOTES.md. Three gaps run through all of th
 12. A phone call counts only the last answer that the owner saved for the ticket. It does so if both nodes are up, the answer is for the current revision, that's neither expired nor cancelled, and the owner is still awaited. Otherwise it changes no ticket. It sends no message, changes no owner, and moves no retry of a ticket that's still waiting.
 13. An answer that's counted by phone goes on the collector's disk, where rule 5 keeps it. No revision counts two answers from one owner, however they came.
 14. For a `run` or a `sweep`, the exit code isn't 0 if an unlisted owner's line touches the latest boundary of a ticket that isn't cancelled. A `run` that would otherwise exit with 0 gives 5 just then. That a `sweep` gives 5 just then is only tested.
+15. No scenario is played unless the last byte that was read is a line break.
 
 **Proved of what goes in and comes out:**
 - Each `open`, `redraw`, `renew`, `cancel` and `phone` is read in order, with its ticket and any corners and owners that it names. A `valid` time that's written reaches the nodes.

@@ -67,6 +67,13 @@ fn read_scenario(file: cli.FileOrDash) -> Scenario {
     fail Failure { exit: :bad_input, message: "{e}" }
   }
 
+  // This comes first, since a cut can also spoil a character or make its line a bad one.
+  if not bytes.is_empty() and bytes.last() != '\n' {
+    number = bytes.count(byte => byte == '\n') + 1
+    reason = "no line break at the end, so the scenario may have been cut short"
+    fail Failure { exit: :bad_input, message: "line {number}: {reason}" }
+  }
+
   text = bytes.utf8() else fail Failure { exit: :bad_input, message: "the scenario isn't UTF-8" }
   parsed = scenario.parse(text) catch e {
     fail Failure { exit: :bad_input, message: "line {e.number}: {e.message}" }

@@ -26,6 +26,7 @@ test "a ticket that isn't cleared says what it's waiting for" with scenarios {
     at 1s crash collector
     at 2s redraw T2 0,0 2,2
     at 2s open T4 0,0 1,1 gas
+
     """
   summary = """
     T1 r1 (0,0 to 1,1) CLEARED: gas free
@@ -65,6 +66,7 @@ test "the trace shows a clearance being withdrawn, and the messages that are los
     at 4s network drop 100% repeat 100%
     at 5s settle
     at 5s restart gas
+
     """
   shown = """
        0.000s  collector  files T1 r1 (0,0 to 1,1) for gas
@@ -108,6 +110,7 @@ test "a redraw that names water still waits for gas to mark its main" with scena
     line gas 20,-50 20,50
     at 0s open T1 0,0 30,10 gas
     at 1s redraw T1 0,0 40,10 water
+
     """
   shown = """
        0.000s  collector  files T1 r1 (0,0 to 30,10) for gas
@@ -143,6 +146,7 @@ test "a redraw can't clear a ticket by leaving out an owner who is down" with sc
     at 0s crash gas
     at 0s open T1 0,0 30,10 gas water
     at 1s redraw T1 0,0 30,10 water
+
     """
   summary = """
     T1 r2 (0,0 to 30,10) NOT CLEARED: waiting for gas (down)
@@ -164,6 +168,7 @@ test "redraws that wait for the collector add their owners in order" with scenar
     at 1s redraw T1 0,0 6,6 power
     at 2s redraw T1 0,0 7,7 gas water
     at 3s restart collector
+
     """
   shown = """
        0.000s  collector  crashes
@@ -211,6 +216,7 @@ test "a status line warns of unlisted owners whose lines touch the latest bounda
     at 1s redraw T3 0,0 29,10 gas
     at 20s crash collector
     at 21s open T4 40,20 45,25 gas
+
     """
   summary = """
     T1 r1 (0,0 to 30,10) CLEARED: water free; WARNING: unlisted owners have lines here: power, gas
@@ -290,6 +296,7 @@ test "a ticket that only ran out of time says so, before any warning" with scena
     at 1s crash power
     at 2s open T2 0,0 10,10 water power
     at 2s open T3 0,0 30,10 gas
+
     """
   summary = """
     T1 r1 (0,0 to 30,10) NOT CLEARED: waiting for water; the run was cut off at 316.000s; WARNING: unlisted owners have lines here: gas
@@ -304,7 +311,7 @@ test "a ticket that only ran out of time says so, before any warning" with scena
 }
 
 test "a node that's down only by chance doesn't hide that time ran out" with scenarios {
-  input = "owner gas\nat 0s open T1 0,0 1,1 gas\nat 0s crashes every 1ms for 10s"
+  input = "owner gas\nat 0s open T1 0,0 1,1 gas\nat 0s crashes every 1ms for 10s\n"
   summary = "T1 r1 (0,0 to 1,1) NOT CLEARED: waiting for gas (down); the collector is down"
   with_tool(() => {
     expect run_command("run - --quiet", input: input)
@@ -319,6 +326,7 @@ test "an owner who is left down after answering doesn't hide that time ran out" 
     at 0s link water drop 100%
     at 0s open T1 0,0 1,1 gas water
     at 1s crash gas
+
     """
   summary = "T1 r1 (0,0 to 1,1) NOT CLEARED: waiting for water; the run was cut off at 306.030s\n"
   with_tool(() => {
@@ -331,9 +339,9 @@ test "what's due at the end still happens, and ending sooner breaks no rule" wit
   input = "owner gas\nat 0s open T1 0,0 1,1 gas"
   waiting = "T1 r1 (0,0 to 1,1) NOT CLEARED: waiting for gas; the run was cut off at 0.019s\n"
   with_tool(() => {
-    expect run_command("run - --quiet", input: "{input}\nat 20ms end")
+    expect run_command("run - --quiet", input: "{input}\nat 20ms end\n")
       == CommandResult { stdout: "T1 r1 (0,0 to 1,1) CLEARED: gas free\n" }
-    expect run_command("run - --quiet", input: "{input}\nat 19ms end")
+    expect run_command("run - --quiet", input: "{input}\nat 19ms end\n")
       == CommandResult { exit_code: 1, stdout: waiting }
   })
 }
@@ -343,9 +351,9 @@ test "a request that's unfiled only by chance was cut off, unless an owner is le
   input = "owner gas\nat 0s crashes every 1ms for 10s\nat 1s open T1 0,0 1,1 gas"
   summary = "T1 r1 (0,0 to 1,1) NOT CLEARED: not filed; the collector is down"
   with_tool(() => {
-    expect run_command("run - --quiet", input: "{input}\nat 2s end")
+    expect run_command("run - --quiet", input: "{input}\nat 2s end\n")
       == CommandResult { exit_code: 1, stdout: "{summary}; the run was cut off at 2.000s\n" }
-    expect run_command("run - --quiet", input: "{input}\nat 1s crash gas\nat 2s end")
+    expect run_command("run - --quiet", input: "{input}\nat 1s crash gas\nat 2s end\n")
       == CommandResult { exit_code: 1, stdout: "{summary}\n" }
   })
 }
@@ -372,6 +380,7 @@ test "a sweep ends with a warning for a ticket that leaves an owner out" with sc
     line gas 20,-50 20,50
     at 0s open T2 0,0 30,10 water
     at 0s open T1 0,0 10,10 water
+
     """
   summary = """
     runs that cleared every ticket: 3 of 3
@@ -390,7 +399,7 @@ test "a sweep ends with a warning for a ticket that leaves an owner out" with sc
 }
 
 test "a sweep names a seed that leaves a ticket waiting" with scenarios {
-  input = "owner gas\nat 0s network drop 100% repeat 100%\nat 0s open T1 0,0 1,1 gas"
+  input = "owner gas\nat 0s network drop 100% repeat 100%\nat 0s open T1 0,0 1,1 gas\n"
   summary = """
     runs that cleared every ticket: 0 of 1
     first that didn't: seed 1
@@ -407,7 +416,7 @@ test "a sweep names a seed that leaves a ticket waiting" with scenarios {
 }
 
 test "the seed that a sweep names plays that same run again" with scenarios {
-  input = "owner gas\nat 0s network drop 50%\nat 0s open T1 0,0 1,1 gas"
+  input = "owner gas\nat 0s network drop 50%\nat 0s open T1 0,0 1,1 gas\n"
   with_tool(() => {
     summary = run_command("sweep - --seeds 500", input: input).stdout
     (_, some(rest)) = summary.cut_text("first that didn't: seed ") else panic("some run fails")
@@ -428,6 +437,7 @@ test "a revision expires whether it's waiting, cleared or not yet filed" with sc
     at 4s crash collector
     at 4s open T3 20,0 29,9 water gas
     at 10s restart collector
+
     """
   shown = """
        0.000s  collector  files T1 r1 (0,0 to 9,9) for water, gas
@@ -474,6 +484,7 @@ test "a clearance stands through a renewal, until it expires or the renewal clea
     at 50s renew T1
     at 109s renew T1
     at 120s end
+
     """
   shown = """
        0.000s  collector  files T1 r1 (0,0 to 9,9) for gas
@@ -519,6 +530,7 @@ test "a cancellation waits for the collector, and withdraws what a renewal kept"
     at 10.5s crash collector
     at 11s cancel T1
     at 12s restart collector
+
     """
   shown = """
        0.000s  collector  files T1 r1 (0,0 to 9,9) for gas
@@ -571,6 +583,7 @@ test "a month-long job's tickets are expired, being renewed, redrawn or cancelle
     at 28d renew MOVED
     at 29d cancel OFF
     at 30d end
+
     """
   summary = """
     OLD r1 (0,15 to 9,25) NOT CLEARED: expired at 2419200.000s; WARNING: unlisted owners have lines here: power
@@ -595,6 +608,7 @@ test "a pending renewal and a cancelled ticket leave the exit code at 0" with sc
     at 10s cancel T2
     at 10.98s open T3 20,0 29,9 gas
     at 11s end
+
     """
   summary = """
     T1 r1 (0,0 to 9,9) CLEARED: gas marked; renewal r2: waiting for gas; the run was cut off at 11.000s
@@ -620,6 +634,7 @@ test "while the collector is down, a clearance stands until the instant that it 
     at 40s cancel T3
     at 60s end
     valid 1m
+
     """
   summary = """
     T1 r2 (0,0 to 9,9) NOT CLEARED: not filed; the collector is down
@@ -645,6 +660,7 @@ test "a sweep leaves a cancelled ticket out of its cleared runs, late answers an
     at 0s open T2 20,0 29,9 water
     at 500ms cancel T1
     at 10s renew T2
+
     """
   summary = """
     runs that cleared every ticket: 3 of 3
@@ -665,6 +681,7 @@ test "a sweep doesn't count a run as cleared if every ticket is cancelled" with 
     owner gas
     at 0s open T1 0,0 9,9 gas
     at 1s cancel T1
+
     """
   summary = """
     runs that cleared every ticket: 0 of 1
@@ -690,6 +707,7 @@ test "a call clears a ticket whose owner's link has failed" with scenarios {
     at 0s open T1 0,0 9,9 gas water
     at 500ms link gas drop 100%
     at 5s phone T1 gas
+
     """
   trace = """
        0.000s  collector  files T1 r1 (0,0 to 9,9) for gas, water
@@ -728,6 +746,7 @@ test "an answer that's heard by phone is ignored the second time, however it com
     at 100ms phone T1 gas
     at 500ms phone T1 gas
     at 600ms phone T1 gas
+
     """
   trace = """
        0.000s  collector  files T1 r1 (0,0 to 9,9) for gas, water
@@ -769,6 +788,7 @@ test "a call gets nothing while the crew is out or either node is down" with sce
     at 6s restart gas
     at 6s restart collector
     at 6.5s phone T1 gas
+
     """
   trace = """
        0.000s  collector  files T1 r1 (0,0 to 9,9) for gas
@@ -818,6 +838,7 @@ test "a call counts for just its own ticket, and outlasts the collector's crash"
     at 1d3h crash collector
     at 1d4h restart collector
     at 3d end
+
     """
   summary = """
     T1 r2 (0,0 to 29,9) CLEARED: gas marked, power marked; valid until 2422800.000s
@@ -838,6 +859,7 @@ test "a call isn't among a sweep's messages" with scenarios {
     at 0s open T1 0,0 9,9 gas water
     at 500ms link gas drop 100%
     at 5s phone T1 gas
+
     """
   summary = """
     runs that cleared every ticket: 2 of 2
@@ -861,6 +883,7 @@ test "a free answer from before a redraw is a late answer, even by phone" with s
     at 1s redraw T1 0,0 29,9
     at 1.5s phone T1 gas
     at 1.5s end
+
     """
   ending = """
        1.010s  gas        starts marking for T1 r2
@@ -913,7 +936,7 @@ test "bad input exits with 2, and nothing is played" with scenarios {
   with_tool(() => {
     expect run_command("run x")
       == CommandResult { exit_code: 2, stderr: "dig-tickets: \"x\": no such file or folder\n" }
-    expect run_command("run -", input: "\nat 0s crash gas") == CommandResult {
+    expect run_command("run -", input: "\nat 0s crash gas\n") == CommandResult {
       exit_code: 2,
       stderr: "dig-tickets: line 2: no earlier line declares owner gas\n",
     }
@@ -990,11 +1013,13 @@ test "a call about an unopened ticket, or to an owner that isn't listed yet, is 
     at 0s open T1 0,0 9,9 gas
     at 1s phone T1 power
     at 2s redraw T1 0,0 9,9 power
+
     """
   unopened = """
     owner gas
     at 0s open T1 0,0 9,9 gas
     at 1s phone T2 gas
+
     """
   with_tool(() => {
     expect run_command("run -", input: unlisted)
