@@ -1,0 +1,31 @@
+#!/bin/sh
+# Checks that what's over and done with doesn't slow down the crashes of the built program,
+# $PROGRAM. It runs in an empty folder.
+set -eu
+
+storm='crashes every 2s..10s for 500ms..6s'
+
+# Plays standard input with the arguments after $2, and expects exit code $1 and the line $2. Each
+# case takes a second or two, so it's stopped after 20s of processor time.
+expect_quick() {
+  expected_code=$1 line=$2
+  shift 2
+  code=0
+  (ulimit -t 20; exec "$PROGRAM" "$@" > out) || code=$?
+  [ "$code" -le 128 ] || { echo "too slow, or killed: $line"; exit 1; }
+  [ "$code" -eq "$expected_code" ] || { echo "exit code $code: $line"; exit 1; }
+  grep -qxF "$line" out || { echo "expected '$line', but got: $(tail -n 7 out)"; exit 1; }
+}
+
+# A year of tickets, of which hardly more than one is ever waiting.
+awk 'BEGIN {
+  for (o = 0; o < 5; o++) print "owner o" o
+  print "at 0s crashes every 1h for 1m"
+  for (t = 0; t < 30000; t++) print "at " t * 1000 "s open T" t, "0,0 9,9 o0 o1 o2 o3 o4"
+}' | expect_quick 0 'messages: 311104 sent, 0 repeated, 0 dropped' sweep - --seeds 1
+
+# One ticket that's renewed twice a day for a year.
+awk -v storm="$storm" 'BEGIN {
+  print "owner gas\nat 0s open T1 0,0 9,9 gas\nat 0s", storm
+  for (h = 12; h <= 8760; h += 12) print "at " h "h renew T1"
+}' | expect_quick 0 'T1 r731 (0,0 to 9,9) CLEARED: gas free' run - --quiet
