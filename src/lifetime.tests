@@ -118,6 +118,29 @@ fn Model.check_call(edit self, events: [(Time, Event)]) {
   }
 }
 
+// If these events start with the collector's restart, checks that it takes the tickets in the order
+// opened. For each, it files what was waiting, and asks the owners that a live one still needs.
+fn Model.check_restart(self, events: [(Time, Event)]) {
+  (now, :restarted(:collector)) = events[0] else return
+  var expected = List<Text>()
+  for id, dig in @digs {
+    for round in dig.rounds[dig.rounds_filed..] { expected.push("{id} r{round.notice.revision}") }
+    if dig.is_cancelled and not dig.is_cancellation_filed { expected.push("{id} cancelled") }
+    if dig.is_cancelled or dig.latest().expires_at <= now { continue }
+    for name in dig.latest().missing() { expected.push("{id} to {name}") }
+  }
+
+  seen = events.filter_map(((at, event)) => match event {
+    _ if at != now => none
+    :filed(notice, _) => "{notice.ticket} r{notice.revision}"
+    :cancelled(id) => "{id} cancelled"
+    :sent(_, :notice(name, notice)) => "{notice.ticket} to {name}"
+    else => none
+  })
+
+  expect seen.first_items(expected.size) == expected
+}
+
 // Copies the event to the model's log, where the expiries and withdrawals are the model's own.
 fn Model.follow(edit self, now: Time, event: Event) {
   @expire_up_to(now)
@@ -242,6 +265,7 @@ fn play(steps: Str, validity: Duration, end: Time, seed: Int) -> Model {
   outcome = simulation.run(played, seed, (at, event) => log.push((at, event)))
   for index, (at, event) in log {
     model.check_call(log[index..])
+    model.check_restart(log[index..])
     model.follow(at, event)
   }
 
