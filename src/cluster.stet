@@ -51,6 +51,11 @@ pub type Cluster {
   // revision are waiting for it to restart.
   pub readonly requests: Map<TicketId, List<Request>> = Map(),
   pub readonly cancelled: Set<TicketId> = Set(),  // These too may be waiting for the collector.
+  // An index of the tickets that the collector may have work on when it restarts, which is kept
+  // with the requests. Each restart takes out those that are done with, and a request puts one
+  // back.
+  unfinished: Set<TicketId> = Set(),
+  last_restart: Time = 0s,  // The collector's.
   in_flight: Map<PacketId, Message> = Map(),
   packets_made: Int = 0,
 }
@@ -159,6 +164,10 @@ pub type Cluster {
       and every name, host in old @owners { not host.is_up() or @owners.get(name)?.is_up() == true }
   }
 
+  // A restart has nothing to do for a ticket that the index leaves out.
+  claim every id in @unfinished { @requests.has(id) }
+  claim every id, _ in @requests { @unfinished.has(id) or @is_done_with(id, @last_restart) }
+
   // A request only ever waits while the collector is down.
   claim every pub method {
     if (old self).is_caught_up() { @is_caught_up() }
@@ -170,6 +179,14 @@ pub spec fn Cluster.is_filed(self, id: TicketId) -> Bool {
     and @collector.disk.get(id) is some(ticket)
     and ticket.notice.revision == made.size
     and ticket.is_cancelled == @cancelled.has(id)
+}
+
+// Whether the collector has nothing left to file or to ask about, until there's another request.
+fn Cluster.is_done_with(self, id: TicketId, now: Time) -> Bool {
+  ticket = @collector.disk.get(id) else return false
+  @requests.get(id)?.size == ticket.notice.revision
+    and ticket.is_cancelled == @cancelled.has(id)
+    and (ticket.is_cleared() or not ticket.is_live(now))
 }
 
 // Whether the collector has every request, unless it's down.
@@ -379,6 +396,7 @@ pub fn Cluster.cancel(edit self, id: TicketId, now: Time, edit events: List<Even
 
   events.push(:cancellation_requested(id))
   @cancelled.add(id)
+  @unfinished.add(id)
   if @collector.is_up() {
     @catch_up(id, now, edit events)
   } else {
@@ -398,6 +416,7 @@ fn Cluster.submit(
 
   expiry = @validity.map(span => now + span)
   @requests.get_or_insert(filing.ticket, []).push(Request { filing, expiry, is_renewal })
+  @unfinished.add(filing.ticket)
   if expiry is some(due) {
     revision = @requests[filing.ticket].size
     events.push(
@@ -594,6 +613,8 @@ pub fn Cluster.crash(edit self, node: Node, edit events: List<Event>) {
 }
 
 pub fn Cluster.restart(edit self, node: Node, now: Time, edit events: List<Event>) {
+  require now >= @last_restart  // Otherwise a ticket that had expired could be live again.
+
   // A restart neither ends a clearance nor brings one back.
   claim every id: TicketId { @last_clearance(id) == (old self).last_clearance(id) }
 
@@ -614,7 +635,8 @@ pub fn Cluster.restart(edit self, node: Node, now: Time, edit events: List<Event
     :owner(name) => @owners[name].restart()
     :collector => {
       @collector.restart(now)
-      ids = @requests.keys()
+      @last_restart = now
+      ids = @unfinished.keys().sorted_by(id => @requests.position(id) else panic("it's open"))
       for index, id in ids {
         invariant every done in ids[..index] {
           @is_filed(done) and (@collector.disk[done].is_cleared() or @has_asked(done, now, events))
@@ -626,6 +648,8 @@ pub fn Cluster.restart(edit self, node: Node, now: Time, edit events: List<Event
 
         @catch_up(id, now, edit events)
       }
+
+      @unfinished = Set.of(ids.filter(id => not @is_done_with(id, now)))
     }
   }
 }

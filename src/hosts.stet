@@ -22,51 +22,44 @@ pub type CollectorHost {
   pub readonly disk: Map<TicketId, Ticket>,
   pub readonly memory: Collector?,  // This is none while the host is down.
 }
-  // The collector knows nothing about a ticket that a crash could take away.
-  claim if @memory is some(node) {
-    every id: TicketId { node.tickets.get(id) == @disk.get(id) }
-  }
   claim every id, ticket in @disk { ticket.notice.ticket == id }
   claim every method { carries_on(old @disk, @disk) }
 
 pub fn CollectorHost.new() -> CollectorHost {
-  CollectorHost { disk: Map(), memory: Collector.start(Map(), 0s) }
+  CollectorHost { disk: Map(), memory: Collector.start(0s) }
 }
 
 pub fn CollectorHost.is_up(self) -> Bool { @memory is not none }
 
 // When the ticket is next due to be sent out.
-pub fn CollectorHost.due(self, id: TicketId) -> Time? { @memory?.retries.get(id)?.due }
+pub fn CollectorHost.due(self, id: TicketId) -> Time? {
+  @memory?.next_retry(try @disk.get(id))?.due
+}
 
 pub fn CollectorHost.crash(edit self) { @memory = none }
 
-pub fn CollectorHost.restart(edit self, now: Time) { @memory = Collector.start(@disk, now) }
+pub fn CollectorHost.restart(edit self, now: Time) { @memory = Collector.start(now) }
 
 // Each of the next four returns none if the host is down.
 pub fn CollectorHost.file(edit self, request: Request, now: Time) -> Ticket? {
   edit node = try @memory
-  filed = node.file(request, now)
-  @disk[request.filing.ticket] = filed
-  filed
+  node.file(edit @disk, request, now)
 }
 
 pub fn CollectorHost.cancel(edit self, id: TicketId) -> Ticket? {
-  edit node = try @memory
-  cancelled = node.cancel(id)
-  @disk[id] = cancelled
-  cancelled
+  if not @is_up() { return none }
+  @disk[id].cancel()
+  @disk[id]
 }
 
 pub fn CollectorHost.receive(edit self, answer: Answer, now: Time) -> Receipt? {
   edit node = try @memory
-  receipt = node.receive(answer, now)
-  if receipt is :counted(ticket) { @disk[answer.notice.ticket] = ticket }
-  receipt
+  node.receive(edit @disk, answer, now)
 }
 
 pub fn CollectorHost.remind(edit self, id: TicketId, now: Time) -> Mailing? {
   edit node = try @memory
-  node.remind(id, now)
+  node.remind(try @disk.get(id), now)
 }
 
 pub type OwnerHost {
