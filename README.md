@@ -23,7 +23,7 @@ If owners that a ticket doesn't list have lines that touch its latest boundary, 
 A NOT CLEARED line or a pending renewal adds `; the run was cut off at 305.000s`, with the run's own time limit, if the ticket may only have needed longer. It doesn't if it has expired, or if a `crash` step has left down the collector or an owner that the ticket is waiting for.
 
 ## The nodes
-- **The collector** (src/collector.stet, src/ticket.stet) gives each redraw or renewal the next revision, with no answers. It asks the owners who haven't answered, and asks again after 1s, 2s, 4s and so on up to every 30s, until the revision expires or the ticket is cancelled. It saves each ticket, counted answer, clearance and cancellation. After a crash it reads them back, and asks again at once.
+- **The collector** (src/collector.stet, src/ticket.stet) gives each redraw or renewal the next revision, with no answers. It asks the owners who haven't answered, and asks again after 1s, 2s, 4s and so on up to every 30s, until the revision expires or the ticket is cancelled. It saves each ticket, counted answer, clearance and cancellation. After a crash it asks again at once about those that are still waiting, which an index finds without visiting the rest.
 - **An owner** (src/owner.stet) answers *free* at once if none of its lines touch the boundary. Otherwise it marks them, which takes time, and answers *marked*. It saves each answer before sending it, repeats it when asked again, and reads out a ticket's last one when phoned. A crash loses any unfinished marking.
 
 An answer names the ticket, the revision and the boundary, and counts only if all three are current, the revision hasn't expired and the ticket isn't cancelled. src/hosts.stet gives the nodes their disks, src/cluster.stet joins them, and src/simulation.stet decides what happens when.
@@ -75,7 +75,7 @@ The numbers are those of the rules in NOTES.md. Three gaps run through all of th
 2. A redraw or a cancellation ends the clearance at once, even while the collector is down.
 3. An answer to an older revision is never counted, and changes no ticket.
 4. An owner never answers *free* if any point of one of its lines is in the boundary. It has every line that the scenario declares for it, and never loses one.
-5. No request is lost, even one that's waiting for the collector. The collector's disk always matches its memory. No saved ticket is lost or goes back a revision, and only a newer revision removes a counted answer. A crash or a restart neither ends a clearance nor brings one back.
+5. No request is lost, even one that's waiting for the collector. The collector keeps its tickets only on its disk. No saved ticket is lost or goes back a revision, and only a newer revision removes a counted answer. A crash or a restart neither ends a clearance nor brings one back.
 6. No ticket can get stuck. Whatever faults came before, its latest revision clears once the nodes are up, their timers go off, and a question and its answer get through for each owner, unless it's cancelled or has expired by then (src/progress.stet). A restarted collector files every waiting request, and asks again about every latest revision that hasn't cleared, expired or been cancelled. Whenever it asks, it plans to ask again within 30s.
 7. A redraw lists every owner that any earlier request for that ticket did, so by rule 1 they all have to answer it.
 8. Unless the ticket is cancelled, its status line ends with a WARNING if an unlisted owner's line touches its latest boundary.

@@ -73,11 +73,11 @@ pub type OwnerHost {
   claim every index, answer in @disk {
     @newest.get(answer.notice.ticket) is some(at) and index <= at
   }
-  claim if @memory is some(node) { node.utility == @utility and node.repeats_only(@disk) }
+  claim if @memory is some(node) { node.utility == @utility }
   claim every method { @utility == old @utility and (old @disk).is_prefix_of(@disk) }
 
 pub fn OwnerHost.new(utility: Utility) -> OwnerHost {
-  OwnerHost { utility, disk: [], newest: Map(), memory: Owner.start(utility, []) }
+  OwnerHost { utility, disk: [], newest: Map(), memory: Owner.start(utility) }
 }
 
 pub fn OwnerHost.is_up(self) -> Bool { @memory is not none }
@@ -85,7 +85,7 @@ pub fn OwnerHost.is_up(self) -> Bool { @memory is not none }
 // When the crew will be done, if it's marking for this notice.
 pub fn OwnerHost.marking_ends(self, notice: Notice) -> Time? {
   job = try @memory?.jobs.get(notice.ticket)
-  if job.notice == notice and job.progress is :marking(done_at) { done_at } else { none }
+  if job.notice == notice { job.done_at } else { none }
 }
 
 pub fn OwnerHost.last_saved(self, id: TicketId) -> read Answer? {
@@ -96,14 +96,15 @@ pub fn OwnerHost.last_saved(self, id: TicketId) -> read Answer? {
 
 pub fn OwnerHost.crash(edit self) { @memory = none }
 
-pub fn OwnerHost.restart(edit self) { @memory = Owner.start(@utility, @disk) }
+pub fn OwnerHost.restart(edit self) { @memory = Owner.start(@utility) }
 
 // Each of the next two returns none if the host is down.
 pub fn OwnerHost.receive(edit self, notice: Notice, now: Time) -> Reaction? {
   claim if result is some(:answer(answer) | :answer_again(answer)) { @disk.has(answer) }
 
+  saved = copy @last_saved(notice.ticket)
   edit node = try @memory
-  reaction = node.receive(notice, now)
+  reaction = node.receive(notice, saved, now)
   if reaction is :answer(answer) { save(answer, edit @disk, edit @newest) }
   reaction
 }

@@ -45,9 +45,8 @@ pub proof fn free_is_safe(utility: Utility, answer: Answer, line: Line, part: In
   no_line_is_overlooked(line, answer.notice.boundary, part, whole)
 }
 
-// The newest notice that the owner has seen for a ticket, and how far it has got with it.
-pub data Job { notice: Notice, progress: Progress }
-pub type Progress = marking(done_at: Time) | answered(Answer)
+// Marking that a crew has yet to finish. It's for the newest notice that the owner has seen.
+pub data Job { notice: Notice, done_at: Time }
 
 pub type Reaction =
   | answer(Answer)                // Save this, and then send it.
@@ -58,36 +57,18 @@ pub type Reaction =
 
 pub type Owner { pub readonly utility: Utility, pub readonly jobs: Map<TicketId, Job> }
   claim every id, job in @jobs { job.notice.ticket == id }
-  claim every _, job in @jobs {
-    match job.progress {
-      :marking(_) => @utility.is_affected(job.notice.boundary)
-      :answered(answer) => answer.notice == job.notice and @utility.stands_by(answer)
-    }
-  }
+  claim every _, job in @jobs { @utility.is_affected(job.notice.boundary) }
 
-// Whether the owner would only ever repeat answers that are among these.
-pub spec fn Owner.repeats_only(self, answers: [Answer]) -> Bool {
-  every _, job in @jobs {
-    if job.progress is :answered(answer) { answers.has(answer) }
-  }
+pub fn Owner.start(utility: Utility) -> Owner {
+  claim result.utility == utility and result.jobs.is_empty()
+
+  Owner { utility, jobs: Map() }
 }
 
-// Starts from the saved answers, of which the newest is last.
-pub fn Owner.start(utility: Utility, saved: [Answer]) -> Owner {
-  proved require every answer in saved { utility.stands_by(answer) }
-  claim result.utility == utility and result.repeats_only(saved)
-  claim every _, job in result.jobs { job.progress is :answered(_) }
-
-  var jobs = Map<TicketId, Job>()
-  for answer in saved {
-    jobs[answer.notice.ticket] = Job { notice: answer.notice, progress: :answered(answer) }
-  }
-
-  Owner { utility, jobs }
-}
-
-pub fn Owner.receive(edit self, notice: Notice, now: Time) -> Reaction {
-  spec before = (old @jobs).get(notice.ticket)
+// `saved` is the last answer that the owner saved for this ticket.
+pub fn Owner.receive(edit self, notice: Notice, saved: Answer?, now: Time) -> Reaction {
+  proved require if saved is some(answer) { @utility.stands_by(answer) }
+  spec before = (old @jobs).get(notice.ticket)?.notice else saved?.notice
   claim @utility == old @utility
 
   // Every answer is true, and is about the notice that was received.
@@ -95,34 +76,31 @@ pub fn Owner.receive(edit self, notice: Notice, now: Time) -> Reaction {
     answer.notice == notice and @utility.stands_by(answer)
   }
 
+  claim if result is :answer_again(answer) { answer == saved }
+
   // Only a notice that's older than one already seen is ignored.
-  claim (result is :outdated) == (before is some(job) and notice.revision < job.notice.revision)
+  claim (result is :outdated) == (before is some(seen) and notice.revision < seen.revision)
 
   // Neither that nor a repeat changes anything. Otherwise marking that outlasts the collector's
   // wait would be put off for ever.
-  claim if before is some(job) and (job.notice == notice or result is :outdated) {
-    identical(@jobs, old @jobs)
-  }
+  claim if before == notice or result is :outdated { identical(@jobs, old @jobs) }
 
   if @jobs.get(notice.ticket) is some(job) {
     if notice.revision < job.notice.revision { return :outdated }
-    if notice == job.notice {
-      return match job.progress {
-        :marking(_) => :still_marking
-        :answered(answer) => :answer_again(answer)
-      }
-    }
+    if notice == job.notice { return :still_marking }
+  } else if saved is some(answer) {
+    if notice.revision < answer.notice.revision { return :outdated }
+    if notice == answer.notice { return :answer_again(answer) }
   }
 
   if @utility.is_affected(notice.boundary) {
     done_at = now + @utility.marking_time
-    @jobs[notice.ticket] = Job { notice, progress: :marking(done_at) }
+    @jobs[notice.ticket] = Job { notice, done_at }
     return :start_marking(done_at)
   }
 
-  answer = Answer { owner: @utility.name, notice, finding: :free }
-  @jobs[notice.ticket] = Job { notice, progress: :answered(answer) }
-  :answer(answer)
+  _ = @jobs.swap_remove(notice.ticket)
+  :answer(Answer { owner: @utility.name, notice, finding: :free })
 }
 
 // Returns an answer to save and send, if the crew is done. The timer of a job that a crash or a
@@ -130,16 +108,14 @@ pub fn Owner.receive(edit self, notice: Notice, now: Time) -> Reaction {
 pub fn Owner.finish_marking(edit self, id: TicketId, now: Time) -> Answer? {
   spec before = (old @jobs).get(id)
   claim @utility == old @utility
-  claim (result is not none)
-    == (before is some(job) and job.progress is :marking(done_at) and done_at <= now)
+  claim (result is not none) == (before is some(job) and job.done_at <= now)
   claim if result is some(answer) {
     answer.notice == before?.notice and @utility.stands_by(answer)
   }
 
-  edit job = try @jobs.get(id)
-  :marking(done_at) = job.progress else return none
-  if now < done_at { return none }
+  job = try @jobs.get(id)
+  if now < job.done_at { return none }
   answer = Answer { owner: @utility.name, notice: job.notice, finding: :marked }
-  job.progress = :answered(answer)
+  _ = @jobs.swap_remove(id)
   answer
 }

@@ -30,16 +30,12 @@ awk -v storm="$storm" 'BEGIN {
   for (h = 12; h <= 8760; h += 12) print "at " h "h renew T1"
 }' | expect_quick 0 'T1 r731 (0,0 to 9,9) CLEARED: gas free' run - --quiet
 
-# Plays the lines $2, and then the steps $3 for each N up to 30,000. A month of crashes follows,
+# Plays the lines $2, and then the steps $3 for each %d up to 30,000. A month of crashes follows,
 # after which a last ticket has to clear. The exit code has to be $1.
 expect_quick_after() {
   awk -v setup="$2" -v steps="$3" -v storm="$storm" 'BEGIN {
     print "owner gas\n" setup
-    for (n = 1; n <= 30000; n++) {
-      text = steps
-      gsub(/N/, n, text)
-      print text
-    }
+    for (n = 1; n <= 30000; n++) printf steps "\n", n, n, n, n
     print "at 1d restart collector\nat 1d", storm
     print "at 31d settle\nat 32d restart gas\nat 32d open last -9,-9 -1,-1 gas\nat 32d1s end"
   }' > history
@@ -49,20 +45,20 @@ expect_quick_after() {
 }
 
 # Tickets that cleared, at once or after marking, and whose clearance stands or has expired.
-open='at Ns open tN 0,0 9,9 gas'
+open='at %ds open t%d 0,0 9,9 gas'
 expect_quick_after 0 '' "$open"
 expect_quick_after 0 'line gas 5,0 5,9' "$open"
 expect_quick_after 1 'valid 1m' "$open"
 
 # Tickets that were cancelled or expired before they could clear.
 for hindrance in 'at 0s crash gas' 'at 0s crash collector' 'line gas 5,0 5,9'; do
-  expect_quick_after 0 "$hindrance" "$open\nat Ns cancel tN"
+  expect_quick_after 0 "$hindrance" "$open\nat %ds cancel t%d"
   expect_quick_after 1 "valid 2s\n$hindrance" "$open"
 done
 
 # The old revisions of a ticket that has cleared, and of one that's waiting through all the crashes.
-for step in 'renew T1' 'redraw T1 0,0 9,N'; do
-  expect_quick_after 0 'at 0s open T1 0,0 9,9 gas' "at Ns $step"
+for step in 'renew T1' 'redraw T1 0,0 9,%d'; do
+  expect_quick_after 0 'at 0s open T1 0,0 9,9 gas' "at %ds $step"
   expect_quick_after 0 'owner water\nat 0s link water drop 100%\nat 0s open T1 0,0 9,9 gas water' \
-    "at Ns $step"
+    "at %ds $step"
 done
