@@ -62,3 +62,14 @@ for step in 'renew T1' 'redraw T1 0,0 9,%d'; do
   expect_quick_after 0 'owner water\nat 0s link water drop 100%\nat 0s open T1 0,0 9,9 gas water' \
     "at %ds $step"
 done
+
+# Prints a map of 100,000 gas lines that are all east of 100.
+big_map() {
+  awk 'BEGIN { for (x = 100; x < 100100; x++) print "line gas", x ",0", x ",9" }'
+}
+
+# One ticket that clears at once, and two hours of crashes for each of 1000 seeds.
+{
+  printf 'owner gas\nat 0s open T1 0,0 9,9 gas\nat 0s %s\nat 2h end\n' "$storm"
+  big_map
+} | expect_quick 0 'crashes: 1097409' sweep -
