@@ -73,3 +73,17 @@ big_map() {
   printf 'owner gas\nat 0s open T1 0,0 9,9 gas\nat 0s %s\nat 2h end\n' "$storm"
   big_map
 } | expect_quick 0 'crashes: 1097409' sweep -
+
+# Two months of crashes, wherever the ticket has got to. Only the map's last line is in the boundary,
+# and the crashes undo the longer marking again and again.
+for marking in 1ms 1h; do
+  for link in 'drop 0%' 'drop 99%'; do
+    echo "crashes with a big map: marking $marking, $link"
+    {
+      printf 'owner gas marking %s\nat 0s link gas %s\n' "$marking" "$link"
+      printf 'at 0s open T1 0,0 9,9 gas\nat 0s %s\nat 60d settle\n' "$storm"
+      big_map
+      echo 'line gas 5,0 5,9'
+    } | expect_quick 0 'T1 r1 (0,0 to 9,9) CLEARED: gas marked' run - --quiet
+  done
+done
