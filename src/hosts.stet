@@ -74,11 +74,11 @@ pub type OwnerHost {
   claim every index, answer in @disk {
     @newest.get(answer.notice.ticket) is some(at) and index <= at
   }
-  claim if @memory is some(node) { node.utility == @utility }
+  claim if @memory is some(node) { node.marks_for(@utility) }
   claim every method { @utility == old @utility and (old @disk).is_prefix_of(@disk) }
 
 pub fn OwnerHost.new(utility: Utility) -> OwnerHost {
-  OwnerHost { utility, disk: [], newest: Map(), memory: Owner.start(utility) }
+  OwnerHost { utility, disk: [], newest: Map(), memory: Owner.start() }
 }
 
 pub fn OwnerHost.is_up(self) -> Bool { @memory is not none }
@@ -101,7 +101,7 @@ pub fn OwnerHost.restart(edit self) {
   // It takes no longer however many lines and answers the owner has.
   claim if not (old self).is_up() { cost.steps() <= 100 }
 
-  @memory = Owner.start(@utility)
+  @memory = Owner.start()
 }
 
 // Each of the next two returns none if the host is down.
@@ -110,7 +110,7 @@ pub fn OwnerHost.receive(edit self, notice: Notice, now: Time) -> Reaction? {
 
   saved = copy @last_saved(notice.ticket)
   edit node = try @memory
-  reaction = node.receive(notice, saved, now)
+  reaction = node.receive(@utility, saved, notice, now)
   if reaction is :answer(answer) { save(answer, edit @disk, edit @newest) }
   reaction
 }
@@ -119,7 +119,7 @@ pub fn OwnerHost.finish_marking(edit self, id: TicketId, now: Time) -> Answer? {
   claim if result is some(answer) { @disk.has(answer) }
 
   edit node = try @memory
-  answer = try node.finish_marking(id, now)
+  answer = try node.finish_marking(@utility, id, now)
   save(answer, edit @disk, edit @newest)
   answer
 }

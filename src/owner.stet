@@ -55,25 +55,36 @@ pub type Reaction =
   | still_marking
   | outdated
 
-pub type Owner { pub readonly utility: Utility, pub readonly jobs: Map<TicketId, Job> }
+pub type Owner { pub readonly jobs: Map<TicketId, Job> }
   claim every id, job in @jobs { job.notice.ticket == id }
-  claim every _, job in @jobs { @utility.is_affected(job.notice.boundary) }
 
-pub fn Owner.start(utility: Utility) -> Owner {
-  claim result.utility == utility and result.jobs.is_empty()
+// Whether the crews are only out where the utility has lines.
+pub spec fn Owner.marks_for(self, utility: Utility) -> Bool {
+  every _, job in @jobs { utility.is_affected(job.notice.boundary) }
+}
 
-  Owner { utility, jobs: Map() }
+pub fn Owner.start() -> Owner {
+  claim result.jobs.is_empty()
+
+  Owner { jobs: Map() }
 }
 
 // `saved` is the last answer that the owner saved for this ticket.
-pub fn Owner.receive(edit self, notice: Notice, saved: Answer?, now: Time) -> Reaction {
-  proved require if saved is some(answer) { @utility.stands_by(answer) }
+pub fn Owner.receive(
+  edit self,
+  utility: Utility,
+  saved: Answer?,
+  notice: Notice,
+  now: Time,
+) -> Reaction {
+  proved require @marks_for(utility)
+  proved require if saved is some(answer) { utility.stands_by(answer) }
   spec before = (old @jobs).get(notice.ticket)?.notice else saved?.notice
-  claim @utility == old @utility
+  claim @marks_for(utility)
 
   // Every answer is true, and is about the notice that was received.
   claim if result is :answer(answer) | :answer_again(answer) {
-    answer.notice == notice and @utility.stands_by(answer)
+    answer.notice == notice and utility.stands_by(answer)
   }
 
   claim if result is :answer_again(answer) { answer == saved }
@@ -93,29 +104,30 @@ pub fn Owner.receive(edit self, notice: Notice, saved: Answer?, now: Time) -> Re
     if notice == answer.notice { return :answer_again(answer) }
   }
 
-  if @utility.is_affected(notice.boundary) {
-    done_at = now + @utility.marking_time
+  if utility.is_affected(notice.boundary) {
+    done_at = now + utility.marking_time
     @jobs[notice.ticket] = Job { notice, done_at }
     return :start_marking(done_at)
   }
 
   _ = @jobs.swap_remove(notice.ticket)
-  :answer(Answer { owner: @utility.name, notice, finding: :free })
+  :answer(Answer { owner: utility.name, notice, finding: :free })
 }
 
 // Returns an answer to save and send, if the crew is done. The timer of a job that a crash or a
 // newer notice has ended does no harm.
-pub fn Owner.finish_marking(edit self, id: TicketId, now: Time) -> Answer? {
+pub fn Owner.finish_marking(edit self, utility: Utility, id: TicketId, now: Time) -> Answer? {
+  proved require @marks_for(utility)
   spec before = (old @jobs).get(id)
-  claim @utility == old @utility
+  claim @marks_for(utility)
   claim (result is not none) == (before is some(job) and job.done_at <= now)
   claim if result is some(answer) {
-    answer.notice == before?.notice and @utility.stands_by(answer)
+    answer.notice == before?.notice and utility.stands_by(answer)
   }
 
   job = try @jobs.get(id)
   if now < job.done_at { return none }
-  answer = Answer { owner: @utility.name, notice: job.notice, finding: :marked }
+  answer = Answer { owner: utility.name, notice: job.notice, finding: :marked }
   _ = @jobs.swap_remove(id)
   answer
 }
