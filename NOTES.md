@@ -19,7 +19,7 @@ None.
 13. An answer that's counted by phone is counted once, and survives a crash of the collector.
 14. The exit code is never 0 while an unlisted owner's line touches the latest boundary of a ticket that isn't cancelled.
 15. I never get a verdict on a scenario that stops in the middle of a line.
-16. Tickets that are done with and old revisions don't make a crash and its restart slower.
+16. Tickets that are done with, old revisions and buried lines don't make a crash and its restart slower.
 
 ## Other rules
 - A request that's made while the collector is down waits with the excavator, and is filed the moment that the collector restarts, before it hears any answer. The collector takes the tickets in the order opened, and each one's requests in the order made. A waiting redraw or cancellation has already ended any clearance, and a waiting revision's time is already running.

@@ -2,6 +2,7 @@
 // memory, which a crash wipes.
 import cost
 import ./collector { Collector, Mailing, Receipt, Request }
+import ./ground { Boundary }
 import ./messages { Answer, Notice, TicketId, Time }
 import ./owner { Owner, Reaction, Utility }
 import ./ticket { Ticket }
@@ -67,6 +68,7 @@ pub type OwnerHost {
   pub readonly utility: Utility,
   pub readonly disk: List<Answer>,  // Every answer that it has given, oldest first.
   newest: Map<TicketId, Int>,  // Where on the disk each ticket's last answer is. It's saved too.
+  crossed: Set<Boundary> = Set(),  // So is each boundary that it has found lines in.
   pub readonly memory: Owner?,  // This is none while the host is down.
 }
   claim every answer in @disk { @utility.stands_by(answer) }
@@ -74,6 +76,7 @@ pub type OwnerHost {
   claim every index, answer in @disk {
     @newest.get(answer.notice.ticket) is some(at) and index <= at
   }
+  claim every boundary in @crossed { @utility.is_affected(boundary) }
   claim if @memory is some(node) { node.marks_for(@utility) }
   claim every method { @utility == old @utility and (old @disk).is_prefix_of(@disk) }
 
@@ -110,8 +113,9 @@ pub fn OwnerHost.receive(edit self, notice: Notice, now: Time) -> Reaction? {
 
   saved = copy @last_saved(notice.ticket)
   edit node = try @memory
-  reaction = node.receive(@utility, saved, notice, now)
+  reaction = node.receive(@utility, @crossed, saved, notice, now)
   if reaction is :answer(answer) { save(answer, edit @disk, edit @newest) }
+  if reaction is :start_marking(_) { @crossed.add(notice.boundary) }
   reaction
 }
 

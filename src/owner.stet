@@ -1,8 +1,8 @@
 // An owner's rules. It answers "free" at once if none of its lines touch the boundary. Otherwise it
 // sends a crew to mark them, and answers "marked" when the crew is done.
 //
-// A new answer has to be saved before it's sent. Nothing else survives a crash, so unfinished
-// marking starts again when the collector next asks.
+// A new answer has to be saved before it's sent. Unfinished marking isn't saved, so after a crash
+// it starts again when the collector next asks.
 import ./ground { Boundary, Line, is_within_at, no_line_is_overlooked }
 import ./messages { Answer, Notice, OwnerName, TicketId, Time }
 
@@ -51,7 +51,7 @@ pub data Job { notice: Notice, done_at: Time }
 pub type Reaction =
   | answer(Answer)                // Save this, and then send it.
   | answer_again(Answer)          // Send this, which is saved already.
-  | start_marking(done_at: Time)  // Call `finish_marking` at that time.
+  | start_marking(done_at: Time)  // Save the boundary, and call `finish_marking` at that time.
   | still_marking
   | outdated
 
@@ -69,15 +69,18 @@ pub fn Owner.start() -> Owner {
   Owner { jobs: Map() }
 }
 
-// `saved` is the last answer that the owner saved for this ticket.
+// `saved` is the last answer that the owner saved for this ticket. It has already found lines in
+// each boundary in `crossed`, so marking that starts again needs no second search of its map.
 pub fn Owner.receive(
   edit self,
   utility: Utility,
+  crossed: Set<Boundary>,
   saved: Answer?,
   notice: Notice,
   now: Time,
 ) -> Reaction {
   proved require @marks_for(utility)
+  proved require every boundary in crossed { utility.is_affected(boundary) }
   proved require if saved is some(answer) { utility.stands_by(answer) }
   spec before = (old @jobs).get(notice.ticket)?.notice else saved?.notice
   claim @marks_for(utility)
@@ -104,7 +107,7 @@ pub fn Owner.receive(
     if notice == answer.notice { return :answer_again(answer) }
   }
 
-  if utility.is_affected(notice.boundary) {
+  if crossed.has(notice.boundary) or utility.is_affected(notice.boundary) {
     done_at = now + utility.marking_time
     @jobs[notice.ticket] = Job { notice, done_at }
     return :start_marking(done_at)
