@@ -1083,6 +1083,49 @@ test "a scenario that opens no ticket is refused, unless a line is bad" with sce
   })
 }
 
+test "a time with a little left over is bad input" with scenarios {
+  word = each("1.0000009s", "1.0001ms")
+  input = "owner gas\nvalid {word}\nat 0s open T1 0,0 9,9 gas\nat 500ms end\n"
+  wanted = "a time such as 250ms or 1m30s, in whole milliseconds up to 365d"
+  with_tool(() => {
+    expect run_command("run - --quiet", input: input) == CommandResult {
+      exit_code: 2,
+      stderr: "dig-tickets: line 2: expected {wanted}, not {word}\n",
+    }
+  })
+}
+
+test "a whole time may end in zeros" with scenarios {
+  input = """
+    valid 3.0000000s
+    owner gas marking 2s
+    line gas 5,-50 5,50
+    at 0s open T1 0,0 9,9 gas
+    at 500ms link gas drop 100%
+    at 3s phone T1 gas
+
+    """
+  trace = """
+       0.000s  collector  files T1 r1 (0,0 to 9,9) for gas
+       0.000s  collector  asks gas about T1 r1
+       0.010s  gas        starts marking for T1 r1
+       1.000s  collector  asks gas about T1 r1
+       1.000s  network    drops T1 r1 to gas
+       2.010s  gas        finds T1 r1 marked
+       2.010s  gas        sends T1 r1 marked
+       2.010s  network    drops T1 r1 marked from gas
+       3.000s  excavator  sees T1 r1 EXPIRE
+       3.000s  collector  phones gas about T1
+       3.000s  collector  ignores T1 r1 marked from gas: it has expired
+
+    T1 r1 (0,0 to 9,9) NOT CLEARED: expired at 3.000s; no answer from gas
+
+    """
+  with_tool(() => {
+    expect run_command("run -", input: input) == CommandResult { exit_code: 1, stdout: trace }
+  })
+}
+
 test "any later step for a cancelled ticket is bad input" with scenarios {
   step = each("renew T1", "cancel T1", "phone T1 gas", "redraw T1 0,0 9,9", "open T1 0,0 9,9 gas")
   input = "owner gas\nat 0s open T1 0,0 9,9 gas\nat 1s cancel T1\nat 2s {step}\n"
