@@ -43,6 +43,7 @@ None.
 - Restarting a node that's up does nothing. Crashing one that's down by chance keeps it down until the scenario restarts it.
 - A random crash may pick a node that's already down, and then does nothing.
 - Messages already in flight keep their delay when the network changes or settles, and one that reaches a node that's down is lost.
+- A time's parts may add up to whole milliseconds, as in `0.5ms500us`, but none may leave part of a nanosecond.
 - If a `network` or `link` step gives a setting twice, the last one counts.
 - A repeat is one extra copy, which is dropped or delayed by its own chance.
 - At the same instant, expiries come first, in the order requested, and then the scenario's steps, in the order written.

@@ -60,7 +60,7 @@ An answer names the ticket, the revision and the boundary, and counts only if al
 | `settle` | Every link goes back to 10ms with no faults, and random crashes stop. |
 | `end` | Asks whether you may dig then. It's the run's limit, and what's due at that instant still happens. No step may follow it. Without one, the limit is at least 5 minutes after the last step. |
 
-A TIME is like `250ms`, `1.5s` or `1h30m`, in whole milliseconds up to `365d`. A RANGE is a TIME or `TIME..TIME`. Coordinates are whole metres, within a billion of 0. Names are made of letters, digits, `-` and `_`. A `#` starts a comment, but one in the middle of a word is refused.
+A TIME is like `250ms`, `1.5s` or `1h30m`, in whole milliseconds up to `365d`. So `3.0000000s` is taken, and `1.0000009s` is refused. A RANGE is a TIME or `TIME..TIME`. Coordinates are whole metres, within a billion of 0. Names are made of letters, digits, `-` and `_`. A `#` starts a comment, but one in the middle of a word is refused.
 
 Every line ends with LF or CR LF. If the last one doesn't, even a comment, the scenario may have been cut short, and is bad input. A cut between two lines can't be noticed.
 
