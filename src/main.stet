@@ -131,6 +131,10 @@ fn conclude(scenario: Scenario, outcome: Outcome, print: fn([u8]) fails io.Error
 
   var has_warning = false
   for id, _ in outcome.cluster.requests {
+    invariant every done, _ in outcome.cluster.requests {
+      _rest.has(done) or print_line(report.status(scenario, outcome, done).line, _) returned _
+    }
+
     invariant has_warning != every done, _ in outcome.cluster.requests {
       _rest.has(done)
         or outcome.cluster.cancelled.has(done)
