@@ -75,8 +75,8 @@ The numbers are those of the rules in NOTES.md. Three gaps run through all of th
 2. A redraw or a cancellation ends the clearance at once, even while the collector is down.
 3. An answer to an older revision is never counted, and changes no ticket.
 4. An owner never answers *free* if any point of one of its lines is in the boundary. It has every line that the scenario declares for it, and never loses one.
-5. No request is lost, even one that's waiting for the collector. The collector keeps its tickets only on its disk. No saved ticket is lost or goes back a revision, and only a newer revision removes a counted answer. A crash or a restart neither ends a clearance nor brings one back.
-6. No ticket can get stuck. Whatever faults came before, its latest revision clears once the nodes are up, their timers go off, and a question and its answer get through for each owner, unless it's cancelled or has expired by then (src/progress.stet). A restarted collector files every waiting request, and asks again about every latest revision that hasn't cleared, expired or been cancelled. Whenever it asks, it plans to ask again within 30s.
+5. No request is lost, even one that's waiting for the collector. No saved ticket is lost or goes back a revision, and only a newer revision removes a counted answer. A crash or a restart neither ends a clearance nor brings one back.
+6. No ticket can get stuck. Whatever faults came before, its latest revision clears once the nodes are up, their timers go off, and a question and its answer get through for each owner, unless it's cancelled or has expired by then (src/progress.stet). A restarted collector files every waiting request, and asks again about every latest revision that hasn't cleared, expired or been cancelled. Whenever it asks, it plans to ask again within 30s. This needs the clock never to go back before the collector's last restart, which is checked at every restart.
 7. A redraw lists every owner that any earlier request for that ticket did, so by rule 1 they all have to answer it.
 8. Unless the ticket is cancelled, its status line ends with a WARNING if an unlisted owner's line touches its latest boundary.
 9. No answer is older than the request for its revision. The revision expires the `valid` time after that request, and its clearance ends then.
@@ -84,7 +84,7 @@ The numbers are those of the rules in NOTES.md. Three gaps run through all of th
 11. A cancellation is never undone, and a cancelled ticket is never cleared. The collector neither asks about an expired revision or a cancelled ticket, nor counts their answers.
 12. A phone call counts only the last answer that the owner saved for the ticket. It does so if both nodes are up, the answer is for the current revision, that's neither expired nor cancelled, and the owner is still awaited. Otherwise it changes no ticket. It sends no message, changes no owner, and moves no retry of a ticket that's still waiting.
 13. An answer that's counted by phone goes on the collector's disk, where rule 5 keeps it. No revision counts two answers from one owner, however they came.
-14. For a `run` or a `sweep`, the exit code isn't 0 if an unlisted owner's line touches the latest boundary of a ticket that isn't cancelled. A `run` that would otherwise exit with 0 gives 5 just then. That a `sweep` gives 5 just then is only tested.
+14. For a `run` or a `sweep`, the exit code isn't 0 if an unlisted owner's line touches the latest boundary of a ticket that isn't cancelled. A `run` that would otherwise exit with 0 exits with 5 in just that case. The same is only tested for a `sweep`.
 15. No scenario is played unless the last byte that was read is a line break.
 16. Bringing an owner back up takes no longer however many lines and answers it has. The rest of this rule is only tested.
 
