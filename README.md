@@ -86,7 +86,6 @@ The numbers are those of the rules in NOTES.md. Three gaps run through all of th
 13. An answer that's counted by phone goes on the collector's disk, where rule 5 keeps it. No revision counts two answers from one owner, however they came.
 14. For a `run` or a `sweep`, the exit code isn't 0 if an unlisted owner's line touches the latest boundary of a ticket that isn't cancelled. A `run` that would otherwise exit with 0 exits with 5 in just that case. The same is only tested for a `sweep`.
 15. No scenario is played unless the last byte that was read is a line break.
-16. Bringing an owner back up takes no longer however many lines and answers it has. The rest of this rule is only tested.
 
 **Proved of what goes in and comes out:**
 - Each `open`, `redraw`, `renew`, `cancel` and `phone` is read in order, with its ticket and any corners and owners that it names. A `valid` time that's written reaches the nodes.
@@ -106,7 +105,7 @@ The numbers are those of the rules in NOTES.md. Three gaps run through all of th
 **Only tested:**
 - That the simulation does set off the timers and deliver the messages that rule 6 needs, and so how soon a ticket clears. In generated scenarios of up to 8 owners and 12 tickets, that has to be within 30s, one marking and one round trip of the network settling with its nodes up, unless it expires first.
 - That each *marked* answer follows a full marking time for that very revision, and that a crash loses unfinished marking. Rule 9 needs this for the paint to be as fresh as the answer, and rule 12 for the answer to be really found. The audit doesn't check it.
-- That finished tickets, old revisions and buried lines don't slow down a run with crashes (test/crashes.sh), and the order in which a restarted collector takes the tickets.
+- Rule 16, that finished tickets, old revisions and buried lines don't slow down a run with crashes (test/crashes.sh), and the order in which a restarted collector takes the tickets.
 - That each `phone` step makes its call, once and at its time.
 - Reading the command line and the file, that a good scenario is accepted and a bad one refused, that nothing expires without `valid`, the order of a ticket's owners, that it lists none who weren't named, and reading times and faults.
 - The simulated clock and faults, that the seed decides those faults, the run's limit, and that the audit knows a broken rule when it sees one.

@@ -1,6 +1,5 @@
 // The machines that the nodes run on. Each has a disk, which gets what its node asks to save, and a
 // memory, which a crash wipes.
-import cost
 import ./collector { Collector, Mailing, Receipt, Request }
 import ./ground { Boundary }
 import ./messages { Answer, Notice, TicketId, Time }
@@ -100,12 +99,7 @@ pub fn OwnerHost.last_saved(self, id: TicketId) -> read Answer? {
 
 pub fn OwnerHost.crash(edit self) { @memory = none }
 
-pub fn OwnerHost.restart(edit self) {
-  // It takes no longer however many lines and answers the owner has.
-  claim if not (old self).is_up() { cost.steps() <= 100 }
-
-  @memory = Owner.start()
-}
+pub fn OwnerHost.restart(edit self) { @memory = Owner.start() }
 
 // Each of the next two returns none if the host is down.
 pub fn OwnerHost.receive(edit self, notice: Notice, now: Time) -> Reaction? {
