@@ -5,8 +5,29 @@ import ./audit { Breach }
 const late_answer: [u8] = embed "../scenarios/late-answer.txt"
 const late_answer_trace: [u8] = embed "../test/late-answer.out"
 
-fn with_tool(scene: fn()) {
+// The machine has scenarios/late-answer.txt, in a file named late.
+pub fn with_tool(scene: fn()) {
   scenarios.run(main, autostart: false, files: [("late", late_answer.utf8_lossy())], scene)
+}
+
+// Runs one command on a new machine, with this standard input.
+pub fn run_tool(command: Str, input: [u8] = []) -> CommandResult {
+  var ended = CommandResult {}
+  with_tool(() => { ended = run_command(command, input: input) })
+  ended
+}
+
+// The trace is all that `run` prints, so it ends with the status lines.
+pub fn expect_trace(input: Str, trace: Str, exit_code: Int = 0) {
+  expect run_tool("run -", input) == CommandResult { exit_code, stdout: trace }
+}
+
+pub fn expect_statuses(input: Str, statuses: Str, exit_code: Int = 0) {
+  expect run_tool("run - --quiet", input) == CommandResult { exit_code, stdout: statuses }
+}
+
+pub fn expect_totals(input: Str, totals: Str, seeds: Int, exit_code: Int = 0) {
+  expect run_tool("sweep - --seeds {seeds}", input) == CommandResult { exit_code, stdout: totals }
 }
 
 test "the trace shows a late answer being ignored" with scenarios {
@@ -201,90 +222,6 @@ test "redraws that wait for the collector add their owners in order" with scenar
   })
 }
 
-test "a status line warns of unlisted owners whose lines touch the latest boundary" with scenarios {
-  input = """
-    owner power
-    owner gas
-    owner water
-    line gas 20,-50 20,50
-    line gas 5,-50 5,50
-    line power 30,10 60,40
-    at 0s open T1 0,0 30,10 water
-    at 0s open T2 0,0 30,10 water
-    at 0s open T3 0,0 29,10 water
-    at 1s redraw T2 6,0 19,10
-    at 1s redraw T3 0,0 29,10 gas
-    at 20s crash collector
-    at 21s open T4 40,20 45,25 gas
-
-    """
-  summary = """
-    T1 r1 (0,0 to 30,10) CLEARED: water free; WARNING: unlisted owners have lines here: power, gas
-    T2 r2 (6,0 to 19,10) CLEARED: water free
-    T3 r2 (0,0 to 29,10) CLEARED: gas marked, water free
-    T4 r1 (40,20 to 45,25) NOT CLEARED: not filed; the collector is down; WARNING: unlisted owners have lines here: power
-
-    """
-  with_tool(() => {
-    expect run_command("run - --quiet", input: input)
-      == CommandResult { exit_code: 1, stdout: summary }
-  })
-}
-
-test "a warning makes the exit code 5, though every ticket cleared" with scenarios {
-  input = """
-    owner gas
-    owner water
-    line gas 5,-5 5,50
-    at 0s open T1 0,0 9,9 water
-    at 0s open T2 20,0 29,9 water
-
-    """
-  summary = """
-    T1 r1 (0,0 to 9,9) CLEARED: water free; WARNING: unlisted owners have lines here: gas
-    T2 r1 (20,0 to 29,9) CLEARED: water free
-
-    """
-  with_tool(() => {
-    expect run_command("run - --quiet", input: input)
-      == CommandResult { exit_code: 5, stdout: summary }
-  })
-}
-
-test "listing the owner, moving the dig or cancelling brings the exit code back to 0"
-    with scenarios {
-  input = """
-    owner gas
-    owner water
-    line gas 5,-5 5,50
-    at 0s open T1 0,0 9,9 water
-    at 0s open T2 0,0 9,9 water
-    at 0s open T3 0,0 9,9 water
-    at 1s redraw T1 0,0 9,9 gas
-    at 1s redraw T2 6,0 9,9
-    at 1s cancel T3
-
-    """.replace("\n", "\r\n")
-  summary = """
-    T1 r2 (0,0 to 9,9) CLEARED: gas marked, water free
-    T2 r2 (6,0 to 9,9) CLEARED: water free
-    T3 r1 (0,0 to 9,9) CANCELLED
-
-    """
-  with_tool(() => {
-    expect run_command("run - --quiet", input: input) == CommandResult { stdout: summary }
-    expect run_command("sweep - --seeds 3", input: input).exit_code == 0
-  })
-}
-
-test "a warning leaves the exit code at 1 if a ticket isn't cleared" with scenarios {
-  input = "owner gas\nowner water\nline gas 5,-5 5,50\nat 0s open T1 0,0 9,9 water\nat 5ms end\n"
-  with_tool(() => {
-    ended = run_command(each("run -", "sweep - --seeds 3"), input: input)
-    expect ended.exit_code == 1 and ended.stdout.contains("WARNING")
-  })
-}
-
 test "a ticket that only ran out of time says so, before any warning" with scenarios {
   input = """
     owner gas
@@ -370,31 +307,6 @@ test "a sweep adds up its runs" with scenarios {
     """
   with_tool(() => {
     expect run_command("sweep late --seeds 3") == CommandResult { stdout: summary }
-  })
-}
-
-test "a sweep ends with a warning for a ticket that leaves an owner out" with scenarios {
-  input = """
-    owner gas
-    owner water
-    line gas 20,-50 20,50
-    at 0s open T2 0,0 30,10 water
-    at 0s open T1 0,0 10,10 water
-
-    """
-  summary = """
-    runs that cleared every ticket: 3 of 3
-    latest clearance: 0.020s, with seed 1
-    messages: 12 sent, 0 repeated, 0 dropped
-    crashes: 0
-    late answers ignored: 0
-    rules broken: 0
-    T2 WARNING: unlisted owners have lines here: gas
-
-    """
-  with_tool(() => {
-    expect run_command("sweep - --seeds 3", input: input)
-      == CommandResult { exit_code: 5, stdout: summary }
   })
 }
 
