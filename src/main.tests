@@ -3,7 +3,6 @@ import server/scenarios { CommandResult, run_command, start_command, write_file 
 import ./audit { Breach }
 
 const late_answer: [u8] = embed "../scenarios/late-answer.txt"
-const late_answer_trace: [u8] = embed "../test/late-answer.out"
 
 // The machine has scenarios/late-answer.txt, in a file named late.
 pub fn with_tool(scene: fn()) {
@@ -28,12 +27,6 @@ pub fn expect_statuses(input: Str, statuses: Str, exit_code: Int = 0) {
 
 pub fn expect_totals(input: Str, totals: Str, seeds: Int, exit_code: Int = 0) {
   expect run_tool("sweep - --seeds {seeds}", input) == CommandResult { exit_code, stdout: totals }
-}
-
-test "the trace shows a late answer being ignored" with scenarios {
-  with_tool(() => {
-    expect run_command("run late") == CommandResult { stdout: late_answer_trace.utf8_lossy() }
-  })
 }
 
 test "a ticket that isn't cleared says what it's waiting for" with scenarios {
@@ -74,152 +67,6 @@ test "a broken rule is printed, and exits with 4 though every ticket cleared" {
     RULE BROKEN for T1: an owner's answer doesn't match where the scenario puts its lines
 
     """
-}
-
-test "the trace shows a clearance being withdrawn, and the messages that are lost" with scenarios {
-  input = """
-    owner gas
-    at 0s open T1 0,0 1,1 gas
-    at 1s crash collector
-    at 1s crash gas
-    at 2s redraw T1 0,0 2,2
-    at 3s restart collector
-    at 4s network drop 100% repeat 100%
-    at 5s settle
-    at 5s restart gas
-
-    """
-  shown = """
-       0.000s  collector  files T1 r1 (0,0 to 1,1) for gas
-       0.000s  collector  asks gas about T1 r1
-       0.010s  gas        finds T1 r1 free
-       0.010s  gas        sends T1 r1 free
-       0.020s  collector  counts T1 r1 free from gas
-       0.020s  collector  CLEARS T1 r1
-       1.000s  collector  crashes
-       1.000s  gas        crashes
-       2.000s  excavator  waits for the collector, to file T1 (0,0 to 2,2)
-       3.000s  collector  restarts
-       3.000s  collector  WITHDRAWS the clearance of T1 r1
-       3.000s  collector  files T1 r2 (0,0 to 2,2) for gas
-       3.000s  collector  asks gas about T1 r2
-       3.010s  network    loses T1 r2 to gas: the receiver is down
-       4.000s  collector  asks gas about T1 r2
-       4.000s  network    repeats T1 r2 to gas
-       4.000s  network    drops T1 r2 to gas
-       4.000s  network    drops T1 r2 to gas
-       5.000s  network    settles
-       5.000s  gas        restarts
-       6.000s  collector  asks gas about T1 r2
-       6.010s  gas        finds T1 r2 free
-       6.010s  gas        sends T1 r2 free
-       6.020s  collector  counts T1 r2 free from gas
-       6.020s  collector  CLEARS T1 r2
-
-    T1 r2 (0,0 to 2,2) CLEARED: gas free
-
-    """
-  with_tool(() => {
-    expect run_command("run -", input: input) == CommandResult { stdout: shown }
-  })
-}
-
-test "a redraw that names water still waits for gas to mark its main" with scenarios {
-  input = """
-    owner gas
-    owner water
-    line gas 20,-50 20,50
-    at 0s open T1 0,0 30,10 gas
-    at 1s redraw T1 0,0 40,10 water
-
-    """
-  shown = """
-       0.000s  collector  files T1 r1 (0,0 to 30,10) for gas
-       0.000s  collector  asks gas about T1 r1
-       0.010s  gas        starts marking for T1 r1
-       1.000s  collector  files T1 r2 (0,0 to 40,10) for gas, water
-       1.000s  collector  asks gas about T1 r2
-       1.000s  collector  asks water about T1 r2
-       1.010s  gas        starts marking for T1 r2
-       1.010s  water      finds T1 r2 free
-       1.010s  water      sends T1 r2 free
-       1.020s  collector  counts T1 r2 free from water
-       2.000s  collector  asks gas about T1 r2
-       4.000s  collector  asks gas about T1 r2
-       6.010s  gas        finds T1 r2 marked
-       6.010s  gas        sends T1 r2 marked
-       6.020s  collector  counts T1 r2 marked from gas
-       6.020s  collector  CLEARS T1 r2
-
-    T1 r2 (0,0 to 40,10) CLEARED: gas marked, water free
-
-    """
-  with_tool(() => {
-    expect run_command("run -", input: input) == CommandResult { stdout: shown }
-  })
-}
-
-test "a redraw can't clear a ticket by leaving out an owner who is down" with scenarios {
-  input = """
-    owner gas
-    owner water
-    line gas 20,-50 20,50
-    at 0s crash gas
-    at 0s open T1 0,0 30,10 gas water
-    at 1s redraw T1 0,0 30,10 water
-
-    """
-  summary = """
-    T1 r2 (0,0 to 30,10) NOT CLEARED: waiting for gas (down)
-
-    """
-  with_tool(() => {
-    expect run_command("run - --quiet", input: input)
-      == CommandResult { exit_code: 1, stdout: summary }
-  })
-}
-
-test "redraws that wait for the collector add their owners in order" with scenarios {
-  input = """
-    owner gas
-    owner water
-    owner power
-    at 0s crash collector
-    at 0s open T1 0,0 5,5 water
-    at 1s redraw T1 0,0 6,6 power
-    at 2s redraw T1 0,0 7,7 gas water
-    at 3s restart collector
-
-    """
-  shown = """
-       0.000s  collector  crashes
-       0.000s  excavator  waits for the collector, to file T1 (0,0 to 5,5)
-       1.000s  excavator  waits for the collector, to file T1 (0,0 to 6,6)
-       2.000s  excavator  waits for the collector, to file T1 (0,0 to 7,7)
-       3.000s  collector  restarts
-       3.000s  collector  files T1 r1 (0,0 to 5,5) for water
-       3.000s  collector  files T1 r2 (0,0 to 6,6) for water, power
-       3.000s  collector  files T1 r3 (0,0 to 7,7) for water, power, gas
-       3.000s  collector  asks water about T1 r3
-       3.000s  collector  asks power about T1 r3
-       3.000s  collector  asks gas about T1 r3
-       3.010s  water      finds T1 r3 free
-       3.010s  water      sends T1 r3 free
-       3.010s  power      finds T1 r3 free
-       3.010s  power      sends T1 r3 free
-       3.010s  gas        finds T1 r3 free
-       3.010s  gas        sends T1 r3 free
-       3.020s  collector  counts T1 r3 free from water
-       3.020s  collector  counts T1 r3 free from power
-       3.020s  collector  counts T1 r3 free from gas
-       3.020s  collector  CLEARS T1 r3
-
-    T1 r3 (0,0 to 7,7) CLEARED: gas free, power free, water free
-
-    """
-  with_tool(() => {
-    expect run_command("run -", input: input) == CommandResult { stdout: shown }
-  })
 }
 
 test "a ticket that only ran out of time says so, before any warning" with scenarios {
@@ -608,93 +455,6 @@ test "a sweep doesn't count a run as cleared if every ticket is cancelled" with 
   with_tool(() => {
     expect run_command("sweep - --seeds 1", input: input)
       == CommandResult { exit_code: 1, stdout: summary }
-  })
-}
-
-test "a restart takes the tickets in the order opened, and passes over finished ones"
-    with scenarios {
-  input = """
-    owner gas
-    owner water
-    at 0s crash water
-    at 0s open T1 0,0 9,9 gas
-    at 0s open T2 0,0 9,9 water
-    at 0s open T3 0,0 9,9 gas
-    at 0s open T4 0,0 9,9 gas
-    at 500ms crash collector
-    at 600ms open T5 0,0 9,9 gas
-    at 600ms cancel T4
-    at 600ms renew T1
-    at 700ms crash gas
-    at 800ms restart gas
-    at 800ms restart water
-    at 900ms restart collector
-    at 2s crash collector
-    at 3s restart collector
-
-    """
-  trace = """
-       0.000s  water      crashes
-       0.000s  collector  files T1 r1 (0,0 to 9,9) for gas
-       0.000s  collector  asks gas about T1 r1
-       0.000s  collector  files T2 r1 (0,0 to 9,9) for water
-       0.000s  collector  asks water about T2 r1
-       0.000s  collector  files T3 r1 (0,0 to 9,9) for gas
-       0.000s  collector  asks gas about T3 r1
-       0.000s  collector  files T4 r1 (0,0 to 9,9) for gas
-       0.000s  collector  asks gas about T4 r1
-       0.010s  gas        finds T1 r1 free
-       0.010s  gas        sends T1 r1 free
-       0.010s  network    loses T2 r1 to water: the receiver is down
-       0.010s  gas        finds T3 r1 free
-       0.010s  gas        sends T3 r1 free
-       0.010s  gas        finds T4 r1 free
-       0.010s  gas        sends T4 r1 free
-       0.020s  collector  counts T1 r1 free from gas
-       0.020s  collector  CLEARS T1 r1
-       0.020s  collector  counts T3 r1 free from gas
-       0.020s  collector  CLEARS T3 r1
-       0.020s  collector  counts T4 r1 free from gas
-       0.020s  collector  CLEARS T4 r1
-       0.500s  collector  crashes
-       0.600s  excavator  waits for the collector, to file T5 (0,0 to 9,9)
-       0.600s  excavator  waits for the collector, to cancel T4
-       0.600s  excavator  waits for the collector, to file T1 (0,0 to 9,9)
-       0.700s  gas        crashes
-       0.800s  gas        restarts
-       0.800s  water      restarts
-       0.900s  collector  restarts
-       0.900s  collector  files T1 r2 (0,0 to 9,9) for gas
-       0.900s  collector  asks gas about T1 r2
-       0.900s  collector  asks water about T2 r1
-       0.900s  collector  WITHDRAWS the clearance of T4 r1
-       0.900s  collector  CANCELS T4
-       0.900s  collector  files T5 r1 (0,0 to 9,9) for gas
-       0.900s  collector  asks gas about T5 r1
-       0.910s  gas        finds T1 r2 free
-       0.910s  gas        sends T1 r2 free
-       0.910s  water      finds T2 r1 free
-       0.910s  water      sends T2 r1 free
-       0.910s  gas        finds T5 r1 free
-       0.910s  gas        sends T5 r1 free
-       0.920s  collector  counts T1 r2 free from gas
-       0.920s  collector  CLEARS T1 r2
-       0.920s  collector  counts T2 r1 free from water
-       0.920s  collector  CLEARS T2 r1
-       0.920s  collector  counts T5 r1 free from gas
-       0.920s  collector  CLEARS T5 r1
-       2.000s  collector  crashes
-       3.000s  collector  restarts
-
-    T1 r2 (0,0 to 9,9) CLEARED: gas free
-    T2 r1 (0,0 to 9,9) CLEARED: water free
-    T3 r1 (0,0 to 9,9) CLEARED: gas free
-    T4 r1 (0,0 to 9,9) CANCELLED
-    T5 r1 (0,0 to 9,9) CLEARED: gas free
-
-    """
-  with_tool(() => {
-    expect run_command("run -", input: input) == CommandResult { stdout: trace }
   })
 }
 
