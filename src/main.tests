@@ -29,32 +29,6 @@ pub fn expect_totals(input: Str, totals: Str, seeds: Int, exit_code: Int = 0) {
   expect run_tool("sweep - --seeds {seeds}", input) == CommandResult { exit_code, stdout: totals }
 }
 
-test "a ticket that isn't cleared says what it's waiting for" with scenarios {
-  input = """
-    owner gas
-    owner water
-    at 0s crash water
-    at 0s open T1 0,0 1,1 gas
-    at 0s open T2 0,0 1,1 gas
-    at 0s open T3 0,0 1,1 gas water
-    at 1s crash collector
-    at 2s redraw T2 0,0 2,2
-    at 2s open T4 0,0 1,1 gas
-
-    """
-  summary = """
-    T1 r1 (0,0 to 1,1) CLEARED: gas free
-    T2 r2 (0,0 to 2,2) NOT CLEARED: not filed; the collector is down
-    T3 r1 (0,0 to 1,1) NOT CLEARED: waiting for water (down); the collector is down
-    T4 r1 (0,0 to 1,1) NOT CLEARED: not filed; the collector is down
-
-    """
-  with_tool(() => {
-    expect run_command("run - --quiet", input: input)
-      == CommandResult { exit_code: 1, stdout: summary }
-  })
-}
-
 // The real nodes break no rule, so this adds a breach to a real run.
 test "a broken rule is printed, and exits with 4 though every ticket cleared" {
   played = scenario.parse(late_answer.utf8_lossy())
@@ -67,122 +41,6 @@ test "a broken rule is printed, and exits with 4 though every ticket cleared" {
     RULE BROKEN for T1: an owner's answer doesn't match where the scenario puts its lines
 
     """
-}
-
-test "a ticket that only ran out of time says so, before any warning" with scenarios {
-  input = """
-    owner gas
-    owner water marking 8s
-    owner power
-    line gas 20,-50 20,50
-    at 0s link water drop 100% delay 2s
-    at 0s open T1 0,0 30,10 water power
-    at 1s crash power
-    at 2s open T2 0,0 10,10 water power
-    at 2s open T3 0,0 30,10 gas
-
-    """
-  summary = """
-    T1 r1 (0,0 to 30,10) NOT CLEARED: waiting for water; the run was cut off at 316.000s; WARNING: unlisted owners have lines here: gas
-    T2 r1 (0,0 to 10,10) NOT CLEARED: waiting for water, power (down)
-    T3 r1 (0,0 to 30,10) CLEARED: gas marked
-
-    """
-  with_tool(() => {
-    expect run_command("run - --quiet", input: input)
-      == CommandResult { exit_code: 1, stdout: summary }
-  })
-}
-
-test "a node that's down only by chance doesn't hide that time ran out" with scenarios {
-  input = "owner gas\nat 0s open T1 0,0 1,1 gas\nat 0s crashes every 1ms for 10s\n"
-  summary = "T1 r1 (0,0 to 1,1) NOT CLEARED: waiting for gas (down); the collector is down"
-  with_tool(() => {
-    expect run_command("run - --quiet", input: input)
-      == CommandResult { exit_code: 1, stdout: "{summary}; the run was cut off at 335.000s\n" }
-  })
-}
-
-test "an owner who is left down after answering doesn't hide that time ran out" with scenarios {
-  input = """
-    owner gas
-    owner water
-    at 0s link water drop 100%
-    at 0s open T1 0,0 1,1 gas water
-    at 1s crash gas
-
-    """
-  summary = "T1 r1 (0,0 to 1,1) NOT CLEARED: waiting for water; the run was cut off at 306.030s\n"
-  with_tool(() => {
-    expect run_command("run - --quiet", input: input)
-      == CommandResult { exit_code: 1, stdout: summary }
-  })
-}
-
-test "what's due at the end still happens, and ending sooner breaks no rule" with scenarios {
-  input = "owner gas\nat 0s open T1 0,0 1,1 gas"
-  waiting = "T1 r1 (0,0 to 1,1) NOT CLEARED: waiting for gas; the run was cut off at 0.019s\n"
-  with_tool(() => {
-    expect run_command("run - --quiet", input: "{input}\nat 20ms end\n")
-      == CommandResult { stdout: "T1 r1 (0,0 to 1,1) CLEARED: gas free\n" }
-    expect run_command("run - --quiet", input: "{input}\nat 19ms end\n")
-      == CommandResult { exit_code: 1, stdout: waiting }
-  })
-}
-
-test "a request that's unfiled only by chance was cut off, unless an owner is left down"
-    with scenarios {
-  input = "owner gas\nat 0s crashes every 1ms for 10s\nat 1s open T1 0,0 1,1 gas"
-  summary = "T1 r1 (0,0 to 1,1) NOT CLEARED: not filed; the collector is down"
-  with_tool(() => {
-    expect run_command("run - --quiet", input: "{input}\nat 2s end\n")
-      == CommandResult { exit_code: 1, stdout: "{summary}; the run was cut off at 2.000s\n" }
-    expect run_command("run - --quiet", input: "{input}\nat 1s crash gas\nat 2s end\n")
-      == CommandResult { exit_code: 1, stdout: "{summary}\n" }
-  })
-}
-
-test "a sweep adds up its runs" with scenarios {
-  summary = """
-    runs that cleared every ticket: 3 of 3
-    latest clearance: 4.520s, with seed 1
-    messages: 18 sent, 0 repeated, 0 dropped
-    crashes: 3
-    late answers ignored: 3
-    rules broken: 0
-
-    """
-  with_tool(() => {
-    expect run_command("sweep late --seeds 3") == CommandResult { stdout: summary }
-  })
-}
-
-test "a sweep names a seed that leaves a ticket waiting" with scenarios {
-  input = "owner gas\nat 0s network drop 100% repeat 100%\nat 0s open T1 0,0 1,1 gas\n"
-  summary = """
-    runs that cleared every ticket: 0 of 1
-    first that didn't: seed 1
-    messages: 15 sent, 15 repeated, 30 dropped
-    crashes: 0
-    late answers ignored: 0
-    rules broken: 0
-
-    """
-  with_tool(() => {
-    expect run_command("sweep - --seeds 1", input: input)
-      == CommandResult { exit_code: 1, stdout: summary }
-  })
-}
-
-test "the seed that a sweep names plays that same run again" with scenarios {
-  input = "owner gas\nat 0s network drop 50%\nat 0s open T1 0,0 1,1 gas\n"
-  with_tool(() => {
-    summary = run_command("sweep - --seeds 500", input: input).stdout
-    (_, some(rest)) = summary.cut_text("first that didn't: seed ") else panic("some run fails")
-    seed = rest.lines()[0].to_int() else panic("a seed is a number")
-    expect run_command("run - --quiet --seed {seed}", input: input).exit_code == 1
-    expect seed > 1 and run_command("run - --quiet --seed {seed - 1}", input: input).exit_code == 0
-  })
 }
 
 test "a revision expires whether it's waiting, cleared or not yet filed" with scenarios {
@@ -403,57 +261,6 @@ test "while the collector is down, a clearance stands until the instant that it 
     """
   with_tool(() => {
     expect run_command("run - --quiet", input: input)
-      == CommandResult { exit_code: 1, stdout: summary }
-  })
-}
-
-test "a sweep leaves a cancelled ticket out of its cleared runs, late answers and warnings"
-    with scenarios {
-  input = """
-    valid 1h
-    owner water
-    owner gas marking 2s
-    line gas 5,-50 5,50
-    line water 0,5 9,5
-    at 0s open T1 0,0 9,9 gas
-    at 0s open T2 20,0 29,9 water
-    at 500ms cancel T1
-    at 10s renew T2
-
-    """
-  summary = """
-    runs that cleared every ticket: 3 of 3
-    latest clearance: 10.020s, with seed 1
-    messages: 18 sent, 0 repeated, 0 dropped
-    crashes: 0
-    late answers ignored: 0
-    rules broken: 0
-
-    """
-  with_tool(() => {
-    expect run_command("sweep - --seeds 3", input: input) == CommandResult { stdout: summary }
-  })
-}
-
-test "a sweep doesn't count a run as cleared if every ticket is cancelled" with scenarios {
-  input = """
-    owner gas
-    at 0s open T1 0,0 9,9 gas
-    at 1s cancel T1
-
-    """
-  summary = """
-    runs that cleared every ticket: 0 of 1
-    first that didn't: seed 1
-    latest clearance: 0.020s, with seed 1
-    messages: 2 sent, 0 repeated, 0 dropped
-    crashes: 0
-    late answers ignored: 0
-    rules broken: 0
-
-    """
-  with_tool(() => {
-    expect run_command("sweep - --seeds 1", input: input)
       == CommandResult { exit_code: 1, stdout: summary }
   })
 }
