@@ -51,8 +51,8 @@ test "a ticket that only ran out of time says so, before any warning" {
 
 test "a node that's down only by chance doesn't hide that time ran out" {
   input = "owner gas\nat 0s open T1 0,0 1,1 gas\nat 0s crashes every 1ms for 10s\n"
-  statuses = "T1 r1 (0,0 to 1,1) NOT CLEARED: waiting for gas (down); the collector is down"
-  expect_statuses(input, "{statuses}; the run was cut off at 335.000s\n", exit_code: 1)
+  line = "T1 r1 (0,0 to 1,1) NOT CLEARED: waiting for gas (down); the collector is down"
+  expect_statuses(input, "{line}; the run was cut off at 335.000s\n", exit_code: 1)
 }
 
 test "an owner who is left down after answering doesn't hide that time ran out" {
@@ -77,11 +77,7 @@ test "what's due at the end still happens, and ending sooner breaks no rule" {
 
 test "a request that's unfiled only by chance was cut off, unless an owner is left down" {
   input = "owner gas\nat 0s crashes every 1ms for 10s\nat 1s open T1 0,0 1,1 gas"
-  statuses = "T1 r1 (0,0 to 1,1) NOT CLEARED: not filed; the collector is down"
-  expect_statuses(
-    "{input}\nat 2s end\n",
-    "{statuses}; the run was cut off at 2.000s\n",
-    exit_code: 1,
-  )
-  expect_statuses("{input}\nat 1s crash gas\nat 2s end\n", "{statuses}\n", exit_code: 1)
+  line = "T1 r1 (0,0 to 1,1) NOT CLEARED: not filed; the collector is down"
+  expect_statuses("{input}\nat 2s end\n", "{line}; the run was cut off at 2.000s\n", exit_code: 1)
+  expect_statuses("{input}\nat 1s crash gas\nat 2s end\n", "{line}\n", exit_code: 1)
 }
