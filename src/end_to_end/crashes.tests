@@ -128,3 +128,51 @@ test "a restart takes the tickets in the order opened, and passes over finished 
     """
   expect_trace(input, trace)
 }
+
+test "a renewal or a cancellation reaches a ticket that an earlier restart was done with" {
+  input = """
+    owner gas
+    at 0s open T1 0,0 9,9 gas
+    at 0s open T2 0,0 9,9 gas
+    at 1s crash collector
+    at 2s restart collector
+    at 3s crash collector
+    at 4s renew T2
+    at 4s cancel T1
+    at 5s restart collector
+
+    """
+  trace = """
+       0.000s  collector  files T1 r1 (0,0 to 9,9) for gas
+       0.000s  collector  asks gas about T1 r1
+       0.000s  collector  files T2 r1 (0,0 to 9,9) for gas
+       0.000s  collector  asks gas about T2 r1
+       0.010s  gas        finds T1 r1 free
+       0.010s  gas        sends T1 r1 free
+       0.010s  gas        finds T2 r1 free
+       0.010s  gas        sends T2 r1 free
+       0.020s  collector  counts T1 r1 free from gas
+       0.020s  collector  CLEARS T1 r1
+       0.020s  collector  counts T2 r1 free from gas
+       0.020s  collector  CLEARS T2 r1
+       1.000s  collector  crashes
+       2.000s  collector  restarts
+       3.000s  collector  crashes
+       4.000s  excavator  waits for the collector, to file T2 (0,0 to 9,9)
+       4.000s  excavator  waits for the collector, to cancel T1
+       5.000s  collector  restarts
+       5.000s  collector  WITHDRAWS the clearance of T1 r1
+       5.000s  collector  CANCELS T1
+       5.000s  collector  files T2 r2 (0,0 to 9,9) for gas
+       5.000s  collector  asks gas about T2 r2
+       5.010s  gas        finds T2 r2 free
+       5.010s  gas        sends T2 r2 free
+       5.020s  collector  counts T2 r2 free from gas
+       5.020s  collector  CLEARS T2 r2
+
+    T1 r1 (0,0 to 9,9) CANCELLED
+    T2 r2 (0,0 to 9,9) CLEARED: gas free
+
+    """
+  expect_trace(input, trace)
+}

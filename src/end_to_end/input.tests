@@ -1,4 +1,4 @@
-// Which command lines and scenarios are refused, with exit code 2.
+// Which command lines and scenarios are accepted, and which are refused with exit code 2.
 import server/scenarios { CommandResult, run_command, write_file }
 import ../main { expect_statuses, run_tool, with_tool }
 
@@ -53,6 +53,12 @@ test "a call about an unopened ticket, or to an owner that isn't listed yet, is 
   expect_bad_input("run -", unopened, "line 3: T2 hasn't been opened")
 }
 
+test "a # in the middle of a word is bad input" {
+  input = "owner gas\nowner water\nat 0s open T1 0,0 9,9 water#1 gas\n"
+  message = "line 3: expected # only at the start of a comment, not inside water#1"
+  expect_bad_input("run -", input, message)
+}
+
 test "a time with a little left over is bad input" {
   word = each("1.0000009s", "1.0001ms")
   input = "owner gas\nvalid {word}\nat 0s open T1 0,0 9,9 gas\nat 500ms end\n"
@@ -63,6 +69,24 @@ test "a time with a little left over is bad input" {
 test "a whole time may end in zeros" {
   input = "valid 3.0000000s\nowner gas\nat 0s open T1 0,0 9,9 gas\nat 1s end\n"
   expect_statuses(input, "T1 r1 (0,0 to 9,9) CLEARED: gas free; valid until 3.000s\n")
+}
+
+test "a time may be in any unit or in ISO notation, and its parts may add up" {
+  input = """
+    valid 1w
+    owner gas marking PT1M
+    line gas 5,-50 5,50
+    at 0.5ms500us open T1 0,0 9,9 gas
+    at 0.0000125d open T2 0,0 9,9 gas
+    at 1m20ms1000us end
+
+    """
+  statuses = """
+    T1 r1 (0,0 to 9,9) CLEARED: gas marked; valid until 604800.001s
+    T2 r1 (0,0 to 9,9) NOT CLEARED: waiting for gas; the run was cut off at 60.021s
+
+    """
+  expect_statuses(input, statuses, exit_code: 1)
 }
 
 fn cut_short_at(line: Int) -> CommandResult {

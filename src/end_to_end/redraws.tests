@@ -105,3 +105,34 @@ test "a redraw can't clear a ticket by leaving out an owner who is down" {
     """
   expect_statuses(input, statuses, exit_code: 1)
 }
+
+test "an owner ignores a late notice, even after a crash" {
+  input = """
+    owner gas
+    at 0s link gas delay 900ms
+    at 0s open T1 0,0 9,9 gas
+    at 100ms settle
+    at 100ms redraw T1 0,0 5,5
+    at 200ms crash gas
+    at 300ms restart gas
+
+    """
+  trace = """
+       0.000s  collector  files T1 r1 (0,0 to 9,9) for gas
+       0.000s  collector  asks gas about T1 r1
+       0.100s  network    settles
+       0.100s  collector  files T1 r2 (0,0 to 5,5) for gas
+       0.100s  collector  asks gas about T1 r2
+       0.110s  gas        finds T1 r2 free
+       0.110s  gas        sends T1 r2 free
+       0.120s  collector  counts T1 r2 free from gas
+       0.120s  collector  CLEARS T1 r2
+       0.200s  gas        crashes
+       0.300s  gas        restarts
+       0.900s  gas        ignores T1 r1: it has seen a newer revision
+
+    T1 r2 (0,0 to 5,5) CLEARED: gas free
+
+    """
+  expect_trace(input, trace)
+}

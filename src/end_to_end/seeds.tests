@@ -84,3 +84,56 @@ test "a sweep doesn't count a run as cleared if every ticket is cancelled" {
     """
   expect_totals(input, totals, seeds: 1, exit_code: 1)
 }
+
+// This changes if the simulation draws its chances in another order.
+test "a seed keeps giving the run that it always has" {
+  input = """
+    owner gas marking 1s
+    line gas 20,-50 20,50
+    at 0s network drop 30% repeat 30% delay 10ms..900ms
+    at 0s crashes every 1s..2s for 100ms..600ms
+    at 0s open T1 0,0 9,9 gas
+    at 1s redraw T1 0,0 30,9
+    at 4s settle
+
+    """
+  trace = """
+       0.000s  collector  files T1 r1 (0,0 to 9,9) for gas
+       0.000s  collector  asks gas about T1 r1
+       0.000s  network    repeats T1 r1 to gas
+       0.787s  gas        finds T1 r1 free
+       0.787s  gas        sends T1 r1 free
+       0.787s  network    repeats T1 r1 free from gas
+       0.787s  network    drops T1 r1 free from gas
+       0.884s  gas        sends T1 r1 free
+       0.932s  collector  counts T1 r1 free from gas
+       0.932s  collector  CLEARS T1 r1
+       1.000s  collector  WITHDRAWS the clearance of T1 r1
+       1.000s  collector  files T1 r2 (0,0 to 30,9) for gas
+       1.000s  collector  asks gas about T1 r2
+       1.509s  gas        starts marking for T1 r2
+       1.701s  collector  crashes
+       1.730s  network    loses T1 r1 free from gas: the receiver is down
+       2.034s  collector  restarts
+       2.034s  collector  asks gas about T1 r2
+       2.034s  network    repeats T1 r2 to gas
+       2.034s  network    drops T1 r2 to gas
+       2.509s  gas        finds T1 r2 marked
+       2.509s  gas        sends T1 r2 marked
+       2.509s  network    repeats T1 r2 marked from gas
+       2.509s  network    drops T1 r2 marked from gas
+       2.633s  collector  counts T1 r2 marked from gas
+       2.633s  collector  CLEARS T1 r2
+       2.638s  gas        sends T1 r2 marked
+       2.638s  network    drops T1 r2 marked from gas
+       2.857s  collector  crashes
+       3.000s  collector  restarts
+       3.994s  gas        crashes
+       4.000s  network    settles
+       4.587s  gas        restarts
+
+    T1 r2 (0,0 to 30,9) CLEARED: gas marked
+
+    """
+  expect run_tool("run - --seed 7", input) == CommandResult { stdout: trace }
+}

@@ -98,3 +98,32 @@ test "a sweep ends with a warning for a ticket that leaves an owner out" {
     """
   expect_totals(input, totals, seeds: 3, exit_code: 5)
 }
+
+test "a sweep warns of each ticket's latest boundary, in the order opened" {
+  input = """
+    owner power
+    owner gas
+    owner water
+    line gas 5,-5 5,50
+    line power 0,9 9,9
+    at 0s open T2 20,0 29,9 water
+    at 0s open T1 0,0 9,9 water
+    at 0s open T3 0,0 9,9 water
+    at 1s renew T1
+    at 1s redraw T3 6,0 9,8
+    at 2s redraw T2 0,0 9,8
+
+    """
+  totals = """
+    runs that cleared every ticket: 2 of 2
+    latest clearance: 2.020s, with seed 1
+    messages: 24 sent, 0 repeated, 0 dropped
+    crashes: 0
+    late answers ignored: 0
+    rules broken: 0
+    T2 WARNING: unlisted owners have lines here: gas
+    T1 WARNING: unlisted owners have lines here: power, gas
+
+    """
+  expect_totals(input, totals, seeds: 2, exit_code: 5)
+}
