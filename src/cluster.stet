@@ -186,7 +186,7 @@ fn Cluster.is_done_with(self, id: TicketId, now: Time) -> Bool {
   ticket = @collector.disk.get(id) else return false
   @requests.get(id)?.size == ticket.notice.revision
     and ticket.is_cancelled == @cancelled.has(id)
-    and (ticket.is_cleared() or not ticket.is_live(now))
+    and (ticket.is_fully_answered() or not ticket.is_live(now))
 }
 
 // Whether the collector has every request, unless it's down.
@@ -328,6 +328,7 @@ pub fn Cluster.clearance(self, id: TicketId, now: Time) -> read Clearance? {
   if has_passed(held.expiry, now) { none } else { held }
 }
 
+// Whether the excavator may dig.
 pub fn Cluster.is_cleared(self, id: TicketId, now: Time) -> Bool { @clearance(id, now) is not none }
 
 pub fn Cluster.is_up(self, node: Node) -> Bool {
@@ -477,7 +478,7 @@ fn Cluster.catch_up(edit self, id: TicketId, now: Time, edit events: List<Event>
     invariant @last_clearance(id) == (old self).last_clearance(id)
     invariant identical(self, old self)
       or (@collector.due(id) == now
-        and not @collector.disk[id].is_cleared()
+        and not @collector.disk[id].is_fully_answered()
         and not (old self).is_filed(id))
 
     if not request.is_renewal { @report_withdrawal(id, now, edit events) }
@@ -583,7 +584,7 @@ pub fn Cluster.phone(
   // It sends nothing, starts no marking, and moves no retry of a ticket that's still waiting.
   claim identical(@in_flight, old @in_flight) and identical(@owners, old @owners)
   claim every other, ticket in @collector.disk {
-    ticket.is_cleared() or @collector.due(other) == (old @collector).due(other)
+    ticket.is_fully_answered() or @collector.due(other) == (old @collector).due(other)
   }
 
   if not @collector.is_up() {
@@ -625,7 +626,7 @@ pub fn Cluster.restart(edit self, node: Node, now: Time, edit events: List<Event
   // hasn't cleared.
   claim if node == :collector and not (old @collector).is_up() {
     every id, _ in @requests {
-      @is_filed(id) and (@collector.disk[id].is_cleared() or @has_asked(id, now, events))
+      @is_filed(id) and (@collector.disk[id].is_fully_answered() or @has_asked(id, now, events))
     }
   }
 
@@ -639,11 +640,14 @@ pub fn Cluster.restart(edit self, node: Node, now: Time, edit events: List<Event
       ids = @unfinished.keys().sorted_by(id => @requests.position(id) else panic("it's open"))
       for index, id in ids {
         invariant every done in ids[..index] {
-          @is_filed(done) and (@collector.disk[done].is_cleared() or @has_asked(done, now, events))
+          @is_filed(done)
+            and (@collector.disk[done].is_fully_answered() or @has_asked(done, now, events))
         }
 
         invariant every left in ids[index..] {
-          not @is_filed(left) or @collector.disk[left].is_cleared() or @collector.due(left) == now
+          not @is_filed(left)
+            or @collector.disk[left].is_fully_answered()
+            or @collector.due(left) == now
         }
 
         @catch_up(id, now, edit events)
@@ -728,7 +732,7 @@ fn Cluster.deliver_answer(edit self, answer: Answer, now: Time, edit events: Lis
     some(:refused(refusal)) => events.push(:refused(answer, refusal))
     some(:counted(ticket)) => {
       events.push(:counted(answer))
-      if ticket.is_cleared() { events.push(:cleared(ticket.notice)) }
+      if ticket.is_fully_answered() { events.push(:cleared(ticket.notice)) }
     }
   }
 }

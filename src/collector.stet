@@ -30,16 +30,18 @@ pub type Collector { started_at: Time, retries: Map<TicketId, Retry> }
 
 // The saved tickets that haven't cleared are due to be sent out at once.
 pub fn Collector.start(now: Time) -> Collector {
-  claim every ticket: Ticket { ticket.is_cleared() or result.next_retry(ticket)?.due == now }
+  claim every ticket: Ticket {
+    ticket.is_fully_answered() or result.next_retry(ticket)?.due == now
+  }
 
   Collector { started_at: now, retries: Map() }
 }
 
 pub fn Collector.next_retry(self, ticket: Ticket) -> Retry? {
   // No ticket is forgotten: until it clears, it always has a time to be sent out again.
-  claim (result is none) == ticket.is_cleared()
+  claim (result is none) == ticket.is_fully_answered()
 
-  if ticket.is_cleared() { return none }
+  if ticket.is_fully_answered() { return none }
   @retries.get(ticket.notice.ticket) else Retry { due: @started_at, wait: first_wait }
 }
 
@@ -105,7 +107,7 @@ pub fn Collector.receive(
 
   edit ticket = tickets.get(answer.notice.ticket) else return :refused(:not_current)
   if ticket.record(answer, now) is some(refusal) { return :refused(refusal) }
-  if ticket.is_cleared() { _ = @retries.swap_remove(answer.notice.ticket) }
+  if ticket.is_fully_answered() { _ = @retries.swap_remove(answer.notice.ticket) }
   :counted(ticket)
 }
 

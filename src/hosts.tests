@@ -10,7 +10,7 @@ test "a collector's crash doesn't bring back a withdrawn clearance" {
   var host = CollectorHost.new()
   _ = host.file(request(garden), 0s)
   expect host.receive(answer_of("gas", 1, garden, :free), 0s) is some(:counted(_))
-  expect host.disk["T1"].is_cleared()
+  expect host.disk["T1"].is_fully_answered()
   _ = host.file(request(street), 1s)
 
   host.crash()
@@ -19,7 +19,7 @@ test "a collector's crash doesn't bring back a withdrawn clearance" {
 
   host.restart(3s)
   expect host.receive(answer_of("gas", 1, garden, :free), 3s) == :refused(:not_current)
-  expect not host.disk["T1"].is_cleared()
+  expect not host.disk["T1"].is_fully_answered()
   expect host.remind("T1", 3s)?.notice == notice_of(2, street)
 }
 

@@ -124,22 +124,22 @@ pub fn status(scenario: Scenario, outcome: Outcome, id: TicketId) -> Status {
 fn verdict(outcome: Outcome, id: TicketId) -> Text {
   cluster = outcome.cluster
   if cluster.cancelled.has(id) { return "CANCELLED" }
-  clearance =
-    cluster.clearance(id, outcome.time_limit) else return "NOT CLEARED: {hold_up(outcome, id)}"
+  clearance = cluster.clearance(id, outcome.time_limit)
+    else return "NOT CLEARED: {why_not_cleared(outcome, id)}"
 
   findings = clearance.answers.map(answer => "{answer.owner} {answer.finding.name}")
   var details = findings.sorted().join(", ")
   if clearance.expiry is some(at) { details.add("; valid until {clock(at)}") }
   latest = cluster.requests[id].size
   if clearance.notice.revision < latest {
-    details.add("; renewal r{latest}: {hold_up(outcome, id)}")
+    details.add("; renewal r{latest}: {why_not_cleared(outcome, id)}")
   }
 
   "CLEARED: {details}"
 }
 
 // Says why the ticket's latest request isn't cleared.
-fn hold_up(outcome: Outcome, id: TicketId) -> Text {
+fn why_not_cleared(outcome: Outcome, id: TicketId) -> Text {
   cluster = outcome.cluster
   request = cluster.latest_request(id)
   is_filed = cluster.collector.disk.get(id)?.notice.revision == cluster.requests[id].size

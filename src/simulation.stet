@@ -105,13 +105,13 @@ pub fn run<E>(scenario: Scenario, seed: Int, observe: fn(Time, Event) fails E) -
 fn time_enough(scenario: Scenario) -> Time {
   last_step = scenario.steps.last_where(step => step.action is not :end)?.at else 0s
   marking = scenario.utilities.map(utility => utility.marking_time).max() else 0s
-  hold_up = scenario.steps.map(step => longest_hold_up(step.action)).max() else 0s
+  delay = scenario.steps.map(step => longest_delay_or_downtime(step.action)).max() else 0s
 
   // A node's downtime, the notice's journey and the answer's may come one after another.
-  last_step + hold_up * 3 + marking + patience
+  last_step + delay * 3 + marking + patience
 }
 
-fn longest_hold_up(action: Action) -> Duration {
+fn longest_delay_or_downtime(action: Action) -> Duration {
   match action {
     :set_network(conditions) | :set_link(_, conditions) => conditions.delay.longest
     :set_crashes(crashes) => crashes.downtime.longest

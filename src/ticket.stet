@@ -90,8 +90,9 @@ pub fn Ticket.awaited(self) -> List<OwnerName> {
   @owners.filter(owner => not @has_heard(owner))
 }
 
-// Whether the current revision has cleared, even if it has since expired or been cancelled.
-pub fn Ticket.is_cleared(self) -> Bool {
+// Whether every owner has answered the current revision. That stays so after an expiry or a
+// cancellation, so it doesn't say that anyone may dig. Only `Cluster.is_cleared` does.
+pub fn Ticket.is_fully_answered(self) -> Bool {
   claim result == have_all_answered(@owners, @notice, @answers)
 
   @clearance?.notice == @notice
@@ -118,7 +119,7 @@ pub fn Ticket.record(edit self, answer: Answer, now: Time) -> Refusal? {
   claim @is_cancelled == old @is_cancelled
 
   // Only the last answer replaces the clearance.
-  claim @clearance == old @clearance or (result is none and @is_cleared())
+  claim @clearance == old @clearance or (result is none and @is_fully_answered())
 
   // A late answer changes nothing at all.
   claim if answer.notice.revision < @notice.revision { self == old self }

@@ -3,9 +3,9 @@ import ./samples { answer_of, garden, street }
 test "a ticket clears with its last owner's answer" {
   var ticket = Ticket.open("T1", garden, ["gas", "water"], none)
   expect ticket.record(answer_of("water", 1, garden, :marked), 0s) is none
-  expect not ticket.is_cleared() and ticket.awaited() == ["gas"]
+  expect not ticket.is_fully_answered() and ticket.awaited() == ["gas"]
   expect ticket.record(answer_of("gas", 1, garden, :free), 0s) is none
-  expect ticket.is_cleared()
+  expect ticket.is_fully_answered()
 }
 
 test "nobody can answer in another owner's place" {
@@ -20,7 +20,7 @@ test "a redraw withdraws the clearance, even if the boundary is the same" {
   var ticket = Ticket.open("T1", garden, ["gas"], none)
   expect ticket.record(answer_of("gas", 1, garden, :free), 0s) is none
   ticket = ticket.redrawn(each(garden, street), ["gas"], none)
-  expect not ticket.is_cleared()
+  expect not ticket.is_fully_answered()
   expect ticket.record(answer_of("gas", 1, garden, :free), 0s) == :not_current
 }
 
