@@ -49,7 +49,7 @@ pub fn Audit.new(scenario: Scenario) -> Audit {
     match step.action {
       :settle => ends_settled = true
       :set_network(_) | :set_link(_, _) | :set_crashes(_) => ends_settled = false
-      :request(filing) => expected.push_back((filing.ticket, step.action))
+      :draw(filing) => expected.push_back((filing.ticket, step.action))
       :renew(ticket) | :cancel(ticket) => expected.push_back((ticket, step.action))
       :phone(_, _) | :crash(_) | :restart(_) | :end => {}
     }
@@ -65,8 +65,8 @@ pub fn Audit.new(scenario: Scenario) -> Audit {
 
 pub fn Audit.observe(edit self, now: Time, event: Event) {
   match event {
-    :requested(filing) => {
-      @check_is_next(filing.ticket, :request(filing))
+    :draw_requested(filing) => {
+      @check_is_next(filing.ticket, :draw(filing))
       revision = (@digs.get(filing.ticket)?.notice.revision else 0) + 1
       notice = Notice { ticket: filing.ticket, revision, boundary: filing.boundary }
       var owners = Set.of(filing.owners)

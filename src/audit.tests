@@ -7,14 +7,14 @@ import ./samples { answer_of, garden, notice_of, street }
 const deadline = 10m
 
 fn request(boundary: Boundary) -> Event {
-  :requested(Filing { ticket: "T1", boundary, owners: ["gas"] })
+  :draw_requested(Filing { ticket: "T1", boundary, owners: ["gas"] })
 }
 
 // The scenario has these steps, and then the same requests as the events.
 fn broken_rules(events: [Event], ends_cleared: Bool, steps: Str = "") -> List<Rule> {
   var text = "{steps}", verb = "open"
   for event in events {
-    :requested(Filing { boundary, .. }) = event else continue
+    :draw_requested(Filing { boundary, .. }) = event else continue
     text.add("\nat 1m {verb} T1 0,0 {boundary.east},{boundary.north} gas")
     verb = "redraw"
   }
@@ -104,7 +104,7 @@ test "clearing without an owner that only an earlier request listed is caught" {
   steps = "owner water\nat 0s open T1 0,0 10,10 water\nat 1s redraw T1 0,0 10,10 gas water"
   answer = answer_of("gas", 2, garden, :free)
   events: List<Event> = [
-    :requested(Filing { ticket: "T1", boundary: garden, owners: ["water"] }),
+    :draw_requested(Filing { ticket: "T1", boundary: garden, owners: ["water"] }),
     request(garden),
     :answered(answer),
     :counted(answer),

@@ -144,7 +144,7 @@ pub type Cluster {
       @requests.get(id) is some(later) and made.is_prefix_of(later)
     }
   }
-  claim every method except [request, renew, submit] { identical(@requests, old @requests) }
+  claim every method except [draw, renew, submit] { identical(@requests, old @requests) }
 
   // Until the excavator redraws or cancels, a clearance only gives way to a later revision's.
   claim every method {
@@ -339,7 +339,7 @@ pub fn Cluster.is_up(self, node: Node) -> Bool {
 }
 
 // The excavator opens or redraws a ticket.
-pub fn Cluster.request(edit self, filing: Filing, now: Time, edit events: List<Event>) {
+pub fn Cluster.draw(edit self, filing: Filing, now: Time, edit events: List<Event>) {
   require not @cancelled.has(filing.ticket)
   claim @requests[filing.ticket]
     == ((old @requests).get(filing.ticket) else [])
@@ -356,7 +356,7 @@ pub fn Cluster.request(edit self, filing: Filing, now: Time, edit events: List<E
   // A collector that's up sends the new revision out at once.
   claim if @collector.is_up() { @has_asked(filing.ticket, now, events) }
 
-  events.push(:requested(filing))
+  events.push(:draw_requested(filing))
   @submit(filing, now, edit events, is_renewal: false)
 }
 

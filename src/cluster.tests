@@ -10,11 +10,11 @@ fn last_sent(events: [Event]) -> PacketId {
 
 test "a free answer that arrives after a redraw and a crash doesn't clear a dig over the main" {
   var cluster = Cluster.new([gas], none), events = List<Event>()
-  cluster.request(filing(garden), 0s, edit events)
+  cluster.draw(filing(garden), 0s, edit events)
   cluster.deliver(last_sent(events), 0s, edit events)
   late = last_sent(events)
 
-  cluster.request(filing(street), 1s, edit events)
+  cluster.draw(filing(street), 1s, edit events)
   cluster.crash(:collector, edit events)
   cluster.restart(:collector, 2s, edit events)
   cluster.deliver(late, 2s, edit events)
@@ -30,12 +30,12 @@ test "a free answer that arrives after a redraw and a crash doesn't clear a dig 
 
 test "a redraw while the collector is down ends the clearance, and is filed at the restart" {
   var cluster = Cluster.new([gas], none), events = List<Event>()
-  cluster.request(filing(garden), 0s, edit events)
+  cluster.draw(filing(garden), 0s, edit events)
   for _ in 0..2 { cluster.deliver(last_sent(events), 0s, edit events) }
   cluster.crash(:collector, edit events)
   expect cluster.is_cleared("T1", 10s)
 
-  cluster.request(filing(street), 1s, edit events)
+  cluster.draw(filing(street), 1s, edit events)
   expect events.last() == :held(filing(street))
   expect not cluster.is_cleared("T1", 10s)
 
@@ -47,7 +47,7 @@ test "a redraw while the collector is down ends the clearance, and is filed at t
 
 test "a dropped notice is sent again, and a repeated answer counts once" {
   var cluster = Cluster.new([gas], none), events = List<Event>()
-  cluster.request(filing(garden), 0s, edit events)
+  cluster.draw(filing(garden), 0s, edit events)
   cluster.drop(last_sent(events), edit events)
   cluster.remind("T1", 1s, edit events)
   cluster.deliver(last_sent(events), 1s, edit events)
@@ -66,7 +66,7 @@ test "requests that wait for the collector outlast every crash, and are all file
   cluster.crash(:collector, edit events)
   for ticket in ids {
     for boundary in [garden, street] {
-      cluster.request(Filing { ticket, boundary, owners: ["gas"] }, 0s, edit events)
+      cluster.draw(Filing { ticket, boundary, owners: ["gas"] }, 0s, edit events)
     }
   }
 
@@ -92,7 +92,7 @@ const free = answer_of("gas", 1, garden, :free)
 
 test "an answer that's counted by phone outlasts a crash, and isn't counted again" {
   var cluster = Cluster.new([gas], none), events = List<Event>()
-  cluster.request(filing(garden), 0s, edit events)
+  cluster.draw(filing(garden), 0s, edit events)
   expect cluster.phone_gas(0s) == [phoned, :nothing_saved("gas", "T1")]
   cluster.deliver(last_sent(events), 0s, edit events)
   expect cluster.phone_gas(1s) == [phoned, :counted(free), :cleared(free.notice)]
@@ -107,10 +107,10 @@ test "an answer that's counted by phone outlasts a crash, and isn't counted agai
 
 test "a call doesn't count an answer from before a redraw or a renewal" {
   var cluster = Cluster.new([gas], none), events = List<Event>()
-  cluster.request(filing(garden), 0s, edit events)
+  cluster.draw(filing(garden), 0s, edit events)
   cluster.deliver(last_sent(events), 0s, edit events)
   if each(true, false) {
-    cluster.request(filing(each(street, garden)), 1s, edit events)
+    cluster.draw(filing(each(street, garden)), 1s, edit events)
   } else {
     cluster.renew("T1", 1s, edit events)
   }
@@ -121,14 +121,14 @@ test "a call doesn't count an answer from before a redraw or a renewal" {
 
 test "a call doesn't count an answer to an expired revision" {
   var cluster = Cluster.new([gas], 5s), events = List<Event>()
-  cluster.request(filing(garden), 0s, edit events)
+  cluster.draw(filing(garden), 0s, edit events)
   cluster.deliver(last_sent(events), 0s, edit events)
   expect cluster.phone_gas(5s) == [phoned, :refused(free, :expired)]
 }
 
 test "a call needs the collector, and then the owner, to be up" {
   var cluster = Cluster.new([gas], none), events = List<Event>()
-  cluster.request(filing(garden), 0s, edit events)
+  cluster.draw(filing(garden), 0s, edit events)
   cluster.deliver(last_sent(events), 0s, edit events)
   cluster.crash(:owner("gas"), edit events)
   expect cluster.phone_gas(1s) == [:call_missed("gas", "T1")]
@@ -175,7 +175,7 @@ test "every live ticket can clear after any moves" (moves: List<Move>) {
       :draw(dig, is_street, first, others) => {
         owners = Set.of(([first] + others).map(company => "{company.name}")).keys()
         boundary = if is_street { street } else { garden }
-        cluster.request(Filing { ticket: dig.name, boundary, owners }, now, edit events)
+        cluster.draw(Filing { ticket: dig.name, boundary, owners }, now, edit events)
       }
       :renew(dig) => if cluster.requests.has(dig.name) { cluster.renew(dig.name, now, edit events) }
       :cancel(dig) => if cluster.requests.has(dig.name) {

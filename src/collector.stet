@@ -10,10 +10,11 @@ import ./ticket { Expiry, Owners, Refusal, Ticket }
 const first_wait = 1s
 pub const longest_wait = 30s
 
-// The excavator's request to open a ticket, or to redraw it if it's already open.
+// What a revision is to cover: where the dig is, and who has to answer.
 pub data Filing { ticket: TicketId, boundary: Boundary, owners: Owners }
 
-// The excavator's request for one revision. Its expiry is fixed when it's made, however long it
+// The excavator's request for one revision. It's either a draw, which opens or redraws the ticket,
+// or a renewal, which repeats the last filing. Its expiry is fixed when it's made, however long it
 // then waits to be filed.
 pub data Request { filing: Filing, expiry: Expiry, is_renewal: Bool = false }
 

@@ -12,7 +12,7 @@ pub type PacketId = distinct Int
 
 pub type Event =
   // The excavator
-  | requested(Filing)
+  | draw_requested(Filing)
   | renewal_requested(TicketId)
   | cancellation_requested(TicketId)
   | held(Filing)  // The collector is down, so the request has to wait.

@@ -147,7 +147,7 @@ fn Model.follow(edit self, now: Time, event: Event) {
   var withdrawal: Event? = none
   match event {
     :expired(_) | :withdrawn(_) => return
-    :requested(filing) => @request(filing, now, is_renewal: false)
+    :draw_requested(filing) => @request(filing, now, is_renewal: false)
     :renewal_requested(id) => @request(@digs[id].latest().filing, now, is_renewal: true)
     :cancellation_requested(id) => {
       edit dig = @digs[id]

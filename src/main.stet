@@ -80,7 +80,7 @@ fn read_scenario(file: cli.FileOrDash) -> Scenario {
   }
 
   // With no ticket left waiting, this would look like success.
-  if not parsed.steps.any(step => step.action is :request(_)) {
+  if not parsed.steps.any(step => step.action is :draw(_)) {
     fail Failure { exit: :bad_input, message: "the scenario opens no ticket" }
   }
 
@@ -213,7 +213,7 @@ fn main() -> u8 {
 
   // It never plays a scenario that opens no ticket.
   claim before simulation.run(played, _, _) {
-    any step in played.steps { step.action is :request(_) }
+    any step in played.steps { step.action is :draw(_) }
   }
 
   command = cli.read<Command>("dig-tickets") catch e { return cli.report(e) }

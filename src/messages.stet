@@ -4,7 +4,7 @@ import ./ground { Boundary }
 pub type TicketId = Text
 pub type OwnerName = Text
 
-// A ticket's first boundary is revision 1, and each redraw adds one.
+// A ticket opens at revision 1, and each redraw or renewal adds one.
 pub type Revision = Int where it >= 1
 
 // One revision of a ticket, which the collector asks owners about.
@@ -15,5 +15,6 @@ pub type Finding = free | marked
 // An answer repeats the whole notice, so that it can't be taken for an answer to another one.
 pub data Answer { owner: OwnerName, notice: Notice, finding: Finding }
 
-// How long it has been since the run began. Each node only compares times with its own timers.
+// How long it has been since the run began. There is one clock, so the collector can judge an
+// expiry that the excavator set.
 pub type Time = Duration

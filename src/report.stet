@@ -19,7 +19,7 @@ pub fn trace_line(at: Time, event: Event) -> Text? {
 
 fn describe(event: Event) -> (Text, Text)? {
   match event {
-    :requested(_) | :renewal_requested(_) | :cancellation_requested(_) => none
+    :draw_requested(_) | :renewal_requested(_) | :cancellation_requested(_) => none
     :expiry_set(_, _) | :retry_set(_, _) => none
     :held(filing) =>
       ("excavator", "waits for the collector, to file {filing.ticket} {corners(filing.boundary)}")
@@ -207,7 +207,7 @@ pub fn sweep_warnings(scenario: Scenario) -> Text {
   claim if result.is_empty() { scenario.leaves_nobody_out() }
 
   var text = ""
-  filings = scenario.latest_requests()
+  filings = scenario.latest_filings()
   for index, filing in filings {
     invariant not text.is_empty()
       or every done in filings[..index] { scenario.lists_everyone(done) }

@@ -18,7 +18,7 @@ const name_bytes = ascii_set_where(c => c is 'a'..='z' | 'A'..='Z' | '0'..='9' |
 pub data Crashes { gap: Delay, downtime: Delay } where gap.shortest > 0s
 
 pub type Action =
-  | request(Filing)
+  | draw(Filing)  // Opens or redraws a ticket.
   | renew(TicketId)
   | cancel(TicketId)
   | phone(TicketId, OwnerName)
@@ -41,13 +41,13 @@ pub type Scenario {
   claim have_distinct_names(@utilities)
   claim keeps_every_owner(@steps)
 
-// Whether an owner that's once listed on a ticket is in every later request for it.
+// Whether an owner that's once listed on a ticket is in every later redraw of it.
 spec fn keeps_every_owner(steps: [Step]) -> Bool {
   every i, earlier in steps {
     every j, later in steps {
       if i < j
-          and earlier.action is :request(first)
-          and later.action is :request(second)
+          and earlier.action is :draw(first)
+          and later.action is :draw(second)
           and first.ticket == second.ticket {
         every name in first.owners { second.owners.has(name) }
       }
@@ -67,35 +67,35 @@ pub spec fn Scenario.lists_everyone(self, filing: Filing) -> Bool {
 spec fn stands(steps: [Step], at: Int, id: TicketId) -> Bool {
   every index, step in steps {
     step.action != :cancel(id)
-      and if index > at and step.action is :request(later) { later.ticket != id }
+      and if index > at and step.action is :draw(later) { later.ticket != id }
   }
 }
 
 // Whether each ticket's latest request lists everyone, unless the ticket is cancelled.
 pub spec fn Scenario.leaves_nobody_out(self) -> Bool {
   every at, step in @steps {
-    if step.action is :request(filing) and stands(@steps, at, filing.ticket) {
+    if step.action is :draw(filing) and stands(@steps, at, filing.ticket) {
       @lists_everyone(filing)
     }
   }
 }
 
-// Returns each ticket's latest request, in the order that the tickets were opened. Those that are
+// Returns each ticket's latest filing, in the order that the tickets were opened. Those that are
 // cancelled are left out.
-pub fn Scenario.latest_requests(self) -> List<Filing> {
+pub fn Scenario.latest_filings(self) -> List<Filing> {
   claim every at, step in @steps {
-    if step.action is :request(filing) and stands(@steps, at, filing.ticket) { result.has(filing) }
+    if step.action is :draw(filing) and stands(@steps, at, filing.ticket) { result.has(filing) }
   }
 
   var latest = Map<TicketId, Filing>(), cancelled = Set<TicketId>()
   for done, step in @steps {
     invariant every at, earlier in @steps {
-      if earlier.action is :request(filing) and stands(@steps, at, filing.ticket) {
+      if earlier.action is :draw(filing) and stands(@steps, at, filing.ticket) {
         not cancelled.has(filing.ticket) and if at < done { latest.get(filing.ticket) == filing }
       }
     }
 
-    if step.action is :request(filing) { latest[filing.ticket] = filing }
+    if step.action is :draw(filing) { latest[filing.ticket] = filing }
     if step.action is :cancel(id) { cancelled.add(id) }
   }
 
@@ -132,7 +132,7 @@ type Draft {
   claim every name, utility in @utilities { utility.name == name }
   claim keeps_every_owner(@steps)
   claim every step in @steps {
-    if step.action is :request(filing) {
+    if step.action is :draw(filing) {
       @listed.get(filing.ticket) is some(owners)
         and every name in filing.owners { owners.has(name) }
     }
@@ -154,16 +154,16 @@ spec fn has_declared_validity(validity: Duration?, words: [Str]) -> Bool {
 
 spec fn is_step(line: Str) -> Bool { words_of(line) is ["at", ..] }
 
-// Whether the step is a request just if these words open or redraw a ticket, and is then for their
+// Whether the step is a draw just if these words open or redraw a ticket, and is then for their
 // ticket and corners, and for every owner that they name. Likewise for renewing, cancelling and
 // phoning.
-spec fn is_request_as_written(step: Step, words: [Str]) -> Bool {
+spec fn is_ticket_step_as_written(step: Step, words: [Str]) -> Bool {
   if words is ["at", _, "renew", id] { return step.action == :renew(id) }
   if words is ["at", _, "cancel", id] { return step.action == :cancel(id) }
   if words is ["at", _, "phone", id, owner] { return step.action == :phone(id, owner) }
   ["at", _, "open" | "redraw", id, a, b, ..] =
-    words else return step.action is not :request(_) | :renew(_) | :cancel(_) | :phone(_, _)
-  step.action is :request(filing)
+    words else return step.action is not :draw(_) | :renew(_) | :cancel(_) | :phone(_, _)
+  step.action is :draw(filing)
     and filing.ticket == id
     and parse_point(a) returns corner
     and parse_point(b) returns opposite
@@ -171,10 +171,10 @@ spec fn is_request_as_written(step: Step, words: [Str]) -> Bool {
     and every name in words[6..] { filing.owners.has(name) }
 }
 
-spec fn are_requests_as_written(steps: [Step], lines: [Str]) -> Bool {
+spec fn are_ticket_steps_as_written(steps: [Step], lines: [Str]) -> Bool {
   written = lines.filter(line => is_step(line))
   steps.size == written.size
-    and every index, step in steps { is_request_as_written(step, words_of(written[index])) }
+    and every index, step in steps { is_ticket_step_as_written(step, words_of(written[index])) }
 }
 
 pub fn parse(text: Str) -> Scenario {
@@ -184,7 +184,7 @@ pub fn parse(text: Str) -> Scenario {
   }
 
   // No opening, redraw, renewal, cancellation or call is lost, made up or put out of order.
-  claim if succeeds { are_requests_as_written(result.steps, text.lines()) }
+  claim if succeeds { are_ticket_steps_as_written(result.steps, text.lines()) }
 
   // The valid time is the one that's written, wherever that is.
   claim if succeeds {
@@ -251,7 +251,7 @@ fn Draft.add(edit self, words: [Str]) {
     if words is ["at", ..] {
       @steps.last() is some(step)
         and @steps == old @steps + [step]
-        and is_request_as_written(step, words)
+        and is_ticket_step_as_written(step, words)
     } else {
       @steps == old @steps
     }
@@ -274,7 +274,7 @@ fn Draft.add(edit self, words: [Str]) {
       }
 
       action = @parse_action(words[2..])
-      if action is :request(filing) { @listed[filing.ticket] = filing.owners }
+      if action is :draw(filing) { @listed[filing.ticket] = filing.owners }
       if action is :cancel(id) { @cancelled.add(id) }
       @steps.push(Step { at, action })
     }
@@ -304,11 +304,11 @@ fn Draft.parse_action(self, words: [Str]) -> Action {
     ["open", id, a, b, ..] => {
       @check_not_cancelled(id)
       if @listed.has(id) { fail Mistake { message: "{id} is already open" } }
-      :request(@parse_filing(id, a, b, words[4..]))
+      :draw(@parse_filing(id, a, b, words[4..]))
     }
     ["redraw", id, a, b, ..] => {
       @check_is_open(id)
-      :request(@parse_filing(id, a, b, words[4..]))
+      :draw(@parse_filing(id, a, b, words[4..]))
     }
     ["renew", id] => {
       @check_is_open(id)

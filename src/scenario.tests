@@ -24,9 +24,9 @@ test "every kind of line is read" {
   expect scenario.steps.map(step => step.action) == [
     :set_network(Conditions { drop: 30, repeat: 10, delay: Delay { shortest: 5ms, longest: 2s } }),
     :set_link("gas", Conditions { delay: Delay { shortest: 20s, longest: 20s } }),
-    :request(Filing { ticket: "T1", boundary: garden, owners: ["gas"] }),
-    :request(Filing { ticket: "T1", boundary: street, owners: ["gas", "water"] }),
-    :request(Filing { ticket: "T1", boundary: garden, owners: ["gas", "water"] }),
+    :draw(Filing { ticket: "T1", boundary: garden, owners: ["gas"] }),
+    :draw(Filing { ticket: "T1", boundary: street, owners: ["gas", "water"] }),
+    :draw(Filing { ticket: "T1", boundary: garden, owners: ["gas", "water"] }),
     :crash(:collector),
     :restart(:owner("water")),
     :set_crashes(Crashes {
@@ -127,7 +127,7 @@ test "a redraw's new owners follow the earlier ones, in the order named" (
   }
 
   expect parse(text).steps.map(step => step.action)
-    == lists.map(owners => Action.request(Filing { ticket: "T1", boundary: garden, owners }))
+    == lists.map(owners => Action.draw(Filing { ticket: "T1", boundary: garden, owners }))
 }
 
 test "a comment that ends at a lone CR doesn't hide the gas main on the next line" {
@@ -184,7 +184,7 @@ test "whatever is inside a name, the ticket lists every owner as written or is r
   }
 
   expect scenario.steps.map(step => step.action)
-    == [:request(Filing { ticket: "T1", boundary: street, owners: [name, "gas"] })]
+    == [:draw(Filing { ticket: "T1", boundary: street, owners: [name, "gas"] })]
 }
 
 test "a range with three dots isn't read as ending in a fraction" {

@@ -115,7 +115,7 @@ fn longest_delay_or_downtime(action: Action) -> Duration {
   match action {
     :set_network(conditions) | :set_link(_, conditions) => conditions.delay.longest
     :set_crashes(crashes) => crashes.downtime.longest
-    :request(_) | :renew(_) | :cancel(_) | :phone(_, _) => 0s
+    :draw(_) | :renew(_) | :cancel(_) | :phone(_, _) => 0s
     :crash(_) | :restart(_) | :settle | :end => 0s
   }
 }
@@ -157,7 +157,7 @@ fn Simulation.perform(edit self, task: Task, edit audit: Audit) -> List<Event> {
 
 fn Simulation.take_step(edit self, action: Action, edit events: List<Event>) {
   match action {
-    :request(filing) => @cluster.request(filing, @now, edit events)
+    :draw(filing) => @cluster.draw(filing, @now, edit events)
     :renew(id) => @cluster.renew(id, @now, edit events)
     :cancel(id) => @cluster.cancel(id, @now, edit events)
     :phone(id, name) => @cluster.phone(id, name, @now, edit events)

@@ -214,7 +214,7 @@ test "after any faults, every ticket clears within one wait, one marking and one
 
   var waiting = Set<Text>()
   for (at, event) in play(steps, seed) {
-    if event is :requested(filing) { waiting.add(filing.ticket) }
+    if event is :draw_requested(filing) { waiting.add(filing.ticket) }
     if event is :cleared(notice) {
       expect waiting.swap_remove(notice.ticket)
       expect at <= settled_at + 30s + 5s + 20ms
