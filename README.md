@@ -76,7 +76,7 @@ The numbers are those of the rules in NOTES.md. Three gaps run through all of th
 3. An answer to an older revision is never counted, and changes no ticket.
 4. An owner never answers *free* if any point of one of its lines is in the boundary. It has every line that the scenario declares for it, and never loses one.
 5. No request is lost, even one that's waiting for the collector. No saved ticket is lost or goes back a revision, and only a newer revision removes a counted answer. A crash or a restart neither ends a clearance nor brings one back.
-6. No ticket can get stuck. Whatever faults came before, its latest revision clears once the nodes are up, their timers go off, and a question and its answer get through for each owner, unless it's cancelled or has expired by then (src/progress.stet). A restarted collector files every waiting request, and asks again about every latest revision that hasn't cleared, expired or been cancelled. Whenever it asks, it plans to ask again within 30s. This needs the clock never to go back before the collector's last restart, which is checked at every restart.
+6. No ticket can get stuck. Whatever faults came before, its latest revision clears once the nodes are up, their timers go off, and a question and its answer get through for each owner, unless it's cancelled or has expired by then (src/cluster/progress.stet). A restarted collector files every waiting request, and asks again about every latest revision that hasn't cleared, expired or been cancelled. Whenever it asks, it plans to ask again within 30s. This needs the clock never to go back before the collector's last restart, which is checked at every restart.
 7. A redraw lists every owner that any earlier request for that ticket did, so by rule 1 they all have to answer it.
 8. Unless the ticket is cancelled, its status line ends with a WARNING if an unlisted owner's line touches its latest boundary.
 9. No answer is older than the request for its revision. The revision expires the `valid` time after that request, and its clearance ends then.
