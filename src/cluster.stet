@@ -3,8 +3,10 @@
 // Nothing here decides what happens next, or when. The caller may deliver, drop, repeat, phone,
 // crash and restart in any order, and the claims on Cluster hold whatever it does. Each call adds
 // what came of it to `events`.
-part cluster/terms     // What the claims' words mean.
-part cluster/progress  // The proof that no ticket gets stuck.
+part cluster/requests   // The excavator draws, renews and cancels.
+part cluster/clearance  // Whether the excavator may dig.
+part cluster/terms      // What the claims' words mean.
+part cluster/progress   // The proof that no ticket gets stuck.
 
 import ./collector { Filing, Request }
 import ./events { Event, Message, Node, PacketId }
@@ -163,179 +165,10 @@ pub fn Cluster.new(utilities: [Utility], validity: Duration?) -> Cluster {
   Cluster { collector: CollectorHost.new(), owners, validity }
 }
 
-pub fn Cluster.latest_request(self, id: TicketId) -> read Request {
-  @requests[id][@requests[id].size - 1]
-}
-
-// Whether the excavator has ended any clearance that this saved ticket holds.
-fn Cluster.is_withdrawn(self, ticket: Ticket) -> Bool {
-  id = ticket.notice.ticket
-  @cancelled.has(id)
-    or @requests[id][ticket.notice.revision..].any(request => not request.is_renewal)
-}
-
-// Returns the latest revision to clear, unless the excavator has ended that. It may have expired.
-pub fn Cluster.last_clearance(self, id: TicketId) -> read Clearance? {
-  ticket = try @collector.disk.get(id)
-  held = try ticket.clearance
-  if @is_withdrawn(ticket) { none } else { held }
-}
-
-// Returns the clearance on which the excavator may dig.
-pub fn Cluster.clearance(self, id: TicketId, now: Time) -> read Clearance? {
-  // Every owner in the excavator's latest request has answered the cleared revision, which has the
-  // latest boundary, and none has called that free of lines that run through it.
-  claim if result is some(held) {
-    latest = @latest_request(id).filing
-    every name in latest.owners {
-      any answer in @owners[name].disk {
-        answer.notice
-            == Notice { ticket: id, revision: held.notice.revision, boundary: latest.boundary }
-          and held.answers.has(answer)
-          and (answer.finding == :marked) == @owners[name].utility.is_affected(latest.boundary)
-      }
-    }
-  }
-
-  // That revision hasn't expired, and every request since has been a renewal.
-  claim if result is some(held) {
-    held.expiry == @requests[id][held.notice.revision - 1].expiry
-      and (if held.expiry is some(end) { now < end })
-      and is_only_renewed(@requests[id], held.notice.revision, @requests[id].size)
-  }
-
-  claim if @cancelled.has(id) { result is none }
-
-  // And nothing else holds a clearance back.
-  claim if @collector.disk.get(id)?.clearance is some(held)
-      and not @cancelled.has(id)
-      and (if held.expiry is some(end) { now < end })
-      and is_only_renewed(@requests[id], held.notice.revision, @requests[id].size) {
-    result == held
-  }
-
-  held = try @last_clearance(id)
-  proof renewals_keep_the_filing(
-    @requests[id],
-    @collector.disk[id].notice.revision,
-    @requests[id].size,
-  )
-  if has_passed(held.expiry, now) { none } else { held }
-}
-
-// Whether the excavator may dig.
-pub fn Cluster.is_cleared(self, id: TicketId, now: Time) -> Bool { @clearance(id, now) is not none }
-
 pub fn Cluster.is_up(self, node: Node) -> Bool {
   match node {
     :collector => @collector.is_up()
     :owner(name) => @owners[name].is_up()
-  }
-}
-
-// The excavator opens or redraws a ticket.
-pub fn Cluster.draw(edit self, filing: Filing, now: Time, edit events: List<Event>) {
-  require not @cancelled.has(filing.ticket)
-  claim @requests[filing.ticket]
-    == ((old @requests).get(filing.ticket) else [])
-      + [Request { filing, expiry: @validity.map(span => now + span) }]
-  claim every other: TicketId {
-    other == filing.ticket or @requests.get(other) == (old @requests).get(other)
-  }
-
-  // Any earlier clearance is gone at once, even if the collector is down.
-  claim every at: Time { not @is_cleared(filing.ticket, at) }
-
-  claim @is_unseen(filing.ticket, @requests[filing.ticket].size)
-
-  // A collector that's up sends the new revision out at once.
-  claim if @collector.is_up() { @has_asked(filing.ticket, now, events) }
-
-  events.push(:draw_requested(filing))
-  @submit(filing, now, edit events, is_renewal: false)
-}
-
-// The excavator asks for fresh answers about the same boundary.
-pub fn Cluster.renew(edit self, id: TicketId, now: Time, edit events: List<Event>) {
-  require @requests.has(id) and not @cancelled.has(id)
-  claim @requests[id]
-    == (old @requests)[id] + [
-      Request {
-        filing: (old self).latest_request(id).filing,
-        expiry: @validity.map(span => now + span),
-        is_renewal: true,
-      },
-    ]
-  claim every other: TicketId {
-    other == id or @requests.get(other) == (old @requests).get(other)
-  }
-
-  // The clearance that the excavator has is neither shortened nor lengthened.
-  claim every at: Time { @clearance(id, at) == (old self).clearance(id, at) }
-
-  claim @is_unseen(id, @requests[id].size)
-  claim if @collector.is_up() { @has_asked(id, now, events) }
-
-  events.push(:renewal_requested(id))
-  @submit(@latest_request(id).filing, now, edit events, is_renewal: true)
-}
-
-// The excavator gives the ticket up for good.
-pub fn Cluster.cancel(edit self, id: TicketId, now: Time, edit events: List<Event>) {
-  require @requests.has(id)
-  claim every other: TicketId {
-    @cancelled.has(other) == (other == id or (old @cancelled).has(other))
-  }
-
-  // Any clearance is gone at once, even if the collector is down.
-  claim every at: Time { not @is_cleared(id, at) }
-
-  events.push(:cancellation_requested(id))
-  @cancelled.add(id)
-  @unfinished.add(id)
-  if @collector.is_up() {
-    @catch_up(id, now, edit events)
-  } else {
-    events.push(:cancellation_held(id))
-  }
-}
-
-fn Cluster.submit(
-  edit self,
-  filing: Filing,
-  now: Time,
-  edit events: List<Event>,
-  is_renewal: Bool,
-) {
-  proved require not @cancelled.has(filing.ticket)
-  proved require not is_renewal or @requests.get(filing.ticket)?.last()?.filing == filing
-
-  expiry = @validity.map(span => now + span)
-  @requests.get_or_insert(filing.ticket, []).push(Request { filing, expiry, is_renewal })
-  @unfinished.add(filing.ticket)
-  if expiry is some(due) {
-    revision = @requests[filing.ticket].size
-    events.push(
-      :expiry_set(Notice { ticket: filing.ticket, revision, boundary: filing.boundary }, due)
-    )
-  }
-
-  if @collector.is_up() {
-    @catch_up(filing.ticket, now, edit events)
-  } else {
-    events.push(:held(filing))
-  }
-}
-
-// The excavator's timer for this revision goes off. This only reports the expiry, which takes
-// effect by the clock alone.
-pub fn Cluster.report_expiry(self, notice: Notice, edit events: List<Event>) {
-  was_standing = @collector.disk.get(notice.ticket) is some(ticket)
-    and ticket.clearance?.notice == notice
-    and not @is_withdrawn(ticket)
-  is_latest = notice.revision == @requests[notice.ticket].size
-  if was_standing or (is_latest and not @cancelled.has(notice.ticket)) {
-    events.push(:expired(notice))
   }
 }
 
