@@ -3,10 +3,13 @@
 // Nothing here decides what happens next, or when. The caller may deliver, drop, repeat, phone,
 // crash and restart in any order, and the claims on Cluster hold whatever it does. Each call adds
 // what came of it to `events`.
-part cluster/requests   // The excavator draws, renews and cancels.
-part cluster/clearance  // Whether the excavator may dig.
-part cluster/terms      // What the claims' words mean.
-part cluster/progress   // The proof that no ticket gets stuck.
+part cluster/requests        // The excavator draws, renews and cancels.
+part cluster/clearance       // Whether the excavator may dig.
+part cluster/collector_side  // The collector files, asks, counts and phones.
+part cluster/owner_side      // An owner marks and answers.
+part cluster/packets         // The network delivers, drops and repeats.
+part cluster/terms           // What the claims' words mean.
+part cluster/progress        // The proof that no ticket gets stuck.
 
 import ./collector { Filing, Request }
 import ./events { Event, Message, Node, PacketId }
@@ -172,162 +175,6 @@ pub fn Cluster.is_up(self, node: Node) -> Bool {
   }
 }
 
-// Files the requests for this ticket that the collector hasn't had, and has it send the ticket out.
-fn Cluster.catch_up(edit self, id: TicketId, now: Time, edit events: List<Event>) {
-  claim @collector.disk.get(id) == (old @collector.disk).get(id)
-    or @collector.disk[id].answers.is_empty()
-    or (@cancelled.has(id)
-      and (old @collector.disk).get(id)?.answers == @collector.disk[id].answers)
-  claim @is_filed(id) and @last_clearance(id) == (old self).last_clearance(id)
-  claim if not (old self).is_filed(id) or (old @collector).due(id) == now {
-    @has_asked(id, now, events)
-  }
-
-  // Everything else is left as it was.
-  claim @only_adds_to(old self, events, old events)
-  claim @collector.is_up() == (old @collector).is_up()
-  claim every other: TicketId {
-    other == id
-      or (@collector.disk.get(other) == (old @collector.disk).get(other)
-        and @collector.due(other) == (old @collector).due(other))
-  }
-
-  while @requests[id].get(@collector.disk.get(id)?.notice.revision else 0) is some(request) {
-    decreases @requests[id].size - (@collector.disk.get(id)?.notice.revision else 0)
-    invariant @collector.is_up() == (old @collector).is_up()
-
-    // The prover can find this by itself, but takes a long search to.
-    invariant every other: TicketId {
-      other == id
-        or (@collector.disk.get(other) == (old @collector.disk).get(other)
-          and @collector.due(other) == (old @collector).due(other))
-    }
-
-    invariant @last_clearance(id) == (old self).last_clearance(id)
-    invariant identical(self, old self)
-      or (@collector.due(id) == now
-        and not @collector.disk[id].is_fully_answered()
-        and not (old self).is_filed(id))
-
-    if not request.is_renewal { @report_withdrawal(id, now, edit events) }
-    ticket = @collector.file(request, now) else panic("the collector is up")
-    events.push(:filed(ticket.notice, ticket.owners))
-  }
-
-  if @cancelled.has(id) and not @collector.disk[id].is_cancelled {
-    @report_withdrawal(id, now, edit events)
-    _ = @collector.cancel(id) else panic("the collector is up")
-    events.push(:cancelled(id))
-  }
-
-  prove @is_filed(id)
-  @remind(id, now, edit events)
-}
-
-fn Cluster.report_withdrawal(self, id: TicketId, now: Time, edit events: List<Event>) {
-  if @collector.disk.get(id)?.clearance is some(ended) and not has_passed(ended.expiry, now) {
-    events.push(:withdrawn(ended.notice))
-  }
-}
-
-// The collector's timer for this ticket goes off.
-pub fn Cluster.remind(edit self, id: TicketId, now: Time, edit events: List<Event>) {
-  // A ticket that's due is sent out, and the timer is set again.
-  claim if (old @collector).due(id) is some(due) and due <= now and @collector.disk.has(id) {
-    @has_asked(id, now, events)
-  }
-
-  // Everything else is left as it was.
-  claim @only_adds_to(old self, events, old events)
-  claim identical(@collector.disk, old @collector.disk) and identical(@owners, old @owners)
-  claim @collector.is_up() == (old @collector).is_up()
-  claim every other: TicketId {
-    other == id or @collector.due(other) == (old @collector).due(other)
-  }
-
-  mailing = @collector.remind(id, now) else return
-  for index, name in mailing.owners {
-    invariant every done in mailing.owners[..index] {
-      @has_sent(:notice(done, mailing.notice), events)
-    }
-
-    @send(:notice(name, mailing.notice), edit events)
-  }
-
-  events.push(:retry_set(id, mailing.again_at))
-}
-
-// An owner's timer for this ticket goes off.
-pub fn Cluster.finish_marking(
-  edit self,
-  name: OwnerName,
-  id: TicketId,
-  now: Time,
-  edit events: List<Event>,
-) {
-  // A crew that's done has its answer sent.
-  claim every notice: Notice {
-    if notice.ticket == id
-        and (old @owners)[name].marking_ends(notice) is some(done_at)
-        and done_at <= now {
-      @has_sent(:answer(@owners[name].utility.answer_to(notice)), events)
-    }
-  }
-
-  claim identical(@collector, old @collector)
-
-  answer = @owners[name].finish_marking(id, now) else return
-  events.push(:answered(answer))
-  @send(:answer(answer), edit events)
-}
-
-// The collector rings an owner, who reads out the last answer that it saved for this ticket. That
-// may be out of date, so it's judged like any that comes over the network.
-pub fn Cluster.phone(
-  edit self,
-  id: TicketId,
-  name: OwnerName,
-  now: Time,
-  edit events: List<Event>,
-) {
-  spec is_connected = (old @collector).is_up() and (old @owners).get(name)?.is_up() == true
-
-  // The answer is counted and saved just if the ticket is waiting for it.
-  claim if is_connected
-      and (old @owners)[name].last_saved(id) is some(answer)
-      and (old @collector.disk).get(id) is some(ticket)
-      and answer.notice == ticket.notice
-      and ticket.is_live(now)
-      and ticket.owners.has(name)
-      and not ticket.has_heard(name) {
-    @collector.disk[id].answers == ticket.answers + [answer]
-  } else {
-    @collector.disk.get(id) == (old @collector.disk).get(id)
-  }
-
-  claim every other: TicketId {
-    other == id or @collector.disk.get(other) == (old @collector.disk).get(other)
-  }
-
-  // It sends nothing, starts no marking, and moves no retry of a ticket that's still waiting.
-  claim identical(@in_flight, old @in_flight) and identical(@owners, old @owners)
-  claim every other, ticket in @collector.disk {
-    ticket.is_fully_answered() or @collector.due(other) == (old @collector).due(other)
-  }
-
-  if not @collector.is_up() {
-    events.push(:call_not_made(name, id))
-  } else if not @owners[name].is_up() {
-    events.push(:call_missed(name, id))
-  } else {
-    events.push(:phoned(name, id))
-    match @owners[name].last_saved(id) {
-      some(answer) => @deliver_answer(answer, now, edit events)
-      none => events.push(:nothing_saved(name, id))
-    }
-  }
-}
-
 pub fn Cluster.crash(edit self, node: Node, edit events: List<Event>) {
   // A crash neither ends a clearance nor brings one back.
   claim every id: TicketId { @last_clearance(id) == (old self).last_clearance(id) }
@@ -384,99 +231,4 @@ pub fn Cluster.restart(edit self, node: Node, now: Time, edit events: List<Event
       @unfinished = Set.of(ids.filter(id => not @is_done_with(id, now)))
     }
   }
-}
-
-pub fn Cluster.deliver(edit self, packet: PacketId, now: Time, edit events: List<Event>) {
-  spec message = (old @in_flight)[packet]
-
-  // An owner that's up responds to the current revision, whatever it has been sent before.
-  claim if message is :notice(name, notice) and @is_current(notice) and @is_up(:owner(name)) {
-    @has_responded(old self, name, notice, events)
-  }
-
-  // A collector that's up takes a listed owner's answer to the current revision, if that's live.
-  claim if message is :answer(answer) and @is_current(answer.notice) and @collector.is_up() {
-    ticket = @collector.disk[answer.notice.ticket]
-    ticket.has_heard(answer.owner) or not ticket.owners.has(answer.owner) or not ticket.is_live(now)
-  }
-
-  // Nothing more is ever counted toward an expired revision or a cancelled ticket.
-  claim every id, ticket in old @collector.disk {
-    ticket.is_live(now) or @collector.disk.get(id) == ticket
-  }
-
-  claim if message is :notice(_, _) { identical(@collector, old @collector) }
-  claim every id: TicketId {
-    @collector.disk.get(id)?.notice == (old @collector.disk).get(id)?.notice
-  }
-
-  match @in_flight.swap_remove(packet) else panic("a packet leaves the network once") {
-    :notice(name, notice) => @deliver_notice(name, notice, now, edit events)
-    :answer(answer) => @deliver_answer(answer, now, edit events)
-  }
-}
-
-pub fn Cluster.drop(edit self, packet: PacketId, edit events: List<Event>) {
-  message = @in_flight.swap_remove(packet) else panic("a packet leaves the network once")
-  events.push(:dropped(message))
-}
-
-// Adds a second copy of a packet.
-pub fn Cluster.repeat(edit self, packet: PacketId, edit events: List<Event>) {
-  message = @in_flight[packet]
-  events.push(:repeated(@add_packet(message), message))
-}
-
-fn Cluster.deliver_notice(
-  edit self,
-  name: OwnerName,
-  notice: Notice,
-  now: Time,
-  edit events: List<Event>,
-) {
-  proved require has_reached(@collector.disk, notice)
-  claim if @is_current(notice) and @is_up(:owner(name)) {
-    @has_responded(old self, name, notice, events)
-  }
-
-  match @owners[name].receive(notice, now) {
-    none => events.push(:missed(:notice(name, notice)))
-    some(:answer(answer)) => {
-      events.push(:answered(answer))
-      @send(:answer(answer), edit events)
-    }
-    some(:answer_again(answer)) => @send(:answer(answer), edit events)
-    some(:start_marking(done_at)) => events.push(:marking(name, notice, done_at))
-    some(:still_marking) => {}
-    some(:outdated) => events.push(:ignored(name, notice))
-  }
-}
-
-fn Cluster.deliver_answer(edit self, answer: Answer, now: Time, edit events: List<Event>) {
-  proved require was_given(@owners, answer)
-
-  match @collector.receive(answer, now) {
-    none => events.push(:missed(:answer(answer)))
-    some(:refused(refusal)) => events.push(:refused(answer, refusal))
-    some(:counted(ticket)) => {
-      events.push(:counted(answer))
-      if ticket.is_fully_answered() { events.push(:cleared(ticket.notice)) }
-    }
-  }
-}
-
-fn Cluster.send(edit self, message: Message, edit events: List<Event>) {
-  proved require @is_genuine(message)
-  claim @has_sent(message, events) and @only_adds_to(old self, events, old events)
-
-  events.push(:sent(@add_packet(message), message))
-}
-
-fn Cluster.add_packet(edit self, message: Message) -> PacketId {
-  proved require @is_genuine(message)
-
-  packet = PacketId(@packets_made)
-  @packets_made += 1
-  @in_flight[packet] = message
-  packet
 }
