@@ -8,6 +8,7 @@ part cluster/clearance       // Whether the excavator may dig.
 part cluster/collector_side  // The collector files, asks, counts and phones.
 part cluster/owner_side      // An owner marks and answers.
 part cluster/packets         // The network delivers, drops and repeats.
+part cluster/recovery        // Nodes crash and restart.
 part cluster/terms           // What the claims' words mean.
 part cluster/progress        // The proof that no ticket gets stuck.
 
@@ -26,11 +27,7 @@ pub type Cluster {
   // revision are waiting for it to restart.
   pub readonly requests: Map<TicketId, List<Request>> = Map(),
   pub readonly cancelled: Set<TicketId> = Set(),  // These too may be waiting for the collector.
-  // An index of the tickets that the collector may have work on when it restarts, which is kept
-  // with the requests. Each restart takes out those that are done with, and a request puts one
-  // back.
-  unfinished: Set<TicketId> = Set(),
-  last_restart: Time = 0s,  // The collector's.
+  unfinished: Unfinished = Unfinished {},
   in_flight: Map<PacketId, Message> = Map(),
   packets_made: Int = 0,
 }
@@ -139,22 +136,16 @@ pub type Cluster {
       and every name, host in old @owners { not host.is_up() or @owners.get(name)?.is_up() == true }
   }
 
-  // A restart has nothing to do for a ticket that the index leaves out.
-  claim every id in @unfinished { @requests.has(id) }
-  claim every id, _ in @requests { @unfinished.has(id) or @is_done_with(id, @last_restart) }
+  // A restart has nothing to do for a ticket that the index of unfinished ones leaves out.
+  claim every id in @unfinished.tickets { @requests.has(id) }
+  claim every id, _ in @requests {
+    @unfinished.tickets.has(id) or @is_done_with(id, @unfinished.last_restart)
+  }
 
   // A request only ever waits while the collector is down.
   claim every pub method {
     if (old self).is_caught_up() { @is_caught_up() }
   }
-
-// Whether the collector has nothing left to file or to ask about, until there's another request.
-fn Cluster.is_done_with(self, id: TicketId, now: Time) -> Bool {
-  ticket = @collector.disk.get(id) else return false
-  @requests.get(id)?.size == ticket.notice.revision
-    and ticket.is_cancelled == @cancelled.has(id)
-    and (ticket.is_fully_answered() or not ticket.is_live(now))
-}
 
 pub fn Cluster.new(utilities: [Utility], validity: Duration?) -> Cluster {
   // A second owner of the same name would take the place of the first, and of its lines.
@@ -172,63 +163,5 @@ pub fn Cluster.is_up(self, node: Node) -> Bool {
   match node {
     :collector => @collector.is_up()
     :owner(name) => @owners[name].is_up()
-  }
-}
-
-pub fn Cluster.crash(edit self, node: Node, edit events: List<Event>) {
-  // A crash neither ends a clearance nor brings one back.
-  claim every id: TicketId { @last_clearance(id) == (old self).last_clearance(id) }
-
-  if not @is_up(node) { return }
-  match node {
-    :collector => @collector.crash()
-    :owner(name) => @owners[name].crash()
-  }
-
-  events.push(:crashed(node))
-}
-
-pub fn Cluster.restart(edit self, node: Node, now: Time, edit events: List<Event>) {
-  require now >= @last_restart  // Otherwise a ticket that had expired could be live again.
-
-  // A restart neither ends a clearance nor brings one back.
-  claim every id: TicketId { @last_clearance(id) == (old self).last_clearance(id) }
-
-  claim @is_up(node)
-  claim if node is :owner(_) { identical(@collector, old @collector) }
-
-  // The collector files every request that was waiting, and asks again about every ticket that
-  // hasn't cleared.
-  claim if node == :collector and not (old @collector).is_up() {
-    every id, _ in @requests {
-      @is_filed(id) and (@collector.disk[id].is_fully_answered() or @has_asked(id, now, events))
-    }
-  }
-
-  if @is_up(node) { return }
-  events.push(:restarted(node))
-  match node {
-    :owner(name) => @owners[name].restart()
-    :collector => {
-      @collector.restart(now)
-      @last_restart = now
-      ids = @unfinished.keys().sorted_by(id => @requests.position(id) else panic("it's open"))
-      for index, id in ids {
-        invariant every done in ids[..index] {
-          @is_filed(done)
-            and (@collector.disk[done].is_fully_answered() or @has_asked(done, now, events))
-        }
-
-        invariant every left in ids[index..] {
-          not @is_filed(left)
-            or @collector.disk[left].is_fully_answered()
-            or @collector.due(left) == now
-        }
-
-        @catch_up(id, now, edit events)
-      }
-
-      @unfinished = Set.of(ids.filter(id => not @is_done_with(id, now)))
-    }
   }
 }

@@ -65,7 +65,7 @@ pub fn Cluster.cancel(edit self, id: TicketId, now: Time, edit events: List<Even
 
   events.push(:cancellation_requested(id))
   @cancelled.add(id)
-  @unfinished.add(id)
+  @unfinished.tickets.add(id)
   if @collector.is_up() {
     @catch_up(id, now, edit events)
   } else {
@@ -85,7 +85,7 @@ fn Cluster.submit(
 
   expiry = @validity.map(span => now + span)
   @requests.get_or_insert(filing.ticket, []).push(Request { filing, expiry, is_renewal })
-  @unfinished.add(filing.ticket)
+  @unfinished.tickets.add(filing.ticket)
   if expiry is some(due) {
     revision = @requests[filing.ticket].size
     events.push(

@@ -84,6 +84,12 @@ pub spec fn Cluster.has_asked(self, id: TicketId, now: Time, events: [Event]) ->
   }
 }
 
+// Whether the collector has filed all of the ticket's requests, and asked again if it needs
+// answers.
+pub spec fn Cluster.has_resumed(self, id: TicketId, now: Time, events: [Event]) -> Bool {
+  @is_filed(id) and (@collector.disk[id].is_fully_answered() or @has_asked(id, now, events))
+}
+
 // Whether the owner's answer is on its way, or else its crew is marking. If the crew has only just
 // started, the events have to ask for a timer.
 pub spec fn Cluster.has_responded(
