@@ -123,7 +123,7 @@ pub type Cluster {
     every id: TicketId {
       if (old self).last_clearance(id) is some(before)
           and not @cancelled.has(id)
-          and is_only_renewed(@requests[id], before.notice.revision, @requests[id].size) {
+          and is_only_renewed(@requests[id], before.notice.revision, @latest_revision(id)) {
         @last_clearance(id) is some(after)
           and (after == before or after.notice.revision > before.notice.revision)
       }

@@ -90,8 +90,8 @@ pub data Status { line: Text, has_warning: Bool }
 pub fn status(scenario: Scenario, outcome: Outcome, id: TicketId) -> Status {
   // It says CLEARED just if a clearance stands, and names its revision, or else the latest.
   spec standing = outcome.cluster.clearance(id, outcome.time_limit)
-  spec number = standing?.notice.revision else outcome.cluster.requests[id].size
-  spec request = outcome.cluster.requests[id][outcome.cluster.requests[id].size - 1].filing
+  spec number = standing?.notice.revision else outcome.cluster.latest_revision(id)
+  spec request = outcome.cluster.requests[id][outcome.cluster.latest_revision(id) - 1].filing
   spec area = request.boundary
   spec dig = "{id} r{number} ({area.west},{area.south} to {area.east},{area.north})"
   claim if standing is not none {
@@ -112,7 +112,7 @@ pub fn status(scenario: Scenario, outcome: Outcome, id: TicketId) -> Status {
 
   latest = outcome.cluster.latest_request(id).filing
   revision = outcome.cluster.clearance(id, outcome.time_limit)?.notice.revision
-    else outcome.cluster.requests[id].size
+    else outcome.cluster.latest_revision(id)
   line = "{id} r{revision} {corners(latest.boundary)} {verdict(outcome, id)}"
   if not outcome.cluster.cancelled.has(id) and warning(scenario, latest) is some(words) {
     return Status { line: "{line}; {words}", has_warning: true }
@@ -130,7 +130,7 @@ fn verdict(outcome: Outcome, id: TicketId) -> Text {
   findings = clearance.answers.map(answer => "{answer.owner} {answer.finding.name}")
   var details = findings.sorted().join(", ")
   if clearance.expiry is some(at) { details.add("; valid until {clock(at)}") }
-  latest = cluster.requests[id].size
+  latest = cluster.latest_revision(id)
   if clearance.notice.revision < latest {
     details.add("; renewal r{latest}: {why_not_cleared(outcome, id)}")
   }
@@ -141,21 +141,14 @@ fn verdict(outcome: Outcome, id: TicketId) -> Text {
 // Says why the ticket's latest request isn't cleared.
 fn why_not_cleared(outcome: Outcome, id: TicketId) -> Text {
   cluster = outcome.cluster
-  request = cluster.latest_request(id)
-  is_filed = cluster.collector.disk.get(id)?.notice.revision == cluster.requests[id].size
-  awaited: List<OwnerName> = if is_filed {
-    cluster.collector.disk[id].awaited()
-  } else {
-    request.filing.owners
-  }
-
-  if request.expiry is some(at) and at <= outcome.time_limit {
+  awaited = cluster.awaited(id)
+  if cluster.latest_request(id).expiry is some(at) and at <= outcome.time_limit {
     silent = if awaited.is_empty() { "" } else { "; no answer from {awaited.join(", ")}" }
     return "expired at {clock(at)}{silent}"
   }
 
   cut_off = cut_off_note(outcome, awaited)
-  if not is_filed { return "not filed; the collector is down{cut_off}" }
+  if not cluster.is_latest_revision_filed(id) { return "not filed; the collector is down{cut_off}" }
 
   names = awaited.map(name => if cluster.is_up(:owner(name)) { name } else { "{name} (down)" })
   note = if cluster.is_up(:collector) { "" } else { "; the collector is down" }

@@ -36,7 +36,7 @@ pub fn Cluster.clearance(self, id: TicketId, now: Time) -> read Clearance? {
   claim if result is some(held) {
     held.expiry == @requests[id][held.notice.revision - 1].expiry
       and (if held.expiry is some(end) { now < end })
-      and is_only_renewed(@requests[id], held.notice.revision, @requests[id].size)
+      and is_only_renewed(@requests[id], held.notice.revision, @latest_revision(id))
   }
 
   claim if @cancelled.has(id) { result is none }
@@ -45,7 +45,7 @@ pub fn Cluster.clearance(self, id: TicketId, now: Time) -> read Clearance? {
   claim if @collector.disk.get(id)?.clearance is some(held)
       and not @cancelled.has(id)
       and (if held.expiry is some(end) { now < end })
-      and is_only_renewed(@requests[id], held.notice.revision, @requests[id].size) {
+      and is_only_renewed(@requests[id], held.notice.revision, @latest_revision(id)) {
     result == held
   }
 
@@ -53,7 +53,7 @@ pub fn Cluster.clearance(self, id: TicketId, now: Time) -> read Clearance? {
   proof renewals_keep_the_filing(
     @requests[id],
     @collector.disk[id].notice.revision,
-    @requests[id].size,
+    @latest_revision(id),
   )
   if has_passed(held.expiry, now) { none } else { held }
 }
@@ -67,7 +67,7 @@ pub fn Cluster.report_expiry(self, notice: Notice, edit events: List<Event>) {
   was_standing = @collector.disk.get(notice.ticket) is some(ticket)
     and ticket.clearance?.notice == notice
     and not @is_withdrawn(ticket)
-  is_latest = notice.revision == @requests[notice.ticket].size
+  is_latest = notice.revision == @latest_revision(notice.ticket)
   if was_standing or (is_latest and not @cancelled.has(notice.ticket)) {
     events.push(:expired(notice))
   }

@@ -23,7 +23,7 @@ fn Cluster.catch_up(edit self, id: TicketId, now: Time, edit events: List<Event>
   }
 
   while @requests[id].get(@collector.disk.get(id)?.notice.revision else 0) is some(request) {
-    decreases @requests[id].size - (@collector.disk.get(id)?.notice.revision else 0)
+    decreases @latest_revision(id) - (@collector.disk.get(id)?.notice.revision else 0)
     invariant @collector.is_up() == (old @collector).is_up()
 
     // The prover can find this by itself, but takes a long search to.

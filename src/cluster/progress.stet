@@ -7,7 +7,7 @@ pub fn settled(cluster: Cluster, id: TicketId, edit now: Time) -> Cluster {
   // Every cluster is caught up: it starts that way, and its methods keep it so.
   proved require cluster.is_caught_up() and cluster.requests.has(id)
   proved require not cluster.cancelled.has(id)
-  claim result.clearance(id, now)?.notice.revision == cluster.requests[id].size
+  claim result.clearance(id, now)?.notice.revision == cluster.latest_revision(id)
     or has_passed(cluster.latest_request(id).expiry, now)
   claim identical(result.requests, cluster.requests)
   claim terminates

@@ -73,7 +73,7 @@ fn Cluster.recover_collector(edit self, now: Time, edit events: List<Event>) {
 // Whether the collector has nothing left to file or to ask about, until there's another request.
 fn Cluster.is_done_with(self, id: TicketId, now: Time) -> Bool {
   ticket = @collector.disk.get(id) else return false
-  @requests.get(id)?.size == ticket.notice.revision
+  ticket.notice.revision == @latest_revision(id)
     and ticket.is_cancelled == @cancelled.has(id)
     and (ticket.is_fully_answered() or not ticket.is_live(now))
 }

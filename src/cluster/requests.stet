@@ -2,8 +2,29 @@
 // collector files them as soon as it's up.
 part of cluster
 
+// The revision that the excavator last asked for, which the collector may have yet to file.
+pub fn Cluster.latest_revision(self, id: TicketId) -> Int {
+  require @requests.has(id)
+
+  // Other claims rest on this being the number of the ticket's last request.
+  claim @requests[id].get(result - 1) is not none and @requests[id].get(result) is none
+
+  @requests[id].size
+}
+
 pub fn Cluster.latest_request(self, id: TicketId) -> read Request {
-  @requests[id][@requests[id].size - 1]
+  @requests[id][@latest_revision(id) - 1]
+}
+
+pub fn Cluster.is_latest_revision_filed(self, id: TicketId) -> Bool {
+  @collector.disk.get(id)?.notice.revision == @latest_revision(id)
+}
+
+// Returns the owners who have yet to answer the latest revision. Until it's filed, that's all of
+// them.
+pub fn Cluster.awaited(self, id: TicketId) -> List<OwnerName> {
+  if not @is_latest_revision_filed(id) { return @latest_request(id).filing.owners }
+  @collector.disk[id].awaited()
 }
 
 // The excavator opens or redraws a ticket.
@@ -19,7 +40,7 @@ pub fn Cluster.draw(edit self, filing: Filing, now: Time, edit events: List<Even
   // Any earlier clearance is gone at once, even if the collector is down.
   claim every at: Time { not @is_cleared(filing.ticket, at) }
 
-  claim @is_unseen(filing.ticket, @requests[filing.ticket].size)
+  claim @is_unseen(filing.ticket, @latest_revision(filing.ticket))
 
   // A collector that's up sends the new revision out at once.
   claim if @collector.is_up() { @has_asked(filing.ticket, now, events) }
@@ -46,7 +67,7 @@ pub fn Cluster.renew(edit self, id: TicketId, now: Time, edit events: List<Event
   // The clearance that the excavator has is neither shortened nor lengthened.
   claim every at: Time { @clearance(id, at) == (old self).clearance(id, at) }
 
-  claim @is_unseen(id, @requests[id].size)
+  claim @is_unseen(id, @latest_revision(id))
   claim if @collector.is_up() { @has_asked(id, now, events) }
 
   events.push(:renewal_requested(id))
@@ -87,7 +108,7 @@ fn Cluster.submit(
   @requests.get_or_insert(filing.ticket, []).push(Request { filing, expiry, is_renewal })
   @unfinished.tickets.add(filing.ticket)
   if expiry is some(due) {
-    revision = @requests[filing.ticket].size
+    revision = @latest_revision(filing.ticket)
     events.push(
       :expiry_set(Notice { ticket: filing.ticket, revision, boundary: filing.boundary }, due)
     )
