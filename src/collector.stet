@@ -79,6 +79,12 @@ pub fn Collector.file(
   filed
 }
 
+// From now on, the ticket is neither asked about nor answered.
+pub fn Collector.cancel(self, edit tickets: Map<TicketId, Ticket>, id: TicketId) -> Ticket {
+  tickets[id].cancel()
+  tickets[id]
+}
+
 pub fn Collector.receive(
   edit self,
   edit tickets: Map<TicketId, Ticket>,

@@ -47,6 +47,14 @@ test "a restart carries on from the saved ticket" {
   expect collector.file(edit disk, request(garden), 10s).notice.revision == 3
 }
 
+test "a cancelled ticket is neither asked about nor answered" {
+  var (collector, disk) = with_open_ticket()
+  expect collector.cancel(edit disk, "T1").is_cancelled
+  expect collector.remind(disk["T1"], 0s) is none
+  expect collector.receive(edit disk, answer_of("gas", 1, garden, :free), 0s)
+    == :refused(:cancelled)
+}
+
 test "an answer about an unknown ticket is refused" {
   var collector = Collector.start(0s), disk = Map<TicketId, Ticket>()
   expect collector.receive(edit disk, answer_of("gas", 1, garden, :free), 0s)

@@ -48,9 +48,8 @@ pub fn CollectorHost.file(edit self, request: Request, now: Time) -> Ticket? {
 }
 
 pub fn CollectorHost.cancel(edit self, id: TicketId) -> Ticket? {
-  if not @is_up() { return none }
-  @disk[id].cancel()
-  @disk[id]
+  node = try @memory
+  node.cancel(edit @disk, id)
 }
 
 pub fn CollectorHost.receive(edit self, answer: Answer, now: Time) -> Receipt? {
