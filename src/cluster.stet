@@ -63,7 +63,7 @@ pub type Cluster {
     if message is :notice(_, notice) { has_reached(@collector.disk, notice) }
   }
   claim every _, host in @owners {
-    every answer in host.disk { has_reached(@collector.disk, answer.notice) }
+    every answer in host.disk.answers { has_reached(@collector.disk, answer.notice) }
   }
   claim every _, host in @owners {
     if host.memory is some(node) {

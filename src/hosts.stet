@@ -1,9 +1,8 @@
-// The machines that the nodes run on. Each has a disk, which gets what its node asks to save, and a
-// memory, which a crash wipes.
+// The machines that the nodes run on. Each has a disk, which its node reads and writes in place,
+// and a memory, which a crash wipes. They have no rules of their own.
 import ./collector { Collector, Mailing, Receipt, Request }
-import ./ground { Boundary }
 import ./messages { Answer, Notice, TicketId, Time }
-import ./owner { Owner, Reaction, Utility }
+import ./owner { Owner, OwnerDisk, Reaction, Utility }
 import ./ticket { Ticket }
 
 // Whether `after` keeps everything in `before`, other than answers that a newer revision withdrew.
@@ -64,22 +63,17 @@ pub fn CollectorHost.remind(edit self, id: TicketId, now: Time) -> Mailing? {
 
 pub type OwnerHost {
   pub readonly utility: Utility,
-  pub readonly disk: List<Answer>,  // Every answer that it has given, oldest first.
-  newest: Map<TicketId, Int>,  // Where on the disk each ticket's last answer is. It's saved too.
-  crossed: Set<Boundary> = Set(),  // So is each boundary that it has found lines in.
+  pub readonly disk: OwnerDisk,
   pub readonly memory: Owner?,  // This is none while the host is down.
 }
-  claim every answer in @disk { @utility.stands_by(answer) }
-  claim every id, at in @newest { @disk.get(at)?.notice.ticket == id }
-  claim every index, answer in @disk {
-    @newest.get(answer.notice.ticket) is some(at) and index <= at
-  }
-  claim every boundary in @crossed { @utility.is_affected(boundary) }
+  claim @disk.is_true_of(@utility)
   claim if @memory is some(node) { node.marks_for(@utility) }
-  claim every method { @utility == old @utility and (old @disk).is_prefix_of(@disk) }
+  claim every method {
+    @utility == old @utility and (old @disk.answers).is_prefix_of(@disk.answers)
+  }
 
 pub fn OwnerHost.new(utility: Utility) -> OwnerHost {
-  OwnerHost { utility, disk: [], newest: Map(), memory: Owner.start() }
+  OwnerHost { utility, disk: OwnerDisk.new(), memory: Owner.start() }
 }
 
 pub fn OwnerHost.is_up(self) -> Bool { @memory is not none }
@@ -90,38 +84,21 @@ pub fn OwnerHost.marking_ends(self, notice: Notice) -> Time? {
   if job.notice == notice { job.done_at } else { none }
 }
 
-pub fn OwnerHost.last_saved(self, id: TicketId) -> read Answer? {
-  claim result == @disk.last_where(answer => answer.notice.ticket == id)
-
-  @disk[try @newest.get(id)]
-}
-
 pub fn OwnerHost.crash(edit self) { @memory = none }
 
 pub fn OwnerHost.restart(edit self) { @memory = Owner.start() }
 
 // Each of the next two returns none if the host is down.
 pub fn OwnerHost.receive(edit self, notice: Notice, now: Time) -> Reaction? {
-  claim if result is some(:answer(answer) | :answer_again(answer)) { @disk.has(answer) }
+  claim if result is some(:answer(answer) | :answer_again(answer)) { @disk.answers.has(answer) }
 
-  saved = copy @last_saved(notice.ticket)
   edit node = try @memory
-  reaction = node.receive(@utility, @crossed, saved, notice, now)
-  if reaction is :answer(answer) { save(answer, edit @disk, edit @newest) }
-  if reaction is :start_marking(_) { @crossed.add(notice.boundary) }
-  reaction
+  node.receive(@utility, edit @disk, notice, now)
 }
 
 pub fn OwnerHost.finish_marking(edit self, id: TicketId, now: Time) -> Answer? {
-  claim if result is some(answer) { @disk.has(answer) }
+  claim if result is some(answer) { @disk.answers.has(answer) }
 
   edit node = try @memory
-  answer = try node.finish_marking(@utility, id, now)
-  save(answer, edit @disk, edit @newest)
-  answer
-}
-
-fn save(answer: Answer, edit disk: List<Answer>, edit newest: Map<TicketId, Int>) {
-  newest[answer.notice.ticket] = disk.size
-  disk.push(answer)
+  node.finish_marking(@utility, edit @disk, id, now)
 }

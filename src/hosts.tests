@@ -1,3 +1,4 @@
+// What each node's disk keeps through a crash. The nodes' own tests have their other rules.
 import ./collector { Filing }
 import ./ground { Boundary }
 import ./samples { answer_of, garden, gas, notice_of, street }
@@ -23,7 +24,7 @@ test "a collector's crash doesn't bring back a withdrawn clearance" {
   expect host.remind("T1", 3s)?.notice == notice_of(2, street)
 }
 
-test "an owner's crash loses unfinished marking, and keeps a finished answer" {
+test "an owner's crash loses unfinished marking" {
   var host = OwnerHost.new(gas)
   expect host.receive(notice_of(1, street), 0s) == :start_marking(5s)
   host.crash()
@@ -31,27 +32,35 @@ test "an owner's crash loses unfinished marking, and keeps a finished answer" {
   host.restart()
   expect host.finish_marking("T1", 5s) is none
 
-  marked = answer_of("gas", 1, street, :marked)
   expect host.receive(notice_of(1, street), 7s) == :start_marking(12s)
-  expect host.finish_marking("T1", 12s) == marked
+  expect host.finish_marking("T1", 12s) == answer_of("gas", 1, street, :marked)
+}
+
+test "after a restart, an owner repeats its newest saved answer without marking again" {
+  marked = answer_of("gas", 2, street, :marked)
+  var host = OwnerHost.new(gas)
+  _ = host.receive(notice_of(1, garden), 0s)
+  _ = host.receive(notice_of(2, street), 0s)
+  _ = host.finish_marking("T1", 5s)
   host.crash()
   host.restart()
-  expect host.receive(notice_of(1, street), 15s) == :answer_again(marked)
+  expect host.receive(notice_of(2, street), 6s) == :answer_again(marked)
+  expect host.receive(notice_of(1, garden), 6s) == :outdated
 }
 
 test "an owner's last saved answer is the ticket's own, and outlasts new marking and a crash" {
   var host = OwnerHost.new(gas)
   _ = host.receive(notice_of(1, street), 0s)
-  expect host.last_saved("T1") is none
+  expect host.disk.last_saved("T1") is none
 
   _ = host.receive(notice_of(2, garden), 1s)
   _ = host.receive(Notice { ticket: "T2", revision: 1, boundary: garden }, 1s)
   _ = host.receive(notice_of(3, street), 2s)
-  expect host.last_saved("T1") == answer_of("gas", 2, garden, :free)
+  expect host.disk.last_saved("T1") == answer_of("gas", 2, garden, :free)
 
   _ = host.finish_marking("T1", 7s)
   host.crash()
   host.restart()
-  expect host.last_saved("T1") == answer_of("gas", 3, street, :marked)
-  expect host.last_saved("T3") is none
+  expect host.disk.last_saved("T1") == answer_of("gas", 3, street, :marked)
+  expect host.disk.last_saved("T3") is none
 }

@@ -1,8 +1,8 @@
 // An owner's rules. It answers "free" at once if none of its lines touch the boundary. Otherwise it
 // sends a crew to mark them, and answers "marked" when the crew is done.
 //
-// A new answer has to be saved before it's sent. Unfinished marking isn't saved, so after a crash
-// it starts again when the collector next asks.
+// Each step reads and writes its disk in place, so a new answer is saved before it's sent.
+// Unfinished marking isn't saved, so after a crash it starts again when the collector next asks.
 import ./ground { Boundary, Line, is_within_at, no_line_is_overlooked }
 import ./messages { Answer, Notice, OwnerName, TicketId, Time }
 
@@ -45,13 +45,45 @@ pub proof fn free_is_safe(utility: Utility, answer: Answer, line: Line, part: In
   no_line_is_overlooked(line, answer.notice.boundary, part, whole)
 }
 
+// All that an owner keeps through a crash.
+pub type OwnerDisk {
+  pub readonly answers: List<Answer> = [],  // Every answer that it has given, oldest first.
+  newest: Map<TicketId, Int> = Map(),       // Where each ticket's last one is, among those.
+  // The boundaries that it has found lines in, so that marking which starts again needs no second
+  // search of its map.
+  crossed: Set<Boundary> = Set(),
+}
+  claim every id, at in @newest { @answers.get(at)?.notice.ticket == id }
+  claim every index, answer in @answers {
+    @newest.get(answer.notice.ticket) is some(at) and index <= at
+  }
+
+// Whether all that's saved is true of the utility's lines.
+pub spec fn OwnerDisk.is_true_of(self, utility: Utility) -> Bool {
+  (every answer in @answers { utility.stands_by(answer) })
+    and every boundary in @crossed { utility.is_affected(boundary) }
+}
+
+pub fn OwnerDisk.new() -> OwnerDisk { OwnerDisk {} }
+
+pub fn OwnerDisk.last_saved(self, id: TicketId) -> read Answer? {
+  claim result == @answers.last_where(answer => answer.notice.ticket == id)
+
+  @answers[try @newest.get(id)]
+}
+
+fn OwnerDisk.save(edit self, answer: Answer) {
+  @newest[answer.notice.ticket] = @answers.size
+  @answers.push(answer)
+}
+
 // Marking that a crew has yet to finish. It's for the newest notice that the owner has seen.
 pub data Job { notice: Notice, done_at: Time }
 
 pub type Reaction =
-  | answer(Answer)                // Save this, and then send it.
-  | answer_again(Answer)          // Send this, which is saved already.
-  | start_marking(done_at: Time)  // Save the boundary, and call `finish_marking` at that time.
+  | answer(Answer)                // Send this, which has just been saved.
+  | answer_again(Answer)          // Send this, which was saved before.
+  | start_marking(done_at: Time)  // Call `finish_marking` at that time.
   | still_marking
   | outdated
 
@@ -69,21 +101,17 @@ pub fn Owner.start() -> Owner {
   Owner { jobs: Map() }
 }
 
-// `saved` is the last answer that the owner saved for this ticket. It has already found lines in
-// each boundary in `crossed`, so marking that starts again needs no second search of its map.
 pub fn Owner.receive(
   edit self,
   utility: Utility,
-  crossed: Set<Boundary>,
-  saved: Answer?,
+  edit disk: OwnerDisk,
   notice: Notice,
   now: Time,
 ) -> Reaction {
-  proved require @marks_for(utility)
-  proved require every boundary in crossed { utility.is_affected(boundary) }
-  proved require if saved is some(answer) { utility.stands_by(answer) }
+  proved require @marks_for(utility) and disk.is_true_of(utility)
+  spec saved = (old disk).last_saved(notice.ticket)
   spec before = (old @jobs).get(notice.ticket)?.notice else saved?.notice
-  claim @marks_for(utility)
+  claim @marks_for(utility) and disk.is_true_of(utility)
 
   // Every answer is true, and is about the notice that was received.
   claim if result is :answer(answer) | :answer_again(answer) {
@@ -102,27 +130,36 @@ pub fn Owner.receive(
   if @jobs.get(notice.ticket) is some(job) {
     if notice.revision < job.notice.revision { return :outdated }
     if notice == job.notice { return :still_marking }
-  } else if saved is some(answer) {
+  } else if disk.last_saved(notice.ticket) is some(answer) {
     if notice.revision < answer.notice.revision { return :outdated }
     if notice == answer.notice { return :answer_again(answer) }
   }
 
-  if crossed.has(notice.boundary) or utility.is_affected(notice.boundary) {
+  if disk.crossed.has(notice.boundary) or utility.is_affected(notice.boundary) {
+    disk.crossed.add(notice.boundary)
     done_at = now + utility.marking_time
     @jobs[notice.ticket] = Job { notice, done_at }
     return :start_marking(done_at)
   }
 
   _ = @jobs.swap_remove(notice.ticket)
-  :answer(Answer { owner: utility.name, notice, finding: :free })
+  answer = Answer { owner: utility.name, notice, finding: :free }
+  disk.save(answer)
+  :answer(answer)
 }
 
-// Returns an answer to save and send, if the crew is done. The timer of a job that a crash or a
-// newer notice has ended does no harm.
-pub fn Owner.finish_marking(edit self, utility: Utility, id: TicketId, now: Time) -> Answer? {
-  proved require @marks_for(utility)
+// Saves an answer and returns it to be sent, if the crew is done. The timer of a job that a crash
+// or a newer notice has ended does no harm.
+pub fn Owner.finish_marking(
+  edit self,
+  utility: Utility,
+  edit disk: OwnerDisk,
+  id: TicketId,
+  now: Time,
+) -> Answer? {
+  proved require @marks_for(utility) and disk.is_true_of(utility)
   spec before = (old @jobs).get(id)
-  claim @marks_for(utility)
+  claim @marks_for(utility) and disk.is_true_of(utility)
   claim (result is not none) == (before is some(job) and job.done_at <= now)
   claim if result is some(answer) {
     answer.notice == before?.notice and utility.stands_by(answer)
@@ -132,5 +169,6 @@ pub fn Owner.finish_marking(edit self, utility: Utility, id: TicketId, now: Time
   if now < job.done_at { return none }
   answer = Answer { owner: utility.name, notice: job.notice, finding: :marked }
   _ = @jobs.swap_remove(id)
+  disk.save(answer)
   answer
 }

@@ -23,7 +23,7 @@ pub fn Cluster.clearance(self, id: TicketId, now: Time) -> read Clearance? {
   claim if result is some(held) {
     latest = @latest_request(id).filing
     every name in latest.owners {
-      any answer in @owners[name].disk {
+      any answer in @owners[name].disk.answers {
         answer.notice
             == Notice { ticket: id, revision: held.notice.revision, boundary: latest.boundary }
           and held.answers.has(answer)

@@ -113,7 +113,7 @@ pub fn Cluster.phone(
 
   // The answer is counted and saved just if the ticket is waiting for it.
   claim if is_connected
-      and (old @owners)[name].last_saved(id) is some(answer)
+      and (old @owners)[name].disk.last_saved(id) is some(answer)
       and (old @collector.disk).get(id) is some(ticket)
       and answer.notice == ticket.notice
       and ticket.is_live(now)
@@ -140,7 +140,7 @@ pub fn Cluster.phone(
     events.push(:call_missed(name, id))
   } else {
     events.push(:phoned(name, id))
-    match @owners[name].last_saved(id) {
+    match @owners[name].disk.last_saved(id) {
       some(answer) => @deliver_answer(answer, now, edit events)
       none => events.push(:nothing_saved(name, id))
     }

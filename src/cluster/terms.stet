@@ -3,7 +3,7 @@ part of cluster
 
 // Whether the answer's owner really gave it.
 pub spec fn was_given(owners: Map<OwnerName, OwnerHost>, answer: Answer) -> Bool {
-  owners.get(answer.owner) is some(host) and host.disk.has(answer)
+  owners.get(answer.owner) is some(host) and host.disk.answers.has(answer)
 }
 
 // Whether the collector has saved this revision of the ticket, or a later one.
@@ -54,7 +54,7 @@ pub spec fn Cluster.is_current(self, notice: Notice) -> Bool {
 // requested, so no answer is older than its revision.
 pub spec fn Cluster.is_unseen(self, id: TicketId, revision: Int) -> Bool {
   every _, host in @owners {
-    (every answer in host.disk {
+    (every answer in host.disk.answers {
       answer.notice.ticket != id or answer.notice.revision < revision
     }) and if host.memory?.jobs.get(id) is some(job) { job.notice.revision < revision }
   }
