@@ -9,6 +9,7 @@ import ./report { clock }
 import ./scenario { Step }
 import ./simulation
 import ./ticket { Refusal }
+import ./warning
 
 data Round {
   notice: Notice,
@@ -274,8 +275,9 @@ fn play(steps: Str, validity: Duration, end: Time, seed: Int) -> Model {
   expect outcome.breaches.is_empty()
   expect log == model.log
   expect model.calls == played.steps.filter(step => step.action is :phone(_, _))
+  warnings = warning.from_requests(played, outcome.cluster)
   for id, _ in model.digs {
-    model.check_status(id, report.status(played, outcome, id).line, end)
+    model.check_status(id, report.status(outcome, warnings, id), end)
   }
 
   wanted = model.digs.values().filter(dig => not dig.is_cancelled)

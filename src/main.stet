@@ -9,6 +9,7 @@ import ./report
 import ./scenario { Scenario }
 import ./simulation { Outcome }
 import ./sweep { SeedCount }
+import ./warning { requests_need_no_warning, steps_need_no_warning }
 
 // Collects utility owners' answers to dig tickets, over a simulated network.
 type Command =
@@ -47,18 +48,11 @@ spec fn are_all_runs_safe() -> Bool {
   simulation.run called and every simulation.run returned outcome { is_safe_to_dig(outcome) }
 }
 
-// This is `Scenario.leaves_nobody_out`, for the requests that reached the nodes. The audit checks
-// that those are the scenario's.
-spec fn left_nobody_out(scenario: Scenario, outcome: Outcome) -> Bool {
-  every id, _ in outcome.cluster.requests {
-    outcome.cluster.cancelled.has(id)
-      or scenario.lists_everyone(outcome.cluster.latest_request(id).filing)
-  }
-}
-
-spec fn is_nobody_left_out_of_any_run() -> Bool {
+// `run` finds its warnings in the requests, and `sweep` in the steps, so each proves one side of
+// the `or`. src/warning.stet says why they differ.
+spec fn runs_need_no_warning() -> Bool {
   every simulation.run(played, _, _) returned outcome {
-    played.leaves_nobody_out() or left_nobody_out(played, outcome)
+    requests_need_no_warning(played, outcome.cluster) or steps_need_no_warning(played)
   }
 }
 
@@ -97,7 +91,7 @@ fn run(scenario: Scenario, options: Run, print: fn([u8]) fails io.Error) -> Exit
   }
 
   claim if succeeds and result == :all_cleared { are_all_runs_safe() }
-  claim if succeeds and result == :all_cleared { is_nobody_left_out_of_any_run() }
+  claim if succeeds and result == :all_cleared { runs_need_no_warning() }
 
   // The seed that a sweep names gives the same run here.
   claim before simulation.run(played, seed, _) {
@@ -114,9 +108,10 @@ fn run(scenario: Scenario, options: Run, print: fn([u8]) fails io.Error) -> Exit
 
 // Prints each ticket's status, and any rule that was broken.
 fn conclude(scenario: Scenario, outcome: Outcome, print: fn([u8]) fails io.Error) -> Exit {
+  spec due = warning.from_requests(scenario, outcome.cluster)
   claim if succeeds {
     every id, _ in outcome.cluster.requests {
-      print_line(report.status(scenario, outcome, id).line, _) returned _
+      print_line(report.status(outcome, due, id), _) returned _
     }
   }
 
@@ -126,31 +121,23 @@ fn conclude(scenario: Scenario, outcome: Outcome, print: fn([u8]) fails io.Error
   }
 
   claim if succeeds and is_safe_to_dig(outcome) {
-    (result == :all_cleared) == left_nobody_out(scenario, outcome)
+    (result == :all_cleared) == requests_need_no_warning(scenario, outcome.cluster)
   }
 
-  var has_warning = false
+  warnings = warning.from_requests(scenario, outcome.cluster)
   for id, _ in outcome.cluster.requests {
     invariant every done, _ in outcome.cluster.requests {
-      _rest.has(done) or print_line(report.status(scenario, outcome, done).line, _) returned _
+      _rest.has(done) or print_line(report.status(outcome, warnings, done), _) returned _
     }
 
-    invariant has_warning != every done, _ in outcome.cluster.requests {
-      _rest.has(done)
-        or outcome.cluster.cancelled.has(done)
-        or scenario.lists_everyone(outcome.cluster.latest_request(done).filing)
-    }
-
-    status = report.status(scenario, outcome, id)
-    print_line(status.line, print)
-    if status.has_warning { has_warning = true }
+    print_line(report.status(outcome, warnings, id), print)
   }
 
   for breach in outcome.breaches { print_line(report.breach_line(breach), print) }
   exit_for(
     keeps_rules: outcome.breaches.is_empty(),
     is_all_cleared: outcome.is_all_cleared(),
-    has_warning: has_warning,
+    has_warning: not warnings.is_empty(),
   )
 }
 
@@ -163,13 +150,13 @@ fn run_sweep(scenario: Scenario, options: Sweep, print: fn([u8]) fails io.Error)
   }
 
   claim if succeeds and result == :all_cleared { are_all_runs_safe() }
-  claim if succeeds and result == :all_cleared { is_nobody_left_out_of_any_run() }
+  claim if succeeds and result == :all_cleared { runs_need_no_warning() }
   claim before sweep.run(played, seeds) { identical(played, scenario) and seeds == options.seeds }
 
   totals = sweep.run(scenario, options.seeds)
   print(report.sweep_summary(totals))
-  warnings = report.sweep_warnings(scenario)
-  print(warnings)
+  warnings = warning.from_steps(scenario)
+  print(report.sweep_warnings(warnings))
   exit_for(
     keeps_rules: totals.breaches.is_empty(),
     is_all_cleared: totals.uncleared_seeds.is_empty(),
@@ -204,7 +191,7 @@ fn main() -> u8 {
   claim result != 0 or cli.report called or are_all_runs_safe()
 
   // Nor does it while an unlisted owner's line touches an uncancelled ticket's latest boundary.
-  claim result != 0 or is_nobody_left_out_of_any_run()
+  claim result != 0 or runs_need_no_warning()
 
   // It plays nothing unless the last byte that it read ends a line.
   claim before simulation.run(_, _, _) {

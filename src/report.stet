@@ -1,13 +1,12 @@
 // Puts a run into words.
 import ./audit { Breach }
-import ./collector { Filing }
 import ./events { Event, Message, Node }
 import ./ground { Boundary }
 import ./messages { Answer, Notice, OwnerName, TicketId, Time }
-import ./scenario { Scenario }
 import ./simulation { Outcome }
 import ./sweep { Totals }
 import ./ticket { Refusal }
+import ./warning { Warnings }
 
 pub fn clock(at: Time) -> Text { "{at.ms() / 1000}.{(at.ms() % 1000).zero_pad(3)}s" }
 
@@ -84,10 +83,10 @@ fn node_name(node: Node) -> Text {
   }
 }
 
-pub data Status { line: Text, has_warning: Bool }
-
 // Says whether the excavator may dig, and if not, what the ticket is waiting for.
-pub fn status(scenario: Scenario, outcome: Outcome, id: TicketId) -> Status {
+pub fn status(outcome: Outcome, warnings: Warnings, id: TicketId) -> Text {
+  proved require not (warnings.has(id) and outcome.cluster.cancelled.has(id))
+
   // It says CLEARED just if a clearance stands, and names its revision, or else the latest.
   spec standing = outcome.cluster.clearance(id, outcome.time_limit)
   spec number = standing?.notice.revision else outcome.cluster.latest_revision(id)
@@ -95,30 +94,20 @@ pub fn status(scenario: Scenario, outcome: Outcome, id: TicketId) -> Status {
   spec area = request.boundary
   spec dig = "{id} r{number} ({area.west},{area.south} to {area.east},{area.north})"
   claim if standing is not none {
-    result.line.starts_with("{dig} CLEARED: ")
+    result.starts_with("{dig} CLEARED: ")
   } else if outcome.cluster.cancelled.has(id) {
-    result.line == "{dig} CANCELLED"
+    result == "{dig} CANCELLED"
   } else {
-    result.line.starts_with("{dig} NOT CLEARED: ")
+    result.starts_with("{dig} NOT CLEARED: ")
   }
 
-  // Unless it's cancelled, it ends with any warning about the latest request.
-  claim if not outcome.cluster.cancelled.has(id) and warning(scenario, request) is some(words) {
-    result.line.ends_with(words)
-  }
-
-  claim result.has_warning
-    == (not outcome.cluster.cancelled.has(id) and not scenario.lists_everyone(request))
+  claim if warnings.get(id) is some(words) { result.ends_with(words) }
 
   latest = outcome.cluster.latest_request(id).filing
   revision = outcome.cluster.clearance(id, outcome.time_limit)?.notice.revision
     else outcome.cluster.latest_revision(id)
   line = "{id} r{revision} {corners(latest.boundary)} {verdict(outcome, id)}"
-  if not outcome.cluster.cancelled.has(id) and warning(scenario, latest) is some(words) {
-    return Status { line: "{line}; {words}", has_warning: true }
-  }
-
-  Status { line, has_warning: false }
+  if warnings.get(id) is some(words) { "{line}; {words}" } else { line }
 }
 
 fn verdict(outcome: Outcome, id: TicketId) -> Text {
@@ -162,20 +151,6 @@ fn cut_off_note(outcome: Outcome, awaited: [OwnerName]) -> Text {
   if is_stuck { "" } else { "; the run was cut off at {clock(outcome.time_limit)}" }
 }
 
-fn warning(scenario: Scenario, filing: Filing) -> Text? {
-  // There's one just if some line of an unlisted owner touches the boundary.
-  claim (result is not none) == any utility in scenario.utilities {
-    not filing.owners.has(utility.name)
-      and any line in utility.lines { line.touches(filing.boundary) }
-  }
-
-  claim if result is some(words) { words.starts_with("WARNING: ") }
-
-  names = scenario.unlisted_owners(filing)
-  if names.is_empty() { return none }
-  "WARNING: unlisted owners have lines here: {names.join(", ")}"
-}
-
 pub fn breach_line(breach: Breach) -> Text {
   "RULE BROKEN for {breach.ticket}: {breach.rule.message}"
 }
@@ -196,17 +171,8 @@ pub fn sweep_summary(totals: Totals) -> Text {
   text
 }
 
-pub fn sweep_warnings(scenario: Scenario) -> Text {
-  claim if result.is_empty() { scenario.leaves_nobody_out() }
-
+pub fn sweep_warnings(warnings: Warnings) -> Text {
   var text = ""
-  filings = scenario.latest_filings()
-  for index, filing in filings {
-    invariant not text.is_empty()
-      or every done in filings[..index] { scenario.lists_everyone(done) }
-
-    if warning(scenario, filing) is some(words) { text.add("{filing.ticket} {words}\n") }
-  }
-
+  for id, words in warnings { text.add("{id} {words}\n") }
   text
 }

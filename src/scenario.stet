@@ -55,68 +55,6 @@ spec fn keeps_every_owner(steps: [Step]) -> Bool {
   }
 }
 
-// Whether the request lists every owner who has a line that touches its boundary.
-pub spec fn Scenario.lists_everyone(self, filing: Filing) -> Bool {
-  every utility in @utilities {
-    filing.owners.has(utility.name)
-      or every line in utility.lines { not line.touches(filing.boundary) }
-  }
-}
-
-// Whether the ticket is never cancelled, nor redrawn after the step at this position.
-spec fn stands(steps: [Step], at: Int, id: TicketId) -> Bool {
-  every index, step in steps {
-    step.action != :cancel(id)
-      and if index > at and step.action is :draw(later) { later.ticket != id }
-  }
-}
-
-// Whether each ticket's latest request lists everyone, unless the ticket is cancelled.
-pub spec fn Scenario.leaves_nobody_out(self) -> Bool {
-  every at, step in @steps {
-    if step.action is :draw(filing) and stands(@steps, at, filing.ticket) {
-      @lists_everyone(filing)
-    }
-  }
-}
-
-// Returns each ticket's latest filing, in the order that the tickets were opened. Those that are
-// cancelled are left out.
-pub fn Scenario.latest_filings(self) -> List<Filing> {
-  claim every at, step in @steps {
-    if step.action is :draw(filing) and stands(@steps, at, filing.ticket) { result.has(filing) }
-  }
-
-  var latest = Map<TicketId, Filing>(), cancelled = Set<TicketId>()
-  for done, step in @steps {
-    invariant every at, earlier in @steps {
-      if earlier.action is :draw(filing) and stands(@steps, at, filing.ticket) {
-        not cancelled.has(filing.ticket) and if at < done { latest.get(filing.ticket) == filing }
-      }
-    }
-
-    if step.action is :draw(filing) { latest[filing.ticket] = filing }
-    if step.action is :cancel(id) { cancelled.add(id) }
-  }
-
-  latest.retain((id, _) => not cancelled.has(id))
-  latest.values()
-}
-
-// Returns the owners that the request doesn't list, but whose lines touch its boundary. They come
-// in the order declared.
-pub fn Scenario.unlisted_owners(self, filing: Filing) -> List<OwnerName> {
-  claim every utility in @utilities {
-    result.has(utility.name)
-      == (utility.is_affected(filing.boundary) and not filing.owners.has(utility.name))
-  }
-
-  @utilities.filter_map(utility => {
-    is_left_out = utility.is_affected(filing.boundary) and not filing.owners.has(utility.name)
-    if is_left_out { utility.name } else { none }
-  })
-}
-
 pub data BadLine { number: Int, message: Text }
 
 data Mistake { message: Text }

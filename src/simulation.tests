@@ -2,6 +2,7 @@ import ./network { Percent }
 import ./report
 import ./samples { answer_of, garden, notice_of, street }
 import ./scenario { Step }
+import ./warning
 
 // Plays these steps with two owners, of which gas has a main in the street but not in the garden.
 fn play(steps: Str, seed: Int = 1) -> List<(Time, Event)> {
@@ -247,8 +248,9 @@ test "a waiting ticket was cut off, unless the steps leave down a node that it n
 
   limit = played.steps[played.steps.size - 1].at + 5m + 5s + Duration.from_ms(longest * 3)
   outcome = run(played, seed, (_, _) => {})
+  warnings = warning.from_requests(played, outcome.cluster)
   for id, _ in outcome.cluster.requests {
-    line = report.status(played, outcome, id).line
+    line = report.status(outcome, warnings, id)
     is_stuck = crashed.has("collector") or crashed.any(name => line.contains("{name} (down)"))
     is_cut_off = line.contains("NOT CLEARED") and not is_stuck
     expect line.cut_text("; the run was cut off at ").1

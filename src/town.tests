@@ -4,6 +4,7 @@ import random { Rng }
 import ./report
 import ./scenario
 import ./simulation
+import ./warning
 
 type OwnerCount = Int where 1 <= it <= 8
 type TicketCount = Int where 1 <= it <= 12
@@ -62,7 +63,7 @@ fn Town.expected_warning(self, dig: Dig) -> Text? {
 
 fn Town.expected_status(self, id: Str, dig: Dig) -> Text {
   verdict = expected_verdict(id, dig)
-  if @expected_warning(dig) is some(warning) { "{verdict}; {warning}" } else { verdict }
+  if @expected_warning(dig) is some(words) { "{verdict}; {words}" } else { verdict }
 }
 
 fn expected_verdict(id: Str, dig: Dig) -> Text {
@@ -109,10 +110,11 @@ test "after a storm, a ticket clears in time and with true findings just if its 
   })
 
   expect outcome.breaches.is_empty()
-  expect outcome.cluster.requests.keys().map(id => report.status(played, outcome, id).line)
+  warnings = warning.from_requests(played, outcome.cluster)
+  expect outcome.cluster.requests.keys().map(id => report.status(outcome, warnings, id))
     == town.digs.map((id, dig) => town.expected_status(id, dig))
 
-  warnings =
+  sweep_lines =
     town.digs.filter_map((id, dig) => town.expected_warning(dig).map(words => "{id} {words}\n"))
-  expect report.sweep_warnings(played) == warnings.join("")
+  expect report.sweep_warnings(warning.from_steps(played)) == sweep_lines.join("")
 }
