@@ -1,4 +1,7 @@
 // A scenario, and how to read one. README.md describes the format.
+part scenario/values
+part scenario/times
+
 import time
 import ./collector { Filing }
 import ./events { Node }
@@ -8,11 +11,7 @@ import ./network { Conditions, Delay, Percent }
 import ./owner { Utility, have_distinct_names }
 import ./ticket { Owners }
 
-// This keeps the sums of times far from the end of Duration's range, where they would be clamped.
-const longest_time = 24h * 365
-
 const usual_marking_time = 5s
-const name_bytes = ascii_set_where(c => c is 'a'..='z' | 'A'..='Z' | '0'..='9' | '-' | '_')
 
 // Nodes that are chosen at random crash this far apart, and restart by themselves.
 pub data Crashes { gap: Delay, downtime: Delay } where gap.shortest > 0s
@@ -329,109 +328,6 @@ fn Draft.known_owner(self, word: Str) -> OwnerName {
 
 fn Draft.known_node(self, word: Str) -> Node {
   if word == "collector" { :collector } else { :owner(@known_owner(word)) }
-}
-
-fn parse_conditions(words: [Str]) -> Conditions {
-  var conditions = Conditions {}
-  for setting in words.chunks(2) {
-    match setting {
-      ["drop", word] => conditions.drop = parse_percent(word)
-      ["repeat", word] => conditions.repeat = parse_percent(word)
-      ["delay", word] => conditions.delay = parse_delay(word)
-      else => fail expected("drop N%, repeat N% or delay TIME[..TIME]")
-    }
-  }
-
-  conditions
-}
-
-fn parse_crashes(gap_word: Str, downtime_word: Str) -> Crashes {
-  gap = parse_delay(gap_word)
-  if gap.shortest <= 0s {
-    fail expected("at least 1ms between crashes, not {gap_word}")
-  }
-
-  Crashes { gap, downtime: parse_delay(downtime_word) }
-}
-
-fn parse_delay(word: Str) -> Delay {
-  // A third dot would be read as a decimal point.
-  if word.contains("...") { fail expected("two dots between the times, not {word}") }
-
-  (first, second) = word.cut_text("..")
-  shortest = parse_time(first)
-  longest = parse_time(second else first)
-  if longest < shortest { fail expected("the shorter delay first, not {word}") }
-  Delay { shortest, longest }
-}
-
-fn parse_percent(word: Str) -> Percent {
-  if word.strip_suffix("%")?.parse_digits(10) is some(n) and n <= 100 { return Percent(n) }
-  fail expected("0% to 100%, not {word}")
-}
-
-fn parse_time(word: Str) -> Duration {
-  if time.parse_duration(word) is some(duration)
-      and 0s <= duration <= longest_time
-      and exact_nanoseconds(word) == duration.ms() * 1_000_000 {
-    return duration
-  }
-
-  fail expected("a time such as 250ms or 1m30s, in whole milliseconds up to 365d, not {word}")
-}
-
-// `time.parse_duration` rounds down, so this adds up again a time that it has found to be in range.
-// Returns none if any of the numbers leaves part of a nanosecond.
-fn exact_nanoseconds(word: Str) -> Int? {
-  // This turns the ISO notation into the usual one, as from P1DT2H to 1d2h.
-  plain = word.trim_chars(ascii_set("+-P")).replace("T", "").lower_ascii()
-  var total = 0
-  for part in plain.bytes.chunks_by(byte => byte.is_digit() or byte == '.').chunks(2) {
-    [number, name] = part else continue  // Only 0 has no unit.
-    thousand = time.parse_duration("1000{name.utf8_lossy()}") else panic("it knows the unit")
-    total += try exact_product(number, thousand.micros())
-  }
-
-  total
-}
-
-// Multiplies a decimal number of any length, or returns none if the product isn't whole.
-fn exact_product(number: [u8], factor: Int) -> Int? {
-  (whole, fraction) = number.cut('.')
-  var carry = 0, units = 0
-  for digit in reverse (fraction else []) {
-    carry += Int(digit - '0') * factor
-    if carry % 10 != 0 { return none }
-    carry /= 10
-  }
-
-  for digit in whole { units = units * 10 + Int(digit - '0') }
-  units * factor + carry
-}
-
-fn parse_point(word: Str) -> Point {
-  if word.cut(',') is (first, some(second))
-      and parse_coordinate(first) is some(x)
-      and parse_coordinate(second) is some(y) {
-    return Point { x, y }
-  }
-
-  fail expected("a point such as 20,-5, in whole metres up to a billion, not {word}")
-}
-
-// The claims above rest on `parse_point`, so this says what it gives.
-pub proof fn a_point_reads_back(x: Coordinate, y: Coordinate) {
-  claim parse_point("{x},{y}") == Point { x, y }
-}
-
-fn parse_coordinate(word: Str) -> Coordinate? { Coordinate.of(try word.to_int()) }
-
-fn parse_name(word: Str) -> Text {
-  if not word.bytes.all(byte => name_bytes.has(byte)) {
-    fail expected("a name of letters, digits, - and _, not {word}")
-  }
-
-  word
 }
 
 fn expected(what: Str) -> Mistake { Mistake { message: "expected {what}" } }
