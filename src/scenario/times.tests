@@ -59,3 +59,8 @@ test "however little is left over, the time is refused wherever it's written" {
   )
   expect complaint(line).ends_with("in whole milliseconds up to 365d, not {word}")
 }
+
+test "each unit has its own number of nanoseconds" {
+  expect [nanoseconds_in("ns"), nanoseconds_in("ms"), nanoseconds_in("d")]
+    == [1, 1_000_000, 86_400_000_000_000]
+}
