@@ -2,13 +2,11 @@
 import ./collector { Filing }
 import ./events { PacketId }
 import ./ground { Point }
-import ./samples { answer_of, garden, notice_of, street }
+import ./samples { answer_of, filing_of, garden, notice_of, street }
 
 const deadline = 10m
 
-fn request(boundary: Boundary) -> Event {
-  :draw_requested(Filing { ticket: "T1", boundary, owners: ["gas"] })
-}
+fn drawn(boundary: Boundary) -> Event { :draw_requested(filing_of(boundary)) }
 
 // The scenario has these steps, and then the same requests as the events.
 fn broken_rules(events: [Event], ends_cleared: Bool, steps: Str = "") -> List<Rule> {
@@ -38,7 +36,7 @@ fn audit_against(
 const free = answer_of("gas", 1, garden, :free)
 
 const good_run: List<Event> = [
-  request(garden),
+  drawn(garden),
   :answered(free),
   :counted(free),
   :cleared(notice_of(1, garden)),
@@ -57,10 +55,9 @@ test "a request that's lost, changed or made up is caught" {
 }
 
 test "counting a late or made-up answer is caught" {
-  late: List<Event> = [request(garden), :answered(free), request(street), :counted(free)]
+  late: List<Event> = [drawn(garden), :answered(free), drawn(street), :counted(free)]
   expect broken_rules(late, false, unsettled) == [:counted_wrong_answer]
-  expect broken_rules([request(garden), :counted(free)], false, unsettled)
-    == [:counted_wrong_answer]
+  expect broken_rules([drawn(garden), :counted(free)], false, unsettled) == [:counted_wrong_answer]
 }
 
 test "counting an answer twice is caught" {
@@ -73,7 +70,7 @@ test "a finding that isn't true of the owner's lines is caught, even about an ol
     answer_of("gas", 1, garden, :marked),
     answer_of("nobody", 1, garden, :free),
   )
-  expect broken_rules([request(street), :answered(answer)], false, unsettled) == [:untrue_finding]
+  expect broken_rules([drawn(street), :answered(answer)], false, unsettled) == [:untrue_finding]
 }
 
 test "the audit and the owners agree on every line of a small grid, at any scale" {
@@ -96,7 +93,7 @@ test "the audit and the owners agree anywhere on the map" (line: Line, a: Point,
 }
 
 test "clearing with an answer missing is caught" {
-  expect broken_rules([request(garden), :cleared(notice_of(1, garden))], false, unsettled)
+  expect broken_rules([drawn(garden), :cleared(notice_of(1, garden))], false, unsettled)
     == [:cleared_too_soon]
 }
 
@@ -104,8 +101,8 @@ test "clearing without an owner that only an earlier request listed is caught" {
   steps = "owner water\nat 0s open T1 0,0 10,10 water\nat 1s redraw T1 0,0 10,10 gas water"
   answer = answer_of("gas", 2, garden, :free)
   events: List<Event> = [
-    :draw_requested(Filing { ticket: "T1", boundary: garden, owners: ["water"] }),
-    request(garden),
+    :draw_requested(filing_of(garden, ["water"])),
+    drawn(garden),
     :answered(answer),
     :counted(answer),
     :cleared(answer.notice),
@@ -117,30 +114,28 @@ test "clearing without an owner that only an earlier request listed is caught" {
 
 test "a clearance that's lost, or that outlives a redraw, is caught" {
   expect broken_rules(good_run, false) == [:wrong_status]
-  expect broken_rules(good_run + [request(street)], true) == [:wrong_status]
+  expect broken_rules(good_run + [drawn(street)], true) == [:wrong_status]
 }
 
 test "a ticket that never clears is caught, unless a fault is still there" {
-  expect broken_rules([request(garden)], false, "{unsettled}\nat 1s settle") == [:never_cleared]
-  expect broken_rules([request(garden), :crashed(:owner("water"))], false) == [:never_cleared]
-  expect broken_rules([request(garden)], false, unsettled).is_empty()
+  expect broken_rules([drawn(garden)], false, "{unsettled}\nat 1s settle") == [:never_cleared]
+  expect broken_rules([drawn(garden), :crashed(:owner("water"))], false) == [:never_cleared]
+  expect broken_rules([drawn(garden)], false, unsettled).is_empty()
 
   node = each(Node.collector, Node.owner("gas"))
-  expect broken_rules([request(garden), :crashed(node)], false).is_empty()
-  expect broken_rules([request(garden), :crashed(node), :restarted(node)], false)
-    == [:never_cleared]
+  expect broken_rules([drawn(garden), :crashed(node)], false).is_empty()
+  expect broken_rules([drawn(garden), :crashed(node), :restarted(node)], false) == [:never_cleared]
 }
 
 test "a ticket needn't clear if the run ends before the deadline" {
   opened = "at 0s open T1 0,0 10,10 gas"
-  expect audit_against(opened, [request(garden)], false, end: deadline - 1ms).is_empty()
-  expect audit_against(opened, [request(garden)], false, end: each(deadline, 1h))
-    == [:never_cleared]
+  expect audit_against(opened, [drawn(garden)], false, end: deadline - 1ms).is_empty()
+  expect audit_against(opened, [drawn(garden)], false, end: each(deadline, 1h)) == [:never_cleared]
 }
 
 test "asking, counting or staying cleared after an expiry is caught" {
   asked = Event.sent(PacketId(0), :notice("gas", notice_of(1, garden)))
-  expect broken_rules([request(garden), asked], false, "valid 1s") == [:acted_too_late]
+  expect broken_rules([drawn(garden), asked], false, "valid 1s") == [:acted_too_late]
   expect broken_rules(good_run, false, "valid 2s") == [:acted_too_late]
   expect broken_rules(good_run, false, "valid 2001ms").is_empty()
   expect broken_rules(good_run, true, "valid {deadline}") == [:wrong_status]
@@ -148,8 +143,8 @@ test "asking, counting or staying cleared after an expiry is caught" {
 }
 
 test "a ticket needn't clear if it expires by the deadline" {
-  expect broken_rules([request(garden)], false, "valid {deadline}").is_empty()
-  expect broken_rules([request(garden)], false, "valid {deadline + 1ms}") == [:never_cleared]
+  expect broken_rules([drawn(garden)], false, "valid {deadline}").is_empty()
+  expect broken_rules([drawn(garden)], false, "valid {deadline + 1ms}") == [:never_cleared]
 }
 
 test "a renewal keeps the clearance for just its own time, and has to clear afresh" {
@@ -166,8 +161,8 @@ test "a renewal keeps the clearance for just its own time, and has to clear afre
 test "a cancelled ticket needn't clear, and mustn't count an answer or stay cleared" {
   steps = "at 0s open T1 0,0 10,10 gas\nat 1s cancel T1"
   cancel = Event.cancellation_requested("T1")
-  expect audit_against(steps, [request(garden), cancel], false).is_empty()
-  expect audit_against(steps, [request(garden), cancel] + good_run[1..], false) == [:acted_too_late]
+  expect audit_against(steps, [drawn(garden), cancel], false).is_empty()
+  expect audit_against(steps, [drawn(garden), cancel] + good_run[1..], false) == [:acted_too_late]
   expect audit_against(steps, good_run + [cancel], true) == [:wrong_status]
   expect audit_against(steps, good_run, true) == [:wrong_requests]
 }

@@ -1,7 +1,4 @@
-import ./ground { Boundary }
-import ./samples { answer_of, garden, gas, notice_of, street }
-
-fn filing(boundary: Boundary) -> Filing { Filing { ticket: "T1", boundary, owners: ["gas"] } }
+import ./samples { Company, answer_of, filing_of, garden, gas, notice_of, street }
 
 fn last_sent(events: [Event]) -> PacketId {
   packets = events.filter_map(event => if event is :sent(packet, _) { packet } else { none })
@@ -10,11 +7,11 @@ fn last_sent(events: [Event]) -> PacketId {
 
 test "a free answer that arrives after a redraw and a crash doesn't clear a dig over the main" {
   var cluster = Cluster.new([gas], none), events = List<Event>()
-  cluster.draw(filing(garden), 0s, edit events)
+  cluster.draw(filing_of(garden), 0s, edit events)
   cluster.deliver(last_sent(events), 0s, edit events)
   late = last_sent(events)
 
-  cluster.draw(filing(street), 1s, edit events)
+  cluster.draw(filing_of(street), 1s, edit events)
   cluster.crash(:collector, edit events)
   cluster.restart(:collector, 2s, edit events)
   cluster.deliver(late, 2s, edit events)
@@ -30,13 +27,13 @@ test "a free answer that arrives after a redraw and a crash doesn't clear a dig 
 
 test "a redraw while the collector is down ends the clearance, and is filed at the restart" {
   var cluster = Cluster.new([gas], none), events = List<Event>()
-  cluster.draw(filing(garden), 0s, edit events)
+  cluster.draw(filing_of(garden), 0s, edit events)
   for _ in 0..2 { cluster.deliver(last_sent(events), 0s, edit events) }
   cluster.crash(:collector, edit events)
   expect cluster.is_cleared("T1", 10s)
 
-  cluster.draw(filing(street), 1s, edit events)
-  expect events.last() == :held(filing(street))
+  cluster.draw(filing_of(street), 1s, edit events)
+  expect events.last() == :held(filing_of(street))
   expect not cluster.is_cleared("T1", 10s)
 
   cluster.restart(:collector, 2s, edit events)
@@ -47,7 +44,7 @@ test "a redraw while the collector is down ends the clearance, and is filed at t
 
 test "a dropped notice is sent again, and a repeated answer counts once" {
   var cluster = Cluster.new([gas], none), events = List<Event>()
-  cluster.draw(filing(garden), 0s, edit events)
+  cluster.draw(filing_of(garden), 0s, edit events)
   cluster.drop(last_sent(events), edit events)
   cluster.remind("T1", 1s, edit events)
   cluster.deliver(last_sent(events), 1s, edit events)
@@ -92,7 +89,7 @@ const free = answer_of("gas", 1, garden, :free)
 
 test "an answer that's counted by phone outlasts a crash, and isn't counted again" {
   var cluster = Cluster.new([gas], none), events = List<Event>()
-  cluster.draw(filing(garden), 0s, edit events)
+  cluster.draw(filing_of(garden), 0s, edit events)
   expect cluster.phone_gas(0s) == [phoned, :nothing_saved("gas", "T1")]
   cluster.deliver(last_sent(events), 0s, edit events)
   expect cluster.phone_gas(1s) == [phoned, :counted(free), :cleared(free.notice)]
@@ -107,10 +104,10 @@ test "an answer that's counted by phone outlasts a crash, and isn't counted agai
 
 test "a call doesn't count an answer from before a redraw or a renewal" {
   var cluster = Cluster.new([gas], none), events = List<Event>()
-  cluster.draw(filing(garden), 0s, edit events)
+  cluster.draw(filing_of(garden), 0s, edit events)
   cluster.deliver(last_sent(events), 0s, edit events)
   if each(true, false) {
-    cluster.draw(filing(each(street, garden)), 1s, edit events)
+    cluster.draw(filing_of(each(street, garden)), 1s, edit events)
   } else {
     cluster.renew("T1", 1s, edit events)
   }
@@ -121,14 +118,14 @@ test "a call doesn't count an answer from before a redraw or a renewal" {
 
 test "a call doesn't count an answer to an expired revision" {
   var cluster = Cluster.new([gas], 5s), events = List<Event>()
-  cluster.draw(filing(garden), 0s, edit events)
+  cluster.draw(filing_of(garden), 0s, edit events)
   cluster.deliver(last_sent(events), 0s, edit events)
   expect cluster.phone_gas(5s) == [phoned, :refused(free, :expired)]
 }
 
 test "a call needs the collector, and then the owner, to be up" {
   var cluster = Cluster.new([gas], none), events = List<Event>()
-  cluster.draw(filing(garden), 0s, edit events)
+  cluster.draw(filing_of(garden), 0s, edit events)
   cluster.deliver(last_sent(events), 0s, edit events)
   cluster.crash(:owner("gas"), edit events)
   expect cluster.phone_gas(1s) == [:call_missed("gas", "T1")]
@@ -137,7 +134,6 @@ test "a call needs the collector, and then the owner, to be up" {
 }
 
 type Dig = first | second | third | fourth
-type Company = gas | water | power
 
 // A move that needs a packet picks one of those in flight, by its position.
 type Move =

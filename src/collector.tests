@@ -1,19 +1,17 @@
-import ./samples { answer_of, garden, notice_of, street }
+import ./samples { answer_of, garden, notice_of, request_of, street }
 
-fn request(boundary: Boundary) -> Request {
-  Request { filing: Filing { ticket: "T1", boundary, owners: ["gas", "water"] }, expiry: none }
-}
+const both: Owners = ["gas", "water"]
 
 fn with_open_ticket() -> (Collector, Map<TicketId, Ticket>) {
   var collector = Collector.start(0s), disk = Map<TicketId, Ticket>()
-  _ = collector.file(edit disk, request(garden), 0s)
+  _ = collector.file(edit disk, request_of(garden, both), 0s)
   (collector, disk)
 }
 
 test "only the owners who haven't answered are asked again" {
   var (collector, disk) = with_open_ticket()
   expect collector.remind(disk["T1"], 0s)
-    == Mailing { notice: notice_of(1, garden), owners: ["gas", "water"], again_at: 1s }
+    == Mailing { notice: notice_of(1, garden), owners: both, again_at: 1s }
   expect collector.receive(edit disk, answer_of("gas", 1, garden, :free), 0s) is :counted(_)
   expect collector.remind(disk["T1"], 999ms) is none
   expect collector.remind(disk["T1"], 1s)
@@ -30,21 +28,21 @@ test "the wait doubles up to 30s, and a redraw starts it again" {
     now += wait
   }
 
-  _ = collector.file(edit disk, request(street), 70s)
+  _ = collector.file(edit disk, request_of(street, both), 70s)
   expect collector.remind(disk["T1"], 70s)
-    == Mailing { notice: notice_of(2, street), owners: ["gas", "water"], again_at: 71s }
+    == Mailing { notice: notice_of(2, street), owners: both, again_at: 71s }
 }
 
 test "a restart carries on from the saved ticket" {
   var (collector, disk) = with_open_ticket()
-  _ = collector.file(edit disk, request(street), 1s)
+  _ = collector.file(edit disk, request_of(street, both), 1s)
   expect collector.receive(edit disk, answer_of("gas", 2, street, :marked), 1s) is :counted(_)
   collector = Collector.start(9s)
   expect collector.remind(disk["T1"], 9s)
     == Mailing { notice: notice_of(2, street), owners: ["water"], again_at: 10s }
   expect collector.receive(edit disk, answer_of("water", 1, garden, :free), 9s)
     == :refused(:not_current)
-  expect collector.file(edit disk, request(garden), 10s).notice.revision == 3
+  expect collector.file(edit disk, request_of(garden, both), 10s).notice.revision == 3
 }
 
 test "a cancelled ticket is neither asked about nor answered" {

@@ -1,18 +1,12 @@
 // What each node's disk keeps through a crash. The nodes' own tests have their other rules.
-import ./collector { Filing }
-import ./ground { Boundary }
-import ./samples { answer_of, garden, gas, notice_of, street }
-
-fn request(boundary: Boundary) -> Request {
-  Request { filing: Filing { ticket: "T1", boundary, owners: ["gas"] }, expiry: none }
-}
+import ./samples { answer_of, garden, gas, notice_of, request_of, street }
 
 test "a collector's crash doesn't bring back a withdrawn clearance" {
   var host = CollectorHost.new()
-  _ = host.file(request(garden), 0s)
+  _ = host.file(request_of(garden), 0s)
   expect host.receive(answer_of("gas", 1, garden, :free), 0s) is some(:counted(_))
   expect host.disk["T1"].is_fully_answered()
-  _ = host.file(request(street), 1s)
+  _ = host.file(request_of(street), 1s)
 
   host.crash()
   expect host.receive(answer_of("gas", 2, street, :marked), 2s) is none

@@ -6,6 +6,7 @@ import ./collector { Filing }
 import ./events { Event, Node }
 import ./messages { Answer, Notice, TicketId, Time }
 import ./report { clock }
+import ./samples { time_to_clear }
 import ./scenario { Step }
 import ./simulation
 import ./ticket { Refusal }
@@ -300,7 +301,7 @@ test "after a storm, a latest request clears in time, unless it expires or is ca
   steps.add("at {settled_at} settle\n")
   for node in nodes { steps.add("at {settled_at} restart {node}\n") }
 
-  end = settled_at + 30s + 2s + 20ms
+  end = settled_at + time_to_clear(marking_time: 2s)
   for _, dig in play(steps, rng.between(30, 200) * 1s, end, seed).digs {
     expect dig.is_cancellation_filed == dig.is_cancelled
     expect dig.is_cancelled or dig.latest().expires_at <= end or dig.latest().missing().is_empty()

@@ -1,4 +1,4 @@
-import ./samples { garden, gas, street }
+import ./samples { Company, filing_of, garden, gas, street }
 
 const whole_format = """
   # Every kind of line.
@@ -24,9 +24,9 @@ test "every kind of line is read" {
   expect scenario.steps.map(step => step.action) == [
     :set_network(Conditions { drop: 30, repeat: 10, delay: Delay { shortest: 5ms, longest: 2s } }),
     :set_link("gas", Conditions { delay: Delay { shortest: 20s, longest: 20s } }),
-    :draw(Filing { ticket: "T1", boundary: garden, owners: ["gas"] }),
-    :draw(Filing { ticket: "T1", boundary: street, owners: ["gas", "water"] }),
-    :draw(Filing { ticket: "T1", boundary: garden, owners: ["gas", "water"] }),
+    :draw(filing_of(garden, ["gas"])),
+    :draw(filing_of(street, ["gas", "water"])),
+    :draw(filing_of(garden, ["gas", "water"])),
     :crash(:collector),
     :restart(:owner("water")),
     :set_crashes(Crashes {
@@ -94,8 +94,6 @@ test "a damaged scenario is read or refused, and never panics" (position: u16, n
 
 expect parse(whole_format.replace("at 1h", "\nt 1h")) fails BadLine { number: 15, .. }
 
-type Company = gas | water | power
-
 test "each owner gets its own lines, however they're spaced and mixed" (
   buried: List<(Company, Line)>,
 ) {
@@ -127,7 +125,7 @@ test "a redraw's new owners follow the earlier ones, in the order named" (
   }
 
   expect parse(text).steps.map(step => step.action)
-    == lists.map(owners => Action.draw(Filing { ticket: "T1", boundary: garden, owners }))
+    == lists.map(owners => Action.draw(filing_of(garden, owners)))
 }
 
 test "a comment that ends at a lone CR doesn't hide the gas main on the next line" {
@@ -183,8 +181,7 @@ test "whatever is inside a name, the ticket lists every owner as written or is r
     return
   }
 
-  expect scenario.steps.map(step => step.action)
-    == [:draw(Filing { ticket: "T1", boundary: street, owners: [name, "gas"] })]
+  expect scenario.steps.map(step => step.action) == [:draw(filing_of(street, [name, "gas"]))]
 }
 
 test "no step may follow end, though other lines may" {

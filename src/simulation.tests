@@ -1,6 +1,6 @@
 import ./network { Percent }
 import ./report
-import ./samples { answer_of, garden, notice_of, street }
+import ./samples { answer_of, garden, notice_of, street, time_to_clear }
 import ./scenario { Step }
 import ./warning
 
@@ -218,7 +218,7 @@ test "after any faults, every ticket clears within one wait, one marking and one
     if event is :draw_requested(filing) { waiting.add(filing.ticket) }
     if event is :cleared(notice) {
       expect waiting.swap_remove(notice.ticket)
-      expect at <= settled_at + 30s + 5s + 20ms
+      expect at <= settled_at + time_to_clear(marking_time: 5s)
     }
   }
 

@@ -2,6 +2,7 @@
 // those with what the spec says that they have to be.
 import random { Rng }
 import ./report
+import ./samples { time_to_clear }
 import ./scenario
 import ./simulation
 import ./warning
@@ -106,7 +107,7 @@ test "after a storm, a ticket clears in time and with true findings just if its 
 
   played = scenario.parse(town.text)
   outcome = simulation.run(played, seed, (at, event) => {
-    if event is :cleared(_) { expect at <= now + 30s + 5s + 20ms }
+    if event is :cleared(_) { expect at <= now + time_to_clear(marking_time: 5s) }
   })
 
   expect outcome.breaches.is_empty()
