@@ -21,7 +21,7 @@ pub data Breach { ticket: TicketId, rule: Rule }
 data Cleared { revision: Revision, requested_at: Time }
 
 // The excavator's latest request for a ticket, and what has come of it.
-type Dig {
+type Account {
   notice: Notice,
   owners: Set<OwnerName>,  // Everyone that this or any earlier request has listed.
   requested_at: Time,
@@ -37,7 +37,7 @@ pub type Audit {
   lines: Map<OwnerName, List<Line>>,
   // The scenario's requests that are yet to be seen. So an audit that's shown nothing doesn't pass.
   expected: Deque<(TicketId, Action)>,
-  digs: Map<TicketId, Dig> = Map(),
+  accounts: Map<TicketId, Account> = Map(),
   down: Set<Node> = Set(),
   breaches: List<Breach> = [],
 }
@@ -67,22 +67,27 @@ pub fn Audit.observe(edit self, now: Time, event: Event) {
   match event {
     :draw_requested(filing) => {
       @check_is_next(filing.ticket, :draw(filing))
-      revision = (@digs.get(filing.ticket)?.notice.revision else 0) + 1
+      revision = (@accounts.get(filing.ticket)?.notice.revision else 0) + 1
       notice = Notice { ticket: filing.ticket, revision, boundary: filing.boundary }
       var owners = Set.of(filing.owners)
-      if @digs.get(filing.ticket) is some(earlier) { owners.add_all(earlier.owners) }
-      @digs[filing.ticket] = Dig { notice, owners, requested_at: now }
+      if @accounts.get(filing.ticket) is some(earlier) { owners.add_all(earlier.owners) }
+      @accounts[filing.ticket] = Account { notice, owners, requested_at: now }
     }
     :renewal_requested(ticket) => {
       @check_is_next(ticket, :renew(ticket))
-      edit dig = @digs.get(ticket) else return
-      notice = Notice { ..dig.notice, revision: dig.notice.revision + 1 }
-      dig = Dig { notice, owners: dig.owners, requested_at: now, cleared: dig.cleared }
+      edit account = @accounts.get(ticket) else return
+      notice = Notice { ..account.notice, revision: account.notice.revision + 1 }
+      account = Account {
+        notice,
+        owners: account.owners,
+        requested_at: now,
+        cleared: account.cleared,
+      }
     }
     :cancellation_requested(ticket) => {
       @check_is_next(ticket, :cancel(ticket))
-      edit dig = @digs.get(ticket) else return
-      dig.is_cancelled = true
+      edit account = @accounts.get(ticket) else return
+      account.is_cancelled = true
     }
     :sent(_, :notice(_, notice)) => @check_is_live(notice.ticket, now)
     :answered(answer) => {
@@ -90,16 +95,17 @@ pub fn Audit.observe(edit self, now: Time, event: Event) {
         @breaches.push(Breach { ticket: answer.notice.ticket, rule: :untrue_finding })
       }
 
-      if edit @digs.get(answer.notice.ticket) is some(dig) and dig.notice == answer.notice {
-        dig.given.add(answer)
+      if edit @accounts.get(answer.notice.ticket) is some(account)
+          and account.notice == answer.notice {
+        account.given.add(answer)
       }
     }
     :counted(answer) => {
       @check_is_live(answer.notice.ticket, now)
-      if edit @digs.get(answer.notice.ticket) is some(dig)
-          and dig.given.has(answer)
-          and dig.owners.has(answer.owner) {
-        if not dig.counted.add(answer.owner) {
+      if edit @accounts.get(answer.notice.ticket) is some(account)
+          and account.given.has(answer)
+          and account.owners.has(answer.owner) {
+        if not account.counted.add(answer.owner) {
           @breaches.push(Breach { ticket: answer.notice.ticket, rule: :counted_twice })
         }
       } else {
@@ -107,10 +113,10 @@ pub fn Audit.observe(edit self, now: Time, event: Event) {
       }
     }
     :cleared(notice) => {
-      if edit @digs.get(notice.ticket) is some(dig)
-          and dig.notice == notice
-          and dig.counted == dig.owners {
-        dig.cleared = Cleared { revision: notice.revision, requested_at: dig.requested_at }
+      if edit @accounts.get(notice.ticket) is some(account)
+          and account.notice == notice
+          and account.counted == account.owners {
+        account.cleared = Cleared { revision: notice.revision, requested_at: account.requested_at }
       } else {
         @breaches.push(Breach { ticket: notice.ticket, rule: :cleared_too_soon })
       }
@@ -134,12 +140,12 @@ pub fn Audit.finish(
   var breaches = @breaches
   for (ticket, _) in @expected { breaches.push(Breach { ticket, rule: :wrong_requests }) }
 
-  for ticket, dig in @digs {
-    if reported(ticket) != @standing_revision(dig, end) {
+  for ticket, account in @accounts {
+    if reported(ticket) != @standing_revision(account, end) {
       breaches.push(Breach { ticket, rule: :wrong_status })
-    } else if dig.cleared?.revision != dig.notice.revision
+    } else if account.cleared?.revision != account.notice.revision
         and deadline <= end
-        and @had_to_clear(dig, deadline) {
+        and @had_to_clear(account, deadline) {
       breaches.push(Breach { ticket, rule: :never_cleared })
     }
   }
@@ -153,13 +159,13 @@ fn Audit.is_fresh(self, requested_at: Time, now: Time) -> Bool {
   now - requested_at < validity
 }
 
-fn Audit.is_live(self, dig: Dig, now: Time) -> Bool {
-  not dig.is_cancelled and @is_fresh(dig.requested_at, now)
+fn Audit.is_live(self, account: Account, now: Time) -> Bool {
+  not account.is_cancelled and @is_fresh(account.requested_at, now)
 }
 
-fn Audit.standing_revision(self, dig: Dig, now: Time) -> Revision? {
-  cleared = try dig.cleared
-  if not dig.is_cancelled and @is_fresh(cleared.requested_at, now) {
+fn Audit.standing_revision(self, account: Account, now: Time) -> Revision? {
+  cleared = try account.cleared
+  if not account.is_cancelled and @is_fresh(cleared.requested_at, now) {
     cleared.revision
   } else {
     none
@@ -171,16 +177,16 @@ fn Audit.check_is_next(edit self, ticket: TicketId, action: Action) {
 }
 
 fn Audit.check_is_live(edit self, ticket: TicketId, now: Time) {
-  if @digs.get(ticket) is some(dig) and not @is_live(dig, now) {
+  if @accounts.get(ticket) is some(account) and not @is_live(account, now) {
     @breaches.push(Breach { ticket, rule: :acted_too_late })
   }
 }
 
-fn Audit.had_to_clear(self, dig: Dig, deadline: Time) -> Bool {
+fn Audit.had_to_clear(self, account: Account, deadline: Time) -> Bool {
   @ends_settled
-    and @is_live(dig, deadline)
+    and @is_live(account, deadline)
     and not @down.has(:collector)
-    and not dig.owners.any(name => @down.has(:owner(name)))
+    and not account.owners.any(name => @down.has(:owner(name)))
 }
 
 fn Audit.is_true(self, answer: Answer) -> Bool {

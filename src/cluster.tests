@@ -133,19 +133,19 @@ test "a call needs the collector, and then the owner, to be up" {
   expect cluster.phone_gas(2s) == [:call_not_made("gas", "T1")]
 }
 
-type Dig = first | second | third | fourth
+type OneOfFourTickets = first | second | third | fourth
 
 // A move that needs a packet picks one of those in flight, by its position.
 type Move =
-  | draw(Dig, is_street: Bool, Company, List<Company>)
-  | renew(Dig)
-  | cancel(Dig)
-  | phone(Dig, Company)
+  | draw(OneOfFourTickets, is_street: Bool, Company, List<Company>)
+  | renew(OneOfFourTickets)
+  | cancel(OneOfFourTickets)
+  | phone(OneOfFourTickets, Company)
   | deliver(u8)
   | drop(u8)
   | repeat(u8)
-  | remind(Dig)
-  | finish_marking(Company, Dig)
+  | remind(OneOfFourTickets)
+  | finish_marking(Company, OneOfFourTickets)
   | crash(Company?)
   | restart(Company?)
 
@@ -167,25 +167,28 @@ test "every live ticket can clear after any moves" (moves: List<Move>) {
   for move in moves {
     now += 3s
     match move {
-      :draw(dig, _, _, _) | :renew(dig) | :cancel(dig) if cluster.cancelled.has(dig.name) => {}
-      :draw(dig, is_street, first, others) => {
+      :draw(ticket, _, _, _) | :renew(ticket) | :cancel(ticket)
+        if cluster.cancelled.has(ticket.name) => {}
+      :draw(ticket, is_street, first, others) => {
         owners = Set.of(([first] + others).map(company => "{company.name}")).keys()
         boundary = if is_street { street } else { garden }
-        cluster.draw(Filing { ticket: dig.name, boundary, owners }, now, edit events)
+        cluster.draw(Filing { ticket: ticket.name, boundary, owners }, now, edit events)
       }
-      :renew(dig) => if cluster.requests.has(dig.name) { cluster.renew(dig.name, now, edit events) }
-      :cancel(dig) => if cluster.requests.has(dig.name) {
-        cluster.cancel(dig.name, now, edit events)
+      :renew(ticket) => if cluster.requests.has(ticket.name) {
+        cluster.renew(ticket.name, now, edit events)
       }
-      :phone(dig, company) => cluster.phone(dig.name, company.name, now, edit events)
+      :cancel(ticket) => if cluster.requests.has(ticket.name) {
+        cluster.cancel(ticket.name, now, edit events)
+      }
+      :phone(ticket, company) => cluster.phone(ticket.name, company.name, now, edit events)
       :deliver(at) => if cluster.pick(at) is some(packet) {
         cluster.deliver(packet, now, edit events)
       }
       :drop(at) => if cluster.pick(at) is some(packet) { cluster.drop(packet, edit events) }
       :repeat(at) => if cluster.pick(at) is some(packet) { cluster.repeat(packet, edit events) }
-      :remind(dig) => cluster.remind(dig.name, now, edit events)
-      :finish_marking(company, dig) =>
-        cluster.finish_marking(company.name, dig.name, now, edit events)
+      :remind(ticket) => cluster.remind(ticket.name, now, edit events)
+      :finish_marking(company, ticket) =>
+        cluster.finish_marking(company.name, ticket.name, now, edit events)
       :crash(company) => cluster.crash(node_of(company), edit events)
       :restart(company) => cluster.restart(node_of(company), now, edit events)
     }

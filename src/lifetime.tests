@@ -25,7 +25,7 @@ fn Round.missing(self) -> List<Text> {
   @filing.owners.filter(name => not @counted.any(answer => answer.owner == name))
 }
 
-data Dig {
+data History {
   rounds: List<Round> = [],
   rounds_filed: Int = 0,
   is_cancelled: Bool = false,
@@ -33,15 +33,15 @@ data Dig {
   ended_by_cancelling: Notice? = none,
 }
 
-fn Dig.latest(self) -> Round { @rounds[@rounds.size - 1] }
+fn History.latest(self) -> Round { @rounds[@rounds.size - 1] }
 
-fn Dig.standing(self, now: Time) -> Round? {
+fn History.standing(self, now: Time) -> Round? {
   if @is_cancelled { return none }
   round = try @rounds.last_where(round => round.missing().is_empty() or not round.is_renewal)
   if round.missing().is_empty() and now < round.expires_at { round } else { none }
 }
 
-fn Dig.refusal(self, notice: Notice, owner: Str, now: Time) -> Refusal? {
+fn History.refusal(self, notice: Notice, owner: Str, now: Time) -> Refusal? {
   round = @rounds[notice.revision - 1]
   if notice.revision != @rounds_filed { return :not_current }
   if @is_cancellation_filed { return :cancelled }
@@ -49,14 +49,14 @@ fn Dig.refusal(self, notice: Notice, owner: Str, now: Time) -> Refusal? {
   if round.missing().has(owner) { none } else { :repeated }
 }
 
-fn Dig.withdrawal(self, ended: Notice?, now: Time) -> Event? {
+fn History.withdrawal(self, ended: Notice?, now: Time) -> Event? {
   notice = try ended
   if now < @rounds[notice.revision - 1].expires_at { :withdrawn(notice) } else { none }
 }
 
 data Model {
   validity: Duration,
-  digs: Map<TicketId, Dig> = Map(),
+  histories: Map<TicketId, History> = Map(),
   unexpired: List<Round> = [],
   found_at: Map<Answer, Time> = Map(),
   down: Set<Node> = Set(),
@@ -65,29 +65,29 @@ data Model {
 }
 
 fn Model.request(edit self, filing: Filing, now: Time, is_renewal: Bool) {
-  edit dig = @digs.get_or_insert(filing.ticket, Dig {})
+  edit history = @histories.get_or_insert(filing.ticket, History {})
   round = Round {
     notice: Notice {
       ticket: filing.ticket,
-      revision: dig.rounds.size + 1,
+      revision: history.rounds.size + 1,
       boundary: filing.boundary,
     },
     filing,
     is_renewal,
     expires_at: now + @validity,
-    ended: if is_renewal { none } else { dig.standing(now)?.notice },
+    ended: if is_renewal { none } else { history.standing(now)?.notice },
   }
 
-  dig.rounds.push(round)
+  history.rounds.push(round)
   @unexpired.push(round)
 }
 
 fn Model.expire_up_to(edit self, now: Time) {
   while @unexpired.first() is some(next) and next.expires_at <= now {
     Round { notice, expires_at, .. } = @unexpired.remove(0)
-    dig = @digs[notice.ticket]
-    if dig.standing(expires_at - 1ms)?.notice == notice
-        or (dig.latest().notice == notice and not dig.is_cancelled) {
+    history = @histories[notice.ticket]
+    if history.standing(expires_at - 1ms)?.notice == notice
+        or (history.latest().notice == notice and not history.is_cancelled) {
       @log.push((expires_at, :expired(notice)))
     }
   }
@@ -101,9 +101,9 @@ fn Model.call(self, id: TicketId, name: Text, now: Time) -> List<Event> {
   phoned = Event.phoned(name, id)
   found = @found_at.keys().filter(answer => answer.owner == name and answer.notice.ticket == id)
   answer = found.last() else return [phoned, :nothing_saved(name, id)]
-  if @digs[id].refusal(answer.notice, name, now) is some(reason) {
+  if @histories[id].refusal(answer.notice, name, now) is some(reason) {
     [phoned, :refused(answer, reason)]
-  } else if @digs[id].latest().missing() == [name] {
+  } else if @histories[id].latest().missing() == [name] {
     [phoned, :counted(answer), :cleared(answer.notice)]
   } else {
     [phoned, :counted(answer)]
@@ -125,11 +125,17 @@ fn Model.check_call(edit self, events: [(Time, Event)]) {
 fn Model.check_restart(self, events: [(Time, Event)]) {
   (now, :restarted(:collector)) = events[0] else return
   var expected = List<Text>()
-  for id, dig in @digs {
-    for round in dig.rounds[dig.rounds_filed..] { expected.push("{id} r{round.notice.revision}") }
-    if dig.is_cancelled and not dig.is_cancellation_filed { expected.push("{id} cancelled") }
-    if dig.is_cancelled or dig.latest().expires_at <= now { continue }
-    for name in dig.latest().missing() { expected.push("{id} to {name}") }
+  for id, history in @histories {
+    for round in history.rounds[history.rounds_filed..] {
+      expected.push("{id} r{round.notice.revision}")
+    }
+
+    if history.is_cancelled and not history.is_cancellation_filed {
+      expected.push("{id} cancelled")
+    }
+
+    if history.is_cancelled or history.latest().expires_at <= now { continue }
+    for name in history.latest().missing() { expected.push("{id} to {name}") }
   }
 
   seen = events.filter_map(((at, event)) => match event {
@@ -150,35 +156,35 @@ fn Model.follow(edit self, now: Time, event: Event) {
   match event {
     :expired(_) | :withdrawn(_) => return
     :draw_requested(filing) => @request(filing, now, is_renewal: false)
-    :renewal_requested(id) => @request(@digs[id].latest().filing, now, is_renewal: true)
+    :renewal_requested(id) => @request(@histories[id].latest().filing, now, is_renewal: true)
     :cancellation_requested(id) => {
-      edit dig = @digs[id]
-      dig.ended_by_cancelling = dig.standing(now)?.notice
-      dig.is_cancelled = true
+      edit history = @histories[id]
+      history.ended_by_cancelling = history.standing(now)?.notice
+      history.is_cancelled = true
     }
     :filed(notice, owners) => {
-      edit dig = @digs[notice.ticket]
-      round = dig.rounds[dig.rounds_filed]
+      edit history = @histories[notice.ticket]
+      round = history.rounds[history.rounds_filed]
       expect notice == round.notice and owners == round.filing.owners
-      withdrawal = dig.withdrawal(round.ended, now)
-      dig.rounds_filed += 1
+      withdrawal = history.withdrawal(round.ended, now)
+      history.rounds_filed += 1
     }
     :cancelled(id) => {
-      edit dig = @digs[id]
-      expect dig.rounds_filed == dig.rounds.size and not dig.is_cancellation_filed
-      withdrawal = dig.withdrawal(dig.ended_by_cancelling, now)
-      dig.is_cancellation_filed = true
+      edit history = @histories[id]
+      expect history.rounds_filed == history.rounds.size and not history.is_cancellation_filed
+      withdrawal = history.withdrawal(history.ended_by_cancelling, now)
+      history.is_cancellation_filed = true
     }
     :sent(_, :notice(owner, notice)) =>
-      expect @digs[notice.ticket].refusal(notice, owner, now) is none
+      expect @histories[notice.ticket].refusal(notice, owner, now) is none
     :answered(answer) => @found_at[answer] = now
     :counted(answer) => {
-      edit dig = @digs[answer.notice.ticket]
-      expect dig.refusal(answer.notice, answer.owner, now) is none
-      dig.rounds[answer.notice.revision - 1].counted.push(answer)
+      edit history = @histories[answer.notice.ticket]
+      expect history.refusal(answer.notice, answer.owner, now) is none
+      history.rounds[answer.notice.revision - 1].counted.push(answer)
     }
     :refused(answer, reason) =>
-      expect @digs[answer.notice.ticket].refusal(answer.notice, answer.owner, now) == reason
+      expect @histories[answer.notice.ticket].refusal(answer.notice, answer.owner, now) == reason
     :crashed(node) => @down.add(node)
     :restarted(node) => _ = @down.swap_remove(node)
     else => {}
@@ -190,21 +196,21 @@ fn Model.follow(edit self, now: Time, event: Event) {
 
 // Other tests cover the words after "waiting for" and "not filed".
 fn Model.check_status(self, id: TicketId, line: Str, now: Time) {
-  dig = @digs[id]
-  latest = dig.latest()
-  revision = (dig.standing(now) else latest).notice.revision
+  history = @histories[id]
+  latest = history.latest()
+  revision = (history.standing(now) else latest).notice.revision
   heading = "{id} r{revision} (0,0 to {latest.filing.boundary.east},10)"
-  pending = if dig.rounds_filed == dig.rounds.size { "waiting for" } else { "not filed" }
-  if dig.is_cancelled {
+  pending = if history.rounds_filed == history.rounds.size { "waiting for" } else { "not filed" }
+  if history.is_cancelled {
     expect line == "{heading} CANCELLED"
-  } else if dig.standing(now) is some(round) {
+  } else if history.standing(now) is some(round) {
     expect round.counted.all(answer => now - @found_at[answer] < @validity)
     findings = round.counted.map(answer => "{answer.owner} {answer.finding.name}").sorted()
     cleared = "{heading} CLEARED: {findings.join(", ")}; valid until {clock(round.expires_at)}"
     if round == latest {
       expect line == cleared
     } else {
-      expect line.starts_with("{cleared}; renewal r{dig.rounds.size}: {pending}")
+      expect line.starts_with("{cleared}; renewal r{history.rounds.size}: {pending}")
     }
   } else if latest.expires_at <= now {
     var expired = "{heading} NOT CLEARED: expired at {clock(latest.expires_at)}"
@@ -277,13 +283,13 @@ fn play(steps: Str, validity: Duration, end: Time, seed: Int) -> Model {
   expect log == model.log
   expect model.calls == played.steps.filter(step => step.action is :phone(_, _))
   warnings = warning.from_requests(played, outcome.cluster)
-  for id, _ in model.digs {
+  for id, _ in model.histories {
     model.check_status(id, report.status(outcome, warnings, id), end)
   }
 
-  wanted = model.digs.values().filter(dig => not dig.is_cancelled)
+  wanted = model.histories.values().filter(history => not history.is_cancelled)
   expect outcome.is_all_cleared()
-    == (not wanted.is_empty() and wanted.all(dig => dig.standing(end) is not none))
+    == (not wanted.is_empty() and wanted.all(history => history.standing(end) is not none))
   model
 }
 
@@ -302,8 +308,10 @@ test "after a storm, a latest request clears in time, unless it expires or is ca
   for node in nodes { steps.add("at {settled_at} restart {node}\n") }
 
   end = settled_at + time_to_clear(marking_time: 2s)
-  for _, dig in play(steps, rng.between(30, 200) * 1s, end, seed).digs {
-    expect dig.is_cancellation_filed == dig.is_cancelled
-    expect dig.is_cancelled or dig.latest().expires_at <= end or dig.latest().missing().is_empty()
+  for _, history in play(steps, rng.between(30, 200) * 1s, end, seed).histories {
+    expect history.is_cancellation_filed == history.is_cancelled
+    expect history.is_cancelled
+      or history.latest().expires_at <= end
+      or history.latest().missing().is_empty()
   }
 }

@@ -150,7 +150,7 @@ test "a node that was restarted early stays down for the whole of its next crash
 }
 
 // The generated scenarios use few tickets, owners and boundaries, so that their steps collide.
-type Dig = first | second
+type OneOfTwoTickets = first | second
 type Target = collector | gas | water
 type Pause = Int where 0 <= it <= 40_000
 
@@ -166,7 +166,7 @@ table Listed | names: Str {
 }
 
 type Move =
-  | draw(Dig, Area, Listed)
+  | draw(OneOfTwoTickets, Area, Listed)
   | crash(Target)
   | restart(Target)
   | network(drop: Percent, repeat: Percent, delay: Pause)
@@ -176,12 +176,12 @@ type Move =
 
 // Returns the moves as a scenario's steps, and the time at which they end.
 fn script(moves: [Move]) -> (Text, Time) {
-  var text = "", now = 0s, opened = Set<Dig>()
+  var text = "", now = 0s, opened = Set<OneOfTwoTickets>()
   for move in moves {
     action = match move {
-      :draw(dig, area, listed) => {
-        verb = if opened.add(dig) { "open" } else { "redraw" }
-        "{verb} {dig.name} {area.corners} {listed.names}"
+      :draw(ticket, area, listed) => {
+        verb = if opened.add(ticket) { "open" } else { "redraw" }
+        "{verb} {ticket.name} {area.corners} {listed.names}"
       }
       :crash(target) => "crash {target.name}"
       :restart(target) => "restart {target.name}"
