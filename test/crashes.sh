@@ -1,21 +1,20 @@
 #!/bin/sh
-# Checks that what's over and done with doesn't slow down the crashes of the built program,
-# $PROGRAM. It runs in an empty folder.
+# Checks that what's over and done with doesn't slow down the crashes of the built program.
 set -eu
+. "$(dirname "$0")/helpers.sh"
 
 storm='crashes every 2s..10s for 500ms..6s'
 
-# Plays standard input with the arguments after $2, and expects exit code $1 and the line $2. Each
-# case takes a second or two, so it's stopped after 20s of processor time.
-expect_quick() {
-  expected_code=$1 line=$2
+# expect_quick CODE LINE ARGUMENT...
+# Runs the program, and expects this exit code and this line. Each case takes a second or two, so
+# it's stopped after 20s of processor time.
+expect_quick() (
+  ulimit -t 20
+  exit_code=$1 line=$2
   shift 2
-  code=0
-  (ulimit -t 20; exec "$PROGRAM" "$@" > out) || code=$?
-  [ "$code" -le 128 ] || { echo "too slow, or killed: $line"; exit 1; }
-  [ "$code" -eq "$expected_code" ] || { echo "exit code $code: $line"; exit 1; }
-  grep -qxF "$line" out || { echo "expected '$line', but got: $(tail -n 7 out)"; exit 1; }
-}
+  expect_exit "$exit_code" "$@"
+  expect_line "$line"
+)
 
 # A year of tickets, of which hardly more than one is ever waiting.
 awk 'BEGIN {
@@ -30,8 +29,9 @@ awk -v storm="$storm" 'BEGIN {
   for (h = 12; h <= 8760; h += 12) print "at " h "h renew T1"
 }' | expect_quick 0 'T1 r731 (0,0 to 9,9) CLEARED: gas free' run - --quiet
 
-# Plays the lines $2, and then the steps $3 for each %d up to 30,000. A month of crashes follows,
-# after which a last ticket has to clear. The exit code has to be $1.
+# expect_quick_after CODE SETUP STEPS
+# Plays the setup's lines, and then the steps for each %d up to 30,000. A month of crashes follows,
+# after which a last ticket has to clear.
 expect_quick_after() {
   awk -v setup="$2" -v steps="$3" -v storm="$storm" 'BEGIN {
     print "owner gas\n" setup
@@ -41,7 +41,7 @@ expect_quick_after() {
   }' > history
   echo "crashes after: $2; $3"
   expect_quick "$1" 'rules broken: 0' sweep history --seeds 1
-  grep -qxF 'latest clearance: 2764800.020s, with seed 1' out
+  expect_line 'latest clearance: 2764800.020s, with seed 1'
 }
 
 # Tickets that cleared, at once or after marking, and whose clearance stands or has expired.

@@ -1,32 +1,17 @@
 #!/bin/sh
-# Tests the output and exit codes of the built program, $PROGRAM. It runs in an empty folder.
+# Tests the output and exit codes of the built program.
 set -eu
+. "$(dirname "$0")/helpers.sh"
 project=$(dirname "$0")/..
 
-# Runs a command, saves what it prints in the files out and err, and checks its exit code.
-expect_exit() {
-  expected_code=$1
-  shift
-  code=0
-  "$@" > out 2> err || code=$?
-  if [ "$code" != "$expected_code" ]; then
-    echo "$*: expected exit code $expected_code, but got $code: $(cat err)"
-    exit 1
-  fi
-}
-
-expect_text() {
-  grep -qF -- "$2" "$1" || { echo "expected '$2' in $1, but got: $(cat "$1")"; exit 1; }
-}
-
-expect_exit 0 "$PROGRAM" run "$project/scenarios/late-answer.txt"
+expect_exit 0 run "$project/scenarios/late-answer.txt"
 diff "$project/test/late-answer.out" out
 
-expect_exit 0 "$PROGRAM" sweep "$project/scenarios/storm.txt" --seeds 2000
+expect_exit 0 sweep "$project/scenarios/storm.txt" --seeds 2000
 expect_text out 'runs that cleared every ticket: 2000 of 2000'
 
-expect_exit 2 "$PROGRAM" run missing
+expect_exit 2 run missing
 expect_text err 'no such file or folder'
 
-expect_exit 0 "$PROGRAM" --help
+expect_exit 0 --help
 expect_text out usage
