@@ -5,7 +5,7 @@ import ./ground { Boundary }
 import ./messages { Answer, Notice, OwnerName, TicketId, Time }
 import ./simulation { Outcome }
 import ./sweep { Totals }
-import ./ticket { Refusal }
+import ./ticket { Clearance, Refusal }
 import ./warning { Warnings }
 
 pub fn clock(at: Time) -> Text { "{at.ms() / 1000}.{(at.ms() % 1000).zero_pad(3)}s" }
@@ -104,17 +104,16 @@ pub fn status(outcome: Outcome, warnings: Warnings, id: TicketId) -> Text {
   claim if warnings.get(id) is some(words) { result.ends_with(words) }
 
   latest = outcome.cluster.latest_request(id).filing
-  revision = outcome.cluster.clearance(id, outcome.time_limit)?.notice.revision
-    else outcome.cluster.latest_revision(id)
-  line = "{id} r{revision} {corners(latest.boundary)} {verdict(outcome, id)}"
+  held = outcome.cluster.clearance(id, outcome.time_limit)
+  revision = held?.notice.revision else outcome.cluster.latest_revision(id)
+  line = "{id} r{revision} {corners(latest.boundary)} {verdict(outcome, id, held)}"
   if warnings.get(id) is some(words) { "{line}; {words}" } else { line }
 }
 
-fn verdict(outcome: Outcome, id: TicketId) -> Text {
+fn verdict(outcome: Outcome, id: TicketId, held: read Clearance?) -> Text {
   cluster = outcome.cluster
   if cluster.cancelled.has(id) { return "CANCELLED" }
-  clearance = cluster.clearance(id, outcome.time_limit)
-    else return "NOT CLEARED: {why_not_cleared(outcome, id)}"
+  clearance = held else return "NOT CLEARED: {why_not_cleared(outcome, id)}"
 
   findings = clearance.answers.map(answer => "{answer.owner} {answer.finding.name}")
   var details = findings.sorted().join(", ")
@@ -137,10 +136,12 @@ fn why_not_cleared(outcome: Outcome, id: TicketId) -> Text {
   }
 
   cut_off = cut_off_note(outcome, awaited)
-  if not cluster.is_latest_revision_filed(id) { return "not filed; the collector is down{cut_off}" }
+  note = if cluster.is_up(:collector) { "" } else { "; the collector is down" }
+  if not cluster.is_up(:collector) and not cluster.is_latest_revision_filed(id) {
+    return "not filed{note}{cut_off}"
+  }
 
   names = awaited.map(name => if cluster.is_up(:owner(name)) { name } else { "{name} (down)" })
-  note = if cluster.is_up(:collector) { "" } else { "; the collector is down" }
   "waiting for {names.join(", ")}{note}{cut_off}"
 }
 

@@ -13,7 +13,8 @@ pub fn Cluster.latest_revision(self, id: TicketId) -> Int {
 }
 
 pub fn Cluster.latest_request(self, id: TicketId) -> read Request {
-  @requests[id][@latest_revision(id) - 1]
+  made = @requests[id]
+  made[made.size - 1]
 }
 
 pub fn Cluster.is_latest_revision_filed(self, id: TicketId) -> Bool {
