@@ -1,43 +1,70 @@
 # Dig ticket response collector
 
-Simulated nodes collect utility owners' answers to excavation tickets, over a network that drops, delays and repeats messages, while the nodes crash and restart. A ticket clears only when every listed owner has answered for the current dig boundary.
+Before anyone digs, the owners of buried pipes and cables have to say whether their lines are in the way. The excavator asks them with a *dig ticket*, which gives the dig's boundary and lists those owners. A *collector* sends the ticket out, and each owner answers that the area is *free* of its lines, or that it has *marked* them. The ticket is *cleared* when they have all answered. Redrawing or renewing it makes a new *revision*, which they all have to answer again.
+
+This program simulates the collector and the owners, over a network that drops, delays and repeats messages, while they crash and restart. You write a scenario, and it tells you whether you may dig.
+
+## A first run
+This is scenarios/first-dig.txt:
+
+    # A gas main runs through the dig, and the water company has nothing there.
+    owner gas marking 500ms
+    owner water
+    line gas 5,-50 5,50
+    at 0s open T1 0,0 9,9 gas water
+
+Build the program, and play it:
 
     stet build
-    tmp/main run scenarios/late-answer.txt             # a trace, and then each ticket's status
-    tmp/main run scenarios/storm.txt --seed 7 --quiet  # just the status
-    tmp/main sweep scenarios/storm.txt --seeds 1000    # totals for seeds 1 to 1000
+    tmp/main run scenarios/first-dig.txt
 
-A file named `-` is standard input. The same scenario and seed always give the same run. The exit code is 0 if every ticket that isn't cancelled is CLEARED with no warning, 1 if some aren't cleared or all are cancelled, 2 for bad input or a scenario that opens no ticket, 3 if output was lost, 4 if the run broke a rule, which would be a bug, and 5 if it would be 0 but for a warning. A closed pipe ends it with 141.
+It prints a trace, and then each ticket's status. `r1` means revision 1.
 
-Statuses are as at the run's limit. Without an `end` step that's at least 5 minutes after the last step, by when a short `valid` time has run out.
+       0.000s  collector  files T1 r1 (0,0 to 9,9) for gas, water
+       0.000s  collector  asks gas about T1 r1
+       0.000s  collector  asks water about T1 r1
+       0.010s  gas        starts marking for T1 r1
+       0.010s  water      finds T1 r1 free
+       0.010s  water      sends T1 r1 free
+       0.020s  collector  counts T1 r1 free from water
+       0.510s  gas        finds T1 r1 marked
+       0.510s  gas        sends T1 r1 marked
+       0.520s  collector  counts T1 r1 marked from gas
+       0.520s  collector  CLEARS T1 r1
 
-    T1 r1 (0,0 to 9,9) CLEARED: gas marked; valid until 60.000s
-    T2 r1 (0,0 to 9,9) CLEARED: gas marked; valid until 60.000s; renewal r3: waiting for gas (down)
-    T3 r2 (0,0 to 9,9) NOT CLEARED: expired at 45.000s; no answer from water, gas
-    T4 r1 (0,0 to 9,9) CANCELLED
+    T1 r1 (0,0 to 9,9) CLEARED: gas marked, water free
 
-If owners that a ticket doesn't list have lines that touch its latest boundary, its status line ends with a warning, and so does a sweep, unless it's cancelled. The verdict stays the same, so read the whole line before you dig, or go by the exit code, which is then never 0.
+## Commands
+| Command | What it does |
+|-|-|
+| `run FILE [--seed N] [--quiet]` | Plays the scenario once. The seed, which is 1 unless you give another, decides every random fault, so the same seed always gives the same run. `--quiet` or `-q` leaves out the trace. |
+| `sweep FILE [--seeds N]` | Plays it with seeds 1 to N, or 1 to 1000, and prints totals. |
 
-    T1 r1 (0,0 to 30,10) CLEARED: water free; WARNING: unlisted owners have lines here: power, gas
+A file named `-` is standard input. To see some faults, try scenarios/late-answer.txt and scenarios/storm.txt.
 
-A NOT CLEARED line or a pending renewal adds `; the run was cut off at 305.000s`, with the run's own time limit, if the ticket may only have needed longer. It doesn't if it has expired, or if a `crash` step has left down the collector or an owner that the ticket is waiting for.
+## Exit codes
+| Code | Meaning |
+|-|-|
+| 0 | Every ticket that isn't cancelled is cleared, with no warning. In a sweep, that's so in every run. |
+| 1 | Some ticket isn't cleared, or all are cancelled. |
+| 2 | The command line or the scenario is bad, or the scenario opens no ticket. |
+| 3 | Output was lost. |
+| 4 | A run broke one of the rules that it's checked against, which would be a bug. |
+| 5 | It would be 0, but there's a warning. |
+| 141 | The output's pipe was closed. |
 
-## The nodes
-- **The collector** (src/collector.stet, src/ticket.stet) gives each redraw or renewal the next revision, with no answers. It asks the owners who haven't answered, and asks again after 1s, 2s, 4s and so on up to every 30s, until the revision expires or the ticket is cancelled. It saves each ticket, counted answer, clearance and cancellation. After a crash it asks again at once about those that are still waiting, which an index finds without visiting the rest.
-- **An owner** (src/owner.stet) answers *free* at once if none of its lines touch the boundary. Otherwise it marks them, which takes time, and answers *marked*. It saves each answer before sending it, repeats it when asked again, and reads out a ticket's last one when phoned. A crash loses any unfinished marking.
+## Reading a status
+A status says how things stand at the run's time limit. Without an `end` step, that's at least 5 minutes after the last step, by when a short `valid` time has run out. If a ticket may only have needed longer, its line says that the run was cut off.
 
-An answer names the ticket, the revision and the boundary, and counts only if all three are current, the revision hasn't expired and the ticket isn't cancelled. src/hosts.stet gives the nodes their disks, src/cluster.stet joins them, and src/simulation.stet decides what happens when.
+    T1 r1 (0,0 to 9,9) CLEARED: gas marked; valid until 60.000s; renewal r3: waiting for gas (down)
+    T2 r2 (0,0 to 9,9) NOT CLEARED: expired at 45.000s; no answer from water, gas
+    T3 r1 (0,0 to 9,9) CANCELLED
+    T4 r1 (0,0 to 30,10) CLEARED: water free; WARNING: unlisted owners have lines here: power, gas
 
-## Scenarios
-    owner gas marking 4s    # a comment
-    owner water
-    line gas 20,-50 20,50
-    at 0s  network drop 30% repeat 10% delay 10ms..2s
-    at 0s  open T1 0,0 10,10 gas water
-    at 5s  redraw T1 0,0 30,10
-    at 6s  crash collector
-    at 9s  restart collector
-    at 30s settle
+A ticket gets a warning if owners that it doesn't list have lines that touch its latest boundary, unless it's cancelled. A sweep ends with the same warnings. **A ticket with a warning can still say CLEARED,** so read the whole line before you dig, or go by the exit code.
+
+## Writing a scenario
+A scenario declares the owners and their buried lines, and then lists the steps that happen. Each line has one of these forms.
 
 | Line | Meaning |
 |-|-|
@@ -64,49 +91,42 @@ A TIME is like `250ms`, `1.5s` or `1h30m`, in whole milliseconds up to `365d`. S
 
 Every line ends with LF or CR LF. If the last one doesn't, even a comment, the scenario may have been cut short, and is bad input. A cut between two lines can't be noticed.
 
-## What's proved, and what isn't
-The numbers are those of the rules in NOTES.md. Three gaps run through all of the proofs:
-- **They don't say that a crew did the marking.** An owner that said *marked* at once, or on the strength of old paint, would meet every one of them. That it marks afresh for each revision, and answers only when the crew is done, is only tested.
-- **They take the clock and the scenario's words on trust.** Splitting the file into lines, words and comments, reading times, and taking each step at its time are only tested. That the requests reach the nodes as they were read is checked on every run.
-- **They don't rule out a panic.**
+## What's proved, and what's only tested
+`stet prove --thorough` checks the proofs, and `stet test --thorough --scripts` runs the tests.
 
-**This much of each rule is proved,** for any order of requests, deliveries, drops, repeats, phone calls, crashes and restarts, and any number of owners and tickets:
-1. A ticket is cleared only if every owner in the excavator's latest request has answered the cleared revision. That revision has the latest boundary, and only renewals have followed it.
-2. A redraw or a cancellation ends the clearance at once, even while the collector is down.
-3. An answer to an older revision is never counted, and changes no ticket.
-4. An owner never answers *free* if any point of one of its lines is in the boundary. It has every line that the scenario declares for it, and never loses one.
-5. No request is lost, even one that's waiting for the collector. No saved ticket is lost or goes back a revision, and only a newer revision removes a counted answer. A crash or a restart neither ends a clearance nor brings one back.
-6. No ticket can get stuck. Whatever faults came before, its latest revision clears once the nodes are up, their timers go off, and a question and its answer get through for each owner, unless it's cancelled or has expired by then (src/cluster/progress.stet). A restarted collector files every waiting request, and asks again about every latest revision that hasn't cleared, expired or been cancelled. Whenever it asks, it plans to ask again within 30s. This needs the clock never to go back before the collector's last restart, which is checked at every restart.
-7. A redraw lists every owner that any earlier request for that ticket did, so by rule 1 they all have to answer it.
-8. Unless the ticket is cancelled, its status line ends with a WARNING if an unlisted owner's line touches its latest boundary.
-9. No answer is older than the request for its revision. The revision expires the `valid` time after that request, and its clearance ends then.
-10. Renewing leaves the clearance, and when that expires, exactly as they were. Nothing ends a clearance but its own expiry, a later revision clearing, a redraw or a cancellation.
-11. A cancellation is never undone, and a cancelled ticket is never cleared. The collector neither asks about an expired revision or a cancelled ticket, nor counts their answers.
-12. A phone call counts only the last answer that the owner saved for the ticket. It does so if both nodes are up, the answer is for the current revision, that's neither expired nor cancelled, and the owner is still awaited. Otherwise it changes no ticket. It sends no message, changes no owner, and moves no retry of a ticket that's still waiting.
-13. An answer that's counted by phone goes on the collector's disk, where rule 5 keeps it. No revision counts two answers from one owner, however they came.
-14. For a `run` or a `sweep`, the exit code isn't 0 if an unlisted owner's line touches the latest boundary of a ticket that isn't cancelled. A `run` that would otherwise exit with 0 exits with 5 in just that case. The same is only tested for a `sweep`.
-15. No scenario is played unless the last byte that was read is a line break.
+**These are proved,** for any number of owners and tickets, and any order of requests, deliveries, drops, repeats, phone calls, crashes and restarts. The proofs take the clock and the scenario's words on trust, and don't rule out a panic.
+- A ticket is cleared only if every owner that it lists has answered the cleared revision. That revision has the latest boundary, and only renewals have followed it. A redraw keeps every owner who was listed before.
+- A redraw or a cancellation ends a clearance at once, even while the collector is down. A clearance ends when its revision expires, and renewing doesn't change when that is.
+- An answer never counts if it's for an older revision, an expired one or a cancelled ticket, or if that owner has been counted for the revision already. A phone call can count only the last answer that the owner saved.
+- An owner never answers *free* if one of its lines in the scenario touches the boundary.
+- A crash loses no request or counted answer, and neither ends a clearance nor brings one back.
+- No ticket can get stuck. Unless it expires or is cancelled, it clears once the nodes are up, their timers go off, and a question and its answer get through for each owner. This needs the clock not to go back, which is checked at each restart.
+- `run` makes a status line for every ticket, which says CLEARED just if a clearance stands, and ends with a warning if one is due.
+- `run` and `sweep` exit with 0 only if every run cleared every uncancelled ticket, needed no warning and passed the audit. A scenario that doesn't end with a line break is never played.
 
-**Proved of what goes in and comes out:**
-- Each `open`, `redraw`, `renew`, `cancel` and `phone` is read in order, with its ticket and any corners and owners that it names. A `valid` time that's written reaches the nodes.
-- `run` makes a status line for every ticket, and passes it on to be printed. If a clearance stands at the run's limit, the line names its revision and says CLEARED. Otherwise it names the latest request, and says CANCELLED if the ticket is, or else NOT CLEARED.
-- For a `run` or a `sweep`, the exit code is 0 only if the scenario was played, the audit (below) reported nothing, and every run ended with every uncancelled ticket cleared, of which there's at least one.
-- The audit is shown every event of a run, and whatever it reports is the run's verdict.
-- `run` hands the simulation the seed that it's given, and a sweep hands it every seed from 1 to N. A sweep's totals leave out nothing that the audit reported, and no run that left a ticket uncleared.
+**These are checked on every run,** by an audit that keeps its own books and has its own geometry:
+- The requests that reach the nodes are the scenario's, all of them and in order.
+- An owner says *marked* just if one of its lines touches the boundary.
+- Each answer that's counted and each clearance that's announced is for the latest request, and the clearances at the end agree with those that were announced.
+- No ticket is left waiting while its nodes are up. This isn't checked if the faults never settle, an `end` cuts the run short, or the revision expires.
 
-**Checked on every run,** by the audit (src/audit.stet), which keeps its own books and has its own geometry:
-- The requests that reach the nodes are the scenario's, all of them and in order. So an audit that's shown nothing fails.
-- An owner says *marked* if one of its lines in the scenario touches the boundary, and otherwise *free*. Only the first half of that is proved (rule 4).
-- Each counted answer and announced clearance is for the latest request, and the clearance at the end is the one that was last announced, unless that has expired or the ticket was since redrawn or cancelled.
-- Nothing is asked or counted after an expiry or a cancellation, and no answer is counted twice.
-- No clearance is announced until everyone who was ever listed on the ticket has answered that request.
-- No ticket or renewal is left waiting while its owners and the collector are up. This isn't checked if a `network`, `link` or `crashes` step has no `settle` after it, or if an `end` comes before the usual limit, or the revision expires by that limit.
+**The rest is only tested,** which includes these:
+- A crew really marks, afresh for each revision, before its owner answers *marked*. An owner that relied on old paint would pass every proof, and the audit too.
+- The simulation takes each step at its time, sets off the timers, delivers the messages, and draws its faults from the seed.
+- A ticket clears within 30s, one marking and one round trip of the network settling with its nodes up, unless it expires first.
+- The command line and the scenario's words and times are read rightly, and bad ones are refused.
+- The trace, a sweep's summary, the names in a warning and the words after a verdict are right, and reach standard output.
+- The audit knows a broken rule when it sees one.
+- Finished tickets, old revisions and big maps don't make crashes slow.
 
-**Only tested:**
-- That the simulation does set off the timers and deliver the messages that rule 6 needs, and so how soon a ticket clears. In generated scenarios of up to 8 owners and 12 tickets, that has to be within 30s, one marking and one round trip of the network settling with its nodes up, unless it expires first.
-- That each *marked* answer follows a full marking time for that very revision, and that a crash loses unfinished marking. Rule 9 needs this for the paint to be as fresh as the answer, and rule 12 for the answer to be really found. The audit doesn't check it.
-- Rule 16, that finished tickets, old revisions and buried lines don't slow down a run with crashes (test/crashes.sh), and the order in which a restarted collector takes the tickets.
-- That each `phone` step makes its call, once and at its time.
-- Reading the command line and the file, that a good scenario is accepted and a bad one refused, that nothing expires without `valid`, the order of a ticket's owners, that it lists none who weren't named, and reading times and faults.
-- The simulated clock and faults, that the seed decides those faults, the run's limit, and that the audit knows a broken rule when it sees one.
-- The trace, the sweep's summary and warnings, the words of a status line after its verdict, including the names in a warning and whether the run was cut off, and writing any of them to standard output. In generated runs, a plain model (src/lifetime.tests) checks the statuses, each EXPIRE and WITHDRAWS, what comes of each phone call, and why an answer is ignored.
+## Finding your way in the code
+| Where | What it has |
+|-|-|
+| src/collector.stet, src/ticket.stet, src/owner.stet | The rules that each node follows. src/hosts.stet gives the nodes their disks. |
+| src/cluster.stet, src/cluster/ | The excavator, the nodes and the messages between them, with most of the proofs. |
+| src/scenario.stet, src/scenario/ | What a scenario is, and how it's read. |
+| src/simulation.stet, src/audit.stet | The clock and the faults, and the audit. |
+| src/report.stet, src/warning.stet | What's printed. |
+| src/end_to_end/, test/ | Tests of the whole command, by subject, and scripts for the largest inputs. |
+
+NOTES.md lists the rules that a change has to keep.
